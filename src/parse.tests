@@ -1,0 +1,52 @@
+const lists = "[phrases]\n1. tan\n2. kalu-mi tan\n[translations]\nA. Sleep! | sleep\nB. Dogs sleep. | dog, plural sleep\n"
+
+fn mistake_in(text: Str) -> Text {
+  _ = parse(text) catch e { return "{e.line_number else 0}: {e.message}" }
+  "none"
+}
+
+test "reads each section, and sorts the entries by what they hold" {
+  read = parse("# A comment\n{lists}\n[variants]\n-mi / -me\n[answer]\n1 = A, 2=B,\n")
+  expect read.phrases[0] == Entry { tokens: ["kalu", "mi", "tan"], text: "kalu-mi tan", label: "2" }
+  expect read.translations[0]
+    == Entry { tokens: ["dog", "plural", "sleep"], text: "Dogs sleep.", label: "B" }
+  expect read.variants["me"] == ["mi", "me"]
+  expect read.answer is some(answer) and answer == [0, 1]
+  expect parse(lists).answer is none
+}
+
+test "what an editor adds unseen makes no difference" {
+  expect parse("\u{feff}" + lists.replace("\n", " \r\n").replace(". ", ".\t")) == parse(lists)
+  expect parse(lists.replace("tan", "ta\u{301}n")) == parse(lists.replace("tan", "t\u{e1}n"))
+  expect parse(lists.replace("mi tan", "mi\u{a0}tan")).phrases[0].tokens == ["kalu", "mi", "tan"]
+}
+
+test "a mistake in the lists is refused" {
+  expect mistake_in("") == "0: the puzzle has no phrases"
+  expect mistake_in("1. a") == "1: expected a heading, such as [phrases], before this line"
+  expect mistake_in("[words]")
+    == "1: a heading is [phrases], [translations], [variants] or [answer]"
+  expect mistake_in("[phrases]\nkalu tan.").starts_with("2: expected a label and a period")
+  expect mistake_in("[phrases]\n1. -") == "2: the phrase has no parts"
+  expect mistake_in("[phrases]\n1. a | b") == "2: only a translation has tags after a |"
+  expect mistake_in("[phrases]\n1. a\u{1b}[2J") == "2: the line has a control character"
+  expect mistake_in("{lists}C. Cats.") == "7: expected a | and then the translation's meanings"
+  expect mistake_in("{lists}A. Cats. | cat") == "7: the label A is used twice"
+  expect mistake_in("{lists}C. | cat")
+    == "0: 2 phrases and 3 translations can't be paired one to one"
+}
+
+test "a mistake in the variants is refused" {
+  expect mistake_in("{lists}[variants]\n{each("mi", "mi me", "mi /", "mi / m-e")}")
+    == "8: expected the forms of one part, such as \"mi / me\""
+  expect mistake_in("{lists}[variants]\nmi / me\nme / ma") == "9: the form \"me\" is declared twice"
+}
+
+test "an answer has to be one to one" {
+  expect mistake_in("{lists}[answer]\n1 A") == "8: expected a pair, such as \"1 = A\""
+  expect mistake_in("{lists}[answer]\n3 = A") == "8: no phrase has the label \"3\""
+  expect mistake_in("{lists}[answer]\n1 = Z") == "8: no translation has the label \"Z\""
+  expect mistake_in("{lists}[answer]\n1 = A, 1 = B") == "8: phrase 1 is paired twice"
+  expect mistake_in("{lists}[answer]\n1 = A\n2 = A") == "9: translation A is paired twice"
+  expect mistake_in("{lists}[answer]\n1 = A") == "0: the answer leaves out phrase 2"
+}
