@@ -4,6 +4,8 @@ import io
 import system
 import ./parse
 import ./puzzle { Puzzle }
+import ./report
+import ./solution
 
 // Checks whether a puzzle's phrases and translations can be paired in only one way.
 data Options {
@@ -23,6 +25,14 @@ fn report_trouble(message: Str) -> u8 {
   io.report(2, "puzzle-check: {system.unquoted_line(message)}")
 }
 
+fn check_answer(puzzle: Puzzle) -> (Text, u8) {
+  answer = puzzle.answer else return ("No intended answer was given.\n", 0)
+  corpus = puzzle.corpus()
+  intended = solution.with_glossary(corpus, answer)
+    else return ("No glossary fits the intended answer.\n", 1)
+  (report.solution_section("Intended answer", puzzle, corpus, intended), 0)
+}
+
 fn main() -> u8 {
   options = cli.read<Options>("puzzle-check") catch e { return cli.report(e) }
   puzzle = read_puzzle(options.file) catch e {
@@ -33,7 +43,7 @@ fn main() -> u8 {
     })
   }
 
-  output = "Read {puzzle.phrases.size.with_noun("phrase")}.\n"
+  (output, exit_code) = check_answer(puzzle)
   io.write_stdout(output) catch e { return report_trouble("the report is incomplete: {e}") }
-  0
+  exit_code
 }

@@ -28,3 +28,20 @@ test "input that can't be used exits with 2" with scenarios {
     expect run_command("--bogus").exit_code == 2
   })
 }
+
+test "declared variants count as one part" with scenarios {
+  with_tool(() => {
+    expect run_command("unique.txt").stdout.contains("\n  mi/me = plural\n")
+    undeclared = run_command("", input: unique.replace("mi / me", ""))
+    expect undeclared.exit_code == 1
+    expect undeclared.stdout.contains("No glossary fits the intended answer.")
+  })
+}
+
+test "the glossary doesn't choose between parts that only occur together" with scenarios {
+  with_tool(() => {
+    input = "[phrases]\n1. b-a\n[translations]\nA. Dogs | plural dog\n[answer]\n1 = A"
+    expect run_command("", input: input).stdout
+      .contains("\n  a, b = dog, plural (in any order, as these only occur together)\n")
+  })
+}

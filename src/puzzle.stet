@@ -1,4 +1,5 @@
 // A puzzle as the committee wrote it, in an order that doesn't depend on how it was shuffled.
+import ./corpus { Corpus, Side }
 
 // A phrase or a translation. Its tokens are a phrase's parts, or a translation's meanings.
 // Entries sort by the fields in this order, so that a label only ever breaks a tie.
@@ -18,3 +19,15 @@ pub data Puzzle {
 // All that follows works on sorted lists, so shuffling can't even change which solutions a search
 // reaches before its limit.
 pub fn in_standard_order(entries: [Entry]) -> List<Entry> { entries.sorted() }
+
+// Names the part that a written form spells. A part with variants goes by its first declared form.
+pub fn Puzzle.part_of(self, form: Str) -> Text {
+  if @variants.get(form) is some(forms) { forms[0] } else { form }
+}
+
+pub fn Puzzle.corpus(self) -> Corpus {
+  Corpus {
+    phrases: Side.of(@phrases.map(phrase => phrase.tokens.map(form => @part_of(form)))),
+    translations: Side.of(@translations.map(translation => translation.tokens)),
+  }
+}
