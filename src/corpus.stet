@@ -27,6 +27,8 @@ pub fn Side.occurrences(self) -> List<List<Size>> {
 // The number of entries in each list.
 pub fn Corpus.size(self) -> Size { @phrases.entries.size }
 
+pub fn positions(size: Size) -> List<Size> { List.filled_by(size, at => at) }
+
 test "symbols are numbered by name" {
   side = Side.of([["b", "a", "b"], ["c", "a"]])
   expect side.names == ["a", "b", "c"] and side.entries == [[1, 0, 1], [2, 0]]

@@ -2,6 +2,8 @@
 import cli
 import io
 import system
+import ./chain
+import ./deduce
 import ./parse
 import ./puzzle { Puzzle }
 import ./report
@@ -43,7 +45,9 @@ fn main() -> u8 {
     })
   }
 
-  (output, exit_code) = check_answer(puzzle)
+  index = deduce.Index.of(puzzle.corpus())
+  (answer, exit_code) = check_answer(puzzle)
+  output = "{chain.section(puzzle, index.corpus, deduce.deduce(index))}\n{answer}"
   io.write_stdout(output) catch e { return report_trouble("the report is incomplete: {e}") }
   exit_code
 }

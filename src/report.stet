@@ -1,26 +1,8 @@
-// Words the findings for the committee. Entries are listed in the order of their labels, so the
-// report doesn't depend on the order of the file's lines.
-import unicode
-import ./corpus { Corpus }
+// Words the findings for the committee.
+import ./corpus { Corpus, positions }
 import ./puzzle { Entry, Puzzle }
 import ./solution { Solution }
-
-// Lines up the rows' cells in columns.
-fn columns(indent: Str, rows: [List<Text>]) -> Text {
-  unicode.format_table(rows, []).lines().map(line => "{indent}{line}\n").join("")
-}
-
-// Shorter labels go first, so that 2 comes before 10.
-fn by_label(entries: [Entry], chosen: [Size]) -> List<Size> {
-  chosen.sorted_by(at => (entries[at].label.size, entries[at].label))
-}
-
-fn positions(size: Size) -> List<Size> { List.filled_by(size, at => at) }
-
-// Shows a part with all of its forms, as in "mi/me".
-fn part_name(puzzle: Puzzle, name: Str) -> Text {
-  if puzzle.variants.get(name) is some(forms) { forms.join("/") } else { name }
-}
+import ./wording { by_label, columns, part_name }
 
 fn pair_row(phrase: Entry, translation: Entry) -> List<Text> {
   ["{phrase.label} = {translation.label}", phrase.text, translation.text]

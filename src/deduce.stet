@@ -1,0 +1,105 @@
+// Narrows the pairings by one rule. If some parts are known to go with some meanings, a phrase has
+// as many of those parts as its translation has of those meanings. In the same way, if some phrases
+// are known to go with some translations, a part occurs in them as often as its meaning does.
+import ./corpus { Corpus, positions }
+import ./groups { Counts, Group, Kind, Piece }
+
+// A group that was counted, and the pieces of each group that the counts divided.
+pub data Step { clue: Group, splits: List<List<Piece>> }
+
+// A group, and whether it has been used as a clue.
+pub data Fact { group: Group, is_used: Bool = false }
+
+// After a contradiction, the last step ends with the split that doesn't balance.
+pub data Deduction { facts: List<Fact>, steps: List<Step> = [], is_contradiction: Bool = false }
+
+// A corpus, with where each of its symbols occurs.
+pub type Index { pub readonly corpus: Corpus, parts: List<List<Size>>, meanings: List<List<Size>> }
+
+pub fn Index.of(take corpus: Corpus) -> Index {
+  parts = corpus.phrases.occurrences()
+  meanings = corpus.translations.occurrences()
+  Index { corpus, parts, meanings }
+}
+
+// Counts how often each number below `size` is in the members' rows.
+fn tally(rows: [List<Size>], members: [Size], size: Size) -> List<Size> {
+  var counts = List.filled(size, Size(0))
+  for target in members.flat_map(member => rows[member]) { counts[target] += 1 }
+  counts
+}
+
+// Counts a clue's symbols in each entry, or each symbol in a clue's entries.
+fn Index.counts(self, clue: Group) -> Counts {
+  match clue.kind {
+    :symbols => Counts {
+      left: tally(@parts, clue.left, @corpus.size()),
+      right: tally(@meanings, clue.right, @corpus.size()),
+    }
+    :entries => Counts {
+      left: tally(@corpus.phrases.entries, clue.left, @parts.size),
+      right: tally(@corpus.translations.entries, clue.right, @meanings.size),
+    }
+  }
+}
+
+fn Index.everything(self, kind: Kind) -> Group {
+  match kind {
+    :symbols => Group { kind, left: positions(@parts.size), right: positions(@meanings.size) }
+    :entries => Group { kind, left: positions(@corpus.size()), right: positions(@corpus.size()) }
+  }
+}
+
+// Splits each group of the other kind by its counts of `clue`.
+fn Deduction.apply(edit self, index: Index, clue: Group) {
+  counts = index.counts(clue)
+  var kept = List<Fact>(), splits = List<List<Piece>>()
+  for fact in replace(edit @facts, []) {
+    if @is_contradiction or fact.group.kind == clue.kind or not fact.group.is_divided_by(counts) {
+      kept.push(fact)
+      continue
+    }
+
+    pieces = fact.group.split(counts)
+    if pieces.any(piece => not piece.group.is_balanced()) { @is_contradiction = true }
+    kept.append(pieces.map(piece => Fact { group: piece.group }))
+    splits.push(pieces)
+  }
+
+  @facts = kept
+  if not splits.is_empty() { @steps.push(Step { clue, splits }) }
+}
+
+// Small clues go first, since a reader can follow them most easily.
+fn next_clue(facts: [Fact]) -> Size? {
+  at = try facts.find_min_by(fact => (fact.is_used, fact.group.left.size, Int(fact.group.kind)))
+  if facts[at].is_used { none } else { at }
+}
+
+// Uses each group as a clue, including the new ones, until none is left or one doesn't balance.
+fn Deduction.settle(edit self, index: Index) {
+  while not @is_contradiction {
+    at = next_clue(@facts) else return
+    @facts[at].is_used = true
+    @apply(index, @facts[at].group)
+  }
+}
+
+// Finds all that follows from counting alone.
+pub fn deduce(index: Index) -> Deduction {
+  entries = index.everything(:entries)
+  symbols = index.everything(:symbols)
+  var deduction = Deduction {
+    facts: [Fact { group: entries, is_used: true }, Fact { group: symbols, is_used: true }],
+  }
+
+  deduction.apply(index, entries)
+  deduction.apply(index, symbols)
+  deduction.settle(index)
+  deduction
+}
+
+// The groups of entries that aren't yet a single pair.
+pub fn Deduction.open_groups(self) -> List<Group> {
+  @facts.map(fact => fact.group).filter(group => group.kind == :entries and not group.is_settled())
+}

@@ -1,0 +1,57 @@
+// What's known partway through: which phrases go with which translations, and which parts with
+// which meanings, as groups that get smaller.
+
+pub type Kind = symbols | entries
+
+// Says that any solution matches `left` with `right`, in some order. They're phrases and
+// translations, or else parts and meanings.
+pub data Group { kind: Kind, left: List<Size>, right: List<Size> }
+
+// A number for each entry, or each symbol, on each side.
+pub data Counts { left: List<Size>, right: List<Size> }
+
+// The members of a group that had the same count.
+pub data Piece { count: Size, group: Group }
+
+// No solution can match the sides of a group that isn't.
+pub fn Group.is_balanced(self) -> Bool { @left.size == @right.size }
+
+pub fn Group.is_settled(self) -> Bool { @left.size == 1 and @right.size == 1 }
+
+// Returns false if the group is balanced and all its members have the same count, which tells us
+// nothing.
+pub fn Group.is_divided_by(self, counts: Counts) -> Bool {
+  if not @is_balanced() { return true }
+  first = @left.first() else return false
+  count = counts.left[first]
+  @left.any(member => counts.left[member] != count)
+    or @right.any(member => counts.right[member] != count)
+}
+
+fn Group.having(self, counts: Counts, count: Size) -> Group {
+  Group {
+    kind: @kind,
+    left: @left.filter(member => counts.left[member] == count),
+    right: @right.filter(member => counts.right[member] == count),
+  }
+}
+
+// Returns a piece for each count that a member has, highest first.
+pub fn Group.split(self, counts: Counts) -> List<Piece> {
+  var seen = @left.map(member => counts.left[member]) + @right.map(member => counts.right[member])
+  seen.sort()
+  seen.dedup()
+  seen.reversed().map(count => Piece { count, group: @having(counts, count) })
+}
+
+test "a group splits by its members' counts" {
+  group = Group { kind: :entries, left: [0, 1, 2], right: [0, 1, 3] }
+  expect not group.is_divided_by(Counts { left: [1, 1, 1, 5], right: [1, 1, 5, 1] })
+
+  counts = Counts { left: [1, 1, 1, 5], right: [1, 2, 5, 1] }
+  expect group.is_divided_by(counts)
+  expect group.split(counts) == [
+    Piece { count: 2, group: Group { kind: :entries, left: [], right: [1] } },
+    Piece { count: 1, group: Group { kind: :entries, left: [0, 1, 2], right: [0, 3] } },
+  ]
+}
