@@ -11,7 +11,12 @@ pub data Step { clue: Group, splits: List<List<Piece>> }
 pub data Fact { group: Group, is_used: Bool = false }
 
 // After a contradiction, the last step ends with the split that doesn't balance.
-pub data Deduction { facts: List<Fact>, steps: List<Step> = [], is_contradiction: Bool = false }
+pub data Deduction {
+  facts: List<Fact>,
+  steps: List<Step> = [],
+  is_contradiction: Bool = false,
+  work: Int = 0,  // This is in the units of a search's budget.
+}
 
 // A corpus, with where each of its symbols occurs.
 pub type Index { pub readonly corpus: Corpus, parts: List<List<Size>>, meanings: List<List<Size>> }
@@ -53,6 +58,7 @@ fn Index.everything(self, kind: Kind) -> Group {
 // Splits each group of the other kind by its counts of `clue`.
 fn Deduction.apply(edit self, index: Index, clue: Group) {
   counts = index.counts(clue)
+  @work += index.corpus.size()
   var kept = List<Fact>(), splits = List<List<Piece>>()
   for fact in replace(edit @facts, []) {
     if @is_contradiction or fact.group.kind == clue.kind or not fact.group.is_divided_by(counts) {
@@ -99,7 +105,47 @@ pub fn deduce(index: Index) -> Deduction {
   deduction
 }
 
+// Finds what follows if a phrase of the fact at `open` is paired with one of its translations.
+pub fn Deduction.assuming(
+  self,
+  index: Index,
+  open: Size,
+  phrase: Size,
+  translation: Size,
+) -> Deduction {
+  size = index.corpus.size()
+  guess = Counts { left: marking(phrase, size), right: marking(translation, size) }
+  var next = Deduction { facts: @facts }
+  group = next.facts.remove(open).group
+  next.facts.append(group.split(guess).map(piece => Fact { group: piece.group }))
+  next.settle(index)
+  next
+}
+
+// Counts 1 for the chosen entry and 0 for the others.
+fn marking(chosen: Size, size: Size) -> List<Size> {
+  List.filled_by(size, at => if at == chosen { 1 } else { 0 })
+}
+
 // The groups of entries that aren't yet a single pair.
 pub fn Deduction.open_groups(self) -> List<Group> {
-  @facts.map(fact => fact.group).filter(group => group.kind == :entries and not group.is_settled())
+  @facts.map(fact => fact.group).filter(group => group.is_open())
+}
+
+// Returns the position of the fact that offers the fewest guesses.
+pub fn Deduction.smallest_open_group(self) -> Size? {
+  at = try @facts.find_min_by(fact => (not fact.group.is_open(), fact.group.left.size))
+  if @facts[at].group.is_open() { at } else { none }
+}
+
+// Gives each phrase its translation, once no group is open.
+pub fn Deduction.pairing(self, size: Size) -> List<Size> {
+  var partners = Map<Size, Size>()
+  for fact in @facts {
+    if fact.group.kind == :entries and fact.group.is_settled() {
+      partners[fact.group.left[0]] = fact.group.right[0]
+    }
+  }
+
+  List.filled_by(size, phrase => partners.get(phrase) else panic("a phrase is still unpaired"))
 }

@@ -18,6 +18,9 @@ pub fn Group.is_balanced(self) -> Bool { @left.size == @right.size }
 
 pub fn Group.is_settled(self) -> Bool { @left.size == 1 and @right.size == 1 }
 
+// Whether it holds entries that have yet to be paired.
+pub fn Group.is_open(self) -> Bool { @kind == :entries and not @is_settled() }
+
 // Returns false if the group is balanced and all its members have the same count, which tells us
 // nothing.
 pub fn Group.is_divided_by(self, counts: Counts) -> Bool {

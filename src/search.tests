@@ -1,0 +1,34 @@
+import ./deduce { deduce }
+import ./helpers { corpus_of }
+
+fn searched(phrases: Str, translations: Str, wanted: Int = 1000, steps: Int = 1_000_000) -> Search {
+  index = Index.of(corpus_of(phrases, translations))
+  var budget = Budget { steps }
+  search(index, deduce(index), wanted, edit budget)
+}
+
+const ring = "a b, b c, c d, d e, e f, f a"
+
+test "a ring of six can be turned and flipped in twelve ways" {
+  result = searched(ring, ring)
+  expect result.ending == :finished and result.found.size == 12
+  expect Set.of(result.found.map(solution => solution.pairing)).size == 12
+}
+
+test "only a search can tell a ring from two triangles" {
+  result = searched(ring, "a b, b c, c a, d e, e f, f d")
+  expect result.ending == :finished and result.found.is_empty() and result.guesses == 6
+}
+
+test "the search says why it stopped" {
+  enough = searched(ring, ring, wanted: 3)
+  expect enough.ending == :found_enough and enough.found.size == 3
+  expect searched(ring, ring, wanted: 12).ending == :finished
+  expect searched(ring, ring, steps: 0) == Search { ending: :out_of_steps }
+  expect searched(ring, ring, steps: 1) == Search { guesses: 1, ending: :out_of_steps }
+}
+
+test "what counting settles needs no steps" {
+  result = searched("a, a b", "X Y, X", steps: 0)
+  expect result.ending == :finished and result.found.size == 1 and result.guesses == 0
+}
