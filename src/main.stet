@@ -1,20 +1,26 @@
-// puzzle-check [FILE]
+// puzzle-check [FILE] [--limit STEPS] [--rivals N]
 import cli
 import io
 import system
-import ./chain
 import ./deduce
+import ./judge
 import ./parse
 import ./puzzle { Puzzle }
 import ./report
-import ./solution
+import ./search
+
+type Rivals = Int where 1 <= it
 
 // Checks whether a puzzle's phrases and translations can be paired in only one way.
 data Options {
-  file: cli.FileOrDash?,  // the puzzle, which is otherwise read from standard input
+  file: cli.FileOrDash?,     // the puzzle, which is otherwise read from standard input
+  limit: Size = 20_000_000,  // how many steps the search may take
+  rivals: Rivals = 3,        // how many rival solutions to show
 }
 
-Options is cli.Cli { file as "FILE" }
+Options is cli.Cli {
+  file as "FILE", limit as "--limit STEPS", rivals as "--rivals N"
+}
 
 fn read_puzzle(file: cli.FileOrDash?) -> Puzzle {
   bytes = io.reader_or_stdin(file?.path()).read_all()
@@ -27,12 +33,13 @@ fn report_trouble(message: Str) -> u8 {
   io.report(2, "puzzle-check: {system.unquoted_line(message)}")
 }
 
-fn check_answer(puzzle: Puzzle) -> (Text, u8) {
-  answer = puzzle.answer else return ("No intended answer was given.\n", 0)
-  corpus = puzzle.corpus()
-  intended = solution.with_glossary(corpus, answer)
-    else return ("No glossary fits the intended answer.\n", 1)
-  (report.solution_section("Intended answer", puzzle, corpus, intended), 0)
+// Returns the report and the exit code.
+fn check(puzzle: Puzzle, limit: Size, rivals: Rivals) -> (Text, u8) {
+  index = deduce.Index.of(puzzle.corpus())
+  var budget = search.Budget { steps: limit }
+  findings = judge.judge(index, puzzle.answer, rivals, edit budget)
+  text = report.write(puzzle, index.corpus, findings, rivals)
+  (text, judge.exit_code(findings.verdict, findings.answer))
 }
 
 fn main() -> u8 {
@@ -45,9 +52,7 @@ fn main() -> u8 {
     })
   }
 
-  index = deduce.Index.of(puzzle.corpus())
-  (answer, exit_code) = check_answer(puzzle)
-  output = "{chain.section(puzzle, index.corpus, deduce.deduce(index))}\n{answer}"
+  (output, exit_code) = check(puzzle, options.limit, options.rivals)
   io.write_stdout(output) catch e { return report_trouble("the report is incomplete: {e}") }
   exit_code
 }

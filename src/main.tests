@@ -2,6 +2,8 @@
 import server/scenarios { CommandResult, run_command }
 
 const unique: [u8] = embed "../examples/unique.txt"
+const rival: [u8] = embed "../examples/rival.txt"
+const needs_search: [u8] = embed "../examples/needs-search.txt"
 
 fn with_tool(scene: fn()) {
   scenarios.run(main, autostart: false, files: [("unique.txt", unique.utf8_lossy())], scene)
@@ -26,6 +28,7 @@ test "input that can't be used exits with 2" with scenarios {
     expect run_command("", input: [0xff]) == trouble("the puzzle isn't UTF-8")
     expect run_command("", input: "[phrases]\n1.") == trouble("line 2: the phrase has no parts")
     expect run_command("--bogus").exit_code == 2
+    expect run_command("unique.txt {each("--rivals 0", "--limit -1")}").exit_code == 2
   })
 }
 
@@ -90,5 +93,76 @@ test "the chain of deductions" with scenarios {
                count 0:  sabe = eat
         Counting alone pairs every phrase.
       """)
+  })
+}
+
+// Returns the exit code and the report's first two lines.
+fn summary(arguments: Str, input: [u8]) -> (Int, Text) {
+  result = run_command(arguments, input: input)
+  (Int(result.exit_code), result.stdout.lines().first_items(2).join(" / "))
+}
+
+fn without_answer(puzzle: [u8]) -> [u8] { puzzle.cut_bytes("[answer]").0 }
+
+test "a unique solution passes, unless it isn't the intended one" with scenarios {
+  with_tool(() => {
+    headline = "Result: unique. Exactly one pairing fits the data."
+    expect summary("", unique) == (0, "{headline} / The data supports the intended answer alone.")
+    expect summary("", without_answer(unique)) == (0, "{headline} / No intended answer was given.")
+
+    swapped = run_command("", input: unique.replace("1 = C, 2 = G", "1 = G, 2 = C"))
+    expect swapped.exit_code == 1
+    expect swapped.stdout.starts_with("Result: unique, but not the intended answer.")
+    expect swapped.stdout.lines()
+        .filter(line => line.contains("(intended:"))
+        .map(line => line.words().list().join(" "))
+      == [
+        "1 = C kalu-mi noru-ta The dogs slept. (intended: G)",
+        "2 = G pese wiki The cat sings. (intended: C)",
+      ]
+  })
+}
+
+test "a rival is shown where it differs from the intended answer" with scenarios {
+  with_tool(() => {
+    expect summary("", rival)
+      == (1, "Result: ambiguous. 2 pairings fit the data. / The intended answer fits.")
+    expect run_command("", input: rival).stdout.contains("""
+      Rival 1, where it differs
+        2 = A  pese sabe  The bird eats.
+        4 = C  hiru sabe  The cat eats.
+        with hiru = cat
+        with pese = bird
+
+      Deductions
+      """)
+  })
+}
+
+test "order isn't evidence, and --rivals limits the rivals" with scenarios {
+  with_tool(() => {
+    input = "[phrases]\n1. a b\n2. b a\n3. a-b\n[translations]\nA. | x y\nB. | y x\nC. | x y"
+    few = run_command("--rivals 2", input: input).stdout
+    expect few.starts_with("Result: ambiguous. At least 3 pairings") and few.count("\nRival ") == 2
+    expect few.contains("The glossary is the same")
+    all = run_command("--rivals 9", input: input).stdout
+    expect all.starts_with("Result: ambiguous. 6 pairings") and all.count("\nRival ") == 5
+  })
+}
+
+test "a search that's cut short is undecided" with scenarios {
+  with_tool(() => {
+    expect summary("", needs_search).0 == 0
+    expect summary("--limit 1", needs_search)
+      == (
+        3,
+        "Result: undecided. One pairing fits, but the search reached its limit before ruling out others. / The intended answer fits.",
+      )
+    expect summary("--limit 0", without_answer(rival))
+      == (
+        3,
+        "Result: undecided. The search reached its limit before it found a solution. / No intended answer was given.",
+      )
+    expect summary("--limit 0", rival.replace("1 = D, 2 = C", "1 = C, 2 = D")).0 == 1
   })
 }

@@ -1,8 +1,47 @@
 // Words the findings for the committee.
+import ./chain
 import ./corpus { Corpus, positions }
+import ./judge { Findings }
 import ./puzzle { Entry, Puzzle }
 import ./solution { Solution }
 import ./wording { by_label, columns, part_name }
+
+fn headline(findings: Findings) -> Text {
+  count = findings.rivals.size + 1
+  match findings.verdict {
+    :unique if findings.answer == :does_not_fit =>
+      "unique, but not the intended answer. Exactly one pairing fits the data."
+    :unique => "unique. Exactly one pairing fits the data."
+    :ambiguous if findings.search.ending == :finished =>
+      "ambiguous. {count.with_commas()} pairings fit the data."
+    :ambiguous => "ambiguous. At least {count.with_commas()} pairings fit the data."
+    :impossible => "impossible. No pairing fits a single glossary."
+    :undecided if findings.solution is none =>
+      "undecided. The search reached its limit before it found a solution."
+    :undecided =>
+      "undecided. One pairing fits, but the search reached its limit before ruling out others."
+  }
+}
+
+fn answer_line(findings: Findings) -> Str {
+  match findings.answer {
+    :not_given => "No intended answer was given."
+    :does_not_fit => "No glossary fits the intended answer."
+    :fits if findings.verdict == :unique => "The data supports the intended answer alone."
+    :fits => "The intended answer fits."
+  }
+}
+
+fn search_section(findings: Findings) -> Text {
+  guesses = findings.search.guesses.with_noun("guess", "guesses")
+  outcome = match findings.search.ending {
+    :finished => "Finished after {guesses}, having tried every pairing that counting left open."
+    :found_enough => "Stopped after {guesses}, with enough rivals to show. Raise --rivals for more."
+    :out_of_steps => "Stopped at its limit, after {guesses}. Raise --limit to go further."
+  }
+
+  "Search\n  {outcome}\n"
+}
 
 fn pair_row(phrase: Entry, translation: Entry) -> List<Text> {
   ["{phrase.label} = {translation.label}", phrase.text, translation.text]
@@ -23,9 +62,55 @@ fn glossary_lines(puzzle: Puzzle, corpus: Corpus, solution: Solution) -> List<Te
   })
 }
 
-pub fn solution_section(title: Str, puzzle: Puzzle, corpus: Corpus, solution: Solution) -> Text {
-  pairs = by_label(puzzle.phrases, positions(corpus.size()))
-    .map(at => pair_row(puzzle.phrases[at], puzzle.translations[solution.pairing[at]]))
-  glossary = glossary_lines(puzzle, corpus, solution).map(line => "  {line}\n").join("")
-  "{title}\n{columns("  ", pairs)}\nGlossary\n{glossary}"
+fn phrases_in_order(puzzle: Puzzle) -> List<Size> {
+  by_label(puzzle.phrases, positions(puzzle.phrases.size))
+}
+
+fn indented(lines: [Text]) -> Text { lines.map(line => "  {line}\n").join("") }
+
+fn solution_section(puzzle: Puzzle, corpus: Corpus, solution: Solution) -> Text {
+  pairs = phrases_in_order(puzzle).map(at => {
+    var row = pair_row(puzzle.phrases[at], puzzle.translations[solution.pairing[at]])
+    if puzzle.answer is some(answer) and answer[at] != solution.pairing[at] {
+      row.push("(intended: {puzzle.translations[answer[at]].label})")
+    }
+
+    row
+  })
+
+  glossary = glossary_lines(puzzle, corpus, solution)
+  "Solution\n{columns("  ", pairs)}\nGlossary\n{indented(glossary)}"
+}
+
+// Shows only where a rival differs from the first solution.
+fn rival_lines(puzzle: Puzzle, corpus: Corpus, first: Solution, rival: Solution) -> Text {
+  pairs = phrases_in_order(puzzle)
+    .filter(at => rival.pairing[at] != first.pairing[at])
+    .map(at => pair_row(puzzle.phrases[at], puzzle.translations[rival.pairing[at]]))
+  shared = Set.of(glossary_lines(puzzle, corpus, first))
+  changes = glossary_lines(puzzle, corpus, rival).filter(line => not shared.has(line))
+  reason = if changes.is_empty() {
+    "  The glossary is the same: these phrases differ at most in order or in variant forms.\n"
+  } else {
+    indented(changes.map(line => "with {line}"))
+  }
+
+  columns("  ", pairs) + reason
+}
+
+pub fn write(puzzle: Puzzle, corpus: Corpus, findings: Findings, max_rivals: Int) -> Text {
+  var sections: List<Text> = ["Result: {headline(findings)}\n{answer_line(findings)}\n"]
+  if findings.solution is some(first) {
+    sections.push(solution_section(puzzle, corpus, first))
+    for at, rival in findings.rivals.first_items(max_rivals) {
+      sections.push("Rival {at + 1}, where it differs\n{rival_lines(puzzle, corpus, first, rival)}")
+    }
+  }
+
+  sections.push(chain.section(puzzle, corpus, findings.deduction))
+  if findings.search.guesses > 0 or findings.search.ending != :finished {
+    sections.push(search_section(findings))
+  }
+
+  sections.join("\n")
 }

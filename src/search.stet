@@ -21,7 +21,13 @@ fn only_solution(corpus: Corpus, deduction: Deduction) -> Solution {
     else panic("a settled pairing has no glossary")
 }
 
-fn Search.explore(edit self, index: Index, deduction: Deduction, wanted: Int, edit budget: Budget) {
+fn Search.explore(
+  edit self,
+  index: Index,
+  deduction: Deduction,
+  max_rivals: Int,
+  edit budget: Budget,
+) {
   if deduction.is_contradiction { return }
   open = deduction.smallest_open_group() else {
     @found.push(only_solution(index.corpus, deduction))
@@ -30,7 +36,7 @@ fn Search.explore(edit self, index: Index, deduction: Deduction, wanted: Int, ed
 
   group = deduction.facts[open].group
   for translation in group.right {
-    if @found.size >= wanted {
+    if @found.size > max_rivals {
       @ending = :found_enough
     } else if budget.is_spent() {
       @ending = :out_of_steps
@@ -41,13 +47,14 @@ fn Search.explore(edit self, index: Index, deduction: Deduction, wanted: Int, ed
     @guesses += 1
     next = deduction.assuming(index, open, group.left[0], translation)
     budget.spend(next.work)
-    @explore(index, next, wanted, edit budget)
+    @explore(index, next, max_rivals, edit budget)
   }
 }
 
-// Finds the solutions that `deduction` allows, until there are `wanted` or the budget is spent.
-pub fn search(index: Index, deduction: Deduction, wanted: Int, edit budget: Budget) -> Search {
+// Finds the solutions that `deduction` allows, until one has `max_rivals` rivals or the budget is
+// spent.
+pub fn search(index: Index, deduction: Deduction, max_rivals: Int, edit budget: Budget) -> Search {
   var state = Search {}
-  state.explore(index, deduction, wanted, edit budget)
+  state.explore(index, deduction, max_rivals, edit budget)
   state
 }

@@ -1,10 +1,15 @@
 import ./deduce { deduce }
 import ./helpers { corpus_of }
 
-fn searched(phrases: Str, translations: Str, wanted: Int = 1000, steps: Int = 1_000_000) -> Search {
+fn searched(
+  phrases: Str,
+  translations: Str,
+  max_rivals: Int = 1000,
+  steps: Int = 1_000_000,
+) -> Search {
   index = Index.of(corpus_of(phrases, translations))
   var budget = Budget { steps }
-  search(index, deduce(index), wanted, edit budget)
+  search(index, deduce(index), max_rivals, edit budget)
 }
 
 const ring = "a b, b c, c d, d e, e f, f a"
@@ -21,9 +26,9 @@ test "only a search can tell a ring from two triangles" {
 }
 
 test "the search says why it stopped" {
-  enough = searched(ring, ring, wanted: 3)
+  enough = searched(ring, ring, max_rivals: 2)
   expect enough.ending == :found_enough and enough.found.size == 3
-  expect searched(ring, ring, wanted: 12).ending == :finished
+  expect searched(ring, ring, max_rivals: 11).ending == :finished
   expect searched(ring, ring, steps: 0) == Search { ending: :out_of_steps }
   expect searched(ring, ring, steps: 1) == Search { guesses: 1, ending: :out_of_steps }
 }

@@ -21,6 +21,13 @@ expect_text() {
 examples=$(dirname "$0")/../examples
 
 expect_exit 0 "$PROGRAM" "$examples/unique.txt"
+expect_text out 'The data supports the intended answer alone.'
+
+expect_exit 1 "$PROGRAM" "$examples/rival.txt"
+expect_text out 'Result: ambiguous. 2 pairings'
+
+expect_exit 3 "$PROGRAM" "$examples/needs-search.txt" --limit 1
+expect_text out 'Result: undecided.'
 
 expect_exit 2 "$PROGRAM" missing
 expect_text err 'no such file or folder'
