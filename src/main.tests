@@ -1,5 +1,8 @@
 // These tests run the real main on a simulated machine.
+import random
+import tasks
 import server/scenarios { CommandResult, run_command }
+import ./model { random_draft }
 
 const unique: [u8] = embed "../examples/unique.txt"
 const rival: [u8] = embed "../examples/rival.txt"
@@ -165,4 +168,37 @@ test "a search that's cut short is undecided" with scenarios {
       )
     expect summary("--limit 0", rival.replace("1 = D, 2 = C", "1 = C, 2 = D")).0 == 1
   })
+}
+
+test "shuffling the lists changes nothing in the report, whatever the limit" (
+  seed: u32,
+  limit: u8?,
+) {
+  var rng = random.new(seed)
+  draft = random_draft(edit rng)
+  steps = if limit is some(small) { Size(small) } else { 1_000_000 }
+  first = parse.parse(draft.file(edit rng))
+  second = parse.parse(draft.file(edit rng))
+  expect check(first, steps, 3) == check(second, steps, 3)
+}
+
+test "labeling the lists afresh changes only the labels" {
+  relabeled = rival.utf8_lossy().replace("2. pese", "9. pese").replace("2 = C", "9 = C")
+  (before, _) = check(parse.parse(rival.utf8_lossy()), 1000, 3)
+  (after, _) = check(parse.parse(relabeled), 1000, 3)
+  expect after.contains(
+    "Rival 1, where it differs\n  4 = C  hiru sabe  The cat eats.\n  9 = A  pese sabe"
+  )
+  expect after.lines().size == before.lines().size and after.lines()[0] == before.lines()[0]
+}
+
+test "damaged input is refused or checked, and never hangs" (position: u16, new_byte: u8?) {
+  var input = copy unique
+  at = Int(position) % input.size
+  if new_byte is some(byte) { input[at] = byte } else { input.truncate(at) }
+  puzzle = parse.parse(input.utf8_lossy()) catch _ { return }
+  _ = tasks.isolated(
+    limits: tasks.Limits { cpu: :total(10s), memory: 1 << 28 },
+    () => check(puzzle, 1_000_000, 3).1,
+  )
 }

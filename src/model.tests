@@ -1,0 +1,117 @@
+// Random puzzles, and a slow solver that's written from the spec and calls none of the real code.
+import random
+
+// Phrase i has the label Pi, and translation i has the label Ti.
+pub data Draft { phrases: List<List<Text>>, translations: List<List<Text>>, answer: List<Size>? }
+
+fn numbers(size: Int) -> List<Size> { List.filled_by(size, at => at) }
+
+fn shuffled<T: Copy>(items: [T], edit rng: random.Rng) -> List<T> {
+  var result = copy items
+  rng.shuffle(edit result)
+  result
+}
+
+const parts: List<Text> = ["ka", "lo", "mi", "nu", "pe", "so"]
+const meanings: List<Text> = ["dog", "cat", "plural", "past", "eat", "big"]
+
+// In a regular list, each entry has two symbols and each symbol occurs twice, so counting seldom
+// helps.
+fn random_entries(is_regular: Bool, size: Int, edit rng: random.Rng) -> List<List<Size>> {
+  var entries = List<List<Size>>()
+  if is_regular {
+    for at, other in shuffled(numbers(size), edit rng) { entries.push([at, other]) }
+    return entries
+  }
+
+  symbol_count = rng.between(1, 5)
+  for _ in 0..size {
+    var entry = List<Size>()
+    for _ in 0..rng.between(1, 3) { entry.push(rng.below(symbol_count)) }
+    entries.push(entry)
+  }
+
+  entries
+}
+
+// Most drafts have a solution. The others have unrelated lists, or a token or two that's wrong.
+pub fn random_draft(edit rng: random.Rng) -> Draft {
+  size = rng.between(1, 6)
+  is_regular = rng.chance(0.3)
+  left = random_entries(is_regular, size, edit rng)
+  var right = if rng.chance(0.2) { random_entries(is_regular, size, edit rng) } else { copy left }
+  for _ in 0..2 {
+    if rng.chance(0.2) { right[rng.below(size)][0] = rng.below(6) }
+  }
+
+  glossary = shuffled(meanings, edit rng)
+  answer = shuffled(numbers(size), edit rng)
+  var translations = List.filled(size, List<Text>())
+  for at, entry in right {
+    translations[answer[at]] = shuffled(entry.map(n => glossary[n]), edit rng)
+  }
+
+  Draft {
+    phrases: left.map(entry => entry.map(n => parts[n])),
+    translations,
+    answer: if rng.chance(0.5) { answer } else { none },
+  }
+}
+
+// Writes the lines in a random order. Half of the time, "mi" is written as its variant.
+pub fn Draft.file(self, edit rng: random.Rng) -> Text {
+  var text = "[variants]\nme / mi\n[phrases]\n"
+  for at in shuffled(numbers(@phrases.size), edit rng) {
+    text.add(
+      "P{at}. {@phrases[at].join("-").replace("mi", if at % 2 == 0 { "me" } else { "mi" })}\n"
+    )
+  }
+
+  text.add("[translations]\n")
+  for at in shuffled(numbers(@phrases.size), edit rng) {
+    text.add("T{at}. | {@translations[at].join(" ")}\n")
+  }
+
+  if @answer is some(answer) {
+    text.add("[answer]\n")
+    for at in shuffled(numbers(@phrases.size), edit rng) { text.add("P{at} = T{answer[at]}\n") }
+  }
+
+  text
+}
+
+fn orders(size: Int) -> List<List<Size>> {
+  if size == 0 { return [[]] }
+  orders(size - 1).flat_map(rest => numbers(size).map(at => rest[..at] + [size - 1] + rest[at..]))
+}
+
+// Tries each way of giving the unglossed parts a meaning that's still free.
+fn has_glossary(pairs: [(List<Text>, List<Text>)], glossary: Map<Text, Text>) -> Bool {
+  [(phrase, translation), ..] = pairs else return true
+  part = phrase.first_where(each => not glossary.has(each))
+    else return phrase.map(each => glossary[each]).sorted() == translation.sorted()
+      and has_glossary(pairs[1..], glossary)
+
+  translation.any(meaning => {
+    var longer = copy glossary
+    longer[part] = meaning
+    not glossary.values().has(meaning) and has_glossary(pairs, longer)
+  })
+}
+
+// Every pairing that some one-to-one glossary explains.
+pub fn solutions_of(phrases: [List<Text>], translations: [List<Text>]) -> List<List<Size>> {
+  orders(phrases.size)
+    .filter(
+      pairing => has_glossary(
+        numbers(phrases.size).map(at => (phrases[at], translations[pairing[at]])),
+        Map(),
+      )
+    )
+    .sorted()
+}
+
+// The position in the draft of the entry with this label.
+pub fn position_of(label: Str) -> Size {
+  Size(label[1..].to_int() else panic("not a draft's label"))
+}
