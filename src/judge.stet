@@ -55,6 +55,9 @@ pub fn judge(
   }
 }
 
+// Whether a typo could be to blame.
+pub fn Findings.is_broken(self) -> Bool { @verdict == :impossible or @answer == :does_not_fit }
+
 // A known flaw exits with 1, even if the search didn't finish.
 pub table exit_code(verdict: Verdict, answer: Answer) -> u8 {
   _                         | :does_not_fit => 1

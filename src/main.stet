@@ -8,6 +8,7 @@ import ./parse
 import ./puzzle { Puzzle }
 import ./report
 import ./search
+import ./unexplained
 
 type Rivals = Int where 1 <= it
 
@@ -38,7 +39,9 @@ fn check(puzzle: Puzzle, limit: Size, rivals: Rivals) -> (Text, u8) {
   index = deduce.Index.of(puzzle.corpus())
   var budget = search.Budget { steps: limit }
   findings = judge.judge(index, puzzle.answer, rivals, edit budget)
-  text = report.write(puzzle, index.corpus, findings, rivals)
+  budget = search.Budget { steps: limit }
+  leftovers = if findings.is_broken() { some(unexplained.find(puzzle, edit budget)) } else { none }
+  text = report.write(puzzle, index.corpus, findings, leftovers, rivals)
   (text, judge.exit_code(findings.verdict, findings.answer))
 }
 

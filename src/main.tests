@@ -202,3 +202,37 @@ test "damaged input is refused or checked, and never hangs" (position: u16, new_
     () => check(puzzle, 1_000_000, 3).1,
   )
 }
+
+const typo: [u8] = embed "../examples/typo.txt"
+
+// Returns the lines of the report's section on unexplained entries.
+fn unexplained_in(input: [u8], arguments: Str = "") -> Text {
+  result = run_command(arguments, input: input)
+  expect result.exit_code == 1
+  (_, rest) = result.stdout.cut_text("\nUnexplained entries\n")
+  (rest else "").cut_text("\n\n").0
+}
+
+test "a typo leaves its entries unexplained" with scenarios {
+  with_tool(() => {
+    expect summary("", typo)
+      == (
+        1,
+        "Result: impossible. No pairing fits a single glossary. / No glossary fits the intended answer.",
+      )
+    entries =
+      "without these:\n    5. dona kalu-mi wiki\n    L. The big dogs sing. | big dog plural sing"
+    expect unexplained_in(typo).starts_with("  The rest of the intended answer fits {entries}")
+    expect unexplained_in(without_answer(typo)).starts_with("  The rest can be paired {entries}")
+    expect not run_command("unique.txt").stdout.contains("Unexplained")
+  })
+}
+
+test "the hunt for typos says when it gives up" with scenarios {
+  with_tool(() => {
+    expect unexplained_in(typo, "--limit 0")
+      == "  The hunt for typos stopped at its limit. Raise --limit to go further."
+    expect unexplained_in("[phrases]\n1. a\n2. b\n3. c\n[translations]\nA. | x\nB. | x\nC. | x")
+      == "  At least half of the entries would have to go, which is more than a typo explains."
+  })
+}

@@ -4,6 +4,8 @@ import ./corpus { Corpus, positions }
 import ./judge { Findings }
 import ./puzzle { Entry, Puzzle }
 import ./solution { Solution }
+import ./typo_report
+import ./unexplained { Unexplained }
 import ./wording { by_label, columns, part_name }
 
 fn headline(findings: Findings) -> Text {
@@ -98,8 +100,15 @@ fn rival_lines(puzzle: Puzzle, corpus: Corpus, first: Solution, rival: Solution)
   columns("  ", pairs) + reason
 }
 
-pub fn write(puzzle: Puzzle, corpus: Corpus, findings: Findings, max_rivals: Int) -> Text {
+pub fn write(
+  puzzle: Puzzle,
+  corpus: Corpus,
+  findings: Findings,
+  unexplained: Unexplained?,
+  max_rivals: Int,
+) -> Text {
   var sections: List<Text> = ["Result: {headline(findings)}\n{answer_line(findings)}\n"]
+  if unexplained is some(found) { sections.push(typo_report.section(puzzle, found)) }
   if findings.solution is some(first) {
     sections.push(solution_section(puzzle, corpus, first))
     for at, rival in findings.rivals.first_items(max_rivals) {
