@@ -8,7 +8,7 @@ import ./parse
 import ./puzzle { Puzzle }
 import ./report
 import ./search
-import ./unexplained
+import ./typos
 
 type Rivals = Int where 1 <= it
 
@@ -39,9 +39,8 @@ fn check(puzzle: Puzzle, limit: Size, rivals: Rivals) -> (Text, u8) {
   index = deduce.Index.of(puzzle.corpus())
   var budget = search.Budget { steps: limit }
   findings = judge.judge(index, puzzle.answer, rivals, edit budget)
-  budget = search.Budget { steps: limit }
-  leftovers = if findings.is_broken() { some(unexplained.find(puzzle, edit budget)) } else { none }
-  text = report.write(puzzle, index.corpus, findings, leftovers, rivals)
+  diagnosis = if findings.is_broken() { some(typos.diagnose(puzzle, limit)) } else { none }
+  text = report.write(puzzle, index.corpus, findings, diagnosis, rivals)
   (text, judge.exit_code(findings.verdict, findings.answer))
 }
 

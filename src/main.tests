@@ -236,3 +236,46 @@ test "the hunt for typos says when it gives up" with scenarios {
       == "  At least half of the entries would have to go, which is more than a typo explains."
   })
 }
+
+// Mistypes the unique example, and returns what's suggested.
+fn suggestions(right: Str, wrong: Str, has_answer: Bool) -> Text {
+  input = unique.replace(right, wrong)
+  section = unexplained_in(if has_answer { input[..] } else { without_answer(input) })
+  section.lines().filter(line => line.contains(": in ")).map(line => line.trim()).join("\n")
+}
+
+test "a slip of the fingers is named, with or without an answer" with scenarios {
+  has_answer = each(true, false)
+  with_tool(() => {
+    expect suggestions("5. doma", "5. dona", has_answer)
+      == `Likely typo: in phrase 5, change "dona" to "doma", or declare it a variant.`
+    expect suggestions("| cat sing", "| cat sign", has_answer)
+      == `Likely typo: in translation G, change "sign" to "sing".`
+    expect suggestions("10. kalu-mi", "10. kalumi", has_answer)
+      == `Likely typo: in phrase 10, change "kalumi" to "kalu-mi".`
+    expect suggestions("6. hiru", "6. hi-ru", has_answer)
+      == `Likely typo: in phrase 6, change "hi-ru" to "hiru".`
+    expect suggestions("ta / te", "", has_answer).lines().sorted() == [
+      `Likely typo: in phrase 12, change "te" to "ta", or declare it a variant.`,
+      `Likely typo: in phrase 4, change "te" to "ta", or declare it a variant.`,
+    ]
+  })
+}
+
+test "a forgotten tag can be mended on either side" with scenarios {
+  with_tool(() => {
+    expect suggestions("big bird plural sleep past", "big bird sleep past", true).lines() == [
+      `Possible repair: in phrase 11, drop "mi".`,
+      `Possible repair: in translation H, add "plural".`,
+    ]
+  })
+}
+
+test "a part that occurs twice could be mistyped in either place" with scenarios {
+  with_tool(() => {
+    expect suggestions("9. hiru-mi ul", "9. hiru-mi ol", true).lines().sorted() == [
+      `Likely typo: in phrase 7, change "ul" to "ol", or declare it a variant.`,
+      `Likely typo: in phrase 9, change "ol" to "ul", or declare it a variant.`,
+    ]
+  })
+}

@@ -5,7 +5,7 @@ import ./judge { Findings }
 import ./puzzle { Entry, Puzzle }
 import ./solution { Solution }
 import ./typo_report
-import ./unexplained { Unexplained }
+import ./typos { Diagnosis }
 import ./wording { by_label, columns, part_name }
 
 fn headline(findings: Findings) -> Text {
@@ -104,11 +104,11 @@ pub fn write(
   puzzle: Puzzle,
   corpus: Corpus,
   findings: Findings,
-  unexplained: Unexplained?,
+  diagnosis: Diagnosis?,
   max_rivals: Int,
 ) -> Text {
   var sections: List<Text> = ["Result: {headline(findings)}\n{answer_line(findings)}\n"]
-  if unexplained is some(found) { sections.push(typo_report.section(puzzle, found)) }
+  if diagnosis is some(found) { sections.push(typo_report.section(puzzle, found)) }
   if findings.solution is some(first) {
     sections.push(solution_section(puzzle, corpus, first))
     for at, rival in findings.rivals.first_items(max_rivals) {

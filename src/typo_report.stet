@@ -1,9 +1,8 @@
 // Words the section on the entries that are left unexplained.
 import ./puzzle { Puzzle }
-import ./unexplained { Selection, Unexplained }
+import ./typos { Correction, Diagnosis }
+import ./unexplained { Selection }
 import ./wording { by_label }
-
-const max_choices_shown = 3
 
 fn entry_lines(puzzle: Puzzle, aside: Selection) -> Text {
   var text = ""
@@ -19,7 +18,27 @@ fn entry_lines(puzzle: Puzzle, aside: Selection) -> Text {
   text
 }
 
-pub fn section(puzzle: Puzzle, unexplained: Unexplained) -> Text {
+fn correction_text(puzzle: Puzzle, correction: Correction) -> Text {
+  (place, divider) = match correction.target {
+    :phrase(at) => ("phrase {puzzle.phrases[at].label}", "-")
+    :translation(at) => ("translation {puzzle.translations[at].label}", " ")
+  }
+
+  from = correction.change.from.join(divider)
+  to = correction.change.to.join(divider)
+  if from.is_empty() { return "in {place}, add \"{to}\"" }
+  if to.is_empty() { return "in {place}, drop \"{from}\"" }
+  "in {place}, change \"{from}\" to \"{to}\""
+}
+
+// One part written for another may be no slip, but a variant that wasn't declared.
+fn typo_line(puzzle: Puzzle, typo: Correction) -> Text {
+  may_be_variant =
+    typo.target is :phrase(_) and typo.change.from.size == 1 and typo.change.to.size == 1
+  "    Likely typo: {correction_text(puzzle, typo)}{if may_be_variant { ", or declare it a variant" } else { "" }}.\n"
+}
+
+pub fn section(puzzle: Puzzle, diagnosis: Diagnosis) -> Text {
   var text = "Unexplained entries\n"
   rest = if puzzle.answer is none {
     "The rest can be paired"
@@ -27,19 +46,23 @@ pub fn section(puzzle: Puzzle, unexplained: Unexplained) -> Text {
     "The rest of the intended answer fits"
   }
 
-  for at, aside in unexplained.choices.first_items(max_choices_shown) {
+  for at, suspect in diagnosis.suspects {
     text.add(if at == 0 { "  {rest} without these:\n" } else { "  Or without these:\n" })
-    text.add(entry_lines(puzzle, aside))
+    text.add(entry_lines(puzzle, suspect.aside))
+    for typo in suspect.typos { text.add(typo_line(puzzle, typo)) }
+    for repair in suspect.repairs {
+      text.add("    Possible repair: {correction_text(puzzle, repair)}.\n")
+    }
   }
 
-  hidden = unexplained.choices.size - max_choices_shown
-  if hidden > 0 {
-    text.add("  Not shown: {hidden.with_noun("other choice")} of as many entries.\n")
+  if diagnosis.other_count > 0 {
+    others = diagnosis.other_count.with_noun("other choice")
+    text.add("  Not shown: {others} of as many entries, with no better sign of a typo.\n")
   }
 
-  if not unexplained.is_finished {
+  if not diagnosis.is_finished {
     text.add("  The hunt for typos stopped at its limit. Raise --limit to go further.\n")
-  } else if unexplained.choices.is_empty() {
+  } else if diagnosis.suspects.is_empty() {
     text.add(
       "  At least half of the entries would have to go, which is more than a typo explains.\n"
     )

@@ -1,0 +1,57 @@
+import random
+import ./model { Draft, position_of, random_draft, solutions_of }
+import ./parse { parse }
+
+const example: [u8] = embed "../examples/unique.txt"
+
+test "a stray letter in any token of the example is found" {
+  original = parse(example.utf8_lossy())
+  var puzzle = Puzzle { ..original, answer: if each(true, false) { original.answer } else { none } }
+  at = Size(each(0..12))
+  target: Target = if each(true, false) { :phrase(at) } else { :translation(at) }
+  entry = if target is :phrase(_) { puzzle.phrases[at] } else { puzzle.translations[at] }
+  for token in entry.tokens {
+    broken =
+      corrected(puzzle, Correction { target, change: Edit { from: [token], to: ["{token}q"] } })
+    mend = Correction { target, change: Edit { from: ["{token}q"], to: [token] } }
+    expect diagnose(broken, 1_000_000).suspects.any(suspect => suspect.typos.has(mend))
+  }
+}
+
+// Whether the model can solve the explained entries, along with one more pair that has the target.
+fn fits_after(puzzle: Puzzle, aside: Selection, correction: Correction) -> Bool {
+  mended = corrected(puzzle, correction)
+  all = List.filled_by(puzzle.phrases.size, at => at)
+  aside.phrases.any(phrase => aside.translations.any(translation => {
+    phrases = all.filter(at => at == phrase or not aside.phrases.has(at))
+    translations = all.filter(at => at == translation or not aside.translations.has(at))
+    solutions = solutions_of(
+      phrases.map(at => mended.phrases[at].tokens.map(form => form.replace("me", "mi"))),
+      translations.map(at => mended.translations[at].tokens),
+    )
+
+    (correction.target == :phrase(phrase) or correction.target == :translation(translation))
+      and solutions.any(
+        pairing => puzzle.answer.map(
+          answer => pairing.map(at => translations[at]) == phrases.map(at => answer[at])
+        ) else true
+      )
+  }))
+}
+
+test "each suggestion makes its entry fit with the explained ones" {
+  var rng = random.new(3), tried = 0
+  for _ in 0..300 {
+    puzzle = parse(random_draft(edit rng).file(edit rng))
+    var budget = Budget { steps: 1_000_000 }
+    if works(puzzle, edit budget) { continue }
+    for suspect in diagnose(puzzle, 1_000_000).suspects {
+      for correction in suspect.typos + suspect.repairs {
+        expect fits_after(puzzle, suspect.aside, correction)
+        tried += 1
+      }
+    }
+  }
+
+  expect tried > 100
+}
