@@ -2,6 +2,9 @@
 // part on one side and a meaning on the other, and is known by its position in `names`.
 
 pub type Side { pub readonly entries: List<List<Size>>, pub readonly names: List<Text> }
+  claim every entry in @entries {
+    every symbol in entry { symbol < @names.size }
+  }
 
 pub data Corpus { phrases: Side, translations: Side }
   where phrases.entries.size == translations.entries.size
@@ -10,7 +13,12 @@ pub fn Side.of(entries: [List<Text>]) -> Side {
   var names = entries.flat_map(entry => entry).sorted()
   names.dedup()
   var numbers = Map<Text, Size>()
-  for number, name in names { numbers[name] = number }
+  for number, name in names {
+    invariant every _, given in numbers { given < names.size }
+
+    numbers[name] = number
+  }
+
   Side { entries: entries.map(entry => entry.map(name => numbers[name])), names }
 }
 
@@ -27,7 +35,11 @@ pub fn Side.occurrences(self) -> List<List<Size>> {
 // The number of entries in each list.
 pub fn Corpus.size(self) -> Size { @phrases.entries.size }
 
-pub fn positions(size: Size) -> List<Size> { List.filled_by(size, at => at) }
+pub fn positions(size: Size) -> List<Size> {
+  claim result.size == size, every at in 0..size { result[at] == at }
+
+  List.filled_by(size, at => at)
+}
 
 test "symbols are numbered by name" {
   side = Side.of([["b", "a", "b"], ["c", "a"]])

@@ -11,21 +11,29 @@ pub spec fn one_to_one(targets: [Size], size: Int) -> Bool {
   }
 }
 
+// What a pairing or a glossary makes of a number.
+pub spec fn image(map: [Size], of: Int) -> Size { map.get(of) else 0 }
+
+// The map turns the left list into the right one, in some order.
+pub spec fn maps_onto(map: [Size], left: [Size], right: [Size]) -> Bool {
+  (every member in left { member < map.size })
+    and is_permutation(left.map(member => image(map, member)), right)
+}
+
 // Both maps are one to one, and the glossary turns each phrase's parts into exactly the meanings of
-// its translation, in some order.
+// its translation.
 pub spec fn solves(corpus: Corpus, solution: Solution) -> Bool {
   corpus.phrases.names.size == corpus.translations.names.size
     and one_to_one(solution.pairing, corpus.size())
     and one_to_one(solution.glossary, corpus.phrases.names.size)
     and every at, parts in corpus.phrases.entries {
-      is_permutation(
-        parts.map(part => solution.glossary[part]),
-        corpus.translations.entries[solution.pairing[at]],
-      )
+      maps_onto(solution.glossary, parts, corpus.translations.entries[solution.pairing[at]])
     }
 }
 
 fn is_one_to_one(targets: [Size], size: Size) -> Bool {
+  claim if result { one_to_one(targets, size) }
+
   if targets.size != size { return false }
   var is_taken = List.filled(size, false)
   for target in targets {
@@ -36,14 +44,25 @@ fn is_one_to_one(targets: [Size], size: Size) -> Bool {
   true
 }
 
+fn translates(glossary: [Size], parts: [Size], meanings: [Size]) -> Bool {
+  claim if result { maps_onto(glossary, parts, meanings) }
+
+  if parts.any(part => part >= glossary.size) { return false }
+  glossed = parts.map(part => glossary[part])
+  prove identical(glossed, parts.map(part => image(glossary, part)))
+  glossed.sorted() == meanings.sorted()
+}
+
 fn is_solution(corpus: Corpus, solution: Solution) -> Bool {
+  claim if result { solves(corpus, solution) }
+
   part_count = corpus.phrases.names.size
   if part_count != corpus.translations.names.size { return false }
   if not is_one_to_one(solution.pairing, corpus.size()) { return false }
   if not is_one_to_one(solution.glossary, part_count) { return false }
   for at, parts in corpus.phrases.entries {
     meanings = corpus.translations.entries[solution.pairing[at]]
-    if parts.map(part => solution.glossary[part]).sorted() != meanings.sorted() { return false }
+    if not translates(solution.glossary, parts, meanings) { return false }
   }
 
   true
@@ -53,6 +72,7 @@ fn is_solution(corpus: Corpus, solution: Solution) -> Bool {
 // that occurs in just the same pairs, and any such meaning will do.
 pub fn with_glossary(corpus: Corpus, pairing: [Size]) -> Solution? {
   require pairing.size == corpus.size()
+  claim if result is some(found) { solves(corpus, found) and found.pairing == pairing }
 
   var unused = Map<List<Size>, List<Size>>()
   for meaning, translations in corpus.translations.occurrences() {
