@@ -22,11 +22,49 @@ pub fn Side.of(entries: [List<Text>]) -> Side {
   Side { entries: entries.map(entry => entry.map(name => numbers[name])), names }
 }
 
+pub spec fn count_in(rows: [List<Size>], row: Int, item: Size) -> Int {
+  if 0 <= row < rows.size { rows[row].count_of(item) } else { 0 }
+}
+
+pub spec fn total_in(rows: [List<Size>], chosen: [Size], item: Size) -> Int {
+  chosen.sum(row => count_in(rows, row, item))
+}
+
+pub spec fn Side.has_occurrences(self, found: [List<Size>]) -> Bool {
+  found.size == @names.size and every symbol in 0..@names.size {
+    every at in 0..@entries.size {
+      count_in(found, symbol, at) == count_in(@entries, at, symbol)
+    }
+  }
+}
+
 // For each symbol, lists the entries that hold it, in order, once for each time that they do.
 pub fn Side.occurrences(self) -> List<List<Size>> {
+  claim @has_occurrences(result)
+
   var found = List.filled(@names.size, List<Size>())
   for at, entry in @entries {
-    for symbol in entry { found[symbol].push(at) }
+    invariant found.size == @names.size
+    invariant every symbol in 0..@names.size {
+      every other in 0..@entries.size {
+        found[symbol].count_of(other)
+          == if other < at { @entries[other].count_of(symbol) } else { 0 }
+      }
+    }
+
+    spec before = found
+    for done, symbol in entry {
+      invariant found.size == @names.size
+      invariant every each in 0..@names.size {
+        every other in 0..@entries.size {
+          found[each].count_of(other)
+            == before[each].count_of(other)
+              + if other == at { entry[..done].count_of(each) } else { 0 }
+        }
+      }
+
+      found[symbol].push(at)
+    }
   }
 
   found

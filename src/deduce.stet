@@ -1,8 +1,10 @@
 // Narrows the pairings by one rule. If some parts are known to go with some meanings, a phrase has
 // as many of those parts as its translation has of those meanings. In the same way, if some phrases
 // are known to go with some translations, a part occurs in them as often as its meaning does.
-import ./corpus { Corpus, positions }
-import ./groups { Counts, Group, Kind, Piece }
+import ./corpus { Corpus, positions, total_in }
+import ./counting { entries_agree, everything_matches, rows_agree, totals_agree, totals_match }
+import ./groups { Counts, Group, Kind, Piece, all_true_of, map_for }
+import ./solution { Solution, solves }
 
 // A group that was counted, and the pieces of each group that the counts divided.
 pub data Step { clue: Group, splits: List<List<Piece>> }
@@ -18,10 +20,24 @@ pub data Deduction {
   work: Int = 0,  // This is in the units of a search's budget.
 }
 
+spec fn Step.is_true_of(self, solution: Solution) -> Bool {
+  @clue.is_true_of(solution) and every pieces in @splits { all_true_of(pieces, solution) }
+}
+
+// Nothing that has been deduced, or will be printed, rules this solution out.
+pub spec fn Deduction.allows(self, solution: Solution) -> Bool {
+  not @is_contradiction
+    and (every fact in @facts { fact.group.is_true_of(solution) })
+    and every step in @steps { step.is_true_of(solution) }
+}
+
 // A corpus, with where each of its symbols occurs.
 pub type Index { pub readonly corpus: Corpus, parts: List<List<Size>>, meanings: List<List<Size>> }
+  claim @corpus.phrases.has_occurrences(@parts), @corpus.translations.has_occurrences(@meanings)
 
 pub fn Index.of(take corpus: Corpus) -> Index {
+  claim identical(result.corpus, old corpus)
+
   parts = corpus.phrases.occurrences()
   meanings = corpus.translations.occurrences()
   Index { corpus, parts, meanings }
@@ -29,13 +45,58 @@ pub fn Index.of(take corpus: Corpus) -> Index {
 
 // Counts how often each number below `size` is in the members' rows.
 fn tally(rows: [List<Size>], members: [Size], size: Size) -> List<Size> {
+  claim result.size == size, every at in 0..size { result[at] == total_in(rows, members, at) }
+
   var counts = List.filled(size, Size(0))
-  for target in members.flat_map(member => rows[member]) { counts[target] += 1 }
+  for done, member in members {
+    invariant counts.size == size,
+      every at in 0..size { counts[at] == total_in(rows, members[..done], at) }
+
+    spec before = counts
+    for seen, target in rows[member] {
+      invariant counts.size == size,
+        every at in 0..size { counts[at] == before[at] + rows[member][..seen].count_of(at) }
+
+      counts[target] += 1
+    }
+  }
+
   counts
+}
+
+// Counting a true clue gives the same for anything as for its partner.
+proof fn Index.clue_totals_agree(self, clue: Group, solution: Solution) {
+  require solves(@corpus, solution), clue.is_true_of(solution)
+  claim match clue.kind {
+    :symbols => totals_match(solution.pairing, @parts, @meanings, clue.left, clue.right)
+    :entries => totals_match(
+      solution.glossary, @corpus.phrases.entries, @corpus.translations.entries, clue.left,
+      clue.right,
+    )
+  }
+
+  entries_agree(@corpus, solution)
+  prove rows_agree(solution.glossary, solution.pairing, @parts, @meanings)
+  match clue.kind {
+    :symbols =>
+      totals_agree(solution.glossary, solution.pairing, @parts, @meanings, clue.left, clue.right)
+    :entries => totals_agree(
+      solution.pairing, solution.glossary, @corpus.phrases.entries, @corpus.translations.entries,
+      clue.left, clue.right,
+    )
+  }
 }
 
 // Counts a clue's symbols in each entry, or each symbol in a clue's entries.
 fn Index.counts(self, clue: Group) -> Counts {
+  claim every solution: Solution {
+    if solves(@corpus, solution) and clue.is_true_of(solution) {
+      result.agree(clue.kind.other(), solution)
+    }
+  } by {
+    @clue_totals_agree(clue, solution)
+  }
+
   match clue.kind {
     :symbols => Counts {
       left: tally(@parts, clue.left, @corpus.size()),
@@ -49,6 +110,12 @@ fn Index.counts(self, clue: Group) -> Counts {
 }
 
 fn Index.everything(self, kind: Kind) -> Group {
+  claim every solution: Solution {
+    if solves(@corpus, solution) { result.is_true_of(solution) }
+  } by {
+    everything_matches(map_for(kind, solution), result.left)
+  }
+
   match kind {
     :symbols => Group { kind, left: positions(@parts.size), right: positions(@meanings.size) }
     :entries => Group { kind, left: positions(@corpus.size()), right: positions(@corpus.size()) }
@@ -57,10 +124,26 @@ fn Index.everything(self, kind: Kind) -> Group {
 
 // Splits each group of the other kind by its counts of `clue`.
 fn Deduction.apply(edit self, index: Index, clue: Group) {
+  claim every solution: Solution {
+    if solves(index.corpus, solution)
+        and (old self).allows(solution)
+        and clue.is_true_of(solution) {
+      @allows(solution)
+    }
+  }
+
   counts = index.counts(clue)
   @work += index.corpus.size()
   var kept = List<Fact>(), splits = List<List<Piece>>()
   for fact in replace(edit @facts, []) {
+    invariant every solution: Solution {
+      if (old self).allows(solution) and counts.agree(clue.kind.other(), solution) {
+        not @is_contradiction
+          and (every each in kept { each.group.is_true_of(solution) })
+          and every pieces in splits { all_true_of(pieces, solution) }
+      }
+    }
+
     if @is_contradiction or fact.group.kind == clue.kind or not fact.group.is_divided_by(counts) {
       kept.push(fact)
       continue
@@ -84,7 +167,15 @@ fn next_clue(facts: [Fact]) -> Size? {
 
 // Uses each group as a clue, including the new ones, until none is left or one doesn't balance.
 fn Deduction.settle(edit self, index: Index) {
+  claim every solution: Solution {
+    if solves(index.corpus, solution) and (old self).allows(solution) { @allows(solution) }
+  }
+
   while not @is_contradiction {
+    invariant every solution: Solution {
+      if solves(index.corpus, solution) and (old self).allows(solution) { @allows(solution) }
+    }
+
     at = next_clue(@facts) else return
     @facts[at].is_used = true
     @apply(index, @facts[at].group)
@@ -93,6 +184,11 @@ fn Deduction.settle(edit self, index: Index) {
 
 // Finds all that follows from counting alone.
 pub fn deduce(index: Index) -> Deduction {
+  // No deduction rules out a real solution.
+  claim every solution: Solution {
+    if solves(index.corpus, solution) { result.allows(solution) }
+  }
+
   entries = index.everything(:entries)
   symbols = index.everything(:symbols)
   var deduction = Deduction {

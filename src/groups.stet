@@ -1,5 +1,7 @@
 // What's known partway through: which phrases go with which translations, and which parts with
 // which meanings, as groups that get smaller.
+import ./counting { counts_agree, matched_sizes, pieces_match, with_count }
+import ./solution { Solution, maps_onto }
 
 pub type Kind = symbols | entries
 
@@ -13,8 +15,39 @@ pub data Counts { left: List<Size>, right: List<Size> }
 // The members of a group that had the same count.
 pub data Piece { count: Size, group: Group }
 
+pub spec fn Kind.other(self) -> Kind {
+  if self == :symbols { :entries } else { :symbols }
+}
+
+pub spec fn map_for(kind: Kind, solution: Solution) -> [Size] {
+  match kind {
+    :symbols => solution.glossary
+    :entries => solution.pairing
+  }
+}
+
+pub spec fn Group.is_true_of(self, solution: Solution) -> Bool {
+  maps_onto(map_for(@kind, solution), @left, @right)
+}
+
+pub spec fn all_true_of(pieces: [Piece], solution: Solution) -> Bool {
+  every piece in pieces { piece.group.is_true_of(solution) }
+}
+
+pub spec fn Counts.agree(self, kind: Kind, solution: Solution) -> Bool {
+  counts_agree(map_for(kind, solution), @left, @right)
+}
+
 // No solution can match the sides of a group that isn't.
-pub fn Group.is_balanced(self) -> Bool { @left.size == @right.size }
+pub fn Group.is_balanced(self) -> Bool {
+  claim every solution: Solution {
+    if @is_true_of(solution) { result }
+  } by {
+    matched_sizes(map_for(@kind, solution), @left, @right)
+  }
+
+  @left.size == @right.size
+}
 
 pub fn Group.is_settled(self) -> Bool { @left.size == 1 and @right.size == 1 }
 
@@ -31,16 +64,32 @@ pub fn Group.is_divided_by(self, counts: Counts) -> Bool {
     or @right.any(member => counts.right[member] != count)
 }
 
+fn members_having(members: [Size], counts: [Size], count: Size) -> List<Size> {
+  claim identical(result, with_count(members, counts, count))
+
+  members.filter(member => counts[member] == count)
+}
+
 fn Group.having(self, counts: Counts, count: Size) -> Group {
+  claim every solution: Solution {
+    if @is_true_of(solution) and counts.agree(@kind, solution) { result.is_true_of(solution) }
+  } by {
+    pieces_match(map_for(@kind, solution), @left, @right, counts.left, counts.right, count)
+  }
+
   Group {
     kind: @kind,
-    left: @left.filter(member => counts.left[member] == count),
-    right: @right.filter(member => counts.right[member] == count),
+    left: members_having(@left, counts.left, count),
+    right: members_having(@right, counts.right, count),
   }
 }
 
 // Returns a piece for each count that a member has, highest first.
 pub fn Group.split(self, counts: Counts) -> List<Piece> {
+  claim every solution: Solution {
+    if @is_true_of(solution) and counts.agree(@kind, solution) { all_true_of(result, solution) }
+  }
+
   var seen = @left.map(member => counts.left[member]) + @right.map(member => counts.right[member])
   seen.sort()
   seen.dedup()

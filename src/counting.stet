@@ -1,0 +1,166 @@
+// Why counting is sound: a solution only renames entries and symbols, so it preserves every count.
+// Nothing here runs.
+import ./corpus { Corpus, count_in, total_in }
+import ./solution { Solution, image, maps_onto, one_to_one, solves }
+
+// Everything has the same count as what the map makes of it.
+pub spec fn counts_agree(map: [Size], left: [Size], right: [Size]) -> Bool {
+  every at in 0..map.size { image(left, at) == image(right, map[at]) }
+}
+
+// Renaming the rows and their contents turns the left rows into the right ones.
+pub spec fn rows_agree(
+  row_map: [Size],
+  map: [Size],
+  left: [List<Size>],
+  right: [List<Size>],
+) -> Bool {
+  every row in 0..row_map.size {
+    every at in 0..map.size {
+      count_in(left, row, at) == count_in(right, row_map[row], map[at])
+    }
+  }
+}
+
+proof fn renaming_keeps_count(map: [Size], items: [Size], item: Size) {
+  require one_to_one(map, map.size), item < map.size, every each in items { each < map.size }
+  claim items.map(each => image(map, each)).count_of(map[item]) == items.count_of(item)
+}
+
+proof fn mapping_keeps_count(map: [Size], left: [Size], right: [Size], item: Size) {
+  require one_to_one(map, map.size), item < map.size, maps_onto(map, left, right)
+  claim left.count_of(item) == right.count_of(map[item])
+
+  renaming_keeps_count(map, left, item)
+  permutation_count_of(left.map(each => image(map, each)), right, map[item])
+}
+
+// A part is in a phrase as often as its meaning is in the translation.
+pub proof fn entries_agree(corpus: Corpus, solution: Solution) {
+  require solves(corpus, solution)
+  claim rows_agree(
+    solution.pairing, solution.glossary, corpus.phrases.entries, corpus.translations.entries,
+  )
+
+  prove every row in 0..solution.pairing.size {
+    every at in 0..solution.glossary.size {
+      count_in(corpus.phrases.entries, row, at)
+        == count_in(corpus.translations.entries, solution.pairing[row], solution.glossary[at])
+    }
+  } by {
+    mapping_keeps_count(
+      solution.glossary,
+      corpus.phrases.entries[row],
+      corpus.translations.entries[solution.pairing[row]],
+      at,
+    )
+  }
+}
+
+pub spec fn totals_match(
+  map: [Size],
+  left: [List<Size>],
+  right: [List<Size>],
+  left_rows: [Size],
+  right_rows: [Size],
+) -> Bool {
+  every at in 0..map.size {
+    total_in(left, left_rows, at) == total_in(right, right_rows, map[at])
+  }
+}
+
+// The totals over matched rows agree too.
+pub proof fn totals_agree(
+  row_map: [Size],
+  map: [Size],
+  left: [List<Size>],
+  right: [List<Size>],
+  left_rows: [Size],
+  right_rows: [Size],
+) {
+  require rows_agree(row_map, map, left, right), maps_onto(row_map, left_rows, right_rows)
+  claim totals_match(map, left, right, left_rows, right_rows)
+
+  prove every at in 0..map.size {
+    total_in(left, left_rows, at) == total_in(right, right_rows, map[at])
+  } by {
+    permutation_sum(
+      left_rows.map(row => image(row_map, row)),
+      right_rows,
+      row => count_in(right, row, map[at]),
+    )
+    sum_same(
+      left_rows,
+      row => count_in(left, row, at),
+      row => count_in(right, image(row_map, row), map[at]),
+    )
+  }
+}
+
+pub spec fn with_count(members: [Size], counts: [Size], count: Size) -> [Size] {
+  members.filter(member => image(counts, member) == count)
+}
+
+proof fn filtering_commutes(
+  map: [Size],
+  members: [Size],
+  left: [Size],
+  right: [Size],
+  count: Size,
+) {
+  require counts_agree(map, left, right), every member in members { member < map.size }
+  claim identical(
+    with_count(members, left, count).map(member => image(map, member)),
+    with_count(members.map(member => image(map, member)), right, count),
+  )
+}
+
+// So the members that have some count are matched with those that have the same count.
+pub proof fn pieces_match(
+  map: [Size],
+  left: [Size],
+  right: [Size],
+  left_counts: [Size],
+  right_counts: [Size],
+  count: Size,
+) {
+  require maps_onto(map, left, right), counts_agree(map, left_counts, right_counts)
+  claim maps_onto(map, with_count(left, left_counts, count), with_count(right, right_counts, count))
+
+  filtering_commutes(map, left, left_counts, right_counts, count)
+  permutation_filter(
+    left.map(member => image(map, member)),
+    right,
+    member => image(right_counts, member) == count,
+  )
+}
+
+pub proof fn matched_sizes(map: [Size], left: [Size], right: [Size]) {
+  require maps_onto(map, left, right)
+  claim left.size == right.size
+  claim every member in left { right.has(map[member]) }
+
+  permutation_size(left.map(member => image(map, member)), right)
+  permutation_has_same_items(left.map(member => image(map, member)), right)
+}
+
+proof fn occurs_once(items: [Size], item: Size) {
+  require items.all_distinct(each => each)
+  claim items.count_of(item) == Int(items.has(item))
+}
+
+// A one-to-one map uses every number, so it matches all of one side with all of the other.
+pub proof fn everything_matches(map: [Size], all: [Size]) {
+  require one_to_one(map, all.size), every at in 0..all.size { all[at] == at }
+  claim maps_onto(map, all, all)
+
+  prove identical(all.map(member => image(map, member)), map)
+
+  pigeonhole_in_range(map, each => each, 0, all.size)
+  prove every item in map + all { map.count_of(item) == all.count_of(item) } by {
+    prove item < all.size
+    prove all[item] == item
+    occurs_once(map, item)
+    occurs_once(all, item)
+  }
+}
