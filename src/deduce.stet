@@ -209,8 +209,23 @@ pub fn Deduction.assuming(
   phrase: Size,
   translation: Size,
 ) -> Deduction {
+  proved require open < @facts.size, @facts[open].group.kind == :entries
+  claim every solution: Solution {
+    if solves(index.corpus, solution)
+        and @allows(solution)
+        and solution.pairing.get(phrase) == translation {
+      result.allows(solution)
+    }
+  }
+
   size = index.corpus.size()
   guess = Counts { left: marking(phrase, size), right: marking(translation, size) }
+  prove every solution: Solution {
+    if solves(index.corpus, solution) and solution.pairing.get(phrase) == translation {
+      guess.agree(:entries, solution)
+    }
+  }
+
   var next = Deduction { facts: @facts }
   group = next.facts.remove(open).group
   next.facts.append(group.split(guess).map(piece => Fact { group: piece.group }))
@@ -230,15 +245,28 @@ pub fn Deduction.open_groups(self) -> List<Group> {
 
 // Returns the position of the fact that offers the fewest guesses.
 pub fn Deduction.smallest_open_group(self) -> Size? {
+  claim if result is some(open) { open < @facts.size and @facts[open].group.kind == :entries }
+
   at = try @facts.find_min_by(fact => (not fact.group.is_open(), fact.group.left.size))
   if @facts[at].group.is_open() { at } else { none }
 }
 
 // Gives each phrase its translation, once no group is open.
 pub fn Deduction.pairing(self, size: Size) -> List<Size> {
+  claim every solution: Solution {
+    if @allows(solution) and solution.pairing.size == size { result == solution.pairing }
+  }
+
   var partners = Map<Size, Size>()
   for fact in @facts {
+    invariant every solution: Solution {
+      if @allows(solution) {
+        every phrase, translation in partners { solution.pairing.get(phrase) == translation }
+      }
+    }
+
     if fact.group.kind == :entries and fact.group.is_settled() {
+      proof fact.group.has_each_partner()
       partners[fact.group.left[0]] = fact.group.right[0]
     }
   }

@@ -38,6 +38,18 @@ pub spec fn Counts.agree(self, kind: Kind, solution: Solution) -> Bool {
   counts_agree(map_for(kind, solution), @left, @right)
 }
 
+pub proof fn Group.has_each_partner(self) {
+  claim every solution: Solution {
+    if @is_true_of(solution) {
+      every member in @left {
+        member < map_for(@kind, solution).size and @right.has(map_for(@kind, solution)[member])
+      }
+    }
+  } by {
+    matched_sizes(map_for(@kind, solution), @left, @right)
+  }
+}
+
 // No solution can match the sides of a group that isn't.
 pub fn Group.is_balanced(self) -> Bool {
   claim every solution: Solution {

@@ -1,7 +1,7 @@
 // Decides what the data supports.
 import ./deduce { Deduction, Index, deduce }
-import ./search { Budget, Search, search }
-import ./solution { Solution, with_glossary }
+import ./search { Budget, Search, all_solve, search }
+import ./solution { Solution, solves, with_glossary }
 
 pub type Verdict = unique | ambiguous | impossible | undecided
 pub type Answer = not_given | fits | does_not_fit
@@ -33,6 +33,39 @@ pub fn judge(
   max_rivals: Int,
   edit budget: Budget,
 ) -> Findings {
+  // All that's shown is a solution, and a rival really differs.
+  claim if result.solution is some(first) {
+    solves(index.corpus, first)
+      and all_solve(index.corpus, result.rivals)
+      and every rival in result.rivals { rival.pairing != first.pairing }
+  }
+
+  // Only a search that finished, or found a rival, decides anything.
+  claim (result.verdict == :ambiguous) == (result.solution is not none and result.rivals.size > 0)
+  claim (result.verdict == :undecided)
+    == (result.search.ending != :finished and result.rivals.size == 0)
+
+  // A puzzle with a rival is never called unique, and one with a solution never impossible.
+  claim if result.verdict == :unique {
+    result.search.ending == :finished and result.solution is not none
+  }
+
+  claim every other: Solution {
+    if solves(index.corpus, other) {
+      result.deduction.allows(other)
+        and result.verdict != :impossible
+        and if result.verdict == :unique {
+          result.solution is some(only) and other.pairing == only.pairing
+        }
+    }
+  }
+
+  // Whatever passes is unique, and is what the committee intended if it said.
+  claim if exit_code(result.verdict, result.answer) == 0 {
+    result.verdict == :unique
+      and if intended is some(pairing) { result.solution is some(only) and only.pairing == pairing }
+  }
+
   deduction = deduce(index)
   searched = search(index, deduction, max_rivals, edit budget)
   fitting = if intended is some(pairing) { with_glossary(index.corpus, pairing) } else { none }

@@ -20,6 +20,13 @@ pub data Puzzle {
 // reaches before its limit.
 pub fn in_standard_order(entries: [Entry]) -> List<Entry> { entries.sorted() }
 
+pub proof fn shuffling_is_undone(entries: [Entry], shuffled: [Entry]) {
+  require is_permutation(entries, shuffled)
+  claim in_standard_order(entries) == in_standard_order(shuffled)
+
+  permutation_sorted(in_standard_order(entries), in_standard_order(shuffled), (a, b) => a < b)
+}
+
 // Names the part that a written form spells. A part with variants goes by its first declared form.
 pub fn Puzzle.part_of(self, form: Str) -> Text {
   if @variants.get(form) is some(forms) { forms[0] } else { form }

@@ -1,7 +1,7 @@
 // Tries each way of pairing the entries that counting left open.
 import ./corpus { Corpus }
 import ./deduce { Deduction, Index }
-import ./solution { Solution, with_glossary }
+import ./solution { Solution, solves, with_glossary }
 
 // The work that may still be done, in steps. A step is one look at one phrase and its translation.
 // It's tested before each guess, so the last guess may overdraw it.
@@ -15,8 +15,23 @@ pub type Ending = finished | found_enough | out_of_steps
 
 pub data Search { found: List<Solution> = [], guesses: Int = 0, ending: Ending = :finished }
 
+pub spec fn has_pairing(found: [Solution], solution: Solution) -> Bool {
+  any each in found { each.pairing == solution.pairing }
+}
+
+pub spec fn all_solve(corpus: Corpus, found: [Solution]) -> Bool {
+  every each in found { solves(corpus, each) }
+}
+
 // Once counting has paired every entry, and found no contradiction, a glossary has to exist.
 fn only_solution(corpus: Corpus, deduction: Deduction) -> Solution {
+  claim solves(corpus, result)
+  claim every solution: Solution {
+    if solves(corpus, solution) and deduction.allows(solution) {
+      result.pairing == solution.pairing
+    }
+  }
+
   with_glossary(corpus, deduction.pairing(corpus.size()))
     else panic("a settled pairing has no glossary")
 }
@@ -28,6 +43,18 @@ fn Search.explore(
   max_rivals: Int,
   edit budget: Budget,
 ) {
+  claim if all_solve(index.corpus, old @found) { all_solve(index.corpus, @found) }
+  claim if @ending == :finished { old @ending == :finished }
+  claim every solution: Solution {
+    if has_pairing(old @found, solution) { has_pairing(@found, solution) }
+  }
+
+  claim every solution: Solution {
+    if @ending == :finished and solves(index.corpus, solution) and deduction.allows(solution) {
+      has_pairing(@found, solution)
+    }
+  }
+
   if deduction.is_contradiction { return }
   open = deduction.smallest_open_group() else {
     @found.push(only_solution(index.corpus, deduction))
@@ -35,7 +62,24 @@ fn Search.explore(
   }
 
   group = deduction.facts[open].group
-  for translation in group.right {
+  phrase = group.left[0]
+  proof group.has_each_partner()
+  for tried, translation in group.right {
+    invariant if all_solve(index.corpus, old @found) { all_solve(index.corpus, @found) }
+    invariant if @ending == :finished { old @ending == :finished }
+    invariant every solution: Solution {
+      if has_pairing(old @found, solution) { has_pairing(@found, solution) }
+    }
+
+    invariant every solution: Solution {
+      if @ending == :finished
+          and solves(index.corpus, solution)
+          and deduction.allows(solution)
+          and group.right[..tried].has(solution.pairing[phrase]) {
+        has_pairing(@found, solution)
+      }
+    }
+
     if @found.size > max_rivals {
       @ending = :found_enough
     } else if budget.is_spent() {
@@ -45,7 +89,7 @@ fn Search.explore(
     if @ending != :finished { return }
 
     @guesses += 1
-    next = deduction.assuming(index, open, group.left[0], translation)
+    next = deduction.assuming(index, open, phrase, translation)
     budget.spend(next.work)
     @explore(index, next, max_rivals, edit budget)
   }
@@ -54,6 +98,17 @@ fn Search.explore(
 // Finds the solutions that `deduction` allows, until one has `max_rivals` rivals or the budget is
 // spent.
 pub fn search(index: Index, deduction: Deduction, max_rivals: Int, edit budget: Budget) -> Search {
+  claim all_solve(index.corpus, result.found)
+
+  // A search that finished has missed nothing.
+  claim every solution: Solution {
+    if result.ending == :finished
+        and solves(index.corpus, solution)
+        and deduction.allows(solution) {
+      has_pairing(result.found, solution)
+    }
+  }
+
   var state = Search {}
   state.explore(index, deduction, max_rivals, edit budget)
   state
