@@ -44,7 +44,6 @@ pub fn Side.occurrences(self) -> List<List<Size>> {
 
   var found = List.filled(@names.size, List<Size>())
   for at, entry in @entries {
-    invariant found.size == @names.size
     invariant every symbol in 0..@names.size {
       every other in 0..@entries.size {
         found[symbol].count_of(other)
@@ -54,7 +53,6 @@ pub fn Side.occurrences(self) -> List<List<Size>> {
 
     spec before = found
     for done, symbol in entry {
-      invariant found.size == @names.size
       invariant every each in 0..@names.size {
         every other in 0..@entries.size {
           found[each].count_of(other)

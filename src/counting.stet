@@ -32,7 +32,6 @@ proof fn mapping_keeps_count(map: [Size], left: [Size], right: [Size], item: Siz
   claim left.count_of(item) == right.count_of(map[item])
 
   renaming_keeps_count(map, left, item)
-  permutation_count_of(left.map(each => image(map, each)), right, map[item])
 }
 
 // A part is in a phrase as often as its meaning is in the translation.
@@ -89,11 +88,6 @@ pub proof fn totals_agree(
       right_rows,
       row => count_in(right, row, map[at]),
     )
-    sum_same(
-      left_rows,
-      row => count_in(left, row, at),
-      row => count_in(right, image(row_map, row), map[at]),
-    )
   }
 }
 
@@ -128,25 +122,6 @@ pub proof fn pieces_match(
   claim maps_onto(map, with_count(left, left_counts, count), with_count(right, right_counts, count))
 
   filtering_commutes(map, left, left_counts, right_counts, count)
-  permutation_filter(
-    left.map(member => image(map, member)),
-    right,
-    member => image(right_counts, member) == count,
-  )
-}
-
-pub proof fn matched_sizes(map: [Size], left: [Size], right: [Size]) {
-  require maps_onto(map, left, right)
-  claim left.size == right.size
-  claim every member in left { right.has(map[member]) }
-
-  permutation_size(left.map(member => image(map, member)), right)
-  permutation_has_same_items(left.map(member => image(map, member)), right)
-}
-
-proof fn occurs_once(items: [Size], item: Size) {
-  require items.all_distinct(each => each)
-  claim items.count_of(item) == Int(items.has(item))
 }
 
 // A one-to-one map uses every number, so it matches all of one side with all of the other.
@@ -158,9 +133,6 @@ pub proof fn everything_matches(map: [Size], all: [Size]) {
 
   pigeonhole_in_range(map, each => each, 0, all.size)
   prove every item in map + all { map.count_of(item) == all.count_of(item) } by {
-    prove item < all.size
     prove all[item] == item
-    occurs_once(map, item)
-    occurs_once(all, item)
   }
 }

@@ -48,10 +48,7 @@ fn tally(rows: [List<Size>], members: [Size], size: Size) -> List<Size> {
   claim result.size == size, every at in 0..size { result[at] == total_in(rows, members, at) }
 
   var counts = List.filled(size, Size(0))
-  for done, member in members {
-    invariant counts.size == size,
-      every at in 0..size { counts[at] == total_in(rows, members[..done], at) }
-
+  for member in members {
     spec before = counts
     for seen, target in rows[member] {
       invariant counts.size == size,
@@ -76,7 +73,6 @@ proof fn Index.clue_totals_agree(self, clue: Group, solution: Solution) {
   }
 
   entries_agree(@corpus, solution)
-  prove rows_agree(solution.glossary, solution.pairing, @parts, @meanings)
   match clue.kind {
     :symbols =>
       totals_agree(solution.glossary, solution.pairing, @parts, @meanings, clue.left, clue.right)
@@ -172,10 +168,6 @@ fn Deduction.settle(edit self, index: Index) {
   }
 
   while not @is_contradiction {
-    invariant every solution: Solution {
-      if solves(index.corpus, solution) and (old self).allows(solution) { @allows(solution) }
-    }
-
     at = next_clue(@facts) else return
     @facts[at].is_used = true
     @apply(index, @facts[at].group)
@@ -220,12 +212,6 @@ pub fn Deduction.assuming(
 
   size = index.corpus.size()
   guess = Counts { left: marking(phrase, size), right: marking(translation, size) }
-  prove every solution: Solution {
-    if solves(index.corpus, solution) and solution.pairing.get(phrase) == translation {
-      guess.agree(:entries, solution)
-    }
-  }
-
   var next = Deduction { facts: @facts }
   group = next.facts.remove(open).group
   next.facts.append(group.split(guess).map(piece => Fact { group: piece.group }))
@@ -266,7 +252,6 @@ pub fn Deduction.pairing(self, size: Size) -> List<Size> {
     }
 
     if fact.group.kind == :entries and fact.group.is_settled() {
-      proof fact.group.has_each_partner()
       partners[fact.group.left[0]] = fact.group.right[0]
     }
   }

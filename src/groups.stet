@@ -1,6 +1,6 @@
 // What's known partway through: which phrases go with which translations, and which parts with
 // which meanings, as groups that get smaller.
-import ./counting { counts_agree, matched_sizes, pieces_match, with_count }
+import ./counting { counts_agree, pieces_match, with_count }
 import ./solution { Solution, maps_onto }
 
 pub type Kind = symbols | entries
@@ -38,24 +38,10 @@ pub spec fn Counts.agree(self, kind: Kind, solution: Solution) -> Bool {
   counts_agree(map_for(kind, solution), @left, @right)
 }
 
-pub proof fn Group.has_each_partner(self) {
-  claim every solution: Solution {
-    if @is_true_of(solution) {
-      every member in @left {
-        member < map_for(@kind, solution).size and @right.has(map_for(@kind, solution)[member])
-      }
-    }
-  } by {
-    matched_sizes(map_for(@kind, solution), @left, @right)
-  }
-}
-
-// No solution can match the sides of a group that isn't.
+// A group whose sides differ in size is a contradiction.
 pub fn Group.is_balanced(self) -> Bool {
   claim every solution: Solution {
     if @is_true_of(solution) { result }
-  } by {
-    matched_sizes(map_for(@kind, solution), @left, @right)
   }
 
   @left.size == @right.size

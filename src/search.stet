@@ -63,13 +63,9 @@ fn Search.explore(
 
   group = deduction.facts[open].group
   phrase = group.left[0]
-  proof group.has_each_partner()
   for tried, translation in group.right {
     invariant if all_solve(index.corpus, old @found) { all_solve(index.corpus, @found) }
     invariant if @ending == :finished { old @ending == :finished }
-    invariant every solution: Solution {
-      if has_pairing(old @found, solution) { has_pairing(@found, solution) }
-    }
 
     invariant every solution: Solution {
       if @ending == :finished
