@@ -14,3 +14,13 @@
 5. No deduction rules out a real solution.
 6. Our intended answer passes only if it's a solution, and the only one.
 7. When entries are called unexplained, all the others do fit one glossary, and a suggested correction does make its entry fit with them.
+
+## Other rules that a user would notice
+- Lists of different lengths are refused as a mistake in the file, as is an answer that's incomplete or not one to one. An empty `[answer]` counts as none.
+- Parts, tags and labels are case-sensitive. Accents compare equal however they're encoded, and a control character outside a comment is refused.
+- A form can be in only one line of variants. A variant may stand anywhere, since the sounds around it aren't checked.
+- The search gets no help from the intended answer, but an answer that fits counts as a solution even if the search stops before reaching it.
+- With an intended answer, the hunt for typos keeps to that answer's pairs. To hunt without it, remove the `[answer]` section.
+- The hunt sets aside fewer than half of the entries, and suggests one change to an entry at a time.
+- If several choices of entries are equally small, it shows up to three of those with the most likely typos, and counts the rest.
+- A typo that leaves the puzzle working, as in a part that occurs only once, isn't noticed.

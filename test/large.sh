@@ -1,0 +1,36 @@
+#!/bin/sh
+# Runs puzzles far larger than any that a committee would set, with the default limit.
+set -eu
+
+expect_report() {
+  code=0
+  "$PROGRAM" "$1" > out || code=$?
+  [ "$code" = "$2" ] || { echo "$1: expected exit code $2, but got $code"; exit 1; }
+  grep -qF -- "$3" out || { echo "$1: expected '$3' in: $(head -20 out)"; exit 1; }
+}
+
+# A chain of 500 phrases, each of which shares parts with the next two. One end is marked.
+awk 'BEGIN {
+  print "[phrases]"
+  for (i = 1; i <= 500; i++) print i ". p" i "-p" (i + 1) "-p" (i + 2) (i == 1 ? "-first" : "")
+  print "[translations]"
+  for (i = 500; i >= 1; i--) print "T" i ". | m" i " m" (i + 1) " m" (i + 2) (i == 1 ? " start" : "")
+}' > chain
+expect_report chain 0 'Result: unique.'
+
+sed 's/^250\. p250/250. q250/' chain > mistyped
+expect_report mistyped 1 'Likely typo: in phrase 250, change "q250" to "p250"'
+
+# Twenty triangles, against eighteen and a hexagon. Counting can't tell them apart, and the search
+# would try every order of the triangles, so only its limit ends this one.
+awk 'function ring(label, bar, from, size,  i) {
+  for (i = 0; i < size; i++) print label (from + i) ". " bar " s" (from + i) " s" (from + (i + 1) % size)
+}
+BEGIN {
+  print "[phrases]"
+  for (at = 0; at < 60; at += 3) ring("P", "", at, 3)
+  print "[translations]"
+  for (at = 0; at < 54; at += 3) ring("T", "|", at, 3)
+  ring("T", "|", 54, 6)
+}' > rings
+expect_report rings 3 'Result: undecided.'
