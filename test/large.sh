@@ -6,7 +6,7 @@ expect_report() {
   code=0
   "$PROGRAM" "$1" > out || code=$?
   [ "$code" = "$2" ] || { echo "$1: expected exit code $2, but got $code"; exit 1; }
-  grep -qF -- "$3" out || { echo "$1: expected '$3' in: $(head -20 out)"; exit 1; }
+  grep -qF -- "$3" out || { echo "$1: expected '$3' in: $(head -c 1000 out)"; exit 1; }
 }
 
 # A chain of 500 phrases, each of which shares parts with the next two. One end is marked.
@@ -19,6 +19,11 @@ awk 'BEGIN {
 expect_report chain 0 'Result: unique.'
 
 sed 's/^250\. p250/250. q250/' chain > mistyped
+
+# The chain looks alike wherever an entry is set aside, so without an answer the hunt has 250,000
+# choices to try, and has to say that it gave up. With one, it has only 500.
+expect_report mistyped 1 'The hunt for typos stopped at its limit.'
+awk 'BEGIN { print "[answer]"; for (i = 1; i <= 500; i++) print i " = T" i }' >> mistyped
 expect_report mistyped 1 'Likely typo: in phrase 250, change "q250" to "p250"'
 
 # Twenty triangles, against eighteen and a hexagon. Counting can't tell them apart, and the search
