@@ -24,7 +24,7 @@ pub spec fn maps_onto(map: [Size], left: [Size], right: [Size]) -> Bool {
 // its translation.
 pub spec fn solves(corpus: Corpus, solution: Solution) -> Bool {
   corpus.phrases.names.size == corpus.translations.names.size
-    and one_to_one(solution.pairing, corpus.size())
+    and one_to_one(solution.pairing, corpus.phrases.entries.size)
     and one_to_one(solution.glossary, corpus.phrases.names.size)
     and every at, parts in corpus.phrases.entries {
       maps_onto(solution.glossary, parts, corpus.translations.entries[solution.pairing[at]])
