@@ -1,4 +1,5 @@
 import random
+import ./helpers { rising_limits }
 import ./model { Draft, position_of, random_draft, solutions_of }
 import ./parse { parse }
 
@@ -54,4 +55,30 @@ test "each suggestion makes its entry fit with the explained ones" {
   }
 
   expect tried > 100
+}
+
+test "a diagnosis is only finished if a higher limit would change nothing" {
+  var rng = random.new(5), stopped_among_corrections = 0
+  for _ in 0..60 {
+    puzzle = parse(random_draft(edit rng).file(edit rng))
+    var budget = Budget { steps: 1_000_000 }
+    if works(puzzle, edit budget) { continue }
+    whole = diagnose(puzzle, 1_000_000)
+    expect whole.is_finished
+    for limit in rising_limits() {
+      diagnosis = diagnose(puzzle, limit)
+      if diagnosis.is_finished {
+        expect diagnosis == whole
+        break
+      }
+
+      budget = Budget { steps: limit }
+      if unexplained.find(puzzle, edit budget).is_finished
+          and diagnosis.suspects != whole.suspects {
+        stopped_among_corrections += 1
+      }
+    }
+  }
+
+  expect stopped_among_corrections > 0
 }

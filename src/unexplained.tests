@@ -1,4 +1,5 @@
 import random
+import ./helpers { rising_limits }
 import ./model { Draft, position_of, random_draft, solutions_of }
 import ./parse { parse }
 
@@ -58,4 +59,28 @@ test "sets aside just the smallest choices that trying every choice finds" {
   }
 
   expect sizes_seen == Set.of([0, 1, 2])
+}
+
+test "a hunt that's cut short says so, and has only found some of the smallest choices" {
+  var rng = random.new(4), partial_seen = Set<Bool>()
+  for _ in 0..100 {
+    puzzle = parse(random_draft(edit rng).file(edit rng))
+    var budget = Budget { steps: 10_000_000 }
+    if works(puzzle, edit budget) { continue }
+    whole = find(puzzle, edit budget)
+    for steps in rising_limits() {
+      budget = Budget { steps }
+      result = find(puzzle, edit budget)
+      if result.is_finished {
+        expect result == whole
+        break
+      }
+
+      expect budget.is_spent() and result.choices.all(aside => whole.choices.has(aside))
+      if 0 < result.choices.size < whole.choices.size { partial_seen.add(puzzle.answer is none) }
+    }
+  }
+
+  // Some hunts stop among their trials, both with an answer and without.
+  expect partial_seen.size == 2
 }
