@@ -22,5 +22,5 @@
 - The search gets no help from the intended answer, but an answer that fits counts as a solution even if the search stops before reaching it.
 - With an intended answer, the hunt for typos keeps to that answer's pairs. To hunt without it, remove the `[answer]` section.
 - The hunt sets aside fewer than half of the entries, and suggests one change to an entry at a time.
-- If several choices of entries are equally small, it shows up to three of those with the most likely typos, and counts the rest.
+- If several choices of entries are equally small, it shows up to three of those with the most likely typos, and counts the rest. A hunt that stopped at its limit only counts those that it found, and doesn't say that they're less likely.
 - A typo that leaves the puzzle working, as in a part that occurs only once, isn't noticed.

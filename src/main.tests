@@ -237,6 +237,22 @@ test "the hunt for typos says when it gives up" with scenarios {
   })
 }
 
+test "a hunt that's cut short doesn't vouch for the choices that it hasn't tried" with scenarios {
+  with_tool(() => {
+    input = "[phrases]\n1. ke-ka\n2. ki-lu\n3. ke-ki\n[translations]\nA. | eat dog\nB. | eat sing\nC. | cat eat"
+    whole = unexplained_in(input)
+    expect whole.contains("Likely typo: in translation A")
+    expect whole.ends_with("3 other choices of as many entries, with no better sign of a typo.")
+
+    short = unexplained_in(input, "--limit 300")
+    expect not short.contains("Likely typo: in translation")
+    expect short.lines().last_items(2) == [
+      "  Not shown: 2 other choices of as many entries.",
+      "  The hunt for typos stopped at its limit. Raise --limit to go further.",
+    ]
+  })
+}
+
 // Mistypes the unique example, and returns what's suggested.
 fn suggestions(right: Str, wrong: Str, has_answer: Bool) -> Text {
   input = unique.replace(right, wrong)

@@ -57,7 +57,10 @@ pub fn section(puzzle: Puzzle, diagnosis: Diagnosis) -> Text {
 
   if diagnosis.other_count > 0 {
     others = diagnosis.other_count.with_noun("other choice")
-    text.add("  Not shown: {others} of as many entries, with no better sign of a typo.\n")
+
+    // A hunt that was cut short may not have tried any corrections on the others.
+    ranking = if diagnosis.is_finished { ", with no better sign of a typo" } else { "" }
+    text.add("  Not shown: {others} of as many entries{ranking}.\n")
   }
 
   if not diagnosis.is_finished {
