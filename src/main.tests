@@ -2,7 +2,8 @@
 import random
 import tasks
 import server/scenarios { CommandResult, run_command }
-import ./model { random_draft }
+import ./model { careless_draft, random_draft }
+import ./read_report
 
 const unique: [u8] = embed "../examples/unique.txt"
 const rival: [u8] = embed "../examples/rival.txt"
@@ -151,6 +152,45 @@ test "order isn't evidence, and --rivals limits the rivals" with scenarios {
     all = run_command("--rivals 9", input: input).stdout
     expect all.starts_with("Result: ambiguous. 6 pairings") and all.count("\nRival ") == 5
   })
+}
+
+test "--rivals holds even if the search stops before the intended answer" with scenarios {
+  with_tool(() => {
+    lists = "[phrases]\n1. a\n2. a\n3. a\n[translations]\nA. | x\nB. | x\nC. | x"
+    output = run_command("--rivals 1", input: "{lists}\n[answer]\n1 = C, 2 = B, 3 = A").stdout
+    expect output.starts_with("Result: ambiguous. At least 3 pairings")
+    expect output.count("\nRival ") == 1
+  })
+}
+
+test "all that a drawn puzzle's report says is true of its file" {
+  var rng = random.new(6), reports = ""
+  for _ in 0..600 {
+    draft = careless_draft(edit rng)
+    limit = Size(if rng.chance(0.7) { 1_000_000 } else { rng.below(1 << rng.below(12)) })
+    max_rivals = rng.between(1, 4)
+    (text, exit_code) = check(parse.parse(draft.file(edit rng)), limit, max_rivals)
+    read_report.check(draft, text, exit_code, max_rivals)
+    expect limit < 1_000_000 or not text.contains("limit")
+    reports.add(text)
+  }
+
+  // The drafts reach each kind of line.
+  for words in [
+    "Result: unique.",
+    "Result: impossible.",
+    "Result: ambiguous. 2",
+    "Result: ambiguous. At least",
+    "Result: undecided. One",
+    "Result: undecided. The",
+    "not the intended answer",
+    "(intended:",
+    "(in any order",
+    "Rival 4",
+    "The glossary is the same",
+  ] {
+    expect reports.contains(words)
+  }
 }
 
 test "a search that's cut short is undecided" with scenarios {

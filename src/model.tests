@@ -4,7 +4,7 @@ import random
 // Phrase i has the label Pi, and translation i has the label Ti.
 pub data Draft { phrases: List<List<Text>>, translations: List<List<Text>>, answer: List<Size>? }
 
-fn numbers(size: Int) -> List<Size> { List.filled_by(size, at => at) }
+pub fn numbers(size: Int) -> List<Size> { List.filled_by(size, at => at) }
 
 fn shuffled<T: Copy>(items: [T], edit rng: random.Rng) -> List<T> {
   var result = copy items
@@ -58,18 +58,33 @@ pub fn random_draft(edit rng: random.Rng) -> Draft {
   }
 }
 
-// Writes the lines in a random order. Half of the time, "mi" is written as its variant.
+// A draft that may also have a hyphen left out, or an answer that's only a guess.
+pub fn careless_draft(edit rng: random.Rng) -> Draft {
+  var draft = random_draft(edit rng)
+  if rng.chance(0.15) {
+    draft.answer = shuffled(numbers(draft.phrases.size), edit rng)
+  }
+
+  at = rng.below(draft.phrases.size)
+  if rng.chance(0.1) { draft.phrases[at] = [draft.phrases[at].join("")] }
+  draft
+}
+
+// Half of the time, "mi" is written as its variant.
+pub fn Draft.forms(self, phrase: Size) -> List<Text> {
+  @phrases[phrase].map(part => if part == "mi" and phrase % 2 == 0 { "me" } else { part })
+}
+
+// Writes the lines in a random order.
 pub fn Draft.file(self, edit rng: random.Rng) -> Text {
   var text = "[variants]\nme / mi\n[phrases]\n"
   for at in shuffled(numbers(@phrases.size), edit rng) {
-    text.add(
-      "P{at}. {@phrases[at].join("-").replace("mi", if at % 2 == 0 { "me" } else { "mi" })}\n"
-    )
+    text.add("P{at}. {@forms(at).join("-")}\n")
   }
 
   text.add("[translations]\n")
   for at in shuffled(numbers(@phrases.size), edit rng) {
-    text.add("T{at}. | {@translations[at].join(" ")}\n")
+    text.add("T{at}. Sentence {at} | {@translations[at].join(" ")}\n")
   }
 
   if @answer is some(answer) {

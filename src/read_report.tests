@@ -1,0 +1,145 @@
+// Reads a draft's report back, and checks what it says against the draft and the slow solver. It
+// calls none of the real code.
+import ./model { Draft, numbers, position_of, solutions_of }
+
+type Pairing = List<Size>
+
+// Returns the lines under a heading, or none if the report lacks it.
+fn section(report: Str, heading: Str) -> List<Text>? {
+  rest = try report.cut_text("\n\n{heading}\n").1
+  rest.cut_text("\n\n").0.lines().map(line => line.words().list().join(" "))
+}
+
+// Reads a row such as "P0 = T2 ka-me Sentence 2", and returns its pair and any note after it.
+fn read_pair(draft: Draft, row: Str) -> (Size, Size, Text) {
+  words = row.words().list()
+  phrase = position_of(words[0])
+  translation = position_of(words[2])
+  start = "P{phrase} = T{translation} {draft.forms(phrase).join("-")} Sentence {translation}"
+  expect row.starts_with(start)
+  (phrase, translation, row.trim_prefix(start))
+}
+
+fn occurrences(draft: Draft, part: Str) -> List<Int> {
+  draft.phrases.map(phrase => Int(phrase.count(each => each == part)))
+}
+
+// Reads lines such as "me/mi = plural". Parts share a line just if they only occur together.
+fn read_glossary(draft: Draft, lines: [Text]) -> Map<Text, Text> {
+  var glossary = Map<Text, Text>()
+  for line in lines {
+    (equation, note) = line.replace("me/mi", "mi").cut_text(" (in any order")
+    sides = equation.split_text(" = ").map(side => side.split_text(", ").map(name => "{name}"))
+    [parts, meanings] = sides else panic("not a line of a glossary")
+    expect parts.size == meanings.size and (note is not none) == (parts.size > 1)
+    for other in draft.phrases.flat_map(phrase => phrase) {
+      expect parts.has(other) == (occurrences(draft, other) == occurrences(draft, parts[0]))
+    }
+
+    for at, part in parts { expect glossary.put(part, meanings[at]) is none }
+  }
+
+  glossary
+}
+
+fn check_fit(draft: Draft, pairing: Pairing, glossary: Map<Text, Text>) {
+  expect pairing.sorted() == numbers(draft.phrases.size)
+  expect Set.of(glossary.keys()) == Set.of(draft.phrases.flat_map(phrase => phrase))
+  expect Set.of(glossary.values()).size == glossary.size
+  for at, phrase in draft.phrases {
+    expect phrase.map(part => glossary[part]).sorted() == draft.translations[pairing[at]].sorted()
+  }
+}
+
+fn read_solution(draft: Draft, rows: [Text]) -> Pairing {
+  var pairing = List<Size>()
+  for at, row in rows {
+    (phrase, translation, note) = read_pair(draft, row)
+    intended = draft.answer.map(answer => answer[at]) else translation
+    expect phrase == at
+    expect note == if intended == translation { "" } else { " (intended: T{intended})" }
+    pairing.push(translation)
+  }
+
+  pairing
+}
+
+// Makes a rival's changes to the first solution, and checks that the result fits.
+fn read_rival(
+  draft: Draft,
+  lines: [Text],
+  take pairing: Pairing,
+  take glossary: Map<Text, Text>,
+) -> Pairing {
+  for row in lines.filter(line => line.starts_with("P")) {
+    (phrase, translation, note) = read_pair(draft, row)
+    expect pairing[phrase] != translation and note == ""
+    pairing[phrase] = translation
+  }
+
+  changes = lines.filter_map(line => line.strip_prefix("with ").map(rest => "{rest}"))
+  expect changes.is_empty() == lines.any(line => line.starts_with("The glossary is the same"))
+  for part, meaning in read_glossary(draft, changes) { glossary[part] = meaning }
+  check_fit(draft, pairing, glossary)
+  pairing
+}
+
+// Returns the solution that's shown, and then each rival.
+fn read_pairings(draft: Draft, report: Str) -> List<Pairing> {
+  first = read_solution(draft, section(report, "Solution") else return [])
+  glossary = read_glossary(draft, section(report, "Glossary") else [])
+  check_fit(draft, first, glossary)
+
+  var shown: List<Pairing> = [first]
+  for number in 1..=report.count("\nRival ") {
+    lines = section(report, "Rival {number}, where it differs") else panic("a rival is misnumbered")
+    shown.push(read_rival(draft, lines, first, glossary))
+  }
+
+  shown
+}
+
+// Checks the first line, and returns its verdict.
+fn read_headline(draft: Draft, report: Str, solutions: [Pairing], shown: [Pairing]) -> Text {
+  headline = report.lines()[0].trim_prefix("Result: ")
+  is_finished = not report.contains("\nSearch\n  Stopped")
+  is_intended = draft.answer.map(answer => solutions.has(answer)) else true
+  expect match headline.words().list() {
+    ["unique.", ..] => is_finished and solutions.size == 1 and is_intended
+    ["unique,", "but", ..] => is_finished and solutions.size == 1 and not is_intended
+    ["impossible.", ..] => is_finished and solutions.is_empty()
+    ["ambiguous.", "At", "least", count, ..] => not is_finished
+      and count.to_int() is some(least)
+      and 2 <= shown.size <= least <= solutions.size
+    ["ambiguous.", count, ..] => is_finished and solutions.size > 1 and count == "{solutions.size}"
+    ["undecided.", "One", ..] => report.contains("Stopped at its limit") and shown.size == 1
+    ["undecided.", "The", ..] => report.contains("Stopped at its limit") and shown.is_empty()
+    else => false
+  }
+
+  headline.cut('.').0
+}
+
+pub fn check(draft: Draft, report: Str, exit_code: u8, max_rivals: Int) {
+  solutions = solutions_of(draft.phrases, draft.translations)
+  shown = read_pairings(draft, report)
+  expect Set.of(shown).size == shown.size and shown.size <= max_rivals + 1
+  expect report.contains("Stopped at its limit")
+    or shown.size == min(solutions.size, max_rivals + 1)
+
+  verdict = read_headline(draft, report, solutions, shown)
+  fits = draft.answer.map(answer => solutions.has(answer))
+  if fits == true { expect draft.answer == shown[0] }
+  expect report.lines()[1] == match fits {
+    none => "No intended answer was given."
+    some(false) => "No glossary fits the intended answer."
+    some(true) if verdict == "unique" => "The data supports the intended answer alone."
+    some(true) => "The intended answer fits."
+  }
+
+  expect exit_code == match verdict {
+    "unique" => 0
+    "undecided" if fits != false => 3
+    else => 1
+  }
+}
