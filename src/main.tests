@@ -188,6 +188,10 @@ test "all that a drawn puzzle's report says is true of its file" {
     "(in any order",
     "Rival 4",
     "The glossary is the same",
+    "Count each part in phrases",
+    "Count \"me/mi\"",
+    "can't match",
+    "Counting goes no further",
   ] {
     expect reports.contains(words)
   }

@@ -1,6 +1,7 @@
 // Reads a draft's report back, and checks what it says against the draft and the slow solver. It
 // calls none of the real code.
 import ./model { Draft, numbers, position_of, solutions_of }
+import ./read_chain
 
 type Pairing = List<Size>
 
@@ -142,4 +143,6 @@ pub fn check(draft: Draft, report: Str, exit_code: u8, max_rivals: Int) {
     "undecided" if fits != false => 3
     else => 1
   }
+
+  read_chain.check(draft, section(report, "Deductions") else [], solutions)
 }
