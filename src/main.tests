@@ -192,6 +192,14 @@ test "all that a drawn puzzle's report says is true of its file" {
     "Count \"me/mi\"",
     "can't match",
     "Counting goes no further",
+    "Or without these",
+    "Likely typo: in phrase",
+    "Likely typo: in translation",
+    ", add ",
+    ", drop ",
+    "Not shown",
+    "At least half",
+    "The hunt for typos stopped",
   ] {
     expect reports.contains(words)
   }

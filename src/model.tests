@@ -126,6 +126,42 @@ pub fn solutions_of(phrases: [List<Text>], translations: [List<Text>]) -> List<L
     .sorted()
 }
 
+// A choice of entries to set aside, as a bit for each phrase and each translation.
+pub type Masks = (Int, Int)
+
+pub fn has_bit(mask: Int, at: Size) -> Bool { (mask >> at) & 1 == 1 }
+
+pub fn rest_works(draft: Draft, masks: Masks) -> Bool {
+  all = List.filled_by(draft.phrases.size, at => at)
+  phrases = all.filter(at => not has_bit(masks.0, at))
+  translations = all.filter(at => not has_bit(masks.1, at))
+  if draft.answer is some(answer) and phrases.map(at => answer[at]).sorted() != translations {
+    return false
+  }
+
+  solutions_of(phrases.map(at => draft.phrases[at]), translations.map(at => draft.translations[at]))
+    .any(
+      pairing => draft.answer.map(
+        answer => pairing.map(at => translations[at]) == phrases.map(at => answer[at])
+      ) else true
+    )
+}
+
+pub fn smallest_choices(draft: Draft) -> List<Masks> {
+  size = draft.phrases.size
+  for count in 1..size {
+    if 2 * count >= size { break }
+    masks =
+      List.filled_by(1 << size, mask => Int(mask)).filter(mask => u64(mask).count_ones() == count)
+    found = masks
+      .flat_map(left => masks.map(right => (left, right)))
+      .filter(both => rest_works(draft, both))
+    if not found.is_empty() { return found }
+  }
+
+  []
+}
+
 // The position in the draft of the entry with this label.
 pub fn position_of(label: Str) -> Size {
   Size(label[1..].to_int() else panic("not a draft's label"))

@@ -2,6 +2,7 @@
 // calls none of the real code.
 import ./model { Draft, numbers, position_of, solutions_of }
 import ./read_chain
+import ./read_typos
 
 type Pairing = List<Size>
 
@@ -145,4 +146,7 @@ pub fn check(draft: Draft, report: Str, exit_code: u8, max_rivals: Int) {
   }
 
   read_chain.check(draft, section(report, "Deductions") else [], solutions)
+  unexplained = section(report, "Unexplained entries")
+  expect (unexplained is not none) == (solutions.is_empty() or fits == false)
+  if unexplained is some(lines) { read_typos.check(draft, lines) }
 }
