@@ -1,6 +1,7 @@
 // Reads a puzzle file. README.md describes the format.
 import unicode
 import ./puzzle { Entry, Puzzle, in_standard_order }
+import ./variants { Variants }
 
 // A mistake that concerns the whole file has no line number.
 pub data Mistake { line_number: Int?, message: Text }
@@ -88,19 +89,25 @@ fn parse_entries(lines: [Line], parse_entry: fn(Line) -> Entry fails Mistake) ->
   in_standard_order(entries)
 }
 
-fn parse_variants(lines: [Line]) -> Map<Text, List<Text>> {
-  var variants = Map<Text, List<Text>>()
-  for line in lines {
-    pieces = line.text.split('/').map(piece => tokens_of(piece, "-"))
-    if pieces.size < 2 or pieces.any(piece => piece.size != 1) {
-      fail line.mistake("expected the forms of one part, such as \"mi / me\"")
-    }
+// Reads a line such as "mi / me".
+fn parse_forms(text: Str) -> List<Text>? {
+  pieces = text.split('/').map(piece => tokens_of(piece, "-"))
+  if pieces.size < 2 or pieces.any(piece => piece.size != 1) { return none }
+  pieces.map(piece => piece[0])
+}
 
-    forms = pieces.map(piece => piece[0])
-    for form in forms {
-      if variants.has(form) { fail line.mistake("the form \"{form}\" is declared twice") }
-      variants[form] = forms
-    }
+fn parse_variants(lines: [Line]) -> Variants {
+  // Each line is declared, and nothing else is.
+  claim if succeeds {
+    result.declared.size == lines.size
+      and every at, line in lines { parse_forms(line.text) == result.declared[at] }
+  }
+
+  var variants = Variants()
+  for line in lines {
+    forms = parse_forms(line.text)
+      else fail line.mistake("expected the forms of one part, such as \"mi / me\"")
+    variants.declare(forms) catch e { fail line.mistake("the form \"{e.form}\" is declared twice") }
   }
 
   variants

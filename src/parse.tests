@@ -10,9 +10,15 @@ test "reads each section, and sorts the entries by what they hold" {
   expect read.phrases[0] == Entry { tokens: ["kalu", "mi", "tan"], text: "kalu-mi tan", label: "2" }
   expect read.translations[0]
     == Entry { tokens: ["dog", "plural", "sleep"], text: "Dogs sleep.", label: "B" }
-  expect read.variants["me"] == ["mi", "me"]
+  expect read.variants.forms_of("me") == ["mi", "me"]
   expect read.answer is some(answer) and answer == [0, 1]
   expect parse(lists).answer is none
+}
+
+test "only the forms on one line of variants are merged" {
+  read = parse("{lists}[variants]\nmi / me/ma\nta / te")
+  expect ["mi", "me", "ma", "mo", "ta", "te"].map(form => read.variants.part_of(form))
+    == ["mi", "mi", "mi", "mo", "ta", "ta"]
 }
 
 test "what an editor adds unseen makes no difference" {
@@ -40,6 +46,7 @@ test "a mistake in the variants is refused" {
   expect mistake_in("{lists}[variants]\n{each("mi", "mi me", "mi /", "mi / m-e")}")
     == "8: expected the forms of one part, such as \"mi / me\""
   expect mistake_in("{lists}[variants]\nmi / me\nme / ma") == "9: the form \"me\" is declared twice"
+  expect mistake_in("{lists}[variants]\nmi / me / mi") == "8: the form \"mi\" is declared twice"
 }
 
 test "an answer has to be one to one" {

@@ -1,5 +1,6 @@
 // A puzzle as the committee wrote it, in an order that doesn't depend on how it was shuffled.
 import ./corpus { Corpus, Side }
+import ./variants { Variants }
 
 // A phrase or a translation. Its tokens are a phrase's parts, or a translation's meanings.
 // Entries sort by the fields in this order, so that a label only ever breaks a tie.
@@ -10,8 +11,7 @@ pub Entry is Ordered
 pub data Puzzle {
   phrases: List<Entry>,
   translations: List<Entry>,
-  // For each form that has variants, all the forms that were declared with it.
-  variants: Map<Text, List<Text>>,
+  variants: Variants,
   // For each phrase, the position of its intended translation.
   answer: List<Size>?,
 }
@@ -27,14 +27,9 @@ pub proof fn shuffling_is_undone(entries: [Entry], shuffled: [Entry]) {
   permutation_sorted(in_standard_order(entries), in_standard_order(shuffled), (a, b) => a < b)
 }
 
-// Names the part that a written form spells. A part with variants goes by its first declared form.
-pub fn Puzzle.part_of(self, form: Str) -> Text {
-  if @variants.get(form) is some(forms) { forms[0] } else { form }
-}
-
 pub fn Puzzle.corpus(self) -> Corpus {
   Corpus {
-    phrases: Side.of(@phrases.map(phrase => phrase.tokens.map(form => @part_of(form)))),
+    phrases: Side.of(@phrases.map(phrase => phrase.tokens.map(form => @variants.part_of(form)))),
     translations: Side.of(@translations.map(translation => translation.tokens)),
   }
 }

@@ -23,7 +23,7 @@ fn distinct(words: [Text]) -> List<Text> { Set.of(words).keys().sorted() }
 
 fn vocabulary_of(puzzle: Puzzle) -> Vocabulary {
   Vocabulary {
-    forms: distinct(puzzle.phrases.flat_map(entry => entry.tokens) + puzzle.variants.keys()),
+    forms: distinct(puzzle.phrases.flat_map(entry => entry.tokens) + puzzle.variants.all_forms()),
     meanings: distinct(puzzle.translations.flat_map(entry => entry.tokens)),
   }
 }
@@ -99,7 +99,11 @@ pub fn diagnose(puzzle: Puzzle, limit: Size) -> Diagnosis {
   suspects.truncate(max_suspects)
 
   // One form of each part is enough here, since its variants would all work alike.
-  parts = Vocabulary { ..known, forms: distinct(known.forms.map(form => puzzle.part_of(form))) }
+  parts = Vocabulary {
+    ..known,
+    forms: distinct(known.forms.map(form => puzzle.variants.part_of(form))),
+  }
+
   for edit suspect in suspects {
     pairs = possible_pairs(puzzle, suspect.aside).filter(
       pair => not suspect.has_typo(:phrase(pair.0)) and not suspect.has_typo(:translation(pair.1))

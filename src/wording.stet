@@ -14,9 +14,7 @@ pub fn by_label(entries: [Entry], chosen: [Size]) -> List<Size> {
 }
 
 // Shows a part with all of its forms, as in "mi/me".
-pub fn part_name(puzzle: Puzzle, name: Str) -> Text {
-  if puzzle.variants.get(name) is some(forms) { forms.join("/") } else { name }
-}
+pub fn part_name(puzzle: Puzzle, name: Str) -> Text { puzzle.variants.forms_of(name).join("/") }
 
 pub fn labels(entries: [Entry], chosen: [Size]) -> List<Text> {
   by_label(entries, chosen).map(at => entries[at].label)
