@@ -5,21 +5,60 @@ pub type Side { pub readonly entries: List<List<Size>>, pub readonly names: List
   claim every entry in @entries {
     every symbol in entry { symbol < @names.size }
   }
+  claim @names.all_distinct(name => name)
 
 pub data Corpus { phrases: Side, translations: Side }
   where phrases.entries.size == translations.entries.size
 
+pub spec fn Side.name(self, symbol: Size) -> Text { @names.get(symbol) else "" }
+
+pub spec fn Side.number(self, name: Text) -> Size { @names.find(name) else 0 }
+
+pub spec fn Side.uses_every_name(self) -> Bool {
+  every symbol in 0..@names.size {
+    any entry in @entries { entry.has(symbol) }
+  }
+}
+
+// Putting the names back gives just what was written.
+pub spec fn Side.spells(self, written: [List<Text>]) -> Bool {
+  @entries.size == written.size
+    and every at, entry in @entries { identical(entry.map(symbol => @name(symbol)), written[at]) }
+}
+
+proof fn Side.written_names_are_used(self, written: [List<Text>]) {
+  require @spells(written),
+    every name in @names {
+      any entry in written { entry.has(name) }
+    }
+
+  claim @uses_every_name()
+
+  prove every symbol in 0..@names.size {
+    any entry in @entries { entry.has(symbol) }
+  } by {
+    at = written.find_where(entry => entry.has(@names[symbol])) else 0
+    place = written[at].find(@names[symbol]) else 0
+    prove @name(@entries[at][place]) == @names[symbol]
+    prove @entries[at][place] == symbol
+  }
+}
+
 pub fn Side.of(entries: [List<Text>]) -> Side {
+  claim result.spells(entries), result.uses_every_name()
+
   var names = entries.flat_map(entry => entry).sorted()
   names.dedup()
   var numbers = Map<Text, Size>()
   for number, name in names {
-    invariant every _, given in numbers { given < names.size }
+    invariant every key, given in numbers { names.get(given) == key }
 
     numbers[name] = number
   }
 
-  Side { entries: entries.map(entry => entry.map(name => numbers[name])), names }
+  side = Side { entries: entries.map(entry => entry.map(name => numbers[name])), names }
+  proof side.written_names_are_used(entries)
+  side
 }
 
 pub spec fn count_in(rows: [List<Size>], row: Int, item: Size) -> Int {

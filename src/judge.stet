@@ -1,7 +1,9 @@
 // Decides what the data supports.
 import ./deduce { Deduction, Index, deduce }
+import ./puzzle { Puzzle }
 import ./search { Budget, Search, all_solve, search }
 import ./solution { Solution, solves, with_glossary }
+import ./written { fits }
 
 pub type Verdict = unique | ambiguous | impossible | undecided
 pub type Answer = not_given | fits | does_not_fit
@@ -15,6 +17,18 @@ pub data Findings {
   rivals: List<Solution>,
   deduction: Deduction,
   search: Search,
+}
+
+// What the report may say of the puzzle as it was written.
+pub spec fn Findings.are_true_of(self, puzzle: Puzzle) -> Bool {
+  (if @solution is some(first) { fits(puzzle, first.pairing) })
+    and (every rival in @rivals { fits(puzzle, rival.pairing) })
+    and every pairing: List<Size> {
+      if fits(puzzle, pairing) {
+        @verdict != :impossible
+          and if @verdict == :unique { @solution is some(only) and only.pairing == pairing }
+      }
+    }
 }
 
 // Two solutions settle the question, however much of the search is left.

@@ -4,11 +4,13 @@ import io
 import system
 import ./deduce
 import ./judge
+import ./numbering
 import ./parse
 import ./puzzle { Puzzle }
 import ./report
 import ./search
 import ./typos
+import ./written { fits }
 
 type Rivals = Int where 1 <= it
 
@@ -36,7 +38,24 @@ fn report_trouble(message: Str) -> u8 {
 
 // Returns the report and the exit code.
 fn check(puzzle: Puzzle, limit: Size, rivals: Rivals) -> (Text, u8) {
+  // A puzzle only passes if just one pairing fits it as it was written, and that's the intended
+  // one.
+  claim if result.1 == 0 {
+    any only: List<Size> {
+      fits(puzzle, only)
+        and (puzzle.answer is none or puzzle.answer == only)
+        and every other: List<Size> {
+          if fits(puzzle, other) { other == only }
+        }
+    }
+  }
+
+  claim before report.write(shown, corpus, findings, _, _) {
+    identical(shown, puzzle) and puzzle.is_numbered_as(corpus) and findings.are_true_of(puzzle)
+  }
+
   index = deduce.Index.of(puzzle.corpus())
+  proof numbering.keeps_the_solutions(puzzle, index.corpus)
   var budget = search.Budget { steps: limit }
   findings = judge.judge(index, puzzle.answer, rivals, edit budget)
   diagnosis = if findings.is_broken() { some(typos.diagnose(puzzle, limit)) } else { none }

@@ -27,7 +27,19 @@ pub proof fn shuffling_is_undone(entries: [Entry], shuffled: [Entry]) {
   permutation_sorted(in_standard_order(entries), in_standard_order(shuffled), (a, b) => a < b)
 }
 
+// Each number stands for the part or the meaning that's written in its place.
+pub spec fn Puzzle.is_numbered_as(self, corpus: Corpus) -> Bool {
+  corpus.phrases.spells(
+    @phrases.map(phrase => phrase.tokens.map(form => @variants.part_name(form)))
+  )
+    and corpus.translations.spells(@translations.map(translation => translation.tokens))
+    and corpus.phrases.uses_every_name()
+    and corpus.translations.uses_every_name()
+}
+
 pub fn Puzzle.corpus(self) -> Corpus {
+  claim @is_numbered_as(result)
+
   Corpus {
     phrases: Side.of(@phrases.map(phrase => phrase.tokens.map(form => @variants.part_of(form)))),
     translations: Side.of(@translations.map(translation => translation.tokens)),

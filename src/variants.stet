@@ -41,13 +41,19 @@ pub fn Variants.declare(edit self, forms: [Text]) {
 }
 
 // Names the part that a written form spells. A part with variants goes by its first declared form.
-pub fn Variants.part_of(self, form: Str) -> Text {
-  if @line_of.get(form) is some(line) { @declared[line][0] } else { form }
+pub spec fn Variants.part_name(self, form: Text) -> Text {
+  if @declared.first_where(forms => forms.has(form)) is some(forms) { forms[0] } else { form }
 }
 
 // Two forms count as one part just when they're the same, or were declared on one line.
 pub proof fn Variants.parts_are_as_declared(self, a: Text, b: Text) {
-  claim (@part_of(a) == @part_of(b)) == @are_one_part(a, b)
+  claim (@part_name(a) == @part_name(b)) == @are_one_part(a, b)
+}
+
+pub fn Variants.part_of(self, form: Str) -> Text {
+  claim result == @part_name(form)
+
+  if @line_of.get(form) is some(line) { @declared[line][0] } else { form }
 }
 
 // All the ways to write the part that this form spells.

@@ -1,0 +1,40 @@
+// What it means for a pairing to fit, in the puzzle's own words and not in numbers. Nothing here
+// runs.
+import ./puzzle { Puzzle }
+import ./solution { one_to_one }
+
+// Gives each form the meaning that's at the same position.
+pub spec data Glossary { forms: List<Text>, meanings: List<Text> }
+
+pub spec fn Glossary.meaning(self, form: Text) -> Text {
+  @meanings.get(@forms.find(form) else 0) else ""
+}
+
+// Each form that's written in a phrase.
+pub spec fn forms_in(puzzle: Puzzle) -> [Text] { puzzle.phrases.flat_map(phrase => phrase.tokens) }
+
+// Two forms have the same meaning just if they're one part.
+pub spec fn is_consistent(puzzle: Puzzle, glossary: Glossary) -> Bool {
+  every a in forms_in(puzzle) {
+    every b in forms_in(puzzle) {
+      (glossary.meaning(a) == glossary.meaning(b)) == puzzle.variants.are_one_part(a, b)
+    }
+  }
+}
+
+// The pairing is one to one, and the glossary turns each phrase into just its translation's tags.
+pub spec fn explains(puzzle: Puzzle, pairing: [Size], glossary: Glossary) -> Bool {
+  puzzle.phrases.size == puzzle.translations.size
+    and one_to_one(pairing, puzzle.phrases.size)
+    and is_consistent(puzzle, glossary)
+    and every at, phrase in puzzle.phrases {
+      is_permutation(
+        phrase.tokens.map(form => glossary.meaning(form)),
+        puzzle.translations[pairing[at]].tokens,
+      )
+    }
+}
+
+pub spec fn fits(puzzle: Puzzle, pairing: [Size]) -> Bool {
+  any glossary: Glossary { explains(puzzle, pairing, glossary) }
+}
