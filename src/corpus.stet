@@ -70,19 +70,27 @@ pub spec fn total_in(rows: [List<Size>], chosen: [Size], item: Size) -> Int {
 }
 
 pub spec fn Side.has_occurrences(self, found: [List<Size>]) -> Bool {
-  found.size == @names.size and every symbol in 0..@names.size {
-    every at in 0..@entries.size {
-      count_in(found, symbol, at) == count_in(@entries, at, symbol)
+  found.size == @names.size
+    and (every row in found {
+      every at in row { at < @entries.size }
+    })
+    and every symbol in 0..@names.size {
+      every at in 0..@entries.size {
+        count_in(found, symbol, at) == count_in(@entries, at, symbol)
+      }
     }
-  }
 }
 
 // For each symbol, lists the entries that hold it, in order, once for each time that they do.
 pub fn Side.occurrences(self) -> List<List<Size>> {
-  claim @has_occurrences(result)
+  claim @has_occurrences(result), every row in result { row.is_sorted() }
 
   var found = List.filled(@names.size, List<Size>())
   for at, entry in @entries {
+    invariant every row in found {
+      row.is_sorted() and every each in row { each < at }
+    }
+
     invariant every symbol in 0..@names.size {
       every other in 0..@entries.size {
         found[symbol].count_of(other)
@@ -92,6 +100,10 @@ pub fn Side.occurrences(self) -> List<List<Size>> {
 
     spec before = found
     for done, symbol in entry {
+      invariant every row in found {
+        row.is_sorted() and every each in row { each <= at }
+      }
+
       invariant every each in 0..@names.size {
         every other in 0..@entries.size {
           found[each].count_of(other)

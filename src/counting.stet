@@ -27,11 +27,26 @@ proof fn renaming_keeps_count(map: [Size], items: [Size], item: Size) {
   claim items.map(each => image(map, each)).count_of(map[item]) == items.count_of(item)
 }
 
-proof fn mapping_keeps_count(map: [Size], left: [Size], right: [Size], item: Size) {
+pub proof fn mapping_keeps_count(map: [Size], left: [Size], right: [Size], item: Size) {
   require one_to_one(map, map.size), item < map.size, maps_onto(map, left, right)
   claim left.count_of(item) == right.count_of(map[item])
 
   renaming_keeps_count(map, left, item)
+}
+
+// The converse: lists that have the same counts are matched.
+pub proof fn equal_counts_match(map: [Size], left: [Size], right: [Size]) {
+  require one_to_one(map, map.size),
+    every each in left { each < map.size },
+    every each in right { each < map.size }
+  require every item in 0..map.size { left.count_of(item) == right.count_of(map[item]) }
+  claim maps_onto(map, left, right)
+
+  pigeonhole_in_range(map, each => each, 0, map.size)
+  renamed = left.map(each => image(map, each))
+  prove every item in 0..map.size { renamed.count_of(map[item]) == right.count_of(map[item]) } by {
+    renaming_keeps_count(map, left, item)
+  }
 }
 
 // A part is in a phrase as often as its meaning is in the translation.

@@ -23,6 +23,10 @@ pub data Findings {
 pub spec fn Findings.are_true_of(self, puzzle: Puzzle) -> Bool {
   (if @solution is some(first) { fits(puzzle, first.pairing) })
     and (every rival in @rivals { fits(puzzle, rival.pairing) })
+    and @answer == match puzzle.answer {
+      none => :not_given
+      some(intended) => if fits(puzzle, intended) { :fits } else { :does_not_fit }
+    }
     and every pairing: List<Size> {
       if fits(puzzle, pairing) {
         @verdict != :impossible
@@ -72,6 +76,13 @@ pub fn judge(
           result.solution is some(only) and other.pairing == only.pairing
         }
     }
+  }
+
+  // The intended answer is said to fit just if it does.
+  claim (result.answer == :not_given) == (intended is none)
+  claim if result.answer == :fits { result.solution is some(first) and intended == first.pairing }
+  claim every other: Solution {
+    if solves(index.corpus, other) and intended == other.pairing { result.answer == :fits }
   }
 
   // Whatever passes is unique, and is what the committee intended if it said.

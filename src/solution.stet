@@ -1,5 +1,7 @@
 // What counts as a solution.
 import ./corpus { Corpus }
+import ./matching { match_up }
+import ./occurring { needs_can_be_met, occurring_together_solves, solutions_occur_together }
 
 // `pairing` gives each phrase its translation, and `glossary` gives each part its meaning.
 pub data Solution { pairing: List<Size>, glossary: List<Size> }
@@ -32,7 +34,7 @@ pub spec fn solves(corpus: Corpus, solution: Solution) -> Bool {
 }
 
 fn is_one_to_one(targets: [Size], size: Size) -> Bool {
-  claim if result { one_to_one(targets, size) }
+  claim result == one_to_one(targets, size)
 
   if targets.size != size { return false }
   var is_taken = List.filled(size, false)
@@ -45,7 +47,7 @@ fn is_one_to_one(targets: [Size], size: Size) -> Bool {
 }
 
 fn translates(glossary: [Size], parts: [Size], meanings: [Size]) -> Bool {
-  claim if result { maps_onto(glossary, parts, meanings) }
+  claim result == maps_onto(glossary, parts, meanings)
 
   if parts.any(part => part >= glossary.size) { return false }
   glossed = parts.map(part => glossary[part])
@@ -54,7 +56,7 @@ fn translates(glossary: [Size], parts: [Size], meanings: [Size]) -> Bool {
 }
 
 fn is_solution(corpus: Corpus, solution: Solution) -> Bool {
-  claim if result { solves(corpus, solution) }
+  claim result == solves(corpus, solution)
 
   part_count = corpus.phrases.names.size
   if part_count != corpus.translations.names.size { return false }
@@ -68,23 +70,42 @@ fn is_solution(corpus: Corpus, solution: Solution) -> Bool {
   true
 }
 
+// The translations that these phrases are paired with, in order.
+fn partners_of(phrases: [Size], pairing: [Size]) -> List<Size> {
+  claim result.is_sorted(), maps_onto(pairing, phrases, result)
+
+  partners = phrases.map(phrase => pairing[phrase])
+  prove identical(partners, phrases.map(phrase => image(pairing, phrase)))
+  partners.sorted()
+}
+
 // Returns the pairing with a glossary that fits it, if there is one. A part can only have a meaning
 // that occurs in just the same pairs, and any such meaning will do.
 pub fn with_glossary(corpus: Corpus, pairing: [Size]) -> Solution? {
   require pairing.size == corpus.size()
   claim if result is some(found) { solves(corpus, found) and found.pairing == pairing }
 
-  var unused = Map<List<Size>, List<Size>>()
-  for meaning, translations in corpus.translations.occurrences() {
-    unused.get_or_insert(translations, []).push(meaning)
+  // A pairing that has a glossary is found to have one.
+  claim every other: Solution {
+    if solves(corpus, other) and other.pairing == pairing { result is not none }
   }
 
-  var glossary = List<Size>()
-  for phrases in corpus.phrases.occurrences() {
-    edit meanings = unused.get(phrases.map(phrase => pairing[phrase]).sorted()) else return none
-    glossary.push(try meanings.pop())
+  parts = corpus.phrases.occurrences()
+  meanings = corpus.translations.occurrences()
+  needed = parts.map(phrases => partners_of(phrases, pairing))
+  prove every other: Solution {
+    if solves(corpus, other) and other.pairing == pairing { is_permutation(needed, meanings) }
+  } by {
+    solutions_occur_together(corpus, other, parts, meanings)
+    needs_can_be_met(other, parts, needed, meanings)
   }
 
-  solution = Solution { pairing, glossary }
+  solution = Solution { pairing, glossary: try match_up(needed, meanings) }
+  prove if parts.size == meanings.size and one_to_one(pairing, corpus.size()) {
+    solves(corpus, solution)
+  } by {
+    occurring_together_solves(corpus, solution, parts, meanings)
+  }
+
   if is_solution(corpus, solution) { solution } else { none }
 }
