@@ -107,6 +107,8 @@ pub proof fn totals_agree(
 }
 
 pub spec fn with_count(members: [Size], counts: [Size], count: Size) -> [Size] {
+  claim if members.all_distinct(member => member) { result.all_distinct(member => member) }
+
   members.filter(member => image(counts, member) == count)
 }
 

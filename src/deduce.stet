@@ -3,7 +3,7 @@
 // are known to go with some translations, a part occurs in them as often as its meaning does.
 import ./corpus { Corpus, positions, total_in }
 import ./counting { entries_agree, everything_matches, rows_agree, totals_agree, totals_match }
-import ./groups { Counts, Group, Kind, Piece, all_true_of, map_for }
+import ./groups { Counts, Group, Kind, Piece, all_true_of, have_no_repeats, map_for }
 import ./solution { Solution, solves }
 
 // A group that was counted, and the pieces of each group that the counts divided.
@@ -29,6 +29,44 @@ pub spec fn Deduction.allows(self, solution: Solution) -> Bool {
   not @is_contradiction
     and (every fact in @facts { fact.group.is_true_of(solution) })
     and every step in @steps { step.is_true_of(solution) }
+}
+
+spec fn groups_of(facts: [Fact]) -> [Group] { facts.map(fact => fact.group) }
+
+spec fn are_within(facts: [Fact], earlier: [Fact]) -> Bool {
+  every fact in facts {
+    any whole in earlier { fact.group.is_within(whole.group) }
+  }
+}
+
+pub spec fn Deduction.has_no_repeats(self) -> Bool { have_no_repeats(groups_of(@facts)) }
+
+pub spec fn Deduction.offers(self, phrase: Size, translation: Size) -> Bool {
+  any fact in @facts { fact.group.offers(phrase, translation) }
+}
+
+// None of this pairing's pairs has been ruled out.
+pub spec fn Deduction.offers_all(self, pairing: List<Size>) -> Bool {
+  every phrase: Size {
+    if pairing.get(phrase) is some(translation) { @offers(phrase, translation) }
+  }
+}
+
+// It offers no pair that the earlier one didn't, and adds no repeat.
+pub spec fn Deduction.narrows(self, earlier: Deduction) -> Bool {
+  (if earlier.has_no_repeats() { @has_no_repeats() }) and every phrase: Size {
+    every translation: Size {
+      if @offers(phrase, translation) { earlier.offers(phrase, translation) }
+    }
+  }
+}
+
+// The pieces of a group that's apart from the other facts repeat nothing in them.
+proof fn pieces_add_no_repeat(facts: [Fact], whole: Group, pieces: [Piece]) {
+  require have_no_repeats(groups_of(facts)), have_no_repeats(pieces.map(piece => piece.group))
+  require every fact in facts { whole.is_apart_from(fact.group) }
+  require every piece in pieces { piece.group.is_within(whole) }
+  claim have_no_repeats(groups_of(facts + pieces.map(piece => Fact { group: piece.group })))
 }
 
 // A corpus, with where each of its symbols occurs.
@@ -128,16 +166,25 @@ fn Deduction.apply(edit self, index: Index, clue: Group) {
     }
   }
 
+  claim @narrows(old self)
+
   counts = index.counts(clue)
   @work += index.corpus.size()
   var kept = List<Fact>(), splits = List<List<Piece>>()
-  for fact in replace(edit @facts, []) {
+  for done, fact in replace(edit @facts, []) {
+    invariant are_within(kept, (old @facts)[..done])
+    invariant if (old self).has_no_repeats() { have_no_repeats(groups_of(kept)) }
     invariant every solution: Solution {
       if (old self).allows(solution) and counts.agree(clue.kind.other(), solution) {
         not @is_contradiction
           and (every each in kept { each.group.is_true_of(solution) })
           and every pieces in splits { all_true_of(pieces, solution) }
       }
+    }
+
+    prove if (old self).has_no_repeats() {
+      fact.group.right.all_distinct(member => member)
+        and every each in kept { fact.group.is_apart_from(each.group) }
     }
 
     if @is_contradiction or fact.group.kind == clue.kind or not fact.group.is_divided_by(counts) {
@@ -167,7 +214,11 @@ fn Deduction.settle(edit self, index: Index) {
     if solves(index.corpus, solution) and (old self).allows(solution) { @allows(solution) }
   }
 
+  claim @narrows(old self)
+
   while not @is_contradiction {
+    invariant @narrows(old self)
+
     at = next_clue(@facts) else return
     @facts[at].is_used = true
     @apply(index, @facts[at].group)
@@ -180,6 +231,8 @@ pub fn deduce(index: Index) -> Deduction {
   claim every solution: Solution {
     if solves(index.corpus, solution) { result.allows(solution) }
   }
+
+  claim result.has_no_repeats()
 
   entries = index.everything(:entries)
   symbols = index.everything(:symbols)
@@ -201,6 +254,7 @@ pub fn Deduction.assuming(
   phrase: Size,
   translation: Size,
 ) -> Deduction {
+  require phrase < index.corpus.size()
   proved require open < @facts.size, @facts[open].group.kind == :entries
   claim every solution: Solution {
     if solves(index.corpus, solution)
@@ -210,11 +264,36 @@ pub fn Deduction.assuming(
     }
   }
 
+  // The guess is kept to, so different guesses lead to different pairings.
+  claim result.narrows(self)
+  claim if @has_no_repeats() and @facts[open].group.left.has(phrase) {
+    every other: Size {
+      if result.offers(phrase, other) { other == translation }
+    }
+  }
+
   size = index.corpus.size()
   guess = Counts { left: marking(phrase, size), right: marking(translation, size) }
   var next = Deduction { facts: @facts }
   group = next.facts.remove(open).group
-  next.facts.append(group.split(guess).map(piece => Fact { group: piece.group }))
+  prove if @has_no_repeats() {
+    next.has_no_repeats() and every each in next.facts { group.is_apart_from(each.group) }
+  }
+
+  pieces = group.split(guess)
+  proof {
+    if @has_no_repeats() { pieces_add_no_repeat(next.facts, group, pieces) }
+  }
+
+  next.facts.append(pieces.map(piece => Fact { group: piece.group }))
+  prove are_within(next.facts, @facts)
+  prove next.narrows(self)
+  prove if @has_no_repeats() and group.left.has(phrase) {
+    every other: Size {
+      if next.offers(phrase, other) { other == translation }
+    }
+  }
+
   next.settle(index)
   next
 }
@@ -243,8 +322,11 @@ pub fn Deduction.pairing(self, size: Size) -> List<Size> {
     if @allows(solution) and solution.pairing.size == size { result == solution.pairing }
   }
 
+  claim @offers_all(result)
+
   var partners = Map<Size, Size>()
   for fact in @facts {
+    invariant every phrase, translation in partners { @offers(phrase, translation) }
     invariant every solution: Solution {
       if @allows(solution) {
         every phrase, translation in partners { solution.pairing.get(phrase) == translation }

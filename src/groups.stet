@@ -1,7 +1,7 @@
 // What's known partway through: which phrases go with which translations, and which parts with
 // which meanings, as groups that get smaller.
 import ./counting { counts_agree, pieces_match, with_count }
-import ./solution { Solution, maps_onto }
+import ./solution { Solution, image, maps_onto }
 
 pub type Kind = symbols | entries
 
@@ -36,6 +36,29 @@ pub spec fn all_true_of(pieces: [Piece], solution: Solution) -> Bool {
 
 pub spec fn Counts.agree(self, kind: Kind, solution: Solution) -> Bool {
   counts_agree(map_for(kind, solution), @left, @right)
+}
+
+// It leaves this phrase free to be paired with this translation.
+pub spec fn Group.offers(self, phrase: Size, translation: Size) -> Bool {
+  @kind == :entries and @left.has(phrase) and @right.has(translation)
+}
+
+pub spec fn Group.is_within(self, whole: Group) -> Bool {
+  @kind == whole.kind
+    and (every member in @left { whole.left.has(member) })
+    and every member in @right { whole.right.has(member) }
+}
+
+pub spec fn Group.is_apart_from(self, other: Group) -> Bool {
+  @kind != other.kind or every member in @left { not other.left.has(member) }
+}
+
+// No pair is offered twice, by one group or by two.
+pub spec fn have_no_repeats(groups: [Group]) -> Bool {
+  every i, group in groups {
+    group.right.all_distinct(member => member)
+      and every j in 0..i { group.is_apart_from(groups[j]) }
+  }
 }
 
 // A group whose sides differ in size is a contradiction.
@@ -75,6 +98,8 @@ fn Group.having(self, counts: Counts, count: Size) -> Group {
     pieces_match(map_for(@kind, solution), @left, @right, counts.left, counts.right, count)
   }
 
+  claim if @right.all_distinct(member => member) { result.right.all_distinct(member => member) }
+
   Group {
     kind: @kind,
     left: members_having(@left, counts.left, count),
@@ -86,6 +111,16 @@ fn Group.having(self, counts: Counts, count: Size) -> Group {
 pub fn Group.split(self, counts: Counts) -> List<Piece> {
   claim every solution: Solution {
     if @is_true_of(solution) and counts.agree(@kind, solution) { all_true_of(result, solution) }
+  }
+
+  claim every piece in result {
+    piece.group.is_within(self)
+      and (every member in piece.group.left { image(counts.left, member) == piece.count })
+      and every member in piece.group.right { image(counts.right, member) == piece.count }
+  }
+
+  claim if @right.all_distinct(member => member) {
+    have_no_repeats(result.map(piece => piece.group))
   }
 
   var seen = @left.map(member => counts.left[member]) + @right.map(member => counts.right[member])

@@ -1,7 +1,7 @@
 // Decides what the data supports.
 import ./deduce { Deduction, Index, deduce }
 import ./puzzle { Puzzle }
-import ./search { Budget, Search, all_solve, search }
+import ./search { Budget, Search, all_differ, all_solve, has_pairing, search }
 import ./solution { Solution, solves, with_glossary }
 import ./written { fits }
 
@@ -19,20 +19,39 @@ pub data Findings {
   search: Search,
 }
 
-// What the report may say of the puzzle as it was written.
-pub spec fn Findings.are_true_of(self, puzzle: Puzzle) -> Bool {
-  (if @solution is some(first) { fits(puzzle, first.pairing) })
-    and (every rival in @rivals { fits(puzzle, rival.pairing) })
-    and @answer == match puzzle.answer {
-      none => :not_given
-      some(intended) => if fits(puzzle, intended) { :fits } else { :does_not_fit }
-    }
+// The solution's pairing, and then each rival's.
+spec fn Findings.pairings(self) -> [List<Size>] {
+  first = @solution else return []
+  [first.pairing] + @rivals.map(rival => rival.pairing)
+}
+
+// Each pairing fits and is listed once, and a search that finished has listed them all.
+spec fn Findings.list_what_fits(self, puzzle: Puzzle) -> Bool {
+  @pairings().all_distinct(pairing => pairing)
+    and (every pairing in @pairings() { fits(puzzle, pairing) })
     and every pairing: List<Size> {
-      if fits(puzzle, pairing) {
-        @verdict != :impossible
-          and if @verdict == :unique { @solution is some(only) and only.pairing == pairing }
-      }
+      if @search.ending == :finished and fits(puzzle, pairing) { @pairings().has(pairing) }
     }
+}
+
+// All that the report's first two lines say is true of the puzzle as it was written.
+pub spec fn Findings.are_true_of(self, puzzle: Puzzle) -> Bool {
+  count = @pairings().size
+  is_finished = @search.ending == :finished
+  has_right_verdict = match @verdict {
+    :unique => is_finished and count == 1
+    :impossible => is_finished and count == 0
+    :ambiguous => count >= 2
+    :undecided => not is_finished and count < 2
+  }
+
+  has_right_answer = match puzzle.answer {
+    none => @answer == :not_given
+    some(intended) if fits(puzzle, intended) => @answer == :fits and @pairings().first() == intended
+    some(_) => @answer == :does_not_fit
+  }
+
+  @list_what_fits(puzzle) and has_right_verdict and has_right_answer
 }
 
 // Two solutions settle the question, however much of the search is left.
@@ -56,6 +75,15 @@ pub fn judge(
     solves(index.corpus, first)
       and all_solve(index.corpus, result.rivals)
       and every rival in result.rivals { rival.pairing != first.pairing }
+  }
+
+  // No rival is counted twice, and after a finished search none is left out.
+  claim all_differ(result.rivals), if result.solution is none { result.rivals.is_empty() }
+  claim every other: Solution {
+    if solves(index.corpus, other) and result.search.ending == :finished {
+      result.solution is some(first)
+        and (first.pairing == other.pairing or has_pairing(result.rivals, other))
+    }
   }
 
   // Only a search that finished, or found a rival, decides anything.

@@ -23,9 +23,18 @@ pub spec fn all_solve(corpus: Corpus, found: [Solution]) -> Bool {
   every each in found { solves(corpus, each) }
 }
 
+pub spec fn all_differ(found: [Solution]) -> Bool { found.all_distinct(each => each.pairing) }
+
+// Nothing that's been found so far can be found again from this deduction.
+spec fn is_new_ground(deduction: Deduction, found: [Solution]) -> Bool {
+  deduction.has_no_repeats()
+    and all_differ(found)
+    and every each in found { not deduction.offers_all(each.pairing) }
+}
+
 // Once counting has paired every entry, and found no contradiction, a glossary has to exist.
 fn only_solution(corpus: Corpus, deduction: Deduction) -> Solution {
-  claim solves(corpus, result)
+  claim solves(corpus, result), deduction.offers_all(result.pairing)
   claim every solution: Solution {
     if solves(corpus, solution) and deduction.allows(solution) {
       result.pairing == solution.pairing
@@ -55,6 +64,13 @@ fn Search.explore(
     }
   }
 
+  claim every each in @found {
+    (old @found).has(each)
+      or (deduction.offers_all(each.pairing) and each.pairing.size == index.corpus.size())
+  }
+
+  claim if is_new_ground(deduction, old @found) { all_differ(@found) }
+
   if deduction.is_contradiction { return }
   open = deduction.smallest_open_group() else {
     @found.push(only_solution(index.corpus, deduction))
@@ -76,6 +92,18 @@ fn Search.explore(
       }
     }
 
+    invariant every each in @found {
+      (old @found).has(each)
+        or (deduction.offers_all(each.pairing) and each.pairing.size == index.corpus.size())
+    }
+
+    invariant if is_new_ground(deduction, old @found) {
+      all_differ(@found) and every each in @found {
+        (old @found).has(each)
+          or (each.pairing.get(phrase) is some(partner) and group.right[..tried].has(partner))
+      }
+    }
+
     if @found.size > max_rivals {
       @ending = :found_enough
     } else if budget.is_spent() {
@@ -87,6 +115,8 @@ fn Search.explore(
     @guesses += 1
     next = deduction.assuming(index, open, phrase, translation)
     budget.spend(next.work)
+    prove if is_new_ground(deduction, old @found) { not group.right[..tried].has(translation) }
+    prove if is_new_ground(deduction, old @found) { is_new_ground(next, @found) }
     @explore(index, next, max_rivals, edit budget)
   }
 }
@@ -95,6 +125,9 @@ fn Search.explore(
 // spent.
 pub fn search(index: Index, deduction: Deduction, max_rivals: Int, edit budget: Budget) -> Search {
   claim all_solve(index.corpus, result.found)
+
+  // No pairing is found twice.
+  claim if deduction.has_no_repeats() { all_differ(result.found) }
 
   // A search that finished has missed nothing.
   claim every solution: Solution {
