@@ -63,6 +63,16 @@ fn check(puzzle: Puzzle, limit: Size, rivals: Rivals) -> (Text, u8) {
   (text, judge.exit_code(findings.verdict, findings.answer))
 }
 
+// Shuffling either list changes neither the report nor the exit code, whatever the options.
+pub proof fn shuffling_changes_nothing(text: Str, shuffled: Str, limit: Size, rivals: Rivals) {
+  require parse.is_shuffled(text, shuffled)
+  claim if parse.parse(text) returns first and parse.parse(shuffled) returns second {
+    if check(first, limit, rivals) returns a and check(second, limit, rivals) returns b { a == b }
+  }
+
+  parse.shuffling_gives_the_same_puzzle(text, shuffled)
+}
+
 fn main() -> u8 {
   options = cli.read<Options>("puzzle-check") catch e { return cli.report(e) }
   puzzle = read_puzzle(options.file) catch e {

@@ -1,6 +1,6 @@
 // Reads a puzzle file. README.md describes the format.
 import unicode
-import ./puzzle { Entry, Puzzle, in_standard_order }
+import ./puzzle { Entry, Puzzle, in_standard_order, shuffling_is_undone }
 import ./variants { Variants }
 
 // A mistake that concerns the whole file has no line number.
@@ -8,6 +8,13 @@ pub data Mistake { line_number: Int?, message: Text }
 
 type Section = phrases | translations | variants | answer
 type Line { section: Section, number: Int, text: Text }
+
+table BadEntry  | message: Str {
+  no_label      | "expected a label and a period first, such as \"1.\" or \"A.\""
+  tagged_phrase | "only a translation has tags after a |"
+  no_parts      | "the phrase has no parts"
+  no_meanings   | "expected a | and then the translation's meanings"
+}
 
 fn Line.mistake(self, message: Str) -> Mistake { Mistake { line_number: @number, message } }
 
@@ -51,41 +58,73 @@ fn is_label(text: Str) -> Bool {
   not text.is_empty() and text.char_list().all(c => unicode.is_letter(c) or unicode.is_digit(c))
 }
 
-// Returns a line's label, and what follows it.
-fn cut_label(line: Line) -> (Text, Text) {
-  (label, rest) = line.text.cut('.')
+// Returns an entry's label, and what follows it.
+fn cut_label(written: Str) -> (Text, Text) {
+  (label, rest) = written.cut('.')
   if rest is some(body) and is_label(label) { return (label, unicode.trim(body)) }
-  fail line.mistake("expected a label and a period first, such as \"1.\" or \"A.\"")
+  fail BadEntry.no_label
 }
 
-fn parse_phrase(line: Line) -> Entry {
-  (label, text) = cut_label(line)
-  if text.has('|') { fail line.mistake("only a translation has tags after a |") }
+fn parse_phrase(written: Str) -> Entry {
+  (label, text) = cut_label(written)
+  if text.has('|') { fail BadEntry.tagged_phrase }
   tokens = tokens_of(text, "-")
-  if tokens.is_empty() { fail line.mistake("the phrase has no parts") }
+  if tokens.is_empty() { fail BadEntry.no_parts }
   Entry { tokens, text, label }
 }
 
-fn parse_translation(line: Line) -> Entry {
-  (label, body) = cut_label(line)
+fn parse_translation(written: Str) -> Entry {
+  (label, body) = cut_label(written)
   (text, tags) = body.cut_last('|')
   tokens = tokens_of(tags else "", ",")
-  if tokens.is_empty() {
-    fail line.mistake("expected a | and then the translation's meanings")
-  }
-
+  if tokens.is_empty() { fail BadEntry.no_meanings }
   Entry { tokens, text: unicode.trim(text), label }
 }
 
-fn parse_entries(lines: [Line], parse_entry: fn(Line) -> Entry fails Mistake) -> List<Entry> {
+// This isn't given the line's number, so an entry can't depend on where it stands.
+fn parse_entry(section: Section, written: Str) -> Entry {
+  if section == :phrases { parse_phrase(written) } else { parse_translation(written) }
+}
+
+spec fn lines_in(lines: [Line], section: Section) -> [Line] {
+  lines.filter(line => line.section == section)
+}
+
+spec fn texts_in(lines: [Line], section: Section) -> [Text] {
+  lines_in(lines, section).map(line => line.text)
+}
+
+// A line that's refused counts as a blank entry.
+spec fn entry_in(section: Section, written: Str) -> Entry {
+  opaque
+  if parse_entry(section, written) returns entry {
+    entry
+  } else {
+    Entry { tokens: [], text: "", label: "" }
+  }
+}
+
+spec fn entries_in(lines: [Line], section: Section) -> [Entry] {
+  texts_in(lines, section).map(text => entry_in(section, text))
+}
+
+fn parse_entries(lines: [Line], section: Section) -> List<Entry> {
+  claim if succeeds { result == in_standard_order(entries_in(lines, section)) }
+
   var entries = List<Entry>(), labels = Set<Text>()
-  for line in lines {
-    entry = parse_entry(line)
+  for done, line in lines.filter(line => line.section == section) {
+    invariant entries.size == done,
+      every at in 0..done {
+        entry_in(section, texts_in(lines, section)[at]) == entries[at]
+      }
+
+    entry = parse_entry(section, line.text) catch e { fail line.mistake(e.message) }
     if labels.has(entry.label) { fail line.mistake("the label {entry.label} is used twice") }
     labels.add(entry.label)
     entries.push(entry)
   }
 
+  prove identical(entries, entries_in(lines, section))
   in_standard_order(entries)
 }
 
@@ -149,11 +188,26 @@ fn parse_answer(lines: [Line], phrases: [Entry], translations: [Entry]) -> List<
   answer
 }
 
-pub fn parse(text: Str) -> Puzzle {
-  lines = data_lines(text)
-  phrases = parse_entries(lines.filter(line => line.section == :phrases), parse_phrase)
-  translations =
-    parse_entries(lines.filter(line => line.section == :translations), parse_translation)
+fn puzzle_of(lines: [Line]) -> Puzzle {
+  claim if succeeds {
+    result.phrases == in_standard_order(entries_in(lines, :phrases))
+      and result.translations == in_standard_order(entries_in(lines, :translations))
+      and parse_variants(lines_in(lines, :variants)) returns declared
+      and identical(result.variants, declared)
+      and match result.answer {
+        none => lines_in(lines, :answer).is_empty()
+        some(intended) => not lines_in(lines, :answer).is_empty()
+          and parse_answer(
+            lines_in(lines, :answer),
+            result.phrases,
+            result.translations,
+          ) returns read
+          and read == intended
+      }
+  }
+
+  phrases = parse_entries(lines, :phrases)
+  translations = parse_entries(lines, :translations)
   if phrases.is_empty() { fail file_mistake("the puzzle has no phrases") }
   if phrases.size != translations.size {
     counts = "{phrases.size.with_noun("phrase")} and {translations.size.with_noun("translation")}"
@@ -164,4 +218,35 @@ pub fn parse(text: Str) -> Puzzle {
   pairs = lines.filter(line => line.section == :answer)
   answer = if pairs.is_empty() { none } else { some(parse_answer(pairs, phrases, translations)) }
   Puzzle { phrases, translations, variants, answer }
+}
+
+pub fn parse(text: Str) -> Puzzle { puzzle_of(data_lines(text)) }
+
+// Two files hold the same data, but for the order of the phrases and of the translations.
+pub spec fn is_shuffled(text: Str, other: Str) -> Bool {
+  data_lines(text) returns a
+    and data_lines(other) returns b
+    and is_permutation(texts_in(a, :phrases), texts_in(b, :phrases))
+    and is_permutation(texts_in(a, :translations), texts_in(b, :translations))
+    and lines_in(a, :variants) == lines_in(b, :variants)
+    and lines_in(a, :answer) == lines_in(b, :answer)
+}
+
+proof fn same_lines_give_same_entries(a: [Line], b: [Line], section: Section) {
+  require is_permutation(texts_in(a, section), texts_in(b, section))
+  claim is_permutation(entries_in(a, section), entries_in(b, section))
+
+  permutation_map(texts_in(a, section), texts_in(b, section), text => entry_in(section, text))
+}
+
+pub proof fn shuffling_gives_the_same_puzzle(text: Str, shuffled: Str) {
+  require is_shuffled(text, shuffled)
+  claim if parse(text) returns first and parse(shuffled) returns second { identical(first, second) }
+
+  if data_lines(text) returns a and data_lines(shuffled) returns b {
+    same_lines_give_same_entries(a, b, :phrases)
+    shuffling_is_undone(entries_in(a, :phrases), entries_in(b, :phrases))
+    same_lines_give_same_entries(a, b, :translations)
+    shuffling_is_undone(entries_in(a, :translations), entries_in(b, :translations))
+  }
 }
