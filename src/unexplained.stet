@@ -1,4 +1,5 @@
 // When a puzzle doesn't work, finds the fewest entries to set aside so that the rest does.
+import ./choosing { advance, first_choice }
 import ./corpus { Side, positions }
 import ./deduce { Index, deduce }
 import ./puzzle { Puzzle }
@@ -45,19 +46,6 @@ pub fn works(puzzle: Puzzle, edit budget: Budget) -> Bool {
   not search(index, deduction, 0, edit budget).found.is_empty()
 }
 
-// Moves to the next rising list of positions below `size`, and returns false after the last.
-fn advance(edit chosen: List<Size>, size: Size) -> Bool {
-  for at in reverse 0..chosen.size {
-    if chosen[at] + chosen.size - at < size {
-      start = chosen[at] + 1
-      for later in at..chosen.size { chosen[later] = start + later - at }
-      return true
-    }
-  }
-
-  false
-}
-
 // Describes the entries that are left only by how often their symbols occur. Two lists can't be
 // paired unless these are equal, which saves trying each choice of one side with each of the other.
 fn profile(side: Side, aside: [Size]) -> List<List<Size>> {
@@ -77,7 +65,8 @@ fn choices_by_profile(
   count: Size,
   edit budget: Budget,
 ) -> Map<List<List<Size>>, List<List<Size>>>? {
-  var choices = Map<List<List<Size>>, List<List<Size>>>(), chosen = positions(count)
+  var choices = Map<List<List<Size>>, List<List<Size>>>()
+  var chosen = first_choice(count, side.entries.size)
   while not budget.is_spent() {
     budget.spend(setup_steps * side.entries.size)
     choices.get_or_insert(profile(side, chosen), []).push(chosen)
@@ -93,7 +82,7 @@ fn setting_aside_pairs(
   count: Size,
   edit budget: Budget,
 ) -> Unexplained {
-  var choices = List<Selection>(), phrases = positions(count)
+  var choices = List<Selection>(), phrases = first_choice(count, answer.size)
   while not budget.is_spent() {
     aside = Selection { phrases, translations: phrases.map(phrase => answer[phrase]) }
     if works(without(puzzle, aside), edit budget) { choices.push(aside) }
