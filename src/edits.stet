@@ -5,14 +5,24 @@ pub data Edit { from: List<Text>, to: List<Text> }
 
 pub Edit is Ordered
 
+// The tokens `from` have gone and `to` have come, and the others are as they were, in some order.
+pub spec fn Edit.turns(self, tokens: [Text], edited: [Text]) -> Bool {
+  is_permutation(edited + @from, tokens + @to)
+    and every token in @from { @from.count_of(token) <= tokens.count_of(token) }
+}
+
 // The order of an entry's tokens doesn't matter, so the new ones go at the end.
 pub fn Edit.applied_to(self, tokens: [Text]) -> List<Text> {
-  var result = copy tokens
-  for token in @from {
-    _ = result.remove(result.find(token) else panic("the edit was made for another entry"))
+  claim @turns(tokens, result)
+
+  var kept = copy tokens
+  for done, token in @from {
+    invariant is_permutation(kept + @from[..done], tokens)
+
+    _ = kept.remove(kept.find(token) else panic("the edit was made for another entry"))
   }
 
-  result + @to
+  kept + @to
 }
 
 // Whether they differ by one letter that's added, dropped or changed, or by two that are swapped.

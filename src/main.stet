@@ -50,8 +50,11 @@ fn check(puzzle: Puzzle, limit: Size, rivals: Rivals) -> (Text, u8) {
     }
   }
 
-  claim before report.write(shown, corpus, findings, _, _) {
-    identical(shown, puzzle) and puzzle.is_numbered_as(corpus) and findings.are_true_of(puzzle)
+  claim before report.write(shown, corpus, findings, diagnosis, _) {
+    identical(shown, puzzle)
+      and puzzle.is_numbered_as(corpus)
+      and findings.are_true_of(puzzle)
+      and if diagnosis is some(found) { found.is_true_of(puzzle) }
   }
 
   index = deduce.Index.of(puzzle.corpus())

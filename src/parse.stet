@@ -1,6 +1,7 @@
 // Reads a puzzle file. README.md describes the format.
 import unicode
 import ./puzzle { Entry, Puzzle, in_standard_order, shuffling_is_undone }
+import ./solution { one_to_one }
 import ./variants { Variants }
 
 // A mistake that concerns the whole file has no line number.
@@ -158,10 +159,26 @@ fn find_label(entries: [Entry], written: Str, noun: Str, line: Line) -> Size {
     else fail line.mistake("no {noun} has the label \"{label}\"")
 }
 
+// No translation has two phrases, and each one that has a phrase is marked as used.
+spec fn are_apart(pairs: Map<Size, Size>, used: Set<Size>, size: Size) -> Bool {
+  every phrase, translation in pairs {
+    translation < size
+      and used.has(translation)
+      and every other, partner in pairs { other == phrase or partner != translation }
+  }
+}
+
 fn parse_answer(lines: [Line], phrases: [Entry], translations: [Entry]) -> List<Size> {
+  require phrases.size == translations.size
+  claim if succeeds { one_to_one(result, phrases.size) }
+
   var pairs = Map<Size, Size>(), used = Set<Size>()
   for line in lines {
+    invariant are_apart(pairs, used, translations.size)
+
     for pair in line.text.split(',') {
+      invariant are_apart(pairs, used, translations.size)
+
       if pair.is_blank() { continue }
       (left, some(right)) =
         pair.cut('=') else fail line.mistake("expected a pair, such as \"1 = A\"")
@@ -182,6 +199,8 @@ fn parse_answer(lines: [Line], phrases: [Entry], translations: [Entry]) -> List<
 
   var answer = List<Size>()
   for at, phrase in phrases {
+    invariant answer.size == at, every done in 0..at { pairs.get(done) == answer[done] }
+
     answer.push(pairs.get(at) else fail file_mistake("the answer leaves out phrase {phrase.label}"))
   }
 

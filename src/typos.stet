@@ -1,9 +1,10 @@
 // Suggests what went wrong in the unexplained entries. A correction is only suggested once it has
 // been tried, and has made its entry fit with all those that were explained.
 import ./edits { Edit, respellings, rewordings }
-import ./puzzle { Puzzle }
+import ./puzzle { Entry, Puzzle }
 import ./search { Budget }
-import ./unexplained { Selection, without, works }
+import ./unexplained { Selection, rest_of, without, works }
+import ./written { is_workable }
 
 pub type Target = phrase(Size) | translation(Size)
 pub data Correction { target: Target, change: Edit }
@@ -13,6 +14,60 @@ pub data Suspect { aside: Selection, typos: List<Correction>, repairs: List<Corr
 
 // The likeliest choices of entries to set aside, and how many others were found.
 pub data Diagnosis { suspects: List<Suspect>, other_count: Int, is_finished: Bool }
+
+// The entry at `at` has had this change made to its tokens, and the others are as they were.
+spec fn is_edited(entries: [Entry], edited: [Entry], at: Size, change: Edit) -> Bool {
+  at < entries.size
+    and edited.size == entries.size
+    and change.turns(entries[at].tokens, edited[at].tokens)
+    and every other in 0..entries.size { other == at or edited[other] == entries[other] }
+}
+
+spec fn Correction.turns(self, puzzle: Puzzle, mended: Puzzle) -> Bool {
+  identical(mended.variants, puzzle.variants) and mended.answer == puzzle.answer and match @target {
+    :phrase(at) => is_edited(puzzle.phrases, mended.phrases, at, @change)
+      and mended.translations == puzzle.translations
+    :translation(at) => is_edited(puzzle.translations, mended.translations, at, @change)
+      and mended.phrases == puzzle.phrases
+  }
+}
+
+// Both entries were set aside, and they're a pair of the answer if there is one.
+spec fn is_possible_pair(puzzle: Puzzle, aside: Selection, pair: (Size, Size)) -> Bool {
+  aside.phrases.has(pair.0) and match puzzle.answer {
+    some(answer) => answer.get(pair.0) == pair.1
+    none => aside.translations.has(pair.1)
+  }
+}
+
+spec fn putting_back(aside: Selection, pair: (Size, Size)) -> Selection {
+  Selection {
+    phrases: aside.phrases.filter(at => at != pair.0),
+    translations: aside.translations.filter(at => at != pair.1),
+  }
+}
+
+// Once it's made, its entry and a partner fit with all the entries that weren't set aside.
+spec fn Correction.mends(self, puzzle: Puzzle, aside: Selection) -> Bool {
+  any mended: Puzzle {
+    any pair: (Size, Size) {
+      @turns(puzzle, mended)
+        and is_possible_pair(puzzle, aside, pair)
+        and (@target == :phrase(pair.0) or @target == :translation(pair.1))
+        and is_workable(rest_of(mended, putting_back(aside, pair)))
+    }
+  }
+}
+
+spec fn Suspect.is_true_of(self, puzzle: Puzzle) -> Bool {
+  @aside.explains(puzzle, @aside.phrases.size)
+    and (every typo in @typos { typo.mends(puzzle, @aside) })
+    and every repair in @repairs { repair.mends(puzzle, @aside) }
+}
+
+pub spec fn Diagnosis.is_true_of(self, puzzle: Puzzle) -> Bool {
+  every suspect in @suspects { suspect.is_true_of(puzzle) }
+}
 
 const max_suspects = 3
 
@@ -29,6 +84,8 @@ fn vocabulary_of(puzzle: Puzzle) -> Vocabulary {
 }
 
 fn corrected(take puzzle: Puzzle, correction: Correction) -> Puzzle {
+  claim correction.turns(old puzzle, result)
+
   edit entry = match correction.target {
     :phrase(at) => puzzle.phrases[at]
     :translation(at) => puzzle.translations[at]
@@ -40,6 +97,8 @@ fn corrected(take puzzle: Puzzle, correction: Correction) -> Puzzle {
 
 // The phrases and translations that might belong together, among those set aside.
 fn possible_pairs(puzzle: Puzzle, aside: Selection) -> List<(Size, Size)> {
+  claim every pair in result { is_possible_pair(puzzle, aside, pair) }
+
   if puzzle.answer is some(answer) { return aside.phrases.map(phrase => (phrase, answer[phrase])) }
   aside.phrases.flat_map(phrase => aside.translations.map(translation => (phrase, translation)))
 }
@@ -53,6 +112,9 @@ fn corrections(
   propose: fn([Text], [Text]) -> List<Edit>,
   edit budget: Budget,
 ) -> List<Correction> {
+  proved require every pair in pairs { is_possible_pair(puzzle, aside, pair) }
+  claim every correction in result { correction.mends(puzzle, aside) }
+
   var found = List<Correction>()
   for (phrase, translation) in pairs {
     if budget.is_spent() { break }
@@ -61,6 +123,7 @@ fn corrections(
       translations: aside.translations.filter(at => at != translation),
     }
 
+    prove identical(still_aside, putting_back(aside, (phrase, translation)))
     budget.spend(known.forms.size + known.meanings.size)
     to_phrase = propose(puzzle.phrases[phrase].tokens, known.forms)
     to_translation = propose(puzzle.translations[translation].tokens, known.meanings)
@@ -83,6 +146,9 @@ fn Suspect.entries_with_typos(self) -> Size { Set.of(@typos.map(typo => typo.tar
 
 // Finding the entries may take `limit` steps, and so may trying corrections on them.
 pub fn diagnose(puzzle: Puzzle, limit: Size) -> Diagnosis {
+  // The entries that aren't set aside fit, and each correction makes its entry fit with them.
+  claim result.is_true_of(puzzle)
+
   var budget = Budget { steps: limit }
   found = unexplained.find(puzzle, edit budget)
   budget = Budget { steps: limit }

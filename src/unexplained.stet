@@ -1,10 +1,12 @@
 // When a puzzle doesn't work, finds the fewest entries to set aside so that the rest does.
-import ./choosing { advance, first_choice }
+import ./choosing { advance, first_choice, is_choice }
 import ./corpus { Side, positions }
 import ./deduce { Index, deduce }
-import ./puzzle { Puzzle }
+import ./numbering
+import ./puzzle { Entry, Puzzle }
 import ./search { Budget, search }
-import ./solution { with_glossary }
+import ./solution { image, with_glossary }
+import ./written { is_workable }
 
 // As many phrases as translations, by their positions in the puzzle.
 pub data Selection { phrases: List<Size>, translations: List<Size> }
@@ -15,12 +17,58 @@ pub data Unexplained { choices: List<Selection>, is_finished: Bool }
 // Setting up a trial takes about this many of the search's steps for each entry.
 const setup_steps = 10
 
+// The positions that aren't chosen, in order.
+pub spec fn remaining(chosen: [Size], size: Size) -> [Size] {
+  claim result.size <= size, every at in result { at < size }
+
+  range_list(0, size).map(at => Size.of(at) else 0).filter(at => not chosen.has(at))
+}
+
+pub spec fn entries_at(entries: [Entry], chosen: [Size]) -> [Entry] {
+  chosen.map(at => entries.get(at) else Entry { tokens: [], text: "", label: "" })
+}
+
+// What's left of a puzzle. With an answer, each phrase that's left keeps its intended translation.
+pub spec fn rest_of(puzzle: Puzzle, aside: Selection) -> Puzzle {
+  phrases = remaining(aside.phrases, puzzle.phrases.size)
+  translations = match puzzle.answer {
+    some(answer) => phrases.map(phrase => image(answer, phrase))
+    none => remaining(aside.translations, puzzle.translations.size)
+  }
+
+  Puzzle {
+    phrases: entries_at(puzzle.phrases, phrases),
+    translations: entries_at(puzzle.translations, translations),
+    variants: puzzle.variants,
+    answer: if puzzle.answer is none { none } else { some(remaining([], phrases.size)) },
+  }
+}
+
+// It has `count` entries from each list, which are whole pairs of the answer if there is one.
+pub spec fn Selection.has_pairs(self, puzzle: Puzzle, count: Int) -> Bool {
+  is_choice(@phrases, count, puzzle.phrases.size) and match puzzle.answer {
+    some(answer) => @translations == @phrases.map(phrase => image(answer, phrase))
+    none => is_choice(@translations, count, puzzle.translations.size)
+  }
+}
+
+// All the entries but these `count` of each list fit one glossary.
+pub spec fn Selection.explains(self, puzzle: Puzzle, count: Int) -> Bool {
+  @has_pairs(puzzle, count) and is_workable(rest_of(puzzle, self))
+}
+
 fn others(chosen: [Size], size: Size) -> List<Size> {
-  positions(size).filter(at => not chosen.has(at))
+  claim identical(result, remaining(chosen, size))
+
+  all = positions(size)
+  prove identical(all, range_list(0, size).map(at => Size.of(at) else 0))
+  all.filter(at => not chosen.has(at))
 }
 
 // The puzzle without these entries. If it has an answer, they have to be whole pairs of that.
 pub fn without(puzzle: Puzzle, aside: Selection) -> Puzzle {
+  claim identical(result, rest_of(puzzle, aside))
+
   phrases = others(aside.phrases, puzzle.phrases.size)
   translations = match puzzle.answer {
     some(answer) => phrases.map(phrase => answer[phrase])
@@ -38,9 +86,13 @@ pub fn without(puzzle: Puzzle, aside: Selection) -> Puzzle {
 // Whether a glossary fits the intended answer, or any pairing if there's no answer. It's also false
 // if the budget runs out first.
 pub fn works(puzzle: Puzzle, edit budget: Budget) -> Bool {
+  claim if result { is_workable(puzzle) }
+
   budget.spend(setup_steps * puzzle.phrases.size)
-  if puzzle.answer is some(answer) { return with_glossary(puzzle.corpus(), answer) is not none }
-  index = Index.of(puzzle.corpus())
+  corpus = puzzle.corpus()
+  proof numbering.keeps_the_solutions(puzzle, corpus)
+  if puzzle.answer is some(answer) { return with_glossary(corpus, answer) is not none }
+  index = Index.of(corpus)
   deduction = deduce(index)
   budget.spend(deduction.work)
   not search(index, deduction, 0, edit budget).found.is_empty()
@@ -58,6 +110,16 @@ fn profile(side: Side, aside: [Size]) -> List<List<Size>> {
   kept.map(at => side.entries[at].map(symbol => counts[symbol]).sorted()).sorted()
 }
 
+spec fn are_choices(
+  found: Map<List<List<Size>>, List<List<Size>>>,
+  count: Size,
+  size: Size,
+) -> Bool {
+  every _, choices in found {
+    every chosen in choices { is_choice(chosen, count, size) }
+  }
+}
+
 // Groups each choice of `count` entries by the profile that it leaves, or returns none if the
 // budget runs out.
 fn choices_by_profile(
@@ -65,9 +127,14 @@ fn choices_by_profile(
   count: Size,
   edit budget: Budget,
 ) -> Map<List<List<Size>>, List<List<Size>>>? {
+  claim if result is some(found) { are_choices(found, count, side.entries.size) }
+
   var choices = Map<List<List<Size>>, List<List<Size>>>()
   var chosen = first_choice(count, side.entries.size)
   while not budget.is_spent() {
+    invariant is_choice(chosen, count, side.entries.size),
+      are_choices(choices, count, side.entries.size)
+
     budget.spend(setup_steps * side.entries.size)
     choices.get_or_insert(profile(side, chosen), []).push(chosen)
     if not advance(edit chosen, side.entries.size) { return choices }
@@ -82,45 +149,66 @@ fn setting_aside_pairs(
   count: Size,
   edit budget: Budget,
 ) -> Unexplained {
-  var choices = List<Selection>(), phrases = first_choice(count, answer.size)
+  proved require puzzle.answer == answer
+  claim every aside in result.choices { aside.explains(puzzle, count) }
+
+  size = puzzle.phrases.size
+  var choices = List<Selection>(), phrases = first_choice(count, size)
   while not budget.is_spent() {
+    invariant is_choice(phrases, count, size),
+      every each in choices { each.explains(puzzle, count) }
+
     aside = Selection { phrases, translations: phrases.map(phrase => answer[phrase]) }
     if works(without(puzzle, aside), edit budget) { choices.push(aside) }
-    if not advance(edit phrases, answer.size) { return Unexplained { choices, is_finished: true } }
+    if not advance(edit phrases, size) { return Unexplained { choices, is_finished: true } }
   }
 
   Unexplained { choices, is_finished: false }
 }
 
 fn setting_aside_entries(puzzle: Puzzle, count: Size, edit budget: Budget) -> Unexplained {
-  var result = Unexplained { choices: [], is_finished: false }
+  proved require puzzle.answer is none
+  claim every aside in result.choices { aside.explains(puzzle, count) }
+
+  var found = Unexplained { choices: [], is_finished: false }
   corpus = puzzle.corpus()
-  left = choices_by_profile(corpus.phrases, count, edit budget) else return result
-  right = choices_by_profile(corpus.translations, count, edit budget) else return result
+  left = choices_by_profile(corpus.phrases, count, edit budget) else return found
+  right = choices_by_profile(corpus.translations, count, edit budget) else return found
   for shape, phrase_choices in left {
+    invariant every each in found.choices { each.explains(puzzle, count) }
+
     translation_choices = right.get(shape) else continue
     for phrases in phrase_choices {
+      invariant every each in found.choices { each.explains(puzzle, count) }
+
       for translations in translation_choices {
+        invariant every each in found.choices { each.explains(puzzle, count) }
+
         aside = Selection { phrases, translations }
-        if works(without(puzzle, aside), edit budget) { result.choices.push(aside) }
-        if budget.is_spent() { return result }
+        if works(without(puzzle, aside), edit budget) { found.choices.push(aside) }
+        if budget.is_spent() { return found }
       }
     }
   }
 
-  result.is_finished = true
-  result
+  found.is_finished = true
+  found
 }
 
 // It sets aside fewer than half of the entries, since any more than that is no typo.
 pub fn find(puzzle: Puzzle, edit budget: Budget) -> Unexplained {
+  // When entries are called unexplained, all the others do fit one glossary.
+  claim every aside in result.choices {
+    aside.explains(puzzle, aside.phrases.size) and 0 < 2 * aside.phrases.size < puzzle.phrases.size
+  }
+
   for count in 1..(puzzle.phrases.size + 1) / 2 {
-    result = match puzzle.answer {
+    found = match puzzle.answer {
       some(answer) => setting_aside_pairs(puzzle, answer, count, edit budget)
       none => setting_aside_entries(puzzle, count, edit budget)
     }
 
-    if not result.choices.is_empty() or not result.is_finished { return result }
+    if not found.choices.is_empty() or not found.is_finished { return found }
   }
 
   Unexplained { choices: [], is_finished: true }

@@ -38,3 +38,11 @@ pub spec fn explains(puzzle: Puzzle, pairing: [Size], glossary: Glossary) -> Boo
 pub spec fn fits(puzzle: Puzzle, pairing: [Size]) -> Bool {
   any glossary: Glossary { explains(puzzle, pairing, glossary) }
 }
+
+// The intended answer fits, or some pairing does if there's no answer.
+pub spec fn is_workable(puzzle: Puzzle) -> Bool {
+  match puzzle.answer {
+    some(intended) => fits(puzzle, intended)
+    none => any pairing: List<Size> { fits(puzzle, pairing) }
+  }
+}
