@@ -69,6 +69,24 @@ pub spec fn total_in(rows: [List<Size>], chosen: [Size], item: Size) -> Int {
   chosen.sum(row => count_in(rows, row, item))
 }
 
+// Counts how often each number below `size` is in the members' rows.
+pub fn tally(rows: [List<Size>], members: [Size], size: Size) -> List<Size> {
+  claim result.size == size, every at in 0..size { result[at] == total_in(rows, members, at) }
+
+  var counts = List.filled(size, Size(0))
+  for member in members {
+    spec before = counts
+    for seen, target in rows[member] {
+      invariant counts.size == size,
+        every at in 0..size { counts[at] == before[at] + rows[member][..seen].count_of(at) }
+
+      counts[target] += 1
+    }
+  }
+
+  counts
+}
+
 pub spec fn Side.has_occurrences(self, found: [List<Size>]) -> Bool {
   found.size == @names.size
     and (every row in found {

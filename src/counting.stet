@@ -153,3 +153,20 @@ pub proof fn everything_matches(map: [Size], all: [Size]) {
     prove all[item] == item
   }
 }
+
+// Moving each item to a place of its own only reorders a list.
+pub proof fn reordering_permutes<T: Exact>(map: [Size], left: [T], right: [T]) {
+  require one_to_one(map, left.size), right.size == left.size
+  require every at, item in left { identical(item, right[map[at]]) }
+  claim is_permutation(left, right)
+
+  if left.first() is some(spare) {
+    pigeonhole_in_range(map, each => each, 0, map.size)
+    all = range_list(0, left.size).map(at => Size.of(at) else 0)
+    everything_matches(map, all)
+    prove identical(all.map(at => image(map, at)), map)
+    permutation_map(map, all, at => right.get(at) else spare)
+    prove identical(left, map.map(at => right.get(at) else spare))
+    prove identical(right, all.map(at => right.get(at) else spare))
+  }
+}

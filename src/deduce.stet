@@ -1,7 +1,7 @@
 // Narrows the pairings by one rule. If some parts are known to go with some meanings, a phrase has
 // as many of those parts as its translation has of those meanings. In the same way, if some phrases
 // are known to go with some translations, a part occurs in them as often as its meaning does.
-import ./corpus { Corpus, positions, total_in }
+import ./corpus { Corpus, positions, tally }
 import ./counting { entries_agree, everything_matches, rows_agree, totals_agree, totals_match }
 import ./groups { Counts, Group, Kind, Piece, all_true_of, have_no_repeats, map_for }
 import ./solution { Solution, solves }
@@ -79,24 +79,6 @@ pub fn Index.of(take corpus: Corpus) -> Index {
   parts = corpus.phrases.occurrences()
   meanings = corpus.translations.occurrences()
   Index { corpus, parts, meanings }
-}
-
-// Counts how often each number below `size` is in the members' rows.
-fn tally(rows: [List<Size>], members: [Size], size: Size) -> List<Size> {
-  claim result.size == size, every at in 0..size { result[at] == total_in(rows, members, at) }
-
-  var counts = List.filled(size, Size(0))
-  for member in members {
-    spec before = counts
-    for seen, target in rows[member] {
-      invariant counts.size == size,
-        every at in 0..size { counts[at] == before[at] + rows[member][..seen].count_of(at) }
-
-      counts[target] += 1
-    }
-  }
-
-  counts
 }
 
 // Counting a true clue gives the same for anything as for its partner.

@@ -76,7 +76,7 @@ proof fn adds_no_solution(puzzle: Puzzle, corpus: Corpus, solution: Solution) {
 }
 
 // One of the ways in which a part is written.
-spec fn form_of(puzzle: Puzzle, name: Text) -> Text {
+pub spec fn form_of(puzzle: Puzzle, name: Text) -> Text {
   forms_in(puzzle).first_where(form => puzzle.variants.part_name(form) == name) else ""
 }
 

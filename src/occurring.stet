@@ -2,7 +2,7 @@
 // its meaning. Here `parts` and `meanings` list where each one occurs. Nothing here runs.
 import ./corpus { Corpus, count_in }
 import ./counting {
-  entries_agree, equal_counts_match, everything_matches, mapping_keeps_count, rows_agree,
+  entries_agree, equal_counts_match, reordering_permutes, mapping_keeps_count, rows_agree,
 }
 import ./solution { Solution, image, maps_onto, one_to_one, solves }
 
@@ -99,10 +99,5 @@ pub proof fn needs_can_be_met(
     permutation_sorted(each, meanings[solution.glossary[part]], (a, b) => a < b)
   }
 
-  all = range_list(0, parts.size).map(at => Size.of(at) else 0)
-  everything_matches(solution.glossary, all)
-  prove identical(all.map(part => image(solution.glossary, part)), solution.glossary)
-  permutation_map(solution.glossary, all, meaning => meanings.get(meaning) else [])
-  prove identical(needed, solution.glossary.map(meaning => meanings.get(meaning) else []))
-  prove identical(meanings, all.map(meaning => meanings.get(meaning) else []))
+  reordering_permutes(solution.glossary, needed, meanings)
 }

@@ -3,6 +3,7 @@ import ./choosing { advance, first_choice, is_choice }
 import ./corpus { Side, positions }
 import ./deduce { Index, deduce }
 import ./numbering
+import ./profile { Profile, profile_of }
 import ./puzzle { Entry, Puzzle }
 import ./search { Budget, search }
 import ./solution { image, with_glossary }
@@ -57,7 +58,7 @@ pub spec fn Selection.explains(self, puzzle: Puzzle, count: Int) -> Bool {
   @has_pairs(puzzle, count) and is_workable(rest_of(puzzle, self))
 }
 
-fn others(chosen: [Size], size: Size) -> List<Size> {
+pub fn others(chosen: [Size], size: Size) -> List<Size> {
   claim identical(result, remaining(chosen, size))
 
   all = positions(size)
@@ -98,23 +99,7 @@ pub fn works(puzzle: Puzzle, edit budget: Budget) -> Bool {
   not search(index, deduction, 0, edit budget).found.is_empty()
 }
 
-// Describes the entries that are left only by how often their symbols occur. Two lists can't be
-// paired unless these are equal, which saves trying each choice of one side with each of the other.
-fn profile(side: Side, aside: [Size]) -> List<List<Size>> {
-  kept = others(aside, side.entries.size)
-  var counts = List.filled(side.names.size, Size(0))
-  for at in kept {
-    for symbol in side.entries[at] { counts[symbol] += 1 }
-  }
-
-  kept.map(at => side.entries[at].map(symbol => counts[symbol]).sorted()).sorted()
-}
-
-spec fn are_choices(
-  found: Map<List<List<Size>>, List<List<Size>>>,
-  count: Size,
-  size: Size,
-) -> Bool {
+spec fn are_choices(found: Map<Profile, List<List<Size>>>, count: Size, size: Size) -> Bool {
   every _, choices in found {
     every chosen in choices { is_choice(chosen, count, size) }
   }
@@ -126,17 +111,17 @@ fn choices_by_profile(
   side: Side,
   count: Size,
   edit budget: Budget,
-) -> Map<List<List<Size>>, List<List<Size>>>? {
+) -> Map<Profile, List<List<Size>>>? {
   claim if result is some(found) { are_choices(found, count, side.entries.size) }
 
-  var choices = Map<List<List<Size>>, List<List<Size>>>()
+  var choices = Map<Profile, List<List<Size>>>()
   var chosen = first_choice(count, side.entries.size)
   while not budget.is_spent() {
     invariant is_choice(chosen, count, side.entries.size),
       are_choices(choices, count, side.entries.size)
 
     budget.spend(setup_steps * side.entries.size)
-    choices.get_or_insert(profile(side, chosen), []).push(chosen)
+    choices.get_or_insert(profile_of(side, chosen), []).push(chosen)
     if not advance(edit chosen, side.entries.size) { return choices }
   }
 
