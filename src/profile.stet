@@ -15,6 +15,12 @@ spec fn rows_left(side: Side, aside: [Size]) -> [List<Size>] {
   remaining(aside, side.entries.size).map(at => side.entries.get(at) else [])
 }
 
+// Setting these entries aside leaves this profile.
+pub spec fn leaves(side: Side, aside: [Size], profile: [List<Size>]) -> Bool {
+  opaque
+  is_profile(profile, rows_left(side, aside))
+}
+
 fn shape_of(entry: [Size], counts: [Size]) -> List<Size> {
   claim result.is_sorted(), is_permutation(result, entry.map(symbol => counts.get(symbol) else 0))
 
@@ -31,7 +37,7 @@ fn in_order(shapes: [List<Size>]) -> Profile {
 
 // The profile of the entries that aren't set aside.
 pub fn profile_of(side: Side, aside: [Size]) -> Profile {
-  claim is_profile(result, rows_left(side, aside))
+  claim leaves(side, aside, result)
 
   kept = others(aside, side.entries.size)
   counts = tally(side.entries, kept, side.names.size)
@@ -132,26 +138,28 @@ proof fn numbering_keeps_profile(
 }
 
 // So comparing profiles never rules out a choice that would work.
-pub proof fn workable_rests_match(puzzle: Puzzle, corpus: Corpus, aside: Selection) {
+pub proof fn workable_rests_match(
+  puzzle: Puzzle,
+  corpus: Corpus,
+  aside: Selection,
+  left: Profile,
+  right: Profile,
+) {
   require puzzle.is_numbered_as(corpus), puzzle.answer is none, is_workable(rest_of(puzzle, aside))
-  claim if profile_of(corpus.phrases, aside.phrases) returns left
-      and profile_of(corpus.translations, aside.translations) returns right {
-    left == right
-  }
+  require leaves(corpus.phrases, aside.phrases, left),
+    leaves(corpus.translations, aside.translations, right)
+  claim left == right
 
-  if profile_of(corpus.phrases, aside.phrases) returns left
-      and profile_of(corpus.translations, aside.translations) returns right {
-    rest = rest_of(puzzle, aside)
-    numbering_keeps_profile(right, corpus.translations, aside.translations, tags_in(rest))
-    prove every pairing: List<Size> {
-      every glossary: Glossary {
-        if explains(rest, pairing, glossary) { is_profile(right, parts_in(rest)) }
-      }
-    } by {
-      fitting_keeps_profile(right, rest, pairing, glossary)
+  rest = rest_of(puzzle, aside)
+  numbering_keeps_profile(right, corpus.translations, aside.translations, tags_in(rest))
+  prove every pairing: List<Size> {
+    every glossary: Glossary {
+      if explains(rest, pairing, glossary) { is_profile(right, parts_in(rest)) }
     }
-
-    numbering_keeps_profile(right, corpus.phrases, aside.phrases, parts_in(rest))
-    profile_is_unique(left, right, rows_left(corpus.phrases, aside.phrases))
+  } by {
+    fitting_keeps_profile(right, rest, pairing, glossary)
   }
+
+  numbering_keeps_profile(right, corpus.phrases, aside.phrases, parts_in(rest))
+  profile_is_unique(left, right, rows_left(corpus.phrases, aside.phrases))
 }

@@ -32,6 +32,15 @@ spec fn is_new_ground(deduction: Deduction, found: [Solution]) -> Bool {
     and every each in found { not deduction.offers_all(each.pairing) }
 }
 
+// It only stops early for the reason that it gives.
+pub spec fn Search.has_right_ending(self, max_rivals: Int, budget: Budget) -> Bool {
+  match @ending {
+    :finished => true
+    :found_enough => @found.size > max_rivals
+    :out_of_steps => budget.steps <= 0
+  }
+}
+
 // Once counting has paired every entry, and found no contradiction, a glossary has to exist.
 fn only_solution(corpus: Corpus, deduction: Deduction) -> Solution {
   claim solves(corpus, result), deduction.offers_all(result.pairing)
@@ -53,6 +62,7 @@ fn Search.explore(
   edit budget: Budget,
 ) {
   claim if all_solve(index.corpus, old @found) { all_solve(index.corpus, @found) }
+  claim if old @ending == :finished { @has_right_ending(max_rivals, budget) }
   claim if @ending == :finished { old @ending == :finished }
   claim every solution: Solution {
     if has_pairing(old @found, solution) { has_pairing(@found, solution) }
@@ -81,6 +91,7 @@ fn Search.explore(
   phrase = group.left[0]
   for tried, translation in group.right {
     invariant if all_solve(index.corpus, old @found) { all_solve(index.corpus, @found) }
+    invariant if old @ending == :finished { @has_right_ending(max_rivals, budget) }
     invariant if @ending == :finished { old @ending == :finished }
 
     invariant every solution: Solution {
@@ -124,7 +135,7 @@ fn Search.explore(
 // Finds the solutions that `deduction` allows, until one has `max_rivals` rivals or the budget is
 // spent.
 pub fn search(index: Index, deduction: Deduction, max_rivals: Int, edit budget: Budget) -> Search {
-  claim all_solve(index.corpus, result.found)
+  claim all_solve(index.corpus, result.found), result.has_right_ending(max_rivals, budget)
 
   // No pairing is found twice.
   claim if deduction.has_no_repeats() { all_differ(result.found) }

@@ -60,13 +60,19 @@ spec fn Correction.mends(self, puzzle: Puzzle, aside: Selection) -> Bool {
 }
 
 spec fn Suspect.is_true_of(self, puzzle: Puzzle) -> Bool {
-  @aside.explains(puzzle, @aside.phrases.size)
+  @aside.could_be_typos(puzzle)
     and (every typo in @typos { typo.mends(puzzle, @aside) })
     and every repair in @repairs { repair.mends(puzzle, @aside) }
 }
 
+// No fewer entries would do, and a finished hunt only names none if at least half would have to go.
 pub spec fn Diagnosis.is_true_of(self, puzzle: Puzzle) -> Bool {
-  every suspect in @suspects { suspect.is_true_of(puzzle) }
+  (every suspect in @suspects { suspect.is_true_of(puzzle) }) and every other: Selection {
+    if other.could_be_typos(puzzle) {
+      (every suspect in @suspects { suspect.aside.phrases.size <= other.phrases.size })
+        and if @is_finished { not @suspects.is_empty() }
+    }
+  }
 }
 
 const max_suspects = 3

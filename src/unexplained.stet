@@ -1,9 +1,9 @@
 // When a puzzle doesn't work, finds the fewest entries to set aside so that the rest does.
-import ./choosing { advance, first_choice, is_choice }
+import ./choosing { advance, comes_before, first_choice, is_choice }
 import ./corpus { Side, positions }
 import ./deduce { Index, deduce }
 import ./numbering
-import ./profile { Profile, profile_of }
+import ./profile { Profile, leaves, profile_of, workable_rests_match }
 import ./puzzle { Entry, Puzzle }
 import ./search { Budget, search }
 import ./solution { image, with_glossary }
@@ -58,6 +58,17 @@ pub spec fn Selection.explains(self, puzzle: Puzzle, count: Int) -> Bool {
   @has_pairs(puzzle, count) and is_workable(rest_of(puzzle, self))
 }
 
+// It's a choice of the kind that the hunt looks for: some of the entries, but fewer than half.
+pub spec fn Selection.could_be_typos(self, puzzle: Puzzle) -> Bool {
+  @explains(puzzle, @phrases.size) and 0 < 2 * @phrases.size < puzzle.phrases.size
+}
+
+spec fn has_all(choices: [Selection], puzzle: Puzzle, count: Int) -> Bool {
+  every aside: Selection {
+    if aside.explains(puzzle, count) { choices.has(aside) }
+  }
+}
+
 pub fn others(chosen: [Size], size: Size) -> List<Size> {
   claim identical(result, remaining(chosen, size))
 
@@ -88,6 +99,7 @@ pub fn without(puzzle: Puzzle, aside: Selection) -> Puzzle {
 // if the budget runs out first.
 pub fn works(puzzle: Puzzle, edit budget: Budget) -> Bool {
   claim if result { is_workable(puzzle) }
+  claim if is_workable(puzzle) { result or (puzzle.answer is none and budget.steps <= 0) }
 
   budget.spend(setup_steps * puzzle.phrases.size)
   corpus = puzzle.corpus()
@@ -105,6 +117,10 @@ spec fn are_choices(found: Map<Profile, List<List<Size>>>, count: Size, size: Si
   }
 }
 
+spec fn is_filed(found: Map<Profile, List<List<Size>>>, side: Side, chosen: List<Size>) -> Bool {
+  any shape, choices in found { choices.has(chosen) and leaves(side, chosen, shape) }
+}
+
 // Groups each choice of `count` entries by the profile that it leaves, or returns none if the
 // budget runs out.
 fn choices_by_profile(
@@ -113,12 +129,23 @@ fn choices_by_profile(
   edit budget: Budget,
 ) -> Map<Profile, List<List<Size>>>? {
   claim if result is some(found) { are_choices(found, count, side.entries.size) }
+  claim every other: List<Size> {
+    if result is some(found) and is_choice(other, count, side.entries.size) {
+      is_filed(found, side, other)
+    }
+  }
 
   var choices = Map<Profile, List<List<Size>>>()
   var chosen = first_choice(count, side.entries.size)
   while not budget.is_spent() {
     invariant is_choice(chosen, count, side.entries.size),
       are_choices(choices, count, side.entries.size)
+
+    invariant every other: List<Size> {
+      if is_choice(other, count, side.entries.size) and comes_before(other, chosen) {
+        is_filed(choices, side, other)
+      }
+    }
 
     budget.spend(setup_steps * side.entries.size)
     choices.get_or_insert(profile_of(side, chosen), []).push(chosen)
@@ -136,12 +163,19 @@ fn setting_aside_pairs(
 ) -> Unexplained {
   proved require puzzle.answer == answer
   claim every aside in result.choices { aside.explains(puzzle, count) }
+  claim if result.is_finished { has_all(result.choices, puzzle, count) }
 
   size = puzzle.phrases.size
   var choices = List<Selection>(), phrases = first_choice(count, size)
   while not budget.is_spent() {
     invariant is_choice(phrases, count, size),
       every each in choices { each.explains(puzzle, count) }
+
+    invariant every other: Selection {
+      if other.explains(puzzle, count) and comes_before(other.phrases, phrases) {
+        choices.has(other)
+      }
+    }
 
     aside = Selection { phrases, translations: phrases.map(phrase => answer[phrase]) }
     if works(without(puzzle, aside), edit budget) { choices.push(aside) }
@@ -151,22 +185,50 @@ fn setting_aside_pairs(
   Unexplained { choices, is_finished: false }
 }
 
+// Of the ways to combine these choices of phrases and of translations, it has all that work.
+spec fn Unexplained.has_tried(
+  self,
+  puzzle: Puzzle,
+  left: [List<Size>],
+  right: [List<Size>],
+) -> Bool {
+  every aside: Selection {
+    if left.has(aside.phrases)
+        and right.has(aside.translations)
+        and is_workable(rest_of(puzzle, aside)) {
+      @choices.has(aside)
+    }
+  }
+}
+
 fn setting_aside_entries(puzzle: Puzzle, count: Size, edit budget: Budget) -> Unexplained {
   proved require puzzle.answer is none
   claim every aside in result.choices { aside.explains(puzzle, count) }
+  claim if result.is_finished { has_all(result.choices, puzzle, count) }
 
   var found = Unexplained { choices: [], is_finished: false }
   corpus = puzzle.corpus()
   left = choices_by_profile(corpus.phrases, count, edit budget) else return found
   right = choices_by_profile(corpus.translations, count, edit budget) else return found
   for shape, phrase_choices in left {
+    invariant every done, choices in left {
+      _rest.has(done) or found.has_tried(puzzle, choices, right.get(done) else [])
+    }
+
+    invariant not found.is_finished
     invariant every each in found.choices { each.explains(puzzle, count) }
 
     translation_choices = right.get(shape) else continue
-    for phrases in phrase_choices {
+    spec earlier = found.choices
+    for row, phrases in phrase_choices {
+      invariant every each in earlier { found.choices.has(each) }
+      invariant found.has_tried(puzzle, phrase_choices[..row], translation_choices)
       invariant every each in found.choices { each.explains(puzzle, count) }
 
-      for translations in translation_choices {
+      for column, translations in translation_choices {
+        invariant every each in earlier { found.choices.has(each) }
+        invariant found.has_tried(puzzle, phrase_choices[..row], translation_choices)
+        invariant found.has_tried(puzzle, [phrases], translation_choices[..column])
         invariant every each in found.choices { each.explains(puzzle, count) }
 
         aside = Selection { phrases, translations }
@@ -176,6 +238,24 @@ fn setting_aside_entries(puzzle: Puzzle, count: Size, edit budget: Budget) -> Un
     }
   }
 
+  prove every aside: Selection {
+    if aside.explains(puzzle, count) { found.choices.has(aside) }
+  } by {
+    prove every a, _ in left {
+      every b, _ in right {
+        if leaves(corpus.phrases, aside.phrases, a)
+            and leaves(corpus.translations, aside.translations, b) {
+          a == b
+        }
+      }
+    } by {
+      workable_rests_match(puzzle, corpus, aside, a, b)
+    }
+
+    prove is_filed(left, corpus.phrases, aside.phrases),
+      is_filed(right, corpus.translations, aside.translations)
+  }
+
   found.is_finished = true
   found
 }
@@ -183,11 +263,23 @@ fn setting_aside_entries(puzzle: Puzzle, count: Size, edit budget: Budget) -> Un
 // It sets aside fewer than half of the entries, since any more than that is no typo.
 pub fn find(puzzle: Puzzle, edit budget: Budget) -> Unexplained {
   // When entries are called unexplained, all the others do fit one glossary.
-  claim every aside in result.choices {
-    aside.explains(puzzle, aside.phrases.size) and 0 < 2 * aside.phrases.size < puzzle.phrases.size
+  claim every aside in result.choices { aside.could_be_typos(puzzle) }
+
+  // No fewer would do, and a hunt that finished has missed no choice of as few.
+  claim every other: Selection {
+    if other.could_be_typos(puzzle) {
+      (every aside in result.choices { aside.phrases.size <= other.phrases.size })
+        and if result.is_finished {
+          any aside in result.choices { aside == other or aside.phrases.size < other.phrases.size }
+        }
+    }
   }
 
   for count in 1..(puzzle.phrases.size + 1) / 2 {
+    invariant every other: Selection {
+      if other.could_be_typos(puzzle) { count <= other.phrases.size }
+    }
+
     found = match puzzle.answer {
       some(answer) => setting_aside_pairs(puzzle, answer, count, edit budget)
       none => setting_aside_entries(puzzle, count, edit budget)
