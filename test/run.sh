@@ -32,5 +32,11 @@ expect_text out 'Result: undecided.'
 expect_exit 2 "$PROGRAM" missing
 expect_text err 'no such file or folder'
 
+# A puzzle mustn't pass if its report was lost.
+if [ -w /dev/full ]; then
+  expect_exit 2 sh -c '"$0" "$1" > /dev/full' "$PROGRAM" "$examples/unique.txt"
+  expect_text err 'the report is incomplete'
+fi
+
 expect_exit 0 "$PROGRAM" --help
 expect_text out usage
