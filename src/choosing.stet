@@ -21,19 +21,11 @@ proof fn leaves_room(chosen: [Size], size: Int) {
   }
 
   claim every i in 0..chosen.size { i <= chosen[i] and chosen[i] + chosen.size - i <= size }
-
-  prove every i in 0..chosen.size {
-    every j in 0..i { chosen[j] + i - j <= chosen[i] }
-  }
 }
 
 proof fn lower_comes_first(a: [Size], b: [Size]) {
   require a.size == b.size, every i in 0..a.size { a[i] <= b[i] }
   claim a == b or comes_before(a, b)
-
-  if range_list(0, a.size).find_where(i => a.get(i) != b.get(i)) is some(at) {
-    prove a[at] < b[at] and every i in 0..at { a[i] == b[i] }
-  }
 }
 
 pub fn first_choice(count: Size, size: Size) -> List<Size> {
@@ -41,8 +33,6 @@ pub fn first_choice(count: Size, size: Size) -> List<Size> {
   claim is_choice(result, count, size)
   claim every other: List<Size> {
     if is_choice(other, count, size) { not comes_before(other, result) }
-  } by {
-    leaves_room(other, size)
   }
 
   List.filled_by(count, at => at)

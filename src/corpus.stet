@@ -33,15 +33,6 @@ proof fn Side.written_names_are_used(self, written: [List<Text>]) {
     }
 
   claim @uses_every_name()
-
-  prove every symbol in 0..@names.size {
-    any entry in @entries { entry.has(symbol) }
-  } by {
-    at = written.find_where(entry => entry.has(@names[symbol])) else 0
-    place = written[at].find(@names[symbol]) else 0
-    prove @name(@entries[at][place]) == @names[symbol]
-    prove @entries[at][place] == symbol
-  }
 }
 
 pub fn Side.of(entries: [List<Text>]) -> Side {
@@ -75,13 +66,7 @@ pub fn tally(rows: [List<Size>], members: [Size], size: Size) -> List<Size> {
 
   var counts = List.filled(size, Size(0))
   for member in members {
-    spec before = counts
-    for seen, target in rows[member] {
-      invariant counts.size == size,
-        every at in 0..size { counts[at] == before[at] + rows[member][..seen].count_of(at) }
-
-      counts[target] += 1
-    }
+    for target in rows[member] { counts[target] += 1 }
   }
 
   counts
@@ -109,19 +94,8 @@ pub fn Side.occurrences(self) -> List<List<Size>> {
       row.is_sorted() and every each in row { each < at }
     }
 
-    invariant every symbol in 0..@names.size {
-      every other in 0..@entries.size {
-        found[symbol].count_of(other)
-          == if other < at { @entries[other].count_of(symbol) } else { 0 }
-      }
-    }
-
     spec before = found
     for done, symbol in entry {
-      invariant every row in found {
-        row.is_sorted() and every each in row { each <= at }
-      }
-
       invariant every each in 0..@names.size {
         every other in 0..@entries.size {
           found[each].count_of(other)

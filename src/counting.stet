@@ -44,9 +44,7 @@ pub proof fn equal_counts_match(map: [Size], left: [Size], right: [Size]) {
 
   pigeonhole_in_range(map, each => each, 0, map.size)
   renamed = left.map(each => image(map, each))
-  prove every item in 0..map.size { renamed.count_of(map[item]) == right.count_of(map[item]) } by {
-    renaming_keeps_count(map, left, item)
-  }
+  prove every item in 0..map.size { renamed.count_of(map[item]) == right.count_of(map[item]) }
 }
 
 // A part is in a phrase as often as its meaning is in the translation.
@@ -112,20 +110,6 @@ pub spec fn with_count(members: [Size], counts: [Size], count: Size) -> [Size] {
   members.filter(member => image(counts, member) == count)
 }
 
-proof fn filtering_commutes(
-  map: [Size],
-  members: [Size],
-  left: [Size],
-  right: [Size],
-  count: Size,
-) {
-  require counts_agree(map, left, right), every member in members { member < map.size }
-  claim identical(
-    with_count(members, left, count).map(member => image(map, member)),
-    with_count(members.map(member => image(map, member)), right, count),
-  )
-}
-
 // So the members that have some count are matched with those that have the same count.
 pub proof fn pieces_match(
   map: [Size],
@@ -137,8 +121,6 @@ pub proof fn pieces_match(
 ) {
   require maps_onto(map, left, right), counts_agree(map, left_counts, right_counts)
   claim maps_onto(map, with_count(left, left_counts, count), with_count(right, right_counts, count))
-
-  filtering_commutes(map, left, left_counts, right_counts, count)
 }
 
 // A one-to-one map uses every number, so it matches all of one side with all of the other.

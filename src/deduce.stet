@@ -156,6 +156,8 @@ fn Deduction.apply(edit self, index: Index, clue: Group) {
   for done, fact in replace(edit @facts, []) {
     invariant are_within(kept, (old @facts)[..done])
     invariant if (old self).has_no_repeats() { have_no_repeats(groups_of(kept)) }
+
+    // A solution preserves the counts, so each piece is as true of it as its group was.
     invariant every solution: Solution {
       if (old self).allows(solution) and counts.agree(clue.kind.other(), solution) {
         not @is_contradiction
@@ -199,8 +201,6 @@ fn Deduction.settle(edit self, index: Index) {
   claim @narrows(old self)
 
   while not @is_contradiction {
-    invariant @narrows(old self)
-
     at = next_clue(@facts) else return
     @facts[at].is_used = true
     @apply(index, @facts[at].group)
@@ -268,8 +268,6 @@ pub fn Deduction.assuming(
   }
 
   next.facts.append(pieces.map(piece => Fact { group: piece.group }))
-  prove are_within(next.facts, @facts)
-  prove next.narrows(self)
   prove if @has_no_repeats() and group.left.has(phrase) {
     every other: Size {
       if next.offers(phrase, other) { other == translation }

@@ -2,7 +2,7 @@
 import ./corpus { Corpus }
 import ./puzzle { Puzzle }
 import ./solution { Solution, image, maps_onto, one_to_one, solves }
-import ./written { Glossary, explains, fits, forms_in, is_consistent }
+import ./written { Glossary, explains, fits, forms_in }
 
 spec fn part_number(puzzle: Puzzle, corpus: Corpus, form: Text) -> Size {
   corpus.phrases.number(puzzle.variants.part_name(form))
@@ -71,8 +71,6 @@ proof fn adds_no_solution(puzzle: Puzzle, corpus: Corpus, solution: Solution) {
       glossed.map(symbol => corpus.translations.name(symbol)),
     )
   }
-
-  prove explains(puzzle, solution.pairing, glossary)
 }
 
 // One of the ways in which a part is written.

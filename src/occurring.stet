@@ -48,10 +48,6 @@ pub proof fn solutions_occur_together(
   prove every part, phrases in parts {
     maps_onto(solution.pairing, phrases, meanings[solution.glossary[part]])
   } by {
-    prove every at in 0..solution.pairing.size {
-      count_in(parts, part, at) == count_in(meanings, solution.glossary[part], solution.pairing[at])
-    }
-
     equal_counts_match(solution.pairing, phrases, meanings[solution.glossary[part]])
   }
 }

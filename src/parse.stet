@@ -177,8 +177,6 @@ fn parse_answer(lines: [Line], phrases: [Entry], translations: [Entry]) -> List<
     invariant are_apart(pairs, used, translations.size)
 
     for pair in line.text.split(',') {
-      invariant are_apart(pairs, used, translations.size)
-
       if pair.is_blank() { continue }
       (left, some(right)) =
         pair.cut('=') else fail line.mistake("expected a pair, such as \"1 = A\"")
@@ -254,8 +252,6 @@ pub spec fn is_shuffled(text: Str, other: Str) -> Bool {
 proof fn same_lines_give_same_entries(a: [Line], b: [Line], section: Section) {
   require is_permutation(texts_in(a, section), texts_in(b, section))
   claim is_permutation(entries_in(a, section), entries_in(b, section))
-
-  permutation_map(texts_in(a, section), texts_in(b, section), text => entry_in(section, text))
 }
 
 pub proof fn shuffling_gives_the_same_puzzle(text: Str, shuffled: Str) {
@@ -265,6 +261,8 @@ pub proof fn shuffling_gives_the_same_puzzle(text: Str, shuffled: Str) {
   if data_lines(text) returns a and data_lines(shuffled) returns b {
     same_lines_give_same_entries(a, b, :phrases)
     shuffling_is_undone(entries_in(a, :phrases), entries_in(b, :phrases))
+
+    // The translations go the same way.
     same_lines_give_same_entries(a, b, :translations)
     shuffling_is_undone(entries_in(a, :translations), entries_in(b, :translations))
   }

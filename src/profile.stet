@@ -1,6 +1,6 @@
 // Describes a list only by how often its symbols occur. Two lists can't be paired unless their
 // profiles are equal, which saves trying each choice of one side with each of the other.
-import ./corpus { Corpus, Side, tally, total_in }
+import ./corpus { Corpus, Side, tally }
 import ./numbering { form_of }
 import ./puzzle { Puzzle }
 import ./renaming {
@@ -24,9 +24,7 @@ pub spec fn leaves(side: Side, aside: [Size], profile: [List<Size>]) -> Bool {
 fn shape_of(entry: [Size], counts: [Size]) -> List<Size> {
   claim result.is_sorted(), is_permutation(result, entry.map(symbol => counts.get(symbol) else 0))
 
-  shape = entry.map(symbol => counts[symbol])
-  prove identical(shape, entry.map(symbol => counts.get(symbol) else 0))
-  shape.sorted()
+  entry.map(symbol => counts[symbol]).sorted()
 }
 
 fn in_order(shapes: [List<Size>]) -> Profile {
@@ -117,16 +115,8 @@ proof fn numbering_keeps_profile(
 
   rows = rows_left(side, aside)
   same = range_list(0, rows.size).map(at => Size.of(at) else 0)
-  prove every row in rows {
-    every symbol in row {
-      symbol < side.names.size and side.number(side.name(symbol)) == symbol
-    }
-  }
 
   prove every at, row in words { identical(row.map(name => side.number(name)), rows[at]) }
-  prove every row in words {
-    every name in row { side.name(side.number(name)) == name }
-  }
 
   if is_profile(profile, words) {
     keeps_profile(profile, rows, words, same, symbol => side.name(symbol))

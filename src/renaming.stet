@@ -85,7 +85,6 @@ proof fn keeps_frequency<A: Exact, B: Exact>(
     after = right.map(each => each.count_of(rename(item)))
     prove every at in 0..left.size { before[at] == after[pairing[at]] } by {
       keeps_count(left[at], item, rename)
-      permutation_count_of(left[at].map(rename), right[pairing[at]], rename(item))
     }
 
     reordering_permutes(pairing, before, after)

@@ -90,10 +90,6 @@ fn Search.explore(
   group = deduction.facts[open].group
   phrase = group.left[0]
   for tried, translation in group.right {
-    invariant if all_solve(index.corpus, old @found) { all_solve(index.corpus, @found) }
-    invariant if old @ending == :finished { @has_right_ending(max_rivals, budget) }
-    invariant if @ending == :finished { old @ending == :finished }
-
     invariant every solution: Solution {
       if @ending == :finished
           and solves(index.corpus, solution)
@@ -101,11 +97,6 @@ fn Search.explore(
           and group.right[..tried].has(solution.pairing[phrase]) {
         has_pairing(@found, solution)
       }
-    }
-
-    invariant every each in @found {
-      (old @found).has(each)
-        or (deduction.offers_all(each.pairing) and each.pairing.size == index.corpus.size())
     }
 
     invariant if is_new_ground(deduction, old @found) {
@@ -127,6 +118,8 @@ fn Search.explore(
     next = deduction.assuming(index, open, phrase, translation)
     budget.spend(next.work)
     prove if is_new_ground(deduction, old @found) { not group.right[..tried].has(translation) }
+
+    // Each earlier guess gave this phrase another translation, so none of its finds can recur.
     prove if is_new_ground(deduction, old @found) { is_new_ground(next, @found) }
     @explore(index, next, max_rivals, edit budget)
   }

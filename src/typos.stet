@@ -129,7 +129,6 @@ fn corrections(
       translations: aside.translations.filter(at => at != translation),
     }
 
-    prove identical(still_aside, putting_back(aside, (phrase, translation)))
     budget.spend(known.forms.size + known.meanings.size)
     to_phrase = propose(puzzle.phrases[phrase].tokens, known.forms)
     to_translation = propose(puzzle.translations[translation].tokens, known.meanings)
