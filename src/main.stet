@@ -10,7 +10,7 @@ import ./puzzle { Puzzle }
 import ./report
 import ./search
 import ./typos
-import ./written { fits }
+import ./written { fits, is_workable }
 
 type Rivals = Int where 1 <= it
 
@@ -50,11 +50,12 @@ fn check(puzzle: Puzzle, limit: Size, rivals: Rivals) -> (Text, u8) {
     }
   }
 
+  // The report is only given what's true of the puzzle, and only blames typos if it doesn't work.
   claim before report.write(shown, corpus, findings, diagnosis, _) {
     identical(shown, puzzle)
       and puzzle.is_numbered_as(corpus)
       and findings.are_true_of(puzzle)
-      and if diagnosis is some(found) { found.is_true_of(puzzle) }
+      and if diagnosis is some(found) { found.is_true_of(puzzle) and not is_workable(puzzle) }
   }
 
   index = deduce.Index.of(puzzle.corpus())
