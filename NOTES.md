@@ -14,6 +14,9 @@
 5. No deduction rules out a real solution.
 6. Our intended answer passes only if it's a solution, and the only one.
 7. When entries are called unexplained, all the others do fit one glossary, and a suggested correction does make its entry fit with them.
+8. No fewer entries would do than those called unexplained, and a hunt for typos that was cut short says so.
+9. Two forms count as one part only if they're the same, or we declared them variants of each other.
+10. No pairing is counted twice, and our intended answer is only said not to fit if no glossary fits it.
 
 ## Other rules that a user would notice
 - Lists of different lengths are refused as a mistake in the file, as is an answer that's incomplete or not one to one. An empty `[answer]` counts as none.
