@@ -347,3 +347,11 @@ test "a part that occurs twice could be mistyped in either place" with scenarios
     ]
   })
 }
+
+test "a part with a meaning of its own isn't offered as a variant of another" with scenarios {
+  with_tool(() => {
+    // "me" is the plural and "te" is the past, so no glossary fits once they're one part.
+    expect suggestions("ul-noru-ta", "ul-noru-me", each(true, false))
+      == `Likely typo: in phrase 7, change "me" to "te".`
+  })
+}
