@@ -195,6 +195,7 @@ test "all that a drawn puzzle's report says is true of its file" {
     "Or without these",
     "Likely typo: in phrase",
     "Likely typo: in translation",
+    "or declare it a variant",
     ", add ",
     ", drop ",
     "Not shown",

@@ -58,7 +58,7 @@ pub fn random_draft(edit rng: random.Rng) -> Draft {
   }
 }
 
-// A draft that may also have a hyphen left out, or an answer that's only a guess.
+// A draft that may also have a wrong vowel, a hyphen left out, or an answer that's only a guess.
 pub fn careless_draft(edit rng: random.Rng) -> Draft {
   var draft = random_draft(edit rng)
   if rng.chance(0.15) {
@@ -67,6 +67,11 @@ pub fn careless_draft(edit rng: random.Rng) -> Draft {
 
   at = rng.below(draft.phrases.size)
   if rng.chance(0.1) { draft.phrases[at] = [draft.phrases[at].join("")] }
+  if rng.chance(0.2) {
+    slip = rng.below(draft.phrases.size)
+    draft.phrases[slip][0] = draft.phrases[slip][0][..1] + "o"
+  }
+
   draft
 }
 
