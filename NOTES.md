@@ -13,7 +13,7 @@
 4. Shuffling either list never changes the solutions.
 5. No deduction rules out a real solution.
 6. Our intended answer passes only if it's a solution, and the only one.
-7. When entries are called unexplained, all the others do fit one glossary, and a suggested correction does make its entry fit with them.
+7. When entries are called unexplained, all the others do fit one glossary, and a suggested correction or variant does make its entry fit with them.
 8. No fewer entries would do than those called unexplained, and a hunt for typos that was cut short says so.
 9. Two forms count as one part only if they're the same, or we declared them variants of each other.
 10. No pairing is counted twice, and our intended answer is only said not to fit if no glossary fits it.

@@ -31,13 +31,6 @@ fn correction_text(puzzle: Puzzle, correction: Correction) -> Text {
   "in {place}, change \"{from}\" to \"{to}\""
 }
 
-// One part written for another may be no slip, but a variant that wasn't declared.
-fn typo_line(puzzle: Puzzle, typo: Correction) -> Text {
-  may_be_variant =
-    typo.target is :phrase(_) and typo.change.from.size == 1 and typo.change.to.size == 1
-  "    Likely typo: {correction_text(puzzle, typo)}{if may_be_variant { ", or declare it a variant" } else { "" }}.\n"
-}
-
 pub fn section(puzzle: Puzzle, diagnosis: Diagnosis) -> Text {
   var text = "Unexplained entries\n"
   rest = if puzzle.answer is none {
@@ -49,7 +42,11 @@ pub fn section(puzzle: Puzzle, diagnosis: Diagnosis) -> Text {
   for at, suspect in diagnosis.suspects {
     text.add(if at == 0 { "  {rest} without these:\n" } else { "  Or without these:\n" })
     text.add(entry_lines(puzzle, suspect.aside))
-    for typo in suspect.typos { text.add(typo_line(puzzle, typo)) }
+    for typo in suspect.typos {
+      other_way = if suspect.undeclared.has(typo) { ", or declare it a variant" } else { "" }
+      text.add("    Likely typo: {correction_text(puzzle, typo)}{other_way}.\n")
+    }
+
     for repair in suspect.repairs {
       text.add("    Possible repair: {correction_text(puzzle, repair)}.\n")
     }

@@ -4,13 +4,21 @@ import ./edits { Edit, respellings, rewordings }
 import ./puzzle { Entry, Puzzle }
 import ./search { Budget }
 import ./unexplained { Selection, rest_of, without, works }
+import ./variants { Variants }
 import ./written { is_workable }
 
 pub type Target = phrase(Size) | translation(Size)
 pub data Correction { target: Target, change: Edit }
 
-// `typos` are slips of spelling. `repairs` change a whole token, in entries that have no typo.
-pub data Suspect { aside: Selection, typos: List<Correction>, repairs: List<Correction> = [] }
+pub data Suspect {
+  aside: Selection,
+  // Slips of spelling.
+  typos: List<Correction>,
+  // The typos that could stand instead, if the two spellings were declared variants.
+  undeclared: List<Correction> = [],
+  // Changes to a whole token, in entries that have no typo.
+  repairs: List<Correction> = [],
+}
 
 // The likeliest choices of entries to set aside, and how many others were found.
 pub data Diagnosis { suspects: List<Suspect>, other_count: Int, is_finished: Bool }
@@ -59,9 +67,23 @@ spec fn Correction.mends(self, puzzle: Puzzle, aside: Selection) -> Bool {
   }
 }
 
+// Its phrase fits in the same way if it's left as it is, and the two spellings become one part.
+spec fn Correction.could_be_variant(self, puzzle: Puzzle, aside: Selection) -> Bool {
+  opaque
+  @change.from is [written] and @change.to is [usual] and any variants: Variants {
+    any pair: (Size, Size) {
+      variants.joins(puzzle.variants, written, usual)
+        and is_possible_pair(puzzle, aside, pair)
+        and @target == :phrase(pair.0)
+        and is_workable(rest_of(Puzzle { ..puzzle, variants }, putting_back(aside, pair)))
+    }
+  }
+}
+
 spec fn Suspect.is_true_of(self, puzzle: Puzzle) -> Bool {
   @aside.could_be_typos(puzzle)
     and (every typo in @typos { typo.mends(puzzle, @aside) })
+    and (every typo in @undeclared { typo.could_be_variant(puzzle, @aside) })
     and every repair in @repairs { repair.mends(puzzle, @aside) }
 }
 
@@ -109,6 +131,16 @@ fn possible_pairs(puzzle: Puzzle, aside: Selection) -> List<(Size, Size)> {
   aside.phrases.flat_map(phrase => aside.translations.map(translation => (phrase, translation)))
 }
 
+// What's still set aside once this pair is put back.
+fn all_but(aside: Selection, pair: (Size, Size)) -> Selection {
+  claim identical(result, putting_back(aside, pair))
+
+  Selection {
+    phrases: aside.phrases.filter(at => at != pair.0),
+    translations: aside.translations.filter(at => at != pair.1),
+  }
+}
+
 // Tries the proposed edits on both entries of each pair, and returns those that work.
 fn corrections(
   puzzle: Puzzle,
@@ -124,11 +156,7 @@ fn corrections(
   var found = List<Correction>()
   for (phrase, translation) in pairs {
     if budget.is_spent() { break }
-    still_aside = Selection {
-      phrases: aside.phrases.filter(at => at != phrase),
-      translations: aside.translations.filter(at => at != translation),
-    }
-
+    still_aside = all_but(aside, (phrase, translation))
     budget.spend(known.forms.size + known.meanings.size)
     to_phrase = propose(puzzle.phrases[phrase].tokens, known.forms)
     to_translation = propose(puzzle.translations[translation].tokens, known.meanings)
@@ -145,9 +173,47 @@ fn corrections(
   found
 }
 
+// One part written for another may be no slip, but a variant that wasn't declared.
+fn works_as_variant(
+  puzzle: Puzzle,
+  aside: Selection,
+  typo: Correction,
+  edit budget: Budget,
+) -> Bool {
+  claim if result { typo.could_be_variant(puzzle, aside) }
+
+  (:phrase(at), [written], [usual]) =
+    (typo.target, typo.change.from, typo.change.to) else return false
+  declared = Puzzle { ..puzzle, variants: puzzle.variants.joining(written, usual) }
+  for pair in possible_pairs(puzzle, aside) {
+    if budget.is_spent() { break }
+    if pair.0 == at and works(without(declared, all_but(aside, pair)), edit budget) { return true }
+  }
+
+  false
+}
+
 fn Suspect.has_typo(self, target: Target) -> Bool { @typos.any(typo => typo.target == target) }
 
 fn Suspect.entries_with_typos(self) -> Size { Set.of(@typos.map(typo => typo.target)).size }
+
+// Tries what the ranking doesn't need: variants in place of the typos, and repairs.
+fn Suspect.look_further(edit self, puzzle: Puzzle, parts: Vocabulary, edit budget: Budget) {
+  claim identical(@aside, old @aside)
+  claim if (old self).is_true_of(puzzle) { @is_true_of(puzzle) }
+
+  for typo in @typos {
+    if works_as_variant(puzzle, @aside, typo, edit budget) { @undeclared.push(typo) }
+  }
+
+  pairs = possible_pairs(puzzle, @aside)
+    .filter(pair => not @has_typo(:phrase(pair.0)) and not @has_typo(:translation(pair.1)))
+  @repairs = corrections(puzzle, @aside, pairs, parts, rewordings, edit budget)
+}
+
+spec fn are_among(suspects: [Suspect], choices: [Selection], puzzle: Puzzle) -> Bool {
+  every suspect in suspects { choices.has(suspect.aside) and suspect.is_true_of(puzzle) }
+}
 
 // Finding the entries may take `limit` steps, and so may trying corrections on them.
 pub fn diagnose(puzzle: Puzzle, limit: Size) -> Diagnosis {
@@ -159,7 +225,9 @@ pub fn diagnose(puzzle: Puzzle, limit: Size) -> Diagnosis {
   budget = Budget { steps: limit }
   known = vocabulary_of(puzzle)
   var suspects = List<Suspect>()
-  for aside in found.choices {
+  for done, aside in found.choices {
+    invariant suspects.size == done, are_among(suspects, found.choices, puzzle)
+
     typos =
       corrections(puzzle, aside, possible_pairs(puzzle, aside), known, respellings, edit budget)
     suspects.push(Suspect { aside, typos })
@@ -176,10 +244,9 @@ pub fn diagnose(puzzle: Puzzle, limit: Size) -> Diagnosis {
   }
 
   for edit suspect in suspects {
-    pairs = possible_pairs(puzzle, suspect.aside).filter(
-      pair => not suspect.has_typo(:phrase(pair.0)) and not suspect.has_typo(:translation(pair.1))
-    )
-    suspect.repairs = corrections(puzzle, suspect.aside, pairs, parts, rewordings, edit budget)
+    invariant are_among(suspects, found.choices, puzzle)
+
+    suspect.look_further(puzzle, parts, edit budget)
   }
 
   other_count = found.choices.size - suspects.size

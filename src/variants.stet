@@ -13,6 +13,18 @@ pub spec fn Variants.are_one_part(self, a: Text, b: Text) -> Bool {
   a == b or any forms in @declared { forms.has(a) and forms.has(b) }
 }
 
+// All the forms of `a` and of `b` are now one part, and nothing else has changed.
+pub spec fn Variants.joins(self, earlier: Variants, a: Text, b: Text) -> Bool {
+  every x: Text {
+    every y: Text {
+      @are_one_part(x, y)
+        == (earlier.are_one_part(x, y)
+          or (earlier.are_one_part(x, a) and earlier.are_one_part(y, b))
+          or (earlier.are_one_part(x, b) and earlier.are_one_part(y, a)))
+    }
+  }
+}
+
 pub fn Variants.new() -> Variants {
   claim result.declared.is_empty()
 
@@ -62,3 +74,26 @@ pub fn Variants.forms_of(self, form: Str) -> List<Text> {
 }
 
 pub fn Variants.all_forms(self) -> List<Text> { @line_of.keys() }
+
+// These variants, once the parts that `a` and `b` spell have been declared to be one.
+pub fn Variants.joining(self, a: Text, b: Text) -> Variants {
+  claim result.joins(self, a, b)
+
+  if @part_of(a) == @part_of(b) { return self }
+  apart = @declared.filter(forms => not forms.has(a) and not forms.has(b))
+  var joined = Variants()
+  for forms in apart + [@forms_of(a) + @forms_of(b)] {
+    joined.declare(forms) catch _ { panic("two parts share a form") }
+  }
+
+  joined
+}
+
+test "joining two parts brings all their forms together, and leaves the others" {
+  var variants = Variants()
+  for line in ["mi me", "ta te", "lo lu"] { variants.declare(line.words().map(form => "{form}")) }
+  expect variants.joining("me", "te").declared == [["lo", "lu"], ["mi", "me", "ta", "te"]]
+  expect variants.joining("ma", "me").forms_of("mi") == ["ma", "mi", "me"]
+  expect variants.joining("ka", "ko").declared == variants.declared + [["ka", "ko"]]
+  expect variants.joining("me", "mi") == variants
+}
