@@ -57,3 +57,7 @@ test "an answer has to be one to one" {
   expect mistake_in("{lists}[answer]\n1 = A\n2 = A") == "9: translation A is paired twice"
   expect mistake_in("{lists}[answer]\n1 = A") == "0: the answer leaves out phrase 2"
 }
+
+test "a word processor's non-breaking hyphen divides a phrase" {
+  expect parse(lists.replace("-", "\u{2011}")).phrases[0].tokens == ["kalu", "mi", "tan"]
+}
