@@ -61,3 +61,14 @@ test "an answer has to be one to one" {
 test "a word processor's non-breaking hyphen divides a phrase" {
   expect parse(lists.replace("-", "\u{2011}")).phrases[0].tokens == ["kalu", "mi", "tan"]
 }
+
+// Unicode says which characters are only another way to set a space or a hyphen.
+test "every hyphen and space divides parts, and no other character does" {
+  all = List
+    .filled_by(0x10000, code => u32(code))
+    .filter_map(code => Char.of(code))
+    .filter(c => not c.is_unsafe_to_print() and c != '|')
+  dividers = all.filter(c => c.is_space() or unicode.nfkc("{c}") is "-" | "\u{2010}")
+  expect all.filter(c => parse_phrase("1. ka{c}mi").tokens == ["ka", "mi"]) == dividers
+  expect all.filter(c => parse_forms("{c}mi / me") == ["mi", "me"]) == dividers
+}
