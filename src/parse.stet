@@ -50,9 +50,14 @@ fn data_lines(text: Str) -> List<Line> {
   lines
 }
 
-// Splits at spaces and at `separator`.
-fn tokens_of(text: Str, separator: Str) -> List<Text> {
-  unicode.words(text.replace(separator, " ")).map(word => "{word}")
+// The keyboard's hyphen, and the typographic, non-breaking, small and full-width ones.
+const hyphens = "-\u{2010}\u{2011}\u{fe63}\u{ff0d}"
+
+// Splits at spaces and at each of the `separators`.
+fn tokens_of(text: Str, separators: Str) -> List<Text> {
+  var spaced: Text = text
+  for separator in separators.chars { spaced = spaced.replace("{separator}", " ") }
+  unicode.words(spaced).map(word => "{word}")
 }
 
 fn is_label(text: Str) -> Bool {
@@ -69,7 +74,7 @@ fn cut_label(written: Str) -> (Text, Text) {
 fn parse_phrase(written: Str) -> Entry {
   (label, text) = cut_label(written)
   if text.has('|') { fail BadEntry.tagged_phrase }
-  tokens = tokens_of(text, "-")
+  tokens = tokens_of(text, hyphens)
   if tokens.is_empty() { fail BadEntry.no_parts }
   Entry { tokens, text, label }
 }
@@ -131,7 +136,7 @@ fn parse_entries(lines: [Line], section: Section) -> List<Entry> {
 
 // Reads a line such as "mi / me".
 fn parse_forms(text: Str) -> List<Text>? {
-  pieces = text.split('/').map(piece => tokens_of(piece, "-"))
+  pieces = text.split('/').map(piece => tokens_of(piece, hyphens))
   if pieces.size < 2 or pieces.any(piece => piece.size != 1) { return none }
   pieces.map(piece => piece[0])
 }
