@@ -356,3 +356,23 @@ test "a part with a meaning of its own isn't offered as a variant of another" wi
       == `Likely typo: in phrase 7, change "me" to "te".`
   })
 }
+
+// The test fails if the check takes far longer than an ordinary puzzle's would at this limit.
+fn check_in_time(puzzle: Puzzle) -> Text {
+  tasks.isolated(
+    limits: tasks.Limits { cpu: :total(5s), memory: 1 << 28 },
+    () => check(puzzle, 1_000_000, 3).0,
+  )
+}
+
+test "the limit ends the hunt for a typo among very long phrases" {
+  var phrases = "[phrases]\n", translations = "[translations]\n"
+  for at in 0..12 {
+    tokens = List.filled_by(1000, number => "s{at}x{number}").join(" ")
+    phrases.add("{at}. {tokens}{if at == 3 { " stray" } else { "" }}\n")
+    translations.add("{at}. | {tokens}\n")
+  }
+
+  expect check_in_time(parse.parse(phrases + translations))
+    .contains("The hunt for typos stopped at its limit.")
+}
