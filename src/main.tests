@@ -4,6 +4,7 @@ import tasks
 import server/scenarios { CommandResult, run_command }
 import ./model { careless_draft, random_draft }
 import ./read_report
+import ./swollen
 
 const unique: [u8] = embed "../examples/unique.txt"
 const rival: [u8] = embed "../examples/rival.txt"
@@ -375,4 +376,13 @@ test "the limit ends the hunt for a typo among very long phrases" {
 
   expect check_in_time(parse.parse(phrases + translations))
     .contains("The hunt for typos stopped at its limit.")
+}
+
+test "the limit bounds each stage, however the puzzle grows" {
+  set_time_limit(120s)
+  stage = each(swollen.Stage.all)
+  report = check_in_time(parse.parse(swollen.file(stage, each(swollen.Growth.all))))
+  expect report.starts_with(
+    if stage == :searching { "Result: undecided" } else { "Result: impossible" }
+  )
 }
