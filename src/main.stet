@@ -60,9 +60,10 @@ fn check(puzzle: Puzzle, limit: Size, rivals: Rivals) -> (Text, u8) {
 
   index = deduce.Index.of(puzzle.corpus())
   proof numbering.keeps_the_solutions(puzzle, index.corpus)
-  var budget = search.Budget { steps: limit }
+  looks = Size(limit.ceil_div(puzzle.steps_per_look()))
+  var budget = search.Budget { steps: looks }
   findings = judge.judge(index, puzzle.answer, rivals, edit budget)
-  diagnosis = if findings.is_broken() { some(typos.diagnose(puzzle, limit)) } else { none }
+  diagnosis = if findings.is_broken() { some(typos.diagnose(puzzle, looks)) } else { none }
   text = report.write(puzzle, index.corpus, findings, diagnosis, rivals)
   (text, judge.exit_code(findings.verdict, findings.answer))
 }

@@ -45,3 +45,20 @@ pub fn Puzzle.corpus(self) -> Corpus {
     translations: Side.of(@translations.map(translation => translation.tokens)),
   }
 }
+
+// The words in an ordinary phrase and its translation, with their labels and texts.
+const ordinary_pair = 16
+
+// A long word counts as several.
+fn word_count(words: [Text]) -> Int { words.sum(word => 1 + word.size / 32) }
+
+// How many of the limit's steps a look at one entry takes. It's 1 for an ordinary puzzle, and more
+// if the entries are long or come with many variants.
+pub fn Puzzle.steps_per_look(self) -> Int {
+  claim result >= 1
+
+  words = (@phrases + @translations).sum(
+    entry => word_count(entry.tokens + [entry.text, entry.label])
+  ) + word_count(@variants.all_forms())
+  max(1, words / max(1, ordinary_pair * @phrases.size))
+}

@@ -155,11 +155,16 @@ fn corrections(
 
   var found = List<Correction>()
   for (phrase, translation) in pairs {
+    parts = puzzle.phrases[phrase].tokens
+    tags = puzzle.translations[translation].tokens
+
+    // Each token may be tried with each known one, so the proposals are paid for before they're
+    // made.
+    budget.spend(parts.size * known.forms.size + tags.size * known.meanings.size)
     if budget.is_spent() { break }
     still_aside = all_but(aside, (phrase, translation))
-    budget.spend(known.forms.size + known.meanings.size)
-    to_phrase = propose(puzzle.phrases[phrase].tokens, known.forms)
-    to_translation = propose(puzzle.translations[translation].tokens, known.meanings)
+    to_phrase = propose(parts, known.forms)
+    to_translation = propose(tags, known.meanings)
     candidates = to_phrase.map(change => Correction { target: :phrase(phrase), change })
       + to_translation.map(change => Correction { target: :translation(translation), change })
     for candidate in candidates {
