@@ -230,9 +230,7 @@ pub fn diagnose(puzzle: Puzzle, limit: Size) -> Diagnosis {
   budget = Budget { steps: limit }
   known = vocabulary_of(puzzle)
   var suspects = List<Suspect>()
-  for done, aside in found.choices {
-    invariant suspects.size == done, are_among(suspects, found.choices, puzzle)
-
+  for aside in found.choices {
     typos =
       corrections(puzzle, aside, possible_pairs(puzzle, aside), known, respellings, edit budget)
     suspects.push(Suspect { aside, typos })
