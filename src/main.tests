@@ -164,17 +164,25 @@ test "--rivals holds even if the search stops before the intended answer" with s
   })
 }
 
+// Draws a puzzle and the options, checks all that its report says, and returns the report.
+fn checked_report(edit rng: random.Rng) -> Text {
+  draft = careless_draft(edit rng)
+  limit = Size(if rng.chance(0.7) { 1_000_000 } else { rng.below(1 << rng.below(12)) })
+  max_rivals = rng.between(1, 4)
+  (text, exit_code) = check(parse.parse(draft.file(edit rng)), limit, max_rivals)
+  read_report.check(draft, text, exit_code, max_rivals)
+  expect limit < 1_000_000 or not text.contains("limit")
+  text
+}
+
+test "all that a report says is true of its file, whatever is drawn" (seed: u32) {
+  var rng = random.new(seed)
+  _ = checked_report(edit rng)
+}
+
 test "all that a drawn puzzle's report says is true of its file" {
   var rng = random.new(6), reports = ""
-  for _ in 0..600 {
-    draft = careless_draft(edit rng)
-    limit = Size(if rng.chance(0.7) { 1_000_000 } else { rng.below(1 << rng.below(12)) })
-    max_rivals = rng.between(1, 4)
-    (text, exit_code) = check(parse.parse(draft.file(edit rng)), limit, max_rivals)
-    read_report.check(draft, text, exit_code, max_rivals)
-    expect limit < 1_000_000 or not text.contains("limit")
-    reports.add(text)
-  }
+  for _ in 0..600 { reports.add(checked_report(edit rng)) }
 
   // The drafts reach each kind of line.
   for words in [
@@ -222,6 +230,13 @@ test "a search that's cut short is undecided" with scenarios {
       )
     expect summary("--limit 0", rival.replace("1 = D, 2 = C", "1 = C, 2 = D")).0 == 1
   })
+}
+
+test "no entry is blamed until the search has shown that nothing fits" {
+  lists = "[phrases]\n1. a b\n2. b c\n3. c d\n4. d a\n[translations]\nA. | w x\nB. | w x\nC. | y z\nD. | y z"
+  (text, exit_code) = check(parse.parse(lists), 0, 3)
+  expect exit_code == 3 and not text.contains("Unexplained")
+  expect check(parse.parse(lists), 1000, 3).0.contains("Unexplained")
 }
 
 test "shuffling the lists changes nothing in the report, whatever the limit" (

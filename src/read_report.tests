@@ -147,6 +147,6 @@ pub fn check(draft: Draft, report: Str, exit_code: u8, max_rivals: Int) {
 
   read_chain.check(draft, section(report, "Deductions") else [], solutions)
   unexplained = section(report, "Unexplained entries")
-  expect (unexplained is not none) == (solutions.is_empty() or fits == false)
+  expect (unexplained is not none) == (verdict == "impossible" or fits == false)
   if unexplained is some(lines) { read_typos.check(draft, lines) }
 }
