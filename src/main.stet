@@ -1,4 +1,4 @@
-// puzzle-check [FILE] [--limit STEPS] [--rivals N]
+// puzzle-check [FILE] [--limit STEPS] [--rivals N] [--brief]
 import cli
 import io
 import system
@@ -19,10 +19,11 @@ data Options {
   file: cli.FileOrDash?,     // the puzzle, which is otherwise read from standard input
   limit: Size = 20_000_000,  // how many steps the search may take
   rivals: Rivals = 3,        // how many rival solutions to show
+  brief: Bool,               // leave out the deductions and the search
 }
 
 Options is cli.Cli {
-  file as "FILE", limit as "--limit STEPS", rivals as "--rivals N"
+  file as "FILE", limit as "--limit STEPS", rivals as "--rivals N", brief as "--brief"
 }
 
 fn read_puzzle(file: cli.FileOrDash?) -> Puzzle {
@@ -37,7 +38,7 @@ fn report_trouble(message: Str) -> u8 {
 }
 
 // Returns the report and the exit code.
-fn check(puzzle: Puzzle, limit: Size, rivals: Rivals) -> (Text, u8) {
+fn check(puzzle: Puzzle, limit: Size, rivals: Rivals, is_brief: Bool = false) -> (Text, u8) {
   // A puzzle only passes if just one pairing fits it as it was written, and that's the intended
   // one.
   claim if result.1 == 0 {
@@ -51,7 +52,7 @@ fn check(puzzle: Puzzle, limit: Size, rivals: Rivals) -> (Text, u8) {
   }
 
   // The report is only given what's true of the puzzle, and only blames typos if it doesn't work.
-  claim before report.write(shown, corpus, findings, diagnosis, _) {
+  claim before report.write(shown, corpus, findings, diagnosis, _, _) {
     identical(shown, puzzle)
       and puzzle.is_numbered_as(corpus)
       and findings.are_true_of(puzzle)
@@ -64,15 +65,24 @@ fn check(puzzle: Puzzle, limit: Size, rivals: Rivals) -> (Text, u8) {
   var budget = search.Budget { steps: looks }
   findings = judge.judge(index, puzzle.answer, rivals, edit budget)
   diagnosis = if findings.is_broken() { some(typos.diagnose(puzzle, looks)) } else { none }
-  text = report.write(puzzle, index.corpus, findings, diagnosis, rivals)
+  text = report.write(puzzle, index.corpus, findings, diagnosis, rivals, is_brief)
   (text, judge.exit_code(findings.verdict, findings.answer))
 }
 
 // Shuffling either list changes neither the report nor the exit code, whatever the options.
-pub proof fn shuffling_changes_nothing(text: Str, shuffled: Str, limit: Size, rivals: Rivals) {
+pub proof fn shuffling_changes_nothing(
+  text: Str,
+  shuffled: Str,
+  limit: Size,
+  rivals: Rivals,
+  is_brief: Bool,
+) {
   require parse.is_shuffled(text, shuffled)
   claim if parse.parse(text) returns first and parse.parse(shuffled) returns second {
-    if check(first, limit, rivals) returns a and check(second, limit, rivals) returns b { a == b }
+    if check(first, limit, rivals, is_brief) returns a
+        and check(second, limit, rivals, is_brief) returns b {
+      a == b
+    }
   }
 
   parse.shuffling_gives_the_same_puzzle(text, shuffled)
@@ -88,7 +98,7 @@ fn main() -> u8 {
     })
   }
 
-  (output, exit_code) = check(puzzle, options.limit, options.rivals)
+  (output, exit_code) = check(puzzle, options.limit, options.rivals, options.brief)
   io.write_stdout(output) catch e { return report_trouble("the report is incomplete: {e}") }
   exit_code
 }

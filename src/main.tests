@@ -101,6 +101,17 @@ test "the chain of deductions" with scenarios {
   })
 }
 
+test "--brief leaves out the deductions and the search, and nothing else" with scenarios {
+  input = each(unique, rival, needs_search, typo)
+  limit = each("", "--limit 0")
+  with_tool(() => {
+    whole = run_command(limit, input: input)
+    expect whole.stdout.contains("\nDeductions\n")
+    expect run_command("--brief {limit}", input: input)
+      == CommandResult { ..whole, stdout: whole.stdout.cut_text("\nDeductions\n").0 }
+  })
+}
+
 // Returns the exit code and the report's first two lines.
 fn summary(arguments: Str, input: [u8]) -> (Int, Text) {
   result = run_command(arguments, input: input)

@@ -106,6 +106,7 @@ pub fn write(
   findings: Findings,
   diagnosis: Diagnosis?,
   max_rivals: Int,
+  is_brief: Bool,
 ) -> Text {
   var sections: List<Text> = ["Result: {headline(findings)}\n{answer_line(findings)}\n"]
   if diagnosis is some(found) { sections.push(typo_report.section(puzzle, found)) }
@@ -116,6 +117,7 @@ pub fn write(
     }
   }
 
+  if is_brief { return sections.join("\n") }
   sections.push(chain.section(puzzle, corpus, findings.deduction))
   if findings.search.guesses > 0 or findings.search.ending != :finished {
     sections.push(search_section(findings))
