@@ -7,15 +7,12 @@ import ./variants { Variants }
 // A mistake that concerns the whole file has no line number.
 pub data Mistake { line_number: Int?, message: Text }
 
-type Section = phrases | translations | variants | answer
+type Section = roles | phrases | translations | variants | answer
 type Line { section: Section, number: Int, text: Text }
 
-table BadEntry  | message: Str {
-  no_label      | "expected a label and a period first, such as \"1.\" or \"A.\""
-  tagged_phrase | "only a translation has tags after a |"
-  no_parts      | "the phrase has no parts"
-  no_meanings   | "expected a | and then the translation's meanings"
-}
+type BadEntry { message: Text }
+
+const max_roles = 6
 
 fn Line.mistake(self, message: Str) -> Mistake { Mistake { line_number: @number, message } }
 
@@ -35,7 +32,7 @@ fn data_lines(text: Str) -> List<Line> {
     if line.starts_with("[") {
       current = Section.all.first_where(section => line == "[{section.name}]") else fail Mistake {
         line_number,
-        message: "a heading is [phrases], [translations], [variants] or [answer]",
+        message: "a heading is [roles], [phrases], [translations], [variants] or [answer]",
       }
     } else {
       section = current else fail Mistake {
@@ -68,28 +65,90 @@ fn is_label(text: Str) -> Bool {
 fn cut_label(written: Str) -> (Text, Text) {
   (label, rest) = written.cut('.')
   if rest is some(body) and is_label(label) { return (label, unicode.trim(body)) }
-  fail BadEntry.no_label
+  fail BadEntry { message: "expected a label and a period first, such as \"1.\" or \"A.\"" }
 }
 
 fn parse_phrase(written: Str) -> Entry {
   (label, text) = cut_label(written)
-  if text.has('|') { fail BadEntry.tagged_phrase }
+  if text.has('|') {
+    fail BadEntry { message: "only a translation has tags after a |" }
+  }
+
   tokens = tokens_of(text, hyphens)
-  if tokens.is_empty() { fail BadEntry.no_parts }
+  if tokens.is_empty() { fail BadEntry { message: "the phrase has no parts" } }
   Entry { tokens, text, label }
 }
 
-fn parse_translation(written: Str) -> Entry {
+fn parse_roles(lines: [Line]) -> List<Text> {
+  var names = List<Text>()
+  for line in lines {
+    for name in tokens_of(line.text, ",") {
+      if not is_label(name) {
+        fail line.mistake("the role \"{name}\" isn't just letters and digits")
+      }
+
+      if names.has(name) { fail line.mistake("the role \"{name}\" is listed twice") }
+      if names.size == max_roles { fail line.mistake("there can be at most {max_roles} roles") }
+      names.push(name)
+    }
+  }
+
+  names
+}
+
+// Reads words such as "subject: dog plural verb: see", and returns the tags that fill each role.
+fn parse_fillers(words: [Text], listed: [Text]) -> Map<Text, List<Text>> {
+  var fillers = Map<Text, List<Text>>(), current: Text? = none
+  for word in words {
+    if word.strip_suffix(":") is some(role) {
+      if not listed.has(role) {
+        fail BadEntry { message: "the role \"{role}\" isn't in [roles]" }
+      }
+
+      if fillers.has(role) {
+        fail BadEntry { message: "the role \"{role}\" is used twice" }
+      }
+
+      fillers[role] = []
+      current = role
+    } else {
+      role = current
+        else fail BadEntry { message: "the tag \"{word}\" comes before the first role" }
+      fillers[role].push(word)
+    }
+  }
+
+  for role, tags in fillers {
+    if tags.is_empty() { fail BadEntry { message: "the role \"{role}\" has no tags" } }
+  }
+
+  fillers
+}
+
+fn parse_translation(written: Str, listed: [Text]) -> Entry {
   (label, body) = cut_label(written)
   (text, tags) = body.cut_last('|')
   tokens = tokens_of(tags else "", ",")
-  if tokens.is_empty() { fail BadEntry.no_meanings }
-  Entry { tokens, text: unicode.trim(text), label }
+  if tokens.is_empty() {
+    fail BadEntry { message: "expected a | and then the translation's meanings" }
+  }
+
+  entry = Entry { tokens, text: unicode.trim(text), label }
+  if listed.is_empty() or not tokens.any(word => word.ends_with(":")) { return entry }
+
+  fillers = parse_fillers(tokens, listed)
+  roles = fillers.keys().sorted()
+  Entry {
+    ..entry,
+    tokens: roles.flat_map(role => fillers[role]),
+    roles: roles.flat_map(role => fillers[role].map(_ => role)),
+    written_roles: fillers.keys(),
+  }
 }
 
 // This isn't given the line's number, so an entry can't depend on where it stands.
-fn parse_entry(section: Section, written: Str) -> Entry {
-  if section == :phrases { parse_phrase(written) } else { parse_translation(written) }
+fn parse_entry(section: Section, written: Str, roles: [Text]) -> Entry {
+  if section == :phrases { parse_phrase(written) } else { parse_translation(written, roles) }
 }
 
 spec fn lines_in(lines: [Line], section: Section) -> [Line] {
@@ -101,36 +160,38 @@ spec fn texts_in(lines: [Line], section: Section) -> [Text] {
 }
 
 // A line that's refused counts as a blank entry.
-spec fn entry_in(section: Section, written: Str) -> Entry {
+spec fn entry_in(section: Section, written: Str, roles: [Text]) -> Entry {
   opaque
-  if parse_entry(section, written) returns entry {
+  if parse_entry(section, written, roles) returns entry {
     entry
   } else {
     Entry { tokens: [], text: "", label: "" }
   }
 }
 
-spec fn entries_in(lines: [Line], section: Section) -> [Entry] {
-  texts_in(lines, section).map(text => entry_in(section, text))
+spec fn entries_in(lines: [Line], section: Section, roles: [Text]) -> [Entry] {
+  texts_in(lines, section).map(text => entry_in(section, text, roles))
 }
 
-fn parse_entries(lines: [Line], section: Section) -> List<Entry> {
-  claim if succeeds { result == in_standard_order(entries_in(lines, section)) }
+fn parse_entries(lines: [Line], section: Section, roles: [Text]) -> List<Entry> {
+  claim if succeeds {
+    result == in_standard_order(entries_in(lines, section, roles))
+  }
 
   var entries = List<Entry>(), labels = Set<Text>()
   for done, line in lines.filter(line => line.section == section) {
     invariant entries.size == done,
       every at in 0..done {
-        entry_in(section, texts_in(lines, section)[at]) == entries[at]
+        entry_in(section, texts_in(lines, section)[at], roles) == entries[at]
       }
 
-    entry = parse_entry(section, line.text) catch e { fail line.mistake(e.message) }
+    entry = parse_entry(section, line.text, roles) catch e { fail line.mistake(e.message) }
     if labels.has(entry.label) { fail line.mistake("the label {entry.label} is used twice") }
     labels.add(entry.label)
     entries.push(entry)
   }
 
-  prove identical(entries, entries_in(lines, section))
+  prove identical(entries, entries_in(lines, section, roles))
   in_standard_order(entries)
 }
 
@@ -210,10 +271,19 @@ fn parse_answer(lines: [Line], phrases: [Entry], translations: [Entry]) -> List<
   answer
 }
 
+// Only the roles that are used have a place in the order.
+fn roles_in(translations: [Entry]) -> List<Text> {
+  Set.of(translations.flat_map(entry => entry.roles))
+    .keys()
+    .sorted_by(role => (unicode.lower(role), role))
+}
+
 fn puzzle_of(lines: [Line]) -> Puzzle {
   claim if succeeds {
-    result.phrases == in_standard_order(entries_in(lines, :phrases))
-      and result.translations == in_standard_order(entries_in(lines, :translations))
+    parse_roles(lines_in(lines, :roles)) returns listed
+      and result.phrases == in_standard_order(entries_in(lines, :phrases, listed))
+      and result.translations == in_standard_order(entries_in(lines, :translations, listed))
+      and result.roles == roles_in(result.translations)
       and parse_variants(lines_in(lines, :variants)) returns declared
       and identical(result.variants, declared)
       and match result.answer {
@@ -228,8 +298,9 @@ fn puzzle_of(lines: [Line]) -> Puzzle {
       }
   }
 
-  phrases = parse_entries(lines, :phrases)
-  translations = parse_entries(lines, :translations)
+  roles = parse_roles(lines.filter(line => line.section == :roles))
+  phrases = parse_entries(lines, :phrases, roles)
+  translations = parse_entries(lines, :translations, roles)
   if phrases.is_empty() { fail file_mistake("the puzzle has no phrases") }
   if phrases.size != translations.size {
     counts = "{phrases.size.with_noun("phrase")} and {translations.size.with_noun("translation")}"
@@ -239,7 +310,7 @@ fn puzzle_of(lines: [Line]) -> Puzzle {
   variants = parse_variants(lines.filter(line => line.section == :variants))
   pairs = lines.filter(line => line.section == :answer)
   answer = if pairs.is_empty() { none } else { some(parse_answer(pairs, phrases, translations)) }
-  Puzzle { phrases, translations, variants, answer }
+  Puzzle { phrases, translations, variants, answer, roles: roles_in(translations) }
 }
 
 pub fn parse(text: Str) -> Puzzle { puzzle_of(data_lines(text)) }
@@ -250,25 +321,28 @@ pub spec fn is_shuffled(text: Str, other: Str) -> Bool {
     and data_lines(other) returns b
     and is_permutation(texts_in(a, :phrases), texts_in(b, :phrases))
     and is_permutation(texts_in(a, :translations), texts_in(b, :translations))
+    and lines_in(a, :roles) == lines_in(b, :roles)
     and lines_in(a, :variants) == lines_in(b, :variants)
     and lines_in(a, :answer) == lines_in(b, :answer)
 }
 
-proof fn same_lines_give_same_entries(a: [Line], b: [Line], section: Section) {
+proof fn same_lines_give_same_entries(a: [Line], b: [Line], section: Section, roles: [Text]) {
   require is_permutation(texts_in(a, section), texts_in(b, section))
-  claim is_permutation(entries_in(a, section), entries_in(b, section))
+  claim is_permutation(entries_in(a, section, roles), entries_in(b, section, roles))
 }
 
 pub proof fn shuffling_gives_the_same_puzzle(text: Str, shuffled: Str) {
   require is_shuffled(text, shuffled)
   claim if parse(text) returns first and parse(shuffled) returns second { identical(first, second) }
 
-  if data_lines(text) returns a and data_lines(shuffled) returns b {
-    same_lines_give_same_entries(a, b, :phrases)
-    shuffling_is_undone(entries_in(a, :phrases), entries_in(b, :phrases))
+  if data_lines(text) returns a
+      and data_lines(shuffled) returns b
+      and parse_roles(lines_in(a, :roles)) returns roles {
+    same_lines_give_same_entries(a, b, :phrases, roles)
+    shuffling_is_undone(entries_in(a, :phrases, roles), entries_in(b, :phrases, roles))
 
     // The translations go the same way.
-    same_lines_give_same_entries(a, b, :translations)
-    shuffling_is_undone(entries_in(a, :translations), entries_in(b, :translations))
+    same_lines_give_same_entries(a, b, :translations, roles)
+    shuffling_is_undone(entries_in(a, :translations, roles), entries_in(b, :translations, roles))
   }
 }

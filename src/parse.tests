@@ -31,7 +31,7 @@ test "a mistake in the lists is refused" {
   expect mistake_in("") == "0: the puzzle has no phrases"
   expect mistake_in("1. a") == "1: expected a heading, such as [phrases], before this line"
   expect mistake_in("[words]")
-    == "1: a heading is [phrases], [translations], [variants] or [answer]"
+    == "1: a heading is [roles], [phrases], [translations], [variants] or [answer]"
   expect mistake_in("[phrases]\nkalu tan.").starts_with("2: expected a label and a period")
   expect mistake_in("[phrases]\n1. -") == "2: the phrase has no parts"
   expect mistake_in("[phrases]\n1. a | b") == "2: only a translation has tags after a |"
@@ -71,4 +71,42 @@ test "every hyphen and space divides parts, and no other character does" {
   dividers = all.filter(c => c.is_space() or unicode.nfkc("{c}") is "-" | "\u{2010}")
   expect all.filter(c => parse_phrase("1. ka{c}mi").tokens == ["ka", "mi"]) == dividers
   expect all.filter(c => parse_forms("{c}mi / me") == ["mi", "me"]) == dividers
+}
+
+fn with_tags(tags: Str, roles: Str = "subject, verb object") -> Text {
+  "[phrases]\n1. a\n[translations]\nA. | {tags}\n[roles]\n{roles}"
+}
+
+test "a translation's tags fill the roles that they follow" {
+  read = parse(with_tags("verb: see past, subject: dog,plural"))
+  expect read.roles == ["subject", "verb"]
+  expect read.translations[0].filler("subject") == ["dog", "plural"]
+  expect read.translations[0].filler("verb") == ["see", "past"]
+  expect read.translations[0].filler("object").is_empty()
+  expect parse(with_tags("V: x, s: y, S: z, o: w", "V s S\no 1 \u{e9}")).roles
+    == ["o", "S", "s", "V"]
+}
+
+test "a colon belongs to its tag, unless it ends a word and roles are listed" {
+  expect parse(with_tags("subject: dog", "")).translations[0].tokens == ["subject:", "dog"]
+  expect parse(with_tags("subject:dog see")) == parse(with_tags("subject:dog see", ""))
+  expect parse(with_tags("verb: see:past")).translations[0].filler("verb") == ["see:past"]
+}
+
+test "a mistake in the list of roles is refused" {
+  expect mistake_in(with_tags("x", "a b-c")) == `6: the role "b-c" isn't just letters and digits`
+  expect mistake_in(with_tags("x", "a:")) == `6: the role "a:" isn't just letters and digits`
+  expect mistake_in(with_tags("x", "a b\na")) == `7: the role "a" is listed twice`
+  expect mistake_in(with_tags("x", "a b c\nd e f")) == "none"
+  expect mistake_in(with_tags("x", "a b c\nd e f\ng")) == "8: there can be at most 6 roles"
+}
+
+test "a mistake in a translation's roles is refused" {
+  expect mistake_in(with_tags("subjet: dog")) == `4: the role "subjet" isn't in [roles]`
+  expect mistake_in(with_tags("verb: see : dog")) == `4: the role "" isn't in [roles]`
+  expect mistake_in(with_tags("verb: see, verb: past")) == `4: the role "verb" is used twice`
+  expect mistake_in(with_tags(each("verb:", "verb: subject: dog", "subject: dog, verb:")))
+    == `4: the role "verb" has no tags`
+  expect mistake_in(with_tags("plural, subject: dog"))
+    == `4: the tag "plural" comes before the first role`
 }

@@ -1,12 +1,25 @@
 // A puzzle as the committee wrote it, in an order that doesn't depend on how it was shuffled.
-import ./corpus { Corpus, Side }
+import ./corpus { Corpus, Side, positions }
 import ./variants { Variants }
 
 // A phrase or a translation. Its tokens are a phrase's parts, or a translation's meanings.
 // Entries sort by the fields in this order, so that a label only ever breaks a tie.
-pub data Entry { tokens: List<Text>, text: Text, label: Text }
+pub data Entry {
+  tokens: List<Text>,
+  text: Text,
+  label: Text,
+  // The role that each token fills, if it's a translation that has roles. The tokens then go by
+  // their roles' names, so that only `written_roles` depends on which role was written first.
+  roles: List<Text> = [],
+  written_roles: List<Text> = [],
+}
 
 pub Entry is Ordered
+
+// The tags that fill a role.
+pub fn Entry.filler(self, role: Text) -> List<Text> {
+  positions(@tokens.size).filter(at => @roles.get(at) == role).map(at => @tokens[at])
+}
 
 pub data Puzzle {
   phrases: List<Entry>,
@@ -14,7 +27,11 @@ pub data Puzzle {
   variants: Variants,
   // For each phrase, the position of its intended translation.
   answer: List<Size>?,
+  // The roles that some translation uses, in alphabetical order.
+  roles: List<Text> = [],
 }
+
+pub fn Puzzle.has_roles(self) -> Bool { not @roles.is_empty() }
 
 // All that follows works on sorted lists, so shuffling can't even change which solutions a search
 // reaches before its limit.
@@ -58,7 +75,7 @@ pub fn Puzzle.steps_per_look(self) -> Int {
   claim result >= 1
 
   words = (@phrases + @translations).sum(
-    entry => word_count(entry.tokens + [entry.text, entry.label])
+    entry => word_count(entry.tokens + entry.written_roles + [entry.text, entry.label])
   ) + word_count(@variants.all_forms())
   max(1, words / max(1, ordinary_pair * @phrases.size))
 }

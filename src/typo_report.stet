@@ -1,8 +1,13 @@
 // Words the section on the entries that are left unexplained.
-import ./puzzle { Puzzle }
+import ./puzzle { Entry, Puzzle }
 import ./typos { Correction, Diagnosis }
 import ./unexplained { Selection }
 import ./wording { by_label }
+
+fn tags_text(translation: Entry) -> Text {
+  if translation.roles.is_empty() { return translation.tokens.join(" ") }
+  translation.written_roles.map(role => "{role}: {translation.filler(role).join(" ")}").join(", ")
+}
 
 fn entry_lines(puzzle: Puzzle, aside: Selection) -> Text {
   var text = ""
@@ -12,7 +17,7 @@ fn entry_lines(puzzle: Puzzle, aside: Selection) -> Text {
 
   for at in by_label(puzzle.translations, aside.translations) {
     entry = puzzle.translations[at]
-    text.add("    {entry.label}. {entry.text} | {entry.tokens.join(" ")}\n")
+    text.add("    {entry.label}. {entry.text} | {tags_text(entry)}\n")
   }
 
   text

@@ -42,6 +42,7 @@ pub spec fn rest_of(puzzle: Puzzle, aside: Selection) -> Puzzle {
     translations: entries_at(puzzle.translations, translations),
     variants: puzzle.variants,
     answer: if puzzle.answer is none { none } else { some(remaining([], phrases.size)) },
+    roles: puzzle.roles,
   }
 }
 
@@ -92,6 +93,7 @@ pub fn without(puzzle: Puzzle, aside: Selection) -> Puzzle {
     translations: translations.map(at => puzzle.translations[at]),
     variants: puzzle.variants,
     answer: puzzle.answer.map(_ => positions(phrases.size)),
+    roles: puzzle.roles,
   }
 }
 
