@@ -7,8 +7,18 @@ pub type Side { pub readonly entries: List<List<Size>>, pub readonly names: List
   }
   claim @names.all_distinct(name => name)
 
-pub data Corpus { phrases: Side, translations: Side }
-  where phrases.entries.size == translations.entries.size
+pub data Corpus {
+  phrases: Side,
+  translations: Side,
+  role_count: Size = 0,
+  // For each translation and each role, the meanings that fill it, if any.
+  fillers: List<List<List<Size>>> = [],
+} where phrases.entries.size == translations.entries.size
+
+// What fills each role of a translation, in this order.
+pub spec fn Corpus.fillers_in(self, order: [Size], translation: Size) -> [List<Size>] {
+  order.map(role => (@fillers.get(translation) else []).get(role) else [])
+}
 
 pub spec fn Side.name(self, symbol: Size) -> Text { @names.get(symbol) else "" }
 
@@ -50,6 +60,13 @@ pub fn Side.of(entries: [List<Text>]) -> Side {
   side = Side { entries: entries.map(entry => entry.map(name => numbers[name])), names }
   proof side.written_names_are_used(entries)
   side
+}
+
+// Other entries, of the same symbols.
+pub fn Side.with_entries(self, take entries: List<List<Size>>) -> Side {
+  require entries.all(entry => entry.all(symbol => symbol < @names.size))
+
+  Side { entries, names: @names }
 }
 
 pub spec fn count_in(rows: [List<Size>], row: Int, item: Size) -> Int {

@@ -1,7 +1,7 @@
 // Why counting is sound: a solution only renames entries and symbols, so it preserves every count.
 // Nothing here runs.
 import ./corpus { Corpus, count_in, total_in }
-import ./solution { Solution, image, maps_onto, one_to_one, solves }
+import ./solution { Solution, glosses, image, maps_onto, one_to_one }
 
 // Everything has the same count as what the map makes of it.
 pub spec fn counts_agree(map: [Size], left: [Size], right: [Size]) -> Bool {
@@ -49,7 +49,7 @@ pub proof fn equal_counts_match(map: [Size], left: [Size], right: [Size]) {
 
 // A part is in a phrase as often as its meaning is in the translation.
 pub proof fn entries_agree(corpus: Corpus, solution: Solution) {
-  require solves(corpus, solution)
+  require glosses(corpus, solution)
   claim rows_agree(
     solution.pairing, solution.glossary, corpus.phrases.entries, corpus.translations.entries,
   )

@@ -4,7 +4,8 @@
 import ./corpus { Corpus, positions, tally }
 import ./counting { entries_agree, everything_matches, rows_agree, totals_agree, totals_match }
 import ./groups { Counts, Group, Kind, Piece, all_true_of, have_no_repeats, map_for }
-import ./solution { Solution, solves }
+import ./order { Order, all_orders }
+import ./solution { Solution, one_to_one, solves }
 
 // A group that was counted, and the pieces of each group that the counts divided.
 pub data Step { clue: Group, splits: List<List<Piece>> }
@@ -69,16 +70,24 @@ proof fn pieces_add_no_repeat(facts: [Fact], whole: Group, pieces: [Piece]) {
   claim have_no_repeats(groups_of(facts + pieces.map(piece => Fact { group: piece.group })))
 }
 
-// A corpus, with where each of its symbols occurs.
-pub type Index { pub readonly corpus: Corpus, parts: List<List<Size>>, meanings: List<List<Size>> }
+// A corpus, with where each of its symbols occurs, and each order of its roles.
+pub type Index {
+  pub readonly corpus: Corpus,
+  pub readonly orders: List<Order>,
+  parts: List<List<Size>>,
+  meanings: List<List<Size>>,
+}
   claim @corpus.phrases.has_occurrences(@parts), @corpus.translations.has_occurrences(@meanings)
+  claim every order: Order { @orders.has(order) == one_to_one(order, @corpus.role_count) }
+  claim @orders.all_distinct(order => order)
 
 pub fn Index.of(take corpus: Corpus) -> Index {
   claim identical(result.corpus, old corpus)
 
   parts = corpus.phrases.occurrences()
   meanings = corpus.translations.occurrences()
-  Index { corpus, parts, meanings }
+  orders = all_orders(corpus.role_count)
+  Index { corpus, orders, parts, meanings }
 }
 
 // Counting a true clue gives the same for anything as for its partner.

@@ -1,8 +1,9 @@
 // Decides what the data supports.
 import ./deduce { Deduction, Index, deduce }
 import ./puzzle { Puzzle }
+import ./runs { with_first_order }
 import ./search { Budget, Search, all_differ, all_solve, has_pairing, search }
-import ./solution { Solution, solves, with_glossary }
+import ./solution { Solution, solves }
 import ./written { fits }
 
 pub type Verdict = unique | ambiguous | impossible | undecided
@@ -121,7 +122,12 @@ pub fn judge(
 
   deduction = deduce(index)
   searched = search(index, deduction, max_rivals, edit budget)
-  fitting = if intended is some(pairing) { with_glossary(index.corpus, pairing) } else { none }
+  fitting = if intended is some(pairing) {
+    with_first_order(index.corpus, pairing, index.orders, edit budget)
+  } else {
+    none
+  }
+
   solution = fitting else searched.found.first()
   rivals =
     searched.found.filter(other => solution is some(first) and other.pairing != first.pairing)

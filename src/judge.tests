@@ -1,5 +1,5 @@
 import random
-import ./model { position_of, random_draft, solutions_of }
+import ./model { any_draft, position_of, solutions_of }
 import ./parse { parse }
 import ./puzzle { Puzzle }
 
@@ -25,10 +25,11 @@ fn pairings(puzzle: Puzzle, findings: Findings) -> List<List<Size>> {
 }
 
 test "finds just the solutions that trying every pairing does" {
+  has_order = each(false, true)
   var rng = random.new(1), seen = Set<(Verdict, Bool)>()
   for _ in 0..1500 {
-    draft = random_draft(edit rng)
-    expected = solutions_of(draft.phrases, draft.translations)
+    draft = any_draft(has_order, edit rng)
+    expected = solutions_of(draft)
     puzzle = parse(draft.file(edit rng))
     findings = judged(puzzle, 1000, 1_000_000)
     expect pairings(puzzle, findings) == expected
@@ -49,13 +50,14 @@ test "finds just the solutions that trying every pairing does" {
   expect seen.has((:impossible, false)) and seen.has((:impossible, true))
 }
 
-test "a search that's cut short never says what isn't so" (seed: u32, steps: u8) {
+test "a search that's cut short never says what isn't so" (seed: u32, steps: u8, has_order: Bool) {
   var rng = random.new(seed)
-  draft = random_draft(edit rng)
-  expected = solutions_of(draft.phrases, draft.translations)
+  draft = any_draft(has_order, edit rng)
+  expected = solutions_of(draft)
   puzzle = parse(draft.file(edit rng))
   findings = judged(puzzle, 1, steps)
   expect pairings(puzzle, findings).all(pairing => expected.has(pairing))
+  if draft.answer is some(answer) { expect (findings.answer == :fits) == expected.has(answer) }
   expect match findings.verdict {
     :unique => expected.size == 1 and findings.search.ending == :finished
     :impossible => expected.is_empty() and findings.search.ending == :finished

@@ -177,7 +177,7 @@ test "--rivals holds even if the search stops before the intended answer" with s
 
 // Draws a puzzle and the options, checks all that its report says, and returns the report.
 fn checked_report(edit rng: random.Rng) -> Text {
-  draft = careless_draft(edit rng)
+  draft = careless_draft(false, edit rng)
   limit = Size(if rng.chance(0.7) { 1_000_000 } else { rng.below(1 << rng.below(12)) })
   max_rivals = rng.between(1, 4)
   (text, exit_code) = check(parse.parse(draft.file(edit rng)), limit, max_rivals)

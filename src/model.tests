@@ -2,7 +2,25 @@
 import random
 
 // Phrase i has the label Pi, and translation i has the label Ti.
-pub data Draft { phrases: List<List<Text>>, translations: List<List<Text>>, answer: List<Size>? }
+pub data Draft {
+  phrases: List<List<Text>>,
+  translations: List<List<Text>>,
+  answer: List<Size>?,
+  // For each translation, the role that each tag fills. Either list is empty if there are no roles.
+  roles: List<List<Text>> = [],
+}
+
+pub fn Draft.roles_of(self, translation: Size) -> List<Text> { @roles.get(translation) else [] }
+
+pub fn Draft.used_roles(self) -> List<Text> {
+  Set.of(@roles.flat_map(each => each)).keys().sorted()
+}
+
+pub fn Draft.filler(self, translation: Size, role: Text) -> List<Text> {
+  numbers(@roles_of(translation).size)
+    .filter(at => @roles[translation][at] == role)
+    .map(at => @translations[translation][at])
+}
 
 pub fn numbers(size: Int) -> List<Size> { List.filled_by(size, at => at) }
 
@@ -58,9 +76,50 @@ pub fn random_draft(edit rng: random.Rng) -> Draft {
   }
 }
 
+pub const role_names: List<Text> = ["subject", "verb", "object", "place"]
+
+// A draft in a language that has an order. Many of its sentences are an earlier one with its words
+// in other roles, and a few have no roles, a wrong tag or their parts in a wrong order.
+pub fn ordered_draft(edit rng: random.Rng) -> Draft {
+  size = rng.between(1, 6)
+  order = shuffled(role_names[..rng.between(2, 4)], edit rng)
+  symbol_count = rng.between(2, 6)
+  glossary = shuffled(meanings, edit rng)
+  answer = shuffled(numbers(size), edit rng)
+  blank = List.filled(size, List<Text>())
+  var draft = Draft { phrases: blank, translations: blank, answer: none, roles: blank }
+  var words = List<List<Size>>()
+  for phrase, translation in answer {
+    if words.is_empty() or rng.chance(0.6) {
+      words.clear()
+      for _ in 0..rng.between(1, min(3, order.size)) {
+        words.push([rng.below(symbol_count)])
+        if rng.chance(0.25) { words[words.size - 1].push(rng.below(symbol_count)) }
+      }
+    }
+
+    used = shuffled(numbers(order.size), edit rng)[..words.size].sorted()
+    for at, word in shuffled(words, edit rng) {
+      draft.phrases[phrase].append(shuffled(word.map(n => parts[n]), edit rng))
+      draft.translations[translation].append(word.map(n => glossary[n]))
+      draft.roles[translation].append(word.map(_ => order[used[at]]))
+    }
+
+    if rng.chance(0.1) { rng.shuffle(edit draft.phrases[phrase]) }
+    if rng.chance(0.05) { draft.translations[translation][0] = meanings[rng.below(6)] }
+    if rng.chance(0.15) { draft.roles[translation].clear() }
+  }
+
+  Draft { ..draft, answer: if rng.chance(0.5) { answer } else { none } }
+}
+
+pub fn any_draft(has_order: Bool, edit rng: random.Rng) -> Draft {
+  if has_order { ordered_draft(edit rng) } else { random_draft(edit rng) }
+}
+
 // A draft that may also have a wrong vowel, a hyphen left out, or an answer that's only a guess.
-pub fn careless_draft(edit rng: random.Rng) -> Draft {
-  var draft = random_draft(edit rng)
+pub fn careless_draft(has_order: Bool, edit rng: random.Rng) -> Draft {
+  var draft = any_draft(has_order, edit rng)
   if rng.chance(0.15) {
     draft.answer = shuffled(numbers(draft.phrases.size), edit rng)
   }
@@ -80,7 +139,14 @@ pub fn Draft.forms(self, phrase: Size) -> List<Text> {
   @phrases[phrase].map(part => if part == "mi" and phrase % 2 == 0 { "me" } else { part })
 }
 
-// Writes the lines in a random order.
+// The translation's tags, with any roles in this order.
+pub fn Draft.tags(self, translation: Size, order: [Text]) -> Text {
+  roles = order.filter(role => @roles_of(translation).has(role))
+  if roles.is_empty() { return @translations[translation].join(" ") }
+  roles.map(role => "{role}: {@filler(translation, role).join(" ")}").join(", ")
+}
+
+// Writes the lines, and any roles, in a random order.
 pub fn Draft.file(self, edit rng: random.Rng) -> Text {
   var text = "[variants]\nme / mi\n[phrases]\n"
   for at in shuffled(numbers(@phrases.size), edit rng) {
@@ -89,7 +155,11 @@ pub fn Draft.file(self, edit rng: random.Rng) -> Text {
 
   text.add("[translations]\n")
   for at in shuffled(numbers(@phrases.size), edit rng) {
-    text.add("T{at}. Sentence {at} | {@translations[at].join(" ")}\n")
+    text.add("T{at}. Sentence {at} | {@tags(at, shuffled(@used_roles(), edit rng))}\n")
+  }
+
+  if not @roles.is_empty() {
+    text.add("[roles]\n{shuffled(role_names, edit rng).join(", ")}\n")
   }
 
   if @answer is some(answer) {
@@ -119,16 +189,47 @@ fn has_glossary(pairs: [(List<Text>, List<Text>)], glossary: Map<Text, Text>) ->
   })
 }
 
-// Every pairing that some one-to-one glossary explains.
-pub fn solutions_of(phrases: [List<Text>], translations: [List<Text>]) -> List<List<Size>> {
-  orders(phrases.size)
-    .filter(
-      pairing => has_glossary(
-        numbers(phrases.size).map(at => (phrases[at], translations[pairing[at]])),
-        Map(),
-      )
-    )
-    .sorted()
+// Cuts a phrase into a run for each role of the translation, each with the tags that it has to
+// mean.
+pub fn Draft.runs(
+  self,
+  phrase: Size,
+  translation: Size,
+  order: [Text],
+) -> List<(List<Text>, List<Text>)> {
+  var rest = copy @phrases[phrase], runs = List<(List<Text>, List<Text>)>()
+  if @roles_of(translation).is_empty() or rest.size != @translations[translation].size {
+    return [(rest, @translations[translation])]
+  }
+
+  for role in order {
+    tags = @filler(translation, role)
+    later = rest.split_off(tags.size)
+    runs.push((replace(edit rest, later), tags))
+  }
+
+  runs
+}
+
+pub fn Draft.all_runs(self, pairing: [Size], order: [Text]) -> List<(List<Text>, List<Text>)> {
+  numbers(pairing.size).flat_map(at => @runs(at, pairing[at], order))
+}
+
+pub fn Draft.all_orders(self) -> List<List<Text>> {
+  roles = @used_roles()
+  orders(roles.size).map(order => order.map(at => roles[at])).sorted()
+}
+
+// Every order in which some one-to-one glossary explains the pairing, alphabetically.
+pub fn Draft.orders_for(self, pairing: [Size]) -> List<List<Text>> {
+  pairs = numbers(pairing.size).map(at => (@phrases[at], @translations[pairing[at]]))
+  if not has_glossary(pairs, Map()) { return [] }
+  @all_orders().filter(order => has_glossary(@all_runs(pairing, order), Map()))
+}
+
+// Every pairing that some glossary and order explain.
+pub fn solutions_of(draft: Draft) -> List<List<Size>> {
+  orders(draft.phrases.size).filter(pairing => not draft.orders_for(pairing).is_empty()).sorted()
 }
 
 // A choice of entries to set aside, as a bit for each phrase and each translation.
@@ -144,12 +245,18 @@ pub fn rest_works(draft: Draft, masks: Masks) -> Bool {
     return false
   }
 
-  solutions_of(phrases.map(at => draft.phrases[at]), translations.map(at => draft.translations[at]))
-    .any(
-      pairing => draft.answer.map(
-        answer => pairing.map(at => translations[at]) == phrases.map(at => answer[at])
-      ) else true
-    )
+  rest = Draft {
+    phrases: phrases.map(at => draft.phrases[at]),
+    translations: translations.map(at => draft.translations[at]),
+    answer: none,
+    roles: translations.map(at => draft.roles_of(at)),
+  }
+
+  solutions_of(rest).any(
+    pairing => draft.answer.map(
+      answer => pairing.map(at => translations[at]) == phrases.map(at => answer[at])
+    ) else true
+  )
 }
 
 pub fn smallest_choices(draft: Draft) -> List<Masks> {

@@ -4,7 +4,7 @@ import ./corpus { Corpus, count_in }
 import ./counting {
   entries_agree, equal_counts_match, reordering_permutes, mapping_keeps_count, rows_agree,
 }
-import ./solution { Solution, image, maps_onto, one_to_one, solves }
+import ./solution { Solution, glosses, image, maps_onto, one_to_one }
 
 // Each part is in each phrase as often as its meaning is in the translation.
 proof fn equal_counts_solve(corpus: Corpus, solution: Solution) {
@@ -14,7 +14,7 @@ proof fn equal_counts_solve(corpus: Corpus, solution: Solution) {
   require rows_agree(
     solution.pairing, solution.glossary, corpus.phrases.entries, corpus.translations.entries,
   )
-  claim solves(corpus, solution)
+  claim glosses(corpus, solution)
 
   prove every at, parts in corpus.phrases.entries {
     maps_onto(solution.glossary, parts, corpus.translations.entries[solution.pairing[at]])
@@ -41,7 +41,7 @@ pub proof fn solutions_occur_together(
   meanings: [List<Size>],
 ) {
   require corpus.phrases.has_occurrences(parts), corpus.translations.has_occurrences(meanings)
-  require solves(corpus, solution)
+  require glosses(corpus, solution)
   claim occur_together(solution, parts, meanings)
 
   entries_agree(corpus, solution)
@@ -61,7 +61,7 @@ pub proof fn occurring_together_solves(
   require corpus.phrases.has_occurrences(parts), corpus.translations.has_occurrences(meanings)
   require parts.size == meanings.size, occur_together(solution, parts, meanings)
   require one_to_one(solution.pairing, corpus.size()), one_to_one(solution.glossary, parts.size)
-  claim solves(corpus, solution)
+  claim glosses(corpus, solution)
 
   prove every at in 0..solution.pairing.size {
     every part in 0..parts.size {

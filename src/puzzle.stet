@@ -16,10 +16,24 @@ pub data Entry {
 
 pub Entry is Ordered
 
-// The tags that fill a role.
-pub fn Entry.filler(self, role: Text) -> List<Text> {
-  positions(@tokens.size).filter(at => @roles.get(at) == role).map(at => @tokens[at])
+// Of the items that stand for an entry's tokens, those that fill this role.
+pub spec fn filling<T: Exact>(items: [T], roles: [Text], role: Text) -> [T] {
+  if items.is_empty() { return [] }
+  last = items.size - 1
+  filling(items[..last], roles, role) + if roles.get(last) == role { [items[last]] } else { [] }
 }
+
+fn in_role<T: Copy>(items: [T], roles: [Text], role: Text) -> List<T> {
+  var found = List<T>()
+  for at, item in items {
+    if roles.get(at) == role { found.push(item) }
+  }
+
+  found
+}
+
+// The tags that fill a role.
+pub fn Entry.filler(self, role: Text) -> List<Text> { in_role(@tokens, @roles, role) }
 
 pub data Puzzle {
   phrases: List<Entry>,
@@ -57,9 +71,15 @@ pub spec fn Puzzle.is_numbered_as(self, corpus: Corpus) -> Bool {
 pub fn Puzzle.corpus(self) -> Corpus {
   claim @is_numbered_as(result)
 
+  translations = Side.of(@translations.map(translation => translation.tokens))
+  fillers = positions(@translations.size)
+    .map(at => @roles.map(role => in_role(translations.entries[at], @translations[at].roles, role)))
+
   Corpus {
     phrases: Side.of(@phrases.map(phrase => phrase.tokens.map(form => @variants.part_of(form)))),
-    translations: Side.of(@translations.map(translation => translation.tokens)),
+    translations,
+    role_count: @roles.size,
+    fillers,
   }
 }
 

@@ -123,7 +123,7 @@ fn read_headline(draft: Draft, report: Str, solutions: [Pairing], shown: [Pairin
 }
 
 pub fn check(draft: Draft, report: Str, exit_code: u8, max_rivals: Int) {
-  solutions = solutions_of(draft.phrases, draft.translations)
+  solutions = solutions_of(draft)
   shown = read_pairings(draft, report)
   expect Set.of(shown).size == shown.size and shown.size <= max_rivals + 1
   expect report.contains("Stopped at its limit")

@@ -8,7 +8,7 @@ import ./typo_report
 import ./typos { Diagnosis }
 import ./wording { by_label, columns, part_name }
 
-fn headline(findings: Findings) -> Text {
+fn headline(findings: Findings, has_roles: Bool) -> Text {
   count = findings.rivals.size + 1
   match findings.verdict {
     :unique if findings.answer == :does_not_fit =>
@@ -17,6 +17,7 @@ fn headline(findings: Findings) -> Text {
     :ambiguous if findings.search.ending == :finished =>
       "ambiguous. {count.with_commas()} pairings fit the data."
     :ambiguous => "ambiguous. At least {count.with_commas()} pairings fit the data."
+    :impossible if has_roles => "impossible. No pairing fits a single glossary and order."
     :impossible => "impossible. No pairing fits a single glossary."
     :undecided if findings.solution is none =>
       "undecided. The search reached its limit before it found a solution."
@@ -25,9 +26,10 @@ fn headline(findings: Findings) -> Text {
   }
 }
 
-fn answer_line(findings: Findings) -> Str {
+fn answer_line(findings: Findings, has_roles: Bool) -> Str {
   match findings.answer {
     :not_given => "No intended answer was given."
+    :does_not_fit if has_roles => "No glossary and order fit the intended answer."
     :does_not_fit => "No glossary fits the intended answer."
     :fits if findings.verdict == :unique => "The data supports the intended answer alone."
     :fits => "The intended answer fits."
@@ -108,7 +110,10 @@ pub fn write(
   max_rivals: Int,
   is_brief: Bool,
 ) -> Text {
-  var sections: List<Text> = ["Result: {headline(findings)}\n{answer_line(findings)}\n"]
+  has_roles = puzzle.has_roles()
+  var sections: List<Text> = [
+    "Result: {headline(findings, has_roles)}\n{answer_line(findings, has_roles)}\n",
+  ]
   if diagnosis is some(found) { sections.push(typo_report.section(puzzle, found)) }
   if findings.solution is some(first) {
     sections.push(solution_section(puzzle, corpus, first))

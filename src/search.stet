@@ -1,7 +1,8 @@
 // Tries each way of pairing the entries that counting left open.
 import ./corpus { Corpus }
 import ./deduce { Deduction, Index }
-import ./solution { Solution, solves, with_glossary }
+import ./runs { with_first_order }
+import ./solution { Solution, solves }
 
 // The work that may still be done, in steps. A step is one look at one phrase and its translation.
 // It's tested before each guess, so the last guess may overdraw it.
@@ -41,17 +42,23 @@ pub spec fn Search.has_right_ending(self, max_rivals: Int, budget: Budget) -> Bo
   }
 }
 
-// Once counting has paired every entry, and found no contradiction, a glossary has to exist.
-fn only_solution(corpus: Corpus, deduction: Deduction) -> Solution {
-  claim solves(corpus, result), deduction.offers_all(result.pairing)
+// Once counting has paired every entry, and found no contradiction, a glossary has to exist. But
+// there may be no order that fits.
+fn only_solution(index: Index, deduction: Deduction, edit budget: Budget) -> Solution? {
+  claim if result is some(found) {
+    solves(index.corpus, found) and deduction.offers_all(found.pairing)
+  }
+
   claim every solution: Solution {
-    if solves(corpus, solution) and deduction.allows(solution) {
-      result.pairing == solution.pairing
+    if solves(index.corpus, solution) and deduction.allows(solution) {
+      result is some(found) and found.pairing == solution.pairing
     }
   }
 
-  with_glossary(corpus, deduction.pairing(corpus.size()))
-    else panic("a settled pairing has no glossary")
+  pairing = deduction.pairing(index.corpus.size())
+  found = with_first_order(index.corpus, pairing, index.orders, edit budget)
+  if found is none and index.corpus.role_count == 0 { panic("a settled pairing has no glossary") }
+  found
 }
 
 fn Search.explore(
@@ -83,7 +90,7 @@ fn Search.explore(
 
   if deduction.is_contradiction { return }
   open = deduction.smallest_open_group() else {
-    @found.push(only_solution(index.corpus, deduction))
+    if only_solution(index, deduction, edit budget) is some(only) { @found.push(only) }
     return
   }
 

@@ -26,10 +26,12 @@ fn fits_after(puzzle: Puzzle, aside: Selection, correction: Correction) -> Bool 
   aside.phrases.any(phrase => aside.translations.any(translation => {
     phrases = all.filter(at => at == phrase or not aside.phrases.has(at))
     translations = all.filter(at => at == translation or not aside.translations.has(at))
-    solutions = solutions_of(
-      phrases.map(at => mended.phrases[at].tokens.map(form => form.replace("me", "mi"))),
-      translations.map(at => mended.translations[at].tokens),
-    )
+    solutions = solutions_of(Draft {
+      phrases: phrases.map(at => mended.phrases[at].tokens.map(form => form.replace("me", "mi"))),
+      translations: translations.map(at => mended.translations[at].tokens),
+      answer: none,
+      roles: translations.map(at => mended.translations[at].roles),
+    })
 
     (correction.target == :phrase(phrase) or correction.target == :translation(translation))
       and solutions.any(

@@ -3,10 +3,12 @@ import ./choosing { advance, comes_before, first_choice, is_choice }
 import ./corpus { Side, positions }
 import ./deduce { Index, deduce }
 import ./numbering
+import ./order { all_orders }
 import ./profile { Profile, leaves, profile_of, workable_rests_match }
 import ./puzzle { Entry, Puzzle }
+import ./runs { with_first_order }
 import ./search { Budget, search }
-import ./solution { image, with_glossary }
+import ./solution { image }
 import ./written { is_workable }
 
 // As many phrases as translations, by their positions in the puzzle.
@@ -54,7 +56,7 @@ pub spec fn Selection.has_pairs(self, puzzle: Puzzle, count: Int) -> Bool {
   }
 }
 
-// All the entries but these `count` of each list fit one glossary.
+// All the entries but these `count` of each list fit one glossary and order.
 pub spec fn Selection.explains(self, puzzle: Puzzle, count: Int) -> Bool {
   @has_pairs(puzzle, count) and is_workable(rest_of(puzzle, self))
 }
@@ -97,8 +99,8 @@ pub fn without(puzzle: Puzzle, aside: Selection) -> Puzzle {
   }
 }
 
-// Whether a glossary fits the intended answer, or any pairing if there's no answer. It's also false
-// if the budget runs out first.
+// Whether the intended answer fits, or any pairing does if there's no answer. It's also false if
+// the budget runs out first.
 pub fn works(puzzle: Puzzle, edit budget: Budget) -> Bool {
   claim if result { is_workable(puzzle) }
   claim if is_workable(puzzle) { result or (puzzle.answer is none and budget.steps <= 0) }
@@ -106,7 +108,10 @@ pub fn works(puzzle: Puzzle, edit budget: Budget) -> Bool {
   budget.spend(setup_steps * puzzle.phrases.size)
   corpus = puzzle.corpus()
   proof numbering.keeps_the_solutions(puzzle, corpus)
-  if puzzle.answer is some(answer) { return with_glossary(corpus, answer) is not none }
+  if puzzle.answer is some(answer) {
+    return with_first_order(corpus, answer, all_orders(corpus.role_count), edit budget) is not none
+  }
+
   index = Index.of(corpus)
   deduction = deduce(index)
   budget.spend(deduction.work)
@@ -264,7 +269,7 @@ fn setting_aside_entries(puzzle: Puzzle, count: Size, edit budget: Budget) -> Un
 
 // It sets aside fewer than half of the entries, since any more than that is no typo.
 pub fn find(puzzle: Puzzle, edit budget: Budget) -> Unexplained {
-  // When entries are called unexplained, all the others do fit one glossary.
+  // When entries are called unexplained, all the others do fit one glossary and order.
   claim every aside in result.choices { aside.could_be_typos(puzzle) }
 
   // No fewer would do, and a hunt that finished has missed no choice of as few.

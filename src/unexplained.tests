@@ -1,12 +1,13 @@
 import random
 import ./helpers { rising_limits }
-import ./model { position_of, random_draft, rest_works, smallest_choices }
+import ./model { any_draft, position_of, random_draft, rest_works, smallest_choices }
 import ./parse { parse }
 
 test "sets aside just the smallest choices that trying every choice finds" {
+  has_order = each(false, true)
   var rng = random.new(2), sizes_seen = Set<Int>()
   for _ in 0..600 {
-    draft = random_draft(edit rng)
+    draft = any_draft(has_order, edit rng)
     if rest_works(draft, (0, 0)) { continue }
     puzzle = parse(draft.file(edit rng))
     var budget = Budget { steps: 10_000_000 }

@@ -1,6 +1,7 @@
 // What it means for a pairing to fit, in the puzzle's own words and not in numbers. Nothing here
 // runs.
-import ./puzzle { Puzzle }
+import ./order { Order, divides_into }
+import ./puzzle { Entry, Puzzle, filling }
 import ./solution { one_to_one }
 
 // Gives each form the meaning that's at the same position.
@@ -35,8 +36,33 @@ pub spec fn explains(puzzle: Puzzle, pairing: [Size], glossary: Glossary) -> Boo
     }
 }
 
+// The tags that fill each role in turn. A role that the translation doesn't use has none.
+pub spec fn fillers_of(puzzle: Puzzle, translation: Entry, order: Order) -> [List<Text>] {
+  order.map(role => filling(translation.tokens, translation.roles, puzzle.roles.get(role) else ""))
+}
+
+// The order has each role once. Each phrase divides into runs for its translation's roles, in that
+// order, and the glossary turns each run into just that role's tags.
+pub spec fn explains_in_order(
+  puzzle: Puzzle,
+  pairing: [Size],
+  glossary: Glossary,
+  order: Order,
+) -> Bool {
+  explains(puzzle, pairing, glossary)
+    and one_to_one(order, puzzle.roles.size)
+    and every at, phrase in puzzle.phrases {
+      divides_into(
+        phrase.tokens.map(form => glossary.meaning(form)),
+        fillers_of(puzzle, puzzle.translations[pairing[at]], order),
+      )
+    }
+}
+
 pub spec fn fits(puzzle: Puzzle, pairing: [Size]) -> Bool {
-  any glossary: Glossary { explains(puzzle, pairing, glossary) }
+  any glossary: Glossary {
+    any order: Order { explains_in_order(puzzle, pairing, glossary, order) }
+  }
 }
 
 // The intended answer fits, or some pairing does if there's no answer.

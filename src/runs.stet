@@ -1,0 +1,73 @@
+// Divides phrases into runs for their translations' roles, and finds the orders that fit a pairing.
+import ./corpus { Corpus, positions }
+import ./groups { Group }
+import ./order { Order }
+import ./search { Budget }
+import ./solution { Solution, follows_order, maps_onto, one_to_one, solves, with_glossary }
+
+pub spec fn all_hold(groups: [Group], glossary: [Size]) -> Bool {
+  every group in groups { maps_onto(glossary, group.left, group.right) }
+}
+
+// Returns a group for each role of the order, with the parts in its run and the meanings that fill
+// it. The phrase has to be as long as the translation.
+pub fn runs_of(corpus: Corpus, order: Order, phrase: Size, translation: Size) -> List<Group> {
+  parts = corpus.phrases.entries[phrase]
+  var runs = List<Group>(), start: Size = 0
+  for role in order {
+    filler = corpus.fillers[translation][role]
+    runs.push(Group { kind: :symbols, left: parts[start..start + filler.size], right: filler })
+    start += filler.size
+  }
+
+  runs
+}
+
+// All that a pair asks of the glossary, in this order.
+pub fn demands_of(corpus: Corpus, order: Order, phrase: Size, translation: Size) -> List<Group> {
+  whole = Group {
+    kind: :symbols,
+    left: corpus.phrases.entries[phrase],
+    right: corpus.translations.entries[translation],
+  }
+
+  if whole.left.size != whole.right.size { return [whole] }
+  [whole] + runs_of(corpus, order, phrase, translation).filter(run => not run.left.is_empty())
+}
+
+pub fn all_demands(corpus: Corpus, pairing: [Size], order: Order) -> List<Group> {
+  positions(corpus.size()).flat_map(phrase => demands_of(corpus, order, phrase, pairing[phrase]))
+}
+
+// Makes each group a phrase and its translation, which have no roles.
+pub fn regrouped(corpus: Corpus, groups: [Group]) -> Corpus {
+  Corpus {
+    phrases: corpus.phrases.with_entries(groups.map(group => group.left)),
+    translations: corpus.translations.with_entries(groups.map(group => group.right)),
+  }
+}
+
+// Returns the pairing with a glossary that fits it in this order, if there is one.
+pub fn with_order(corpus: Corpus, pairing: [Size], order: Order) -> Solution? {
+  demands = all_demands(corpus, pairing, order)
+  found = try with_glossary(regrouped(corpus, demands), positions(demands.size))
+  Solution { pairing, glossary: found.glossary, order }
+}
+
+// Returns the pairing with the first of these orders that fits it. It's paid for from the budget,
+// but always runs to its end.
+pub fn with_first_order(
+  corpus: Corpus,
+  pairing: [Size],
+  orders: [Order],
+  edit budget: Budget,
+) -> Solution? {
+  unordered = try with_glossary(corpus, pairing)
+  if corpus.role_count == 0 { return unordered }
+  for order in orders {
+    budget.spend(corpus.size())
+    if with_order(corpus, pairing, order) is some(found) { return found }
+  }
+
+  none
+}
