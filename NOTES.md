@@ -32,7 +32,7 @@
 - With an intended answer, the hunt for typos keeps to that answer's pairs. To hunt without it, remove the `[answer]` section.
 - The hunt doesn't suspect the answer itself. If two of its pairs are swapped, their sound entries are listed as unexplained.
 - The hunt sets aside fewer than half of the entries, so none in a puzzle of one or two phrases. It suggests one change to an entry at a time.
-- A correction that names no place works wherever it can be made. If only some places work, it names one of them.
+- A correction that names no place works wherever it can be made. If only some places work, it's offered once for each of those.
 - A reordering moves whole runs if that's enough, and keeps the parts of each run in the order that they were written.
 - An unexplained translation shows its roles in the order that they were written.
 - A correction writes a hyphen between a phrase's parts, even where the phrase has a space.

@@ -1,28 +1,70 @@
 // The small changes to an entry that might undo a typo.
+import ./puzzle { Entry }
 
 // Replaces the tokens `from` with `to`. Either may be empty.
 pub data Edit { from: List<Text>, to: List<Text> }
 
 pub Edit is Ordered
 
-// The tokens `from` have gone and `to` have come, and the others are as they were, in some order.
-pub spec fn Edit.turns(self, tokens: [Text], edited: [Text]) -> Bool {
-  is_permutation(edited + @from, tokens + @to)
-    and every token in @from { @from.count_of(token) <= tokens.count_of(token) }
+// Where an edit begins among an entry's tokens, and the role that it's in, if the entry has roles.
+pub data Place { at: Size, role: Text = "" }
+
+// At this place, `to` stands where `from` did, and the rest of the entry is as it was.
+pub spec fn Edit.turns(self, entry: Entry, edited: Entry, place: Place) -> Bool {
+  end = place.at + @from.size
+  end <= entry.tokens.size
+    and entry.tokens[place.at..end] == @from
+    and edited.tokens == entry.tokens[..place.at] + @to + entry.tokens[end..]
+    and if entry.roles.is_empty() {
+      edited.roles.is_empty()
+    } else {
+      end <= entry.roles.size
+        and edited.roles == entry.roles[..place.at] + @to.map(_ => place.role) + entry.roles[end..]
+    }
 }
 
-// The order of an entry's tokens doesn't matter, so the new ones go at the end.
-pub fn Edit.applied_to(self, tokens: [Text]) -> List<Text> {
-  claim @turns(tokens, result)
+pub fn Edit.applied_to(self, entry: Entry, place: Place) -> Entry {
+  claim @turns(entry, result, place)
 
-  var kept = copy tokens
-  for done, token in @from {
-    invariant is_permutation(kept + @from[..done], tokens)
+  end = place.at + @from.size
+  if entry.tokens[place.at..end] != @from { panic("the edit was made for another entry") }
+  Entry {
+    ..entry,
+    tokens: entry.tokens[..place.at] + @to + entry.tokens[end..],
+    roles: if entry.roles.is_empty() {
+      []
+    } else {
+      entry.roles[..place.at] + @to.map(_ => place.role) + entry.roles[end..]
+    },
+  }
+}
 
-    _ = kept.remove(kept.find(token) else panic("the edit was made for another entry"))
+// Each place where it can be made. A tag may be added to any of the puzzle's roles, but tags from
+// two roles can't be edited together.
+pub fn Edit.places_in(self, entry: Entry, roles: [Text]) -> List<Place> {
+  if @from.is_empty() and not entry.roles.is_empty() {
+    return roles.map(role => Place { at: entry.roles.count(other => other <= role), role })
   }
 
-  kept + @to
+  var places = List<Place>()
+  for at in 0..=entry.tokens.size - @from.size {
+    end = at + @from.size
+    if entry.tokens[at..end] != @from { continue }
+    if entry.roles.is_empty() {
+      places.push(Place { at })
+    } else if entry.roles[at] == entry.roles[end - 1] {
+      places.push(Place { at, role: entry.roles[at] })
+    }
+  }
+
+  places
+}
+
+// Whether a role would come or go with it.
+pub fn Edit.is_whole_role(self, entry: Entry, place: Place) -> Bool {
+  not entry.roles.is_empty()
+    and (@from.is_empty() or @to.is_empty())
+    and entry.filler(place.role) == @from
 }
 
 // Whether they differ by one letter that's added, dropped or changed, or by two that are swapped.
@@ -97,7 +139,17 @@ expect is_one_slip_apart(
 )
 
 expect not is_one_slip_apart("kalu", each("kalu", "ka", "kula", "keli", "lkau", ""))
-expect Edit { from: ["a"], to: ["c"] }.applied_to(["a", "b", "a"]) == ["b", "a", "c"]
+
+test "an edit is made in its place" {
+  entry = Entry { tokens: ["a", "b", "a"], text: "", label: "A", roles: ["s", "s", "v"] }
+  change = Edit { from: ["a"], to: ["c", "d"] }
+  expect change.places_in(entry, []) == [Place { at: 0, role: "s" }, Place { at: 2, role: "v" }]
+  expect change.applied_to(entry, Place { at: 2, role: "v" })
+    == Entry { ..entry, tokens: ["a", "b", "c", "d"], roles: ["s", "s", "v", "v"] }
+  expect Edit { from: ["b", "a"], to: ["ba"] }.places_in(entry, []).is_empty()
+  expect Edit { from: [], to: ["c"] }.places_in(entry, ["o", "s", "v"]).map(place => place.at)
+    == [0, 2, 3]
+}
 
 expect respellings(["kal", "umi"], ["kalu", "mi"])
   .has(Edit { from: ["kal", "umi"], to: ["kalu", "mi"] })

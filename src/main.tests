@@ -9,6 +9,7 @@ import ./swollen
 const unique: [u8] = embed "../examples/unique.txt"
 const rival: [u8] = embed "../examples/rival.txt"
 const needs_search: [u8] = embed "../examples/needs-search.txt"
+const ordered: [u8] = embed "../examples/order.txt"
 
 fn with_tool(scene: fn()) {
   scenarios.run(main, autostart: false, files: [("unique.txt", unique.utf8_lossy())], scene)
@@ -381,6 +382,48 @@ test "a part with a meaning of its own isn't offered as a variant of another" wi
     // "me" is the plural and "te" is the past, so no glossary fits once they're one part.
     expect suggestions("ul-noru-ta", "ul-noru-me", each(true, false))
       == `Likely typo: in phrase 7, change "me" to "te".`
+  })
+}
+
+// Mistypes the example that has roles, and returns what's suggested.
+fn ordered_suggestions(right: Str, wrong: Str) -> List<Text> {
+  unexplained_in(ordered.replace(right, wrong))
+    .lines()
+    .filter_map(line => line.cut_text(": in ").1.map(rest => "{rest}"))
+}
+
+test "a correction says where it goes, if that matters" with scenarios {
+  with_tool(() => {
+    expect ordered_suggestions("7. hiru pese", "7. hiru pase")
+      == [`phrase 7, change "pase" to "pese", or declare it a variant.`]
+    expect ordered_suggestions("4. kalu hiru-mi", "4. kalu hiru") == [
+      `phrase 4, add "mi", giving "kalu-mi-hiru-sabe-ta".`,
+      `phrase 4, add "mi", giving "kalu-hiru-mi-sabe-ta".`,
+      `translation B, drop "plural".`,
+    ]
+    expect ordered_suggestions("object: dog plural", "object: dog") == [
+      `phrase 5, drop "mi".`,
+      `translation F, add "plural" under "object:".`,
+      `translation F, add "plural" under "verb:".`,
+    ]
+    expect ordered_suggestions("2. pese kalu", "2. kalu kalu") == [
+      `phrase 2, change "kalu" to "pese", giving "pese-kalu-wiki".`,
+      `translation A, change "cat" to "dog".`,
+    ]
+    expect ordered_suggestions("verb: bite, object: cat", "verb: bite") == [
+      `phrase 7, drop "pese".`,
+      `translation E, add "object: cat".`,
+      `translation E, add "cat" under "subject:".`,
+      `translation E, add "cat" under "verb:".`,
+    ]
+    expect ordered_suggestions("7. hiru pese", "7. hiru")
+      == [`phrase 7, add "pese", giving "hiru-pese-sabe".`, `translation E, drop "object: cat".`]
+  })
+}
+
+test "a correction isn't offered if it would leave the parts out of order" with scenarios {
+  with_tool(() => {
+    expect ordered_suggestions("7. hiru pese sabe", "7. hiru sabe pase").is_empty()
   })
 }
 

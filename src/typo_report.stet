@@ -1,4 +1,5 @@
 // Words the section on the entries that are left unexplained.
+import ./edits { Edit, Place }
 import ./puzzle { Entry, Puzzle }
 import ./typos { Correction, Diagnosis }
 import ./unexplained { Selection }
@@ -23,17 +24,37 @@ fn entry_lines(puzzle: Puzzle, aside: Selection) -> Text {
   text
 }
 
-fn correction_text(puzzle: Puzzle, correction: Correction) -> Text {
-  (place, divider) = match correction.target {
-    :phrase(at) => ("phrase {puzzle.phrases[at].label}", "-")
-    :translation(at) => ("translation {puzzle.translations[at].label}", " ")
+fn change_text(from: Str, to: Str) -> Text {
+  if from.is_empty() { return "add \"{to}\"" }
+  if to.is_empty() { return "drop \"{from}\"" }
+  "change \"{from}\" to \"{to}\""
+}
+
+// The place is shown by the phrase that results.
+fn phrase_advice(phrase: Entry, change: Edit, place: Place?) -> Text {
+  text = change_text(change.from.join("-"), change.to.join("-"))
+  result = change.applied_to(phrase, place else return text)
+  "{text}, giving \"{result.tokens.join("-")}\""
+}
+
+fn translation_advice(translation: Entry, change: Edit, place: Place?) -> Text {
+  from = change.from.join(" ")
+  to = change.to.join(" ")
+  some(spot) = place else return change_text(from, to)
+  if change.is_whole_role(translation, spot) {
+    return "{if from.is_empty() { "add" } else { "drop" }} \"{spot.role}: {from}{to}\""
   }
 
-  from = correction.change.from.join(divider)
-  to = correction.change.to.join(divider)
-  if from.is_empty() { return "in {place}, add \"{to}\"" }
-  if to.is_empty() { return "in {place}, drop \"{from}\"" }
-  "in {place}, change \"{from}\" to \"{to}\""
+  "{change_text(from, to)} under \"{spot.role}:\""
+}
+
+fn correction_text(puzzle: Puzzle, correction: Correction) -> Text {
+  Correction { target, change, place } = correction
+  entry = target.entry_in(puzzle)
+  match target {
+    :phrase(_) => "in phrase {entry.label}, {phrase_advice(entry, change, place)}"
+    :translation(_) => "in translation {entry.label}, {translation_advice(entry, change, place)}"
+  }
 }
 
 pub fn section(puzzle: Puzzle, diagnosis: Diagnosis) -> Text {

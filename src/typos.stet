@@ -1,6 +1,6 @@
 // Suggests what went wrong in the unexplained entries. A correction is only suggested once it has
 // been tried, and has made its entry fit with all those that were explained.
-import ./edits { Edit, respellings, rewordings }
+import ./edits { Edit, Place, respellings, rewordings }
 import ./puzzle { Entry, Puzzle }
 import ./search { Budget }
 import ./unexplained { Selection, rest_of, without, works }
@@ -8,7 +8,9 @@ import ./variants { Variants }
 import ./written { is_workable }
 
 pub type Target = phrase(Size) | translation(Size)
-pub data Correction { target: Target, change: Edit }
+
+// It only has a place if it wouldn't work just anywhere.
+pub data Correction { target: Target, change: Edit, place: Place? = none }
 
 pub data Suspect {
   aside: Selection,
@@ -24,20 +26,23 @@ pub data Suspect {
 pub data Diagnosis { suspects: List<Suspect>, other_count: Int, is_finished: Bool }
 
 // The entry at `at` has had this change made to its tokens, and the others are as they were.
-spec fn is_edited(entries: [Entry], edited: [Entry], at: Size, change: Edit) -> Bool {
+spec fn is_edited(entries: [Entry], edited: [Entry], at: Size, change: Edit, place: Place) -> Bool {
   at < entries.size
     and edited.size == entries.size
-    and change.turns(entries[at].tokens, edited[at].tokens)
+    and change.turns(entries[at], edited[at], place)
     and every other in 0..entries.size { other == at or edited[other] == entries[other] }
 }
 
-spec fn Correction.turns(self, puzzle: Puzzle, mended: Puzzle) -> Bool {
-  identical(mended.variants, puzzle.variants) and mended.answer == puzzle.answer and match @target {
-    :phrase(at) => is_edited(puzzle.phrases, mended.phrases, at, @change)
-      and mended.translations == puzzle.translations
-    :translation(at) => is_edited(puzzle.translations, mended.translations, at, @change)
-      and mended.phrases == puzzle.phrases
-  }
+spec fn Correction.turns(self, puzzle: Puzzle, mended: Puzzle, place: Place) -> Bool {
+  identical(mended.variants, puzzle.variants)
+    and mended.roles == puzzle.roles
+    and mended.answer == puzzle.answer
+    and match @target {
+      :phrase(at) => is_edited(puzzle.phrases, mended.phrases, at, @change, place)
+        and mended.translations == puzzle.translations
+      :translation(at) => is_edited(puzzle.translations, mended.translations, at, @change, place)
+        and mended.phrases == puzzle.phrases
+    }
 }
 
 // Both entries were set aside, and they're a pair of the answer if there is one.
@@ -55,15 +60,21 @@ spec fn putting_back(aside: Selection, pair: (Size, Size)) -> Selection {
   }
 }
 
-// Once it's made, its entry and a partner fit with all the entries that weren't set aside.
-spec fn Correction.mends(self, puzzle: Puzzle, aside: Selection) -> Bool {
+// Once it's made there, its entry and a partner fit with all the entries that weren't set aside.
+spec fn Correction.mends_at(self, puzzle: Puzzle, aside: Selection, place: Place) -> Bool {
   any mended: Puzzle {
     any pair: (Size, Size) {
-      @turns(puzzle, mended)
+      @turns(puzzle, mended, place)
         and is_possible_pair(puzzle, aside, pair)
         and (@target == :phrase(pair.0) or @target == :translation(pair.1))
         and is_workable(rest_of(mended, putting_back(aside, pair)))
     }
+  }
+}
+
+spec fn Correction.mends(self, puzzle: Puzzle, aside: Selection) -> Bool {
+  any place: Place {
+    (@place is none or @place == place) and @mends_at(puzzle, aside, place)
   }
 }
 
@@ -111,15 +122,22 @@ fn vocabulary_of(puzzle: Puzzle) -> Vocabulary {
   }
 }
 
-fn corrected(take puzzle: Puzzle, correction: Correction) -> Puzzle {
-  claim correction.turns(old puzzle, result)
+pub fn Target.entry_in(self, puzzle: Puzzle) -> read Entry {
+  match self {
+    :phrase(at) => puzzle.phrases[at]
+    :translation(at) => puzzle.translations[at]
+  }
+}
+
+fn corrected(take puzzle: Puzzle, correction: Correction, place: Place) -> Puzzle {
+  claim correction.turns(old puzzle, result, place)
 
   edit entry = match correction.target {
     :phrase(at) => puzzle.phrases[at]
     :translation(at) => puzzle.translations[at]
   }
 
-  entry.tokens = correction.change.applied_to(entry.tokens)
+  entry = correction.change.applied_to(entry, place)
   puzzle
 }
 
@@ -139,6 +157,43 @@ fn all_but(aside: Selection, pair: (Size, Size)) -> Selection {
     phrases: aside.phrases.filter(at => at != pair.0),
     translations: aside.translations.filter(at => at != pair.1),
   }
+}
+
+// Tries a correction in each place, and returns it for those in which it makes the pair fit.
+fn tried(
+  puzzle: Puzzle,
+  aside: Selection,
+  pair: (Size, Size),
+  candidate: Correction,
+  edit budget: Budget,
+) -> List<Correction> {
+  proved require is_possible_pair(puzzle, aside, pair), candidate.place is none
+  proved require candidate.target == :phrase(pair.0) or candidate.target == :translation(pair.1)
+  claim every found in result { found.mends(puzzle, aside) }
+
+  entry = candidate.target.entry_in(puzzle)
+  var places = candidate.change.places_in(entry, puzzle.roles)
+
+  // With no order, or in a translation with no roles, one place is as good as another.
+  if entry.roles.is_empty() and not (puzzle.has_roles() and candidate.target is :phrase(_)) {
+    places.truncate(1)
+  }
+
+  still_aside = all_but(aside, pair)
+  var working = List<Place>()
+  for place in places {
+    if budget.is_spent() { break }
+    if works(without(corrected(copy puzzle, candidate, place), still_aside), edit budget) {
+      working.push(place)
+    }
+  }
+
+  if 0 < working.size == places.size
+      and not working.any(place => candidate.change.is_whole_role(entry, place)) {
+    return [candidate]
+  }
+
+  working.map(place => Correction { ..candidate, place })
 }
 
 // Tries the proposed edits on both entries of each pair, and returns those that work.
@@ -162,15 +217,14 @@ fn corrections(
     // made.
     budget.spend(parts.size * known.forms.size + tags.size * known.meanings.size)
     if budget.is_spent() { break }
-    still_aside = all_but(aside, (phrase, translation))
     to_phrase = propose(parts, known.forms)
     to_translation = propose(tags, known.meanings)
     candidates = to_phrase.map(change => Correction { target: :phrase(phrase), change })
       + to_translation.map(change => Correction { target: :translation(translation), change })
     for candidate in candidates {
       if budget.is_spent() { break }
-      if works(without(corrected(copy puzzle, candidate), still_aside), edit budget) {
-        found.push_unique(candidate)
+      for working in tried(puzzle, aside, (phrase, translation), candidate, edit budget) {
+        found.push_unique(working)
       }
     }
   }

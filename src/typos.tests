@@ -1,6 +1,6 @@
 import random
 import ./helpers { rising_limits }
-import ./model { Draft, position_of, random_draft, solutions_of }
+import ./model { Draft, any_draft, position_of, random_draft, solutions_of }
 import ./parse { parse }
 
 const example: [u8] = embed "../examples/unique.txt"
@@ -11,17 +11,20 @@ test "a stray letter in any token of the example is found" {
   at = Size(each(0..12))
   target: Target = if each(true, false) { :phrase(at) } else { :translation(at) }
   entry = if target is :phrase(_) { puzzle.phrases[at] } else { puzzle.translations[at] }
-  for token in entry.tokens {
-    broken =
-      corrected(puzzle, Correction { target, change: Edit { from: [token], to: ["{token}q"] } })
+  for position, token in entry.tokens {
+    broken = corrected(
+      puzzle,
+      Correction { target, change: Edit { from: [token], to: ["{token}q"] } },
+      Place { at: position },
+    )
     mend = Correction { target, change: Edit { from: ["{token}q"], to: [token] } }
     expect diagnose(broken, 1_000_000).suspects.any(suspect => suspect.typos.has(mend))
   }
 }
 
 // Whether the model can solve the explained entries, along with one more pair that has the target.
-fn fits_after(puzzle: Puzzle, aside: Selection, correction: Correction) -> Bool {
-  mended = corrected(puzzle, correction)
+fn fits_after(puzzle: Puzzle, aside: Selection, correction: Correction, place: Place) -> Bool {
+  mended = corrected(puzzle, correction, place)
   all = List.filled_by(puzzle.phrases.size, at => at)
   aside.phrases.any(phrase => aside.translations.any(translation => {
     phrases = all.filter(at => at == phrase or not aside.phrases.has(at))
@@ -43,20 +46,25 @@ fn fits_after(puzzle: Puzzle, aside: Selection, correction: Correction) -> Bool 
 }
 
 test "each suggestion makes its entry fit with the explained ones" {
-  var rng = random.new(3), tried = 0
-  for _ in 0..300 {
-    puzzle = parse(random_draft(edit rng).file(edit rng))
+  has_order = each(false, true)
+  var rng = random.new(3), count = 0
+  for _ in 0..800 {
+    puzzle = parse(any_draft(has_order, edit rng).file(edit rng))
     var budget = Budget { steps: 1_000_000 }
     if works(puzzle, edit budget) { continue }
     for suspect in diagnose(puzzle, 1_000_000).suspects {
       for correction in suspect.typos + suspect.repairs {
-        expect fits_after(puzzle, suspect.aside, correction)
-        tried += 1
+        places = correction.change.places_in(correction.target.entry_in(puzzle), puzzle.roles)
+        for place in places.filter(place => correction.place is none or correction.place == place) {
+          expect fits_after(puzzle, suspect.aside, correction, place)
+        }
+
+        count += 1
       }
     }
   }
 
-  expect tried > 100
+  expect count > 100
 }
 
 test "a diagnosis is only finished if a higher limit would change nothing" {
