@@ -60,6 +60,8 @@ pub fn Edit.places_in(self, entry: Entry, roles: [Text]) -> List<Place> {
   places
 }
 
+pub fn Edit.only_reorders(self) -> Bool { @from.sorted() == @to.sorted() }
+
 // Whether a role would come or go with it.
 pub fn Edit.is_whole_role(self, entry: Entry, place: Place) -> Bool {
   not entry.roles.is_empty()

@@ -421,6 +421,32 @@ test "a correction says where it goes, if that matters" with scenarios {
   })
 }
 
+test "a phrase with the right parts in a wrong order is reordered" with scenarios {
+  with_tool(() => {
+    input = ordered.replace("7. hiru pese sabe", "7. hiru sabe pese")
+    expect run_command("--brief", input: input) == CommandResult {
+      exit_code: 1,
+      stdout: """
+        Result: impossible. No pairing fits a single glossary and order.
+        No glossary and order fit the intended answer.
+
+        Unexplained entries
+          The rest of the intended answer fits without these:
+            7. hiru sabe pese
+            E. The bird bites the cat. | subject: bird, verb: bite, object: cat
+            Possible repair: in phrase 7, reorder as "hiru-pese-sabe".
+
+        """,
+    }
+
+    expect unexplained_in(without_answer(input)).ends_with(`phrase 7, reorder as "hiru-pese-sabe".`)
+    expect ordered_suggestions("pese-me kalu-mi wiki-ta", "wiki-ta kalu-mi pese-me")
+      == [`phrase 5, reorder as "pese-me-kalu-mi-wiki-ta".`]
+    expect ordered_suggestions("3. kalu-mi hiru sabe-ta", "3. kalu hiru sabe-ta-mi")
+      == [`phrase 3, reorder as "kalu-mi-hiru-sabe-ta".`]
+  })
+}
+
 test "a correction isn't offered if it would leave the parts out of order" with scenarios {
   with_tool(() => {
     expect ordered_suggestions("7. hiru pese sabe", "7. hiru sabe pase").is_empty()

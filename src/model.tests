@@ -170,7 +170,7 @@ pub fn Draft.file(self, edit rng: random.Rng) -> Text {
   text
 }
 
-fn orders(size: Int) -> List<List<Size>> {
+pub fn orders(size: Int) -> List<List<Size>> {
   if size == 0 { return [[]] }
   orders(size - 1).flat_map(rest => numbers(size).map(at => rest[..at] + [size - 1] + rest[at..]))
 }

@@ -23,7 +23,7 @@ pub spec fn filling<T: Exact>(items: [T], roles: [Text], role: Text) -> [T] {
   filling(items[..last], roles, role) + if roles.get(last) == role { [items[last]] } else { [] }
 }
 
-fn in_role<T: Copy>(items: [T], roles: [Text], role: Text) -> List<T> {
+pub fn in_role<T: Copy>(items: [T], roles: [Text], role: Text) -> List<T> {
   var found = List<T>()
   for at, item in items {
     if roles.get(at) == role { found.push(item) }

@@ -32,6 +32,10 @@ fn change_text(from: Str, to: Str) -> Text {
 
 // The place is shown by the phrase that results.
 fn phrase_advice(phrase: Entry, change: Edit, place: Place?) -> Text {
+  if change.only_reorders() and change.from == phrase.tokens {
+    return "reorder as \"{change.to.join("-")}\""
+  }
+
   text = change_text(change.from.join("-"), change.to.join("-"))
   result = change.applied_to(phrase, place else return text)
   "{text}, giving \"{result.tokens.join("-")}\""

@@ -2,6 +2,7 @@
 // been tried, and has made its entry fit with all those that were explained.
 import ./edits { Edit, Place, respellings, rewordings }
 import ./puzzle { Entry, Puzzle }
+import ./reordering { reordered }
 import ./search { Budget }
 import ./unexplained { Selection, rest_of, without, works }
 import ./variants { Variants }
@@ -18,7 +19,7 @@ pub data Suspect {
   typos: List<Correction>,
   // The typos that could stand instead, if the two spellings were declared variants.
   undeclared: List<Correction> = [],
-  // Changes to a whole token, in entries that have no typo.
+  // New orders for a phrase's parts, and changes to a whole token in entries that have no typo.
   repairs: List<Correction> = [],
 }
 
@@ -232,6 +233,22 @@ fn corrections(
   found
 }
 
+// Tries the right order for each phrase that has the right parts.
+fn reorderings(puzzle: Puzzle, aside: Selection, edit budget: Budget) -> List<Correction> {
+  claim every correction in result { correction.mends(puzzle, aside) }
+
+  var found = List<Correction>()
+  for pair in possible_pairs(puzzle, aside) {
+    if budget.is_spent() { break }
+    to = reordered(puzzle, all_but(aside, pair), pair, edit budget) else continue
+    change = Edit { from: puzzle.phrases[pair.0].tokens, to }
+    candidate = Correction { target: :phrase(pair.0), change }
+    for working in tried(puzzle, aside, pair, candidate, edit budget) { found.push_unique(working) }
+  }
+
+  found
+}
+
 // One part written for another may be no slip, but a variant that wasn't declared.
 fn works_as_variant(
   puzzle: Puzzle,
@@ -267,7 +284,8 @@ fn Suspect.look_further(edit self, puzzle: Puzzle, parts: Vocabulary, edit budge
 
   pairs = possible_pairs(puzzle, @aside)
     .filter(pair => not @has_typo(:phrase(pair.0)) and not @has_typo(:translation(pair.1)))
-  @repairs = corrections(puzzle, @aside, pairs, parts, rewordings, edit budget)
+  @repairs = reorderings(puzzle, @aside, edit budget)
+  @repairs.append(corrections(puzzle, @aside, pairs, parts, rewordings, edit budget))
 }
 
 spec fn are_among(suspects: [Suspect], choices: [Selection], puzzle: Puzzle) -> Bool {

@@ -1,6 +1,6 @@
 import random
 import ./helpers { rising_limits }
-import ./model { Draft, any_draft, position_of, random_draft, solutions_of }
+import ./model { Draft, any_draft, orders, position_of, random_draft, solutions_of }
 import ./parse { parse }
 
 const example: [u8] = embed "../examples/unique.txt"
@@ -91,4 +91,37 @@ test "a diagnosis is only finished if a higher limit would change nothing" {
   }
 
   expect stopped_among_corrections > 0
+}
+
+fn arrangements(tokens: [Text]) -> List<List<Text>> {
+  orders(tokens.size).map(order => order.map(at => tokens[at]))
+}
+
+test "a phrase is reordered just if some order of its parts would make it fit" {
+  var rng = random.new(7), count = 0
+  for _ in 0..600 {
+    puzzle = parse(any_draft(true, edit rng).file(edit rng))
+    var budget = Budget { steps: 1_000_000 }
+    if works(puzzle, edit budget) { continue }
+    for suspect in diagnose(puzzle, 10_000_000).suspects {
+      [phrase] = suspect.aside.phrases else continue
+      from = puzzle.phrases[phrase].tokens
+      if from.size > 4 { continue }
+      target = Target.phrase(phrase)
+      is_offered =
+        suspect.repairs.any(repair => repair.target == target and repair.change.only_reorders())
+      if is_offered { count += 1 }
+      could_fit = arrangements(from).any(
+        to => fits_after(
+          puzzle,
+          suspect.aside,
+          Correction { target, change: Edit { from, to } },
+          Place { at: 0 },
+        )
+      )
+      expect is_offered == could_fit
+    }
+  }
+
+  expect count > 20
 }

@@ -8,7 +8,7 @@ import ./profile { Profile, leaves, profile_of, workable_rests_match }
 import ./puzzle { Entry, Puzzle }
 import ./runs { with_first_order }
 import ./search { Budget, search }
-import ./solution { image }
+import ./solution { Solution, image }
 import ./written { is_workable }
 
 // As many phrases as translations, by their positions in the puzzle.
@@ -99,23 +99,32 @@ pub fn without(puzzle: Puzzle, aside: Selection) -> Puzzle {
   }
 }
 
-// Whether the intended answer fits, or any pairing does if there's no answer. It's also false if
+// Returns the intended answer if it fits, or any solution if there's no answer. It's also none if
 // the budget runs out first.
-pub fn works(puzzle: Puzzle, edit budget: Budget) -> Bool {
-  claim if result { is_workable(puzzle) }
-  claim if is_workable(puzzle) { result or (puzzle.answer is none and budget.steps <= 0) }
+pub fn solution_of(puzzle: Puzzle, edit budget: Budget) -> Solution? {
+  claim if result is not none { is_workable(puzzle) }
+  claim if is_workable(puzzle) {
+    result is not none or (puzzle.answer is none and budget.steps <= 0)
+  }
 
   budget.spend(setup_steps * puzzle.phrases.size)
   corpus = puzzle.corpus()
   proof numbering.keeps_the_solutions(puzzle, corpus)
   if puzzle.answer is some(answer) {
-    return with_first_order(corpus, answer, all_orders(corpus.role_count), edit budget) is not none
+    return with_first_order(corpus, answer, all_orders(corpus.role_count), edit budget)
   }
 
   index = Index.of(corpus)
   deduction = deduce(index)
   budget.spend(deduction.work)
-  not search(index, deduction, 0, edit budget).found.is_empty()
+  search(index, deduction, 0, edit budget).found.first()
+}
+
+pub fn works(puzzle: Puzzle, edit budget: Budget) -> Bool {
+  claim if result { is_workable(puzzle) }
+  claim if is_workable(puzzle) { result or (puzzle.answer is none and budget.steps <= 0) }
+
+  solution_of(puzzle, edit budget) is not none
 }
 
 spec fn are_choices(found: Map<Profile, List<List<Size>>>, count: Size, size: Size) -> Bool {
