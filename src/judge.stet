@@ -1,7 +1,8 @@
 // Decides what the data supports.
 import ./deduce { Deduction, Index, deduce }
+import ./order { Order }
 import ./puzzle { Puzzle }
-import ./runs { with_first_order }
+import ./runs { fitting_orders, with_first_order, with_order }
 import ./search { Budget, Search, all_differ, all_solve, has_pairing, search }
 import ./solution { Solution, solves }
 import ./written { fits }
@@ -14,7 +15,9 @@ pub data Findings {
   answer: Answer,
   // The intended answer if it fits, and otherwise the first solution that was found.
   solution: Solution?,
-  // The other solutions that were found.
+  // Each order that fits the solution's pairing.
+  orders: List<Order>,
+  // The other solutions that were found. Each has the solution's order if that fits it.
   rivals: List<Solution>,
   deduction: Deduction,
   search: Search,
@@ -61,6 +64,12 @@ table verdict_of(has_solution: Bool, has_rival: Bool, is_finished: Bool) -> Verd
   _     | false | false => :undecided
   true  | false | true  => :unique
   false | false | true  => :impossible
+}
+
+// Gives a rival this order, unless it doesn't fit.
+fn keeping(index: Index, rival: Solution, order: Order) -> Solution {
+  if rival.order == order { return rival }
+  with_order(index.corpus, rival.pairing, order) else rival
 }
 
 // The search stops once it has a solution and `max_rivals` more. It gets no help from the intended
@@ -129,8 +138,14 @@ pub fn judge(
   }
 
   solution = fitting else searched.found.first()
-  rivals =
-    searched.found.filter(other => solution is some(first) and other.pairing != first.pairing)
+  var orders = List<Order>(), rivals = List<Solution>()
+  if solution is some(first) {
+    orders = fitting_orders(index.corpus, first.pairing, index.orders)
+    rivals = searched.found
+      .filter(other => other.pairing != first.pairing)
+      .map(other => keeping(index, other, first.order))
+  }
+
   Findings {
     verdict: verdict_of(solution is not none, not rivals.is_empty(), searched.ending == :finished),
     answer: if intended is none {
@@ -141,6 +156,7 @@ pub fn judge(
       :fits
     },
     solution,
+    orders,
     rivals,
     deduction,
     search: searched,

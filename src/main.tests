@@ -2,7 +2,7 @@
 import random
 import tasks
 import server/scenarios { CommandResult, run_command }
-import ./model { careless_draft, random_draft }
+import ./model { careless_draft, ordered_draft, random_draft }
 import ./read_report
 import ./swollen
 
@@ -156,7 +156,7 @@ test "a rival is shown where it differs from the intended answer" with scenarios
   })
 }
 
-test "order isn't evidence, and --rivals limits the rivals" with scenarios {
+test "without roles, order isn't evidence, and --rivals limits the rivals" with scenarios {
   with_tool(() => {
     input = "[phrases]\n1. a b\n2. b a\n3. a-b\n[translations]\nA. | x y\nB. | y x\nC. | x y"
     few = run_command("--rivals 2", input: input).stdout
@@ -177,8 +177,8 @@ test "--rivals holds even if the search stops before the intended answer" with s
 }
 
 // Draws a puzzle and the options, checks all that its report says, and returns the report.
-fn checked_report(edit rng: random.Rng) -> Text {
-  draft = careless_draft(false, edit rng)
+fn checked_report(has_order: Bool, edit rng: random.Rng) -> Text {
+  draft = careless_draft(has_order, edit rng)
   limit = Size(if rng.chance(0.7) { 1_000_000 } else { rng.below(1 << rng.below(12)) })
   max_rivals = rng.between(1, 4)
   (text, exit_code) = check(parse.parse(draft.file(edit rng)), limit, max_rivals)
@@ -187,14 +187,14 @@ fn checked_report(edit rng: random.Rng) -> Text {
   text
 }
 
-test "all that a report says is true of its file, whatever is drawn" (seed: u32) {
+test "all that a report says is true of its file, whatever is drawn" (seed: u32, has_order: Bool) {
   var rng = random.new(seed)
-  _ = checked_report(edit rng)
+  _ = checked_report(has_order, edit rng)
 }
 
 test "all that a drawn puzzle's report says is true of its file" {
   var rng = random.new(6), reports = ""
-  for _ in 0..600 { reports.add(checked_report(edit rng)) }
+  for _ in 0..600 { reports.add(checked_report(false, edit rng)) }
 
   // The drafts reach each kind of line.
   for words in [
@@ -225,6 +225,40 @@ test "all that a drawn puzzle's report says is true of its file" {
   ] {
     expect reports.contains(words)
   }
+}
+
+test "all that a report says is true of a drawn puzzle that has roles" {
+  var rng = random.new(8), reports = ""
+  for _ in 0..1000 { reports.add(checked_report(true, edit rng)) }
+  for words in [
+    "Result: unique.",
+    "Result: undecided.",
+    "a single glossary and order",
+    "No glossary and order",
+    "orders that fit)",
+    "with order",
+    "(in any order",
+    "reorder as",
+    ", giving ",
+    " under ",
+    "drop \"object: ",
+    "add \"object: ",
+    "or declare it a variant",
+  ] {
+    expect reports.contains(words)
+  }
+}
+
+// An unexplained translation is quoted as it was written.
+fn without_quotes(report: Str) -> List<Str> { report.lines().filter(line => not line.has('|')) }
+
+test "the order in which roles are listed or written changes no finding" (seed: u32, limit: u8?) {
+  var rng = random.new(seed)
+  draft = ordered_draft(edit rng)
+  steps = if limit is some(small) { Size(small) } else { 1_000_000 }
+  first = check(parse.parse(draft.file(edit rng)), steps, 3)
+  second = check(parse.parse(draft.file(edit rng)), steps, 3)
+  expect first.1 == second.1 and without_quotes(first.0) == without_quotes(second.0)
 }
 
 test "a search that's cut short is undecided" with scenarios {
@@ -382,6 +416,218 @@ test "a part with a meaning of its own isn't offered as a variant of another" wi
     // "me" is the plural and "te" is the past, so no glossary fits once they're one part.
     expect suggestions("ul-noru-ta", "ul-noru-me", each(true, false))
       == `Likely typo: in phrase 7, change "me" to "te".`
+  })
+}
+
+test "the order tells mirrored sentences apart" with scenarios {
+  report = """
+    Result: unique. Exactly one pairing fits the data.
+    The data supports the intended answer alone.
+
+    Solution
+      1 = D  kalu pese wiki           The dog sees the cat.
+      2 = A  pese kalu wiki           The cat sees the dog.
+      3 = G  kalu-mi hiru sabe-ta     The dogs bit the bird.
+      4 = B  kalu hiru-mi sabe-ta     The dog bit the birds.
+      5 = F  pese-me kalu-mi wiki-ta  The cats saw the dogs.
+      6 = C  pese noru                The cat sleeps.
+      7 = E  hiru pese sabe           The bird bites the cat.
+
+    Glossary
+      hiru = bird
+      kalu = dog
+      mi/me = plural
+      noru = sleep
+      pese = cat
+      sabe = bite
+      ta = past
+      wiki = see
+
+    Order
+      subject, object, verb
+
+    """
+
+  with_tool(() => {
+    expect run_command("--brief", input: ordered) == CommandResult { exit_code: 0, stdout: report }
+  })
+}
+
+test "a rival that needs another order ends with it" with scenarios {
+  input = """
+    [roles]
+    subject, object, verb
+    [phrases]
+    1. kalu pese wiki
+    2. pese kalu wiki
+    3. kalu noru
+    4. kalu wiki
+    [translations]
+    A. The cat sees the dog. | subject: cat, verb: see, object: dog
+    B. The dog sees. | subject: dog, verb: see
+    C. The dog sees the cat. | subject: dog, verb: see, object: cat
+    D. The dog sleeps. | subject: dog, verb: sleep
+    [answer]
+    1 = C, 2 = A, 3 = D, 4 = B
+    """
+
+  report = """
+    Result: ambiguous. 2 pairings fit the data.
+    The intended answer fits.
+
+    Solution
+      1 = C  kalu pese wiki  The dog sees the cat.
+      2 = A  pese kalu wiki  The cat sees the dog.
+      3 = D  kalu noru       The dog sleeps.
+      4 = B  kalu wiki       The dog sees.
+
+    Glossary
+      kalu = dog
+      noru = sleep
+      pese = cat
+      wiki = see
+
+    Order
+      subject, object, verb
+
+    Rival 1, where it differs
+      1 = A  kalu pese wiki  The cat sees the dog.
+      2 = C  pese kalu wiki  The dog sees the cat.
+      The glossary is the same: these phrases differ at most in order or in variant forms.
+      with order object, subject, verb
+
+    """
+
+  with_tool(() => {
+    expect run_command("--brief", input: input) == CommandResult { exit_code: 1, stdout: report }
+  })
+}
+
+test "the orders that fit are counted, without the roles that aren't used" with scenarios {
+  input = """
+    [roles]
+    subject, tense, negation, object, stem, mood
+    [phrases]
+    1. ni-li-ku-ona
+    2. ku-li-ni-ona
+    3. ni-ta-ku-penda
+    4. ni-si-ona
+    5. ni-li-lala
+    6. asante sana
+    [translations]
+    A. I don't see. | subject: 1sg, negation: not, stem: see
+    B. You saw me. | subject: 2sg, stem: see, tense: past, object: 1sg
+    C. I slept. | subject: 1sg, stem: sleep, tense: past
+    D. Many thanks. | many thanks
+    E. I saw you. | subject: 1sg, stem: see, tense: past, object: 2sg
+    F. I will love you. | subject: 1sg, tense: future, stem: love, object: 2sg
+    [answer]
+    1 = E, 2 = B, 3 = F, 4 = A, 5 = C, 6 = D
+    """
+
+  report = """
+    Result: ambiguous. 2 pairings fit the data.
+    The intended answer fits.
+
+    Solution
+      1 = E  ni-li-ku-ona    I saw you.
+      2 = B  ku-li-ni-ona    You saw me.
+      3 = F  ni-ta-ku-penda  I will love you.
+      4 = A  ni-si-ona       I don't see.
+      5 = C  ni-li-lala      I slept.
+      6 = D  asante sana     Many thanks.
+
+    Glossary
+      asante, sana = many, thanks (in any order, as these only occur together)
+      ku = 2sg
+      lala = sleep
+      li = past
+      ni = 1sg
+      ona = see
+      penda = love
+      si = not
+      ta = future
+
+    Order
+      subject, negation, tense, object, stem (one of 3 orders that fit)
+
+    Rival 1, where it differs
+      4 = C  ni-si-ona   I slept.
+      5 = A  ni-li-lala  I don't see.
+      with lala = not
+      with li = see
+      with ona = past
+      with penda = future
+      with si = sleep
+      with ta = love
+      with order subject, stem, negation, object, tense
+
+    """
+
+  with_tool(() => {
+    expect run_command("--brief", input: input) == CommandResult { exit_code: 1, stdout: report }
+  })
+}
+
+test "with no roles listed, a colon belongs to its tag" with scenarios {
+  input = """
+    [phrases]
+    1. kalu noru
+    2. noru kalu-mi
+    3. kalu
+    [translations]
+    A. The dog | dog:
+    B. The dog slept. | sleep:past dog:
+    C. The dogs slept. | dog: plural sleep:past
+    """
+
+  report = """
+    Result: unique. Exactly one pairing fits the data.
+    No intended answer was given.
+
+    Solution
+      1 = B  kalu noru     The dog slept.
+      2 = C  noru kalu-mi  The dogs slept.
+      3 = A  kalu          The dog
+
+    Glossary
+      kalu = dog:
+      mi = plural
+      noru = sleep:past
+
+    Deductions
+      1. Count how often each part and each meaning occurs.
+           count 3:  kalu = dog:
+           count 2:  noru = sleep:past
+           count 1:  mi = plural
+      2. Count the parts in each phrase, and the meanings in each translation.
+           count 3:  2 = C
+           count 2:  1 = B
+           count 1:  3 = A
+      Counting alone pairs every phrase.
+
+    """
+
+  with_tool(() => {
+    expect run_command("", input: input) == CommandResult { exit_code: 0, stdout: report }
+  })
+}
+
+test "a mistake in a translation's roles is refused with its line" with scenarios {
+  lists = "[roles]\nsubject, verb\n[phrases]\n1. kalu noru\n2. kalu-mi noru\n[translations]\nA. The dog sleeps. | subject: dog, verb: sleep\nB. The dogs sleep. |"
+  with_tool(() => {
+    expect run_command("", input: "{lists} subjet: dog plural, verb: sleep")
+      == trouble(`line 8: the role "subjet" isn't in [roles]`)
+    expect run_command("", input: "{lists} plural, subject: dog, verb: sleep")
+      == trouble(`line 8: the tag "plural" comes before the first role`)
+  })
+}
+
+test "roles that no translation uses change nothing" with scenarios {
+  input = each(unique, rival, needs_search, typo)
+  with_tool(() => {
+    expect run_command("", input: concat([input, "[roles]\nsubject verb"]))
+      == run_command("", input: input)
   })
 }
 

@@ -79,7 +79,8 @@ pub fn random_draft(edit rng: random.Rng) -> Draft {
 pub const role_names: List<Text> = ["subject", "verb", "object", "place"]
 
 // A draft in a language that has an order. Many of its sentences are an earlier one with its words
-// in other roles, and a few have no roles, a wrong tag or their parts in a wrong order.
+// in other roles, and a few have no roles, a wrong tag, a missing token or their parts in a
+// wrong order.
 pub fn ordered_draft(edit rng: random.Rng) -> Draft {
   size = rng.between(1, 6)
   order = shuffled(role_names[..rng.between(2, 4)], edit rng)
@@ -107,6 +108,12 @@ pub fn ordered_draft(edit rng: random.Rng) -> Draft {
 
     if rng.chance(0.1) { rng.shuffle(edit draft.phrases[phrase]) }
     if rng.chance(0.05) { draft.translations[translation][0] = meanings[rng.below(6)] }
+    if draft.phrases[phrase].size > 1 and rng.chance(0.05) { _ = draft.phrases[phrase].pop() }
+    if draft.roles[translation].size > 1 and rng.chance(0.05) {
+      _ = draft.translations[translation].pop()
+      _ = draft.roles[translation].pop()
+    }
+
     if rng.chance(0.15) { draft.roles[translation].clear() }
   }
 

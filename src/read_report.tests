@@ -22,20 +22,23 @@ fn read_pair(draft: Draft, row: Str) -> (Size, Size, Text) {
   (phrase, translation, row.trim_prefix(start))
 }
 
-fn occurrences(draft: Draft, part: Str) -> List<Int> {
-  draft.phrases.map(phrase => Int(phrase.count(each => each == part)))
+type Order = List<Text>
+type Runs = List<(List<Text>, List<Text>)>
+
+fn occurrences(runs: Runs, part: Str) -> List<Int> {
+  runs.map(run => Int(run.0.count(each => each == part)))
 }
 
 // Reads lines such as "me/mi = plural". Parts share a line just if they only occur together.
-fn read_glossary(draft: Draft, lines: [Text]) -> Map<Text, Text> {
+fn read_glossary(runs: Runs, lines: [Text]) -> Map<Text, Text> {
   var glossary = Map<Text, Text>()
   for line in lines {
     (equation, note) = line.replace("me/mi", "mi").cut_text(" (in any order")
     sides = equation.split_text(" = ").map(side => side.split_text(", ").map(name => "{name}"))
     [parts, meanings] = sides else panic("not a line of a glossary")
     expect parts.size == meanings.size and (note is not none) == (parts.size > 1)
-    for other in draft.phrases.flat_map(phrase => phrase) {
-      expect parts.has(other) == (occurrences(draft, other) == occurrences(draft, parts[0]))
+    for other in runs.flat_map(run => run.0) {
+      expect parts.has(other) == (occurrences(runs, other) == occurrences(runs, parts[0]))
     }
 
     for at, part in parts { expect glossary.put(part, meanings[at]) is none }
@@ -44,12 +47,12 @@ fn read_glossary(draft: Draft, lines: [Text]) -> Map<Text, Text> {
   glossary
 }
 
-fn check_fit(draft: Draft, pairing: Pairing, glossary: Map<Text, Text>) {
+fn check_fit(draft: Draft, pairing: Pairing, order: Order, glossary: Map<Text, Text>) {
   expect pairing.sorted() == numbers(draft.phrases.size)
   expect Set.of(glossary.keys()) == Set.of(draft.phrases.flat_map(phrase => phrase))
   expect Set.of(glossary.values()).size == glossary.size
-  for at, phrase in draft.phrases {
-    expect phrase.map(part => glossary[part]).sorted() == draft.translations[pairing[at]].sorted()
+  for (parts, tags) in draft.all_runs(pairing, order) {
+    expect parts.map(part => glossary[part]).sorted() == tags.sorted()
   }
 }
 
@@ -71,6 +74,7 @@ fn read_rival(
   draft: Draft,
   lines: [Text],
   take pairing: Pairing,
+  first_order: Order,
   take glossary: Map<Text, Text>,
 ) -> Pairing {
   for row in lines.filter(line => line.starts_with("P")) {
@@ -79,23 +83,38 @@ fn read_rival(
     pairing[phrase] = translation
   }
 
-  changes = lines.filter_map(line => line.strip_prefix("with ").map(rest => "{rest}"))
+  var changes = lines.filter_map(line => line.strip_prefix("with ").map(rest => "{rest}"))
+  orders = draft.orders_for(pairing)
+  order = if orders.has(first_order) { first_order } else { orders[0] }
+  if order != first_order {
+    expect lines.last() == "with order {order.join(", ")}"
+    _ = changes.pop()
+  }
+
   expect changes.is_empty() == lines.any(line => line.starts_with("The glossary is the same"))
-  for part, meaning in read_glossary(draft, changes) { glossary[part] = meaning }
-  check_fit(draft, pairing, glossary)
+  for part, meaning in read_glossary(draft.all_runs(pairing, order), changes) {
+    glossary[part] = meaning
+  }
+
+  check_fit(draft, pairing, order, glossary)
   pairing
 }
 
 // Returns the solution that's shown, and then each rival.
 fn read_pairings(draft: Draft, report: Str) -> List<Pairing> {
   first = read_solution(draft, section(report, "Solution") else return [])
-  glossary = read_glossary(draft, section(report, "Glossary") else [])
-  check_fit(draft, first, glossary)
+  orders = draft.orders_for(first)
+  order = orders[0]
+  note = if orders.size > 1 { " (one of {orders.size} orders that fit)" } else { "" }
+  expect (section(report, "Order") else [])
+    == if order.is_empty() { [] } else { [order.join(", ") + note] }
+  glossary = read_glossary(draft.all_runs(first, order), section(report, "Glossary") else [])
+  check_fit(draft, first, order, glossary)
 
   var shown: List<Pairing> = [first]
   for number in 1..=report.count("\nRival ") {
     lines = section(report, "Rival {number}, where it differs") else panic("a rival is misnumbered")
-    shown.push(read_rival(draft, lines, first, glossary))
+    shown.push(read_rival(draft, lines, first, order, glossary))
   }
 
   shown
@@ -109,7 +128,9 @@ fn read_headline(draft: Draft, report: Str, solutions: [Pairing], shown: [Pairin
   expect match headline.words().list() {
     ["unique.", ..] => is_finished and solutions.size == 1 and is_intended
     ["unique,", "but", ..] => is_finished and solutions.size == 1 and not is_intended
-    ["impossible.", ..] => is_finished and solutions.is_empty()
+    ["impossible.", ..] => is_finished
+      and solutions.is_empty()
+      and headline.ends_with(" and order.") == not draft.used_roles().is_empty()
     ["ambiguous.", "At", "least", count, ..] => not is_finished
       and count.to_int() is some(least)
       and 2 <= shown.size <= least <= solutions.size
@@ -134,7 +155,8 @@ pub fn check(draft: Draft, report: Str, exit_code: u8, max_rivals: Int) {
   if fits == true { expect draft.answer == shown[0] }
   expect report.lines()[1] == match fits {
     none => "No intended answer was given."
-    some(false) => "No glossary fits the intended answer."
+    some(false) if draft.used_roles().is_empty() => "No glossary fits the intended answer."
+    some(false) => "No glossary and order fit the intended answer."
     some(true) if verdict == "unique" => "The data supports the intended answer alone."
     some(true) => "The intended answer fits."
   }

@@ -10,7 +10,8 @@ fn read_choice(draft: Draft, lines: [Str]) -> Masks {
       expect line == "P{at}. {draft.forms(at).join("-")}"
       masks.0 += 1 << at
     } else {
-      expect line == "T{at}. Sentence {at} | {draft.translations[at].join(" ")}"
+      expect draft.all_orders()
+        .any(order => line == "T{at}. Sentence {at} | {draft.tags(at, order)}")
       masks.1 += 1 << at
     }
   }
@@ -18,25 +19,81 @@ fn read_choice(draft: Draft, lines: [Str]) -> Masks {
   masks
 }
 
-// Reads advice such as `change "kalo" to "ka-lo"` or `drop "dog"`, as the tokens that go and those
-// that come. It may say nothing else, so no advice goes untried.
-fn read_advice(advice: Str) -> (List<Text>, List<Text>) {
+fn tokens_in(quoted: Str) -> List<Text> { quoted.replace("-", " ").words().map(word => "{word}") }
+
+// The tokens that go and those that come, and what's said of their place.
+type Advice { from: List<Text>, to: List<Text>, role: Text? = none, giving: List<Text>? = none }
+
+// Reads advice such as `change "kalo" to "ka-lo"` or `drop "dog" under "subject:"`. It may say
+// nothing else, so no advice goes untried.
+fn read_advice(advice: Str, tokens: [Text]) -> Advice {
+  if advice.cut_text(", giving \"") is (start, some(rest)) {
+    return Advice { ..read_advice(start, tokens), giving: tokens_in(rest.trim_suffix("\"")) }
+  }
+
+  if advice.cut_text(" under \"") is (start, some(rest)) {
+    return Advice { ..read_advice(start, tokens), role: "{rest.trim_suffix(":\"")}" }
+  }
+
+  if advice.cut_text(": ") is (start, some(rest)) and start.cut('"') is (verb, some(role)) {
+    return Advice { ..read_advice("{verb}\"{rest}", tokens), role: "{role}" }
+  }
+
   match advice.split('"').list() {
-    ["add ", to, ""] => ([], tokens_in(to))
-    ["drop ", from, ""] => (tokens_in(from), [])
-    ["change ", from, " to ", to, ""] => (tokens_in(from), tokens_in(to))
+    ["add ", to, ""] => Advice { from: [], to: tokens_in(to) }
+    ["drop ", from, ""] => Advice { from: tokens_in(from), to: [] }
+    ["change ", from, " to ", to, ""] => Advice { from: tokens_in(from), to: tokens_in(to) }
+    ["reorder as ", to, ""] if tokens_in(to).sorted() == tokens.sorted() => Advice {
+      from: tokens,
+      to: tokens_in(to),
+    }
     else => panic("advice that can't be followed")
   }
 }
 
-fn tokens_in(quoted: Str) -> List<Text> { quoted.replace("-", " ").words().map(word => "{word}") }
+// Each thing that a reader could make of these tokens by following the advice.
+fn Advice.outcomes(self, tokens: [Text]) -> List<List<Text>> {
+  numbers(tokens.size + 1)
+    .filter(at => tokens[at..].first_items(@from.size) == @from)
+    .map(at => tokens[..at] + @to + tokens[at + @from.size..])
+    .filter(outcome => @giving is none or @giving == outcome)
+}
 
-fn changed(take tokens: List<Text>, from: [Text], to: [Text]) -> List<Text> {
-  for token in from {
-    _ = tokens.remove(tokens.find(token) else panic("no such token"))
+// Each draft that a reader could make by following advice for a translation.
+fn with_mended_tags(draft: Draft, at: Size, advice: Advice) -> List<Draft> {
+  var drafts = List<Draft>()
+  if draft.roles_of(at).is_empty() {
+    for tags in advice.outcomes(draft.translations[at]) {
+      drafts.push(Draft {
+        ..draft,
+        translations: draft.translations[..at] + [tags] + draft.translations[at + 1..],
+      })
+    }
+
+    return drafts
   }
 
-  tokens + to
+  for role in draft.used_roles().filter(role => advice.role is none or advice.role == role) {
+    for tags in advice.outcomes(draft.filler(at, role)) {
+      // A role can only come or go if it's named.
+      expect advice.role is not none or not (tags.is_empty() or draft.filler(at, role).is_empty())
+      kept = numbers(draft.roles[at].size).filter(tag => draft.roles[at][tag] != role)
+      var mended = copy draft
+      mended.translations[at] = kept.map(tag => draft.translations[at][tag]) + tags
+      mended.roles[at] = kept.map(tag => draft.roles[at][tag]) + tags.map(_ => role)
+      drafts.push(mended)
+    }
+  }
+
+  drafts
+}
+
+fn with_mended_parts(draft: Draft, at: Size, advice: Advice) -> List<Draft> {
+  advice.outcomes(draft.forms(at)).map(forms => {
+    var mended = copy draft
+    mended.phrases[at] = forms.map(form => part_of(form))
+    mended
+  })
 }
 
 fn part_of(form: Str) -> Text {
@@ -60,16 +117,16 @@ fn check_suggestion(draft: Draft, aside: Masks, line: Str, is_finished: Bool) {
   (kind, some(suggestion)) = line.trim_suffix(".").cut_text(": in ") else return
   (place, some(advice)) = suggestion.cut_text(", ") else panic("no advice")
   (noun, some(label)) = place.cut(' ') else panic("no label")
-  (from, to) = read_advice(advice.trim_suffix(", or declare it a variant"))
   at = position_of(label)
-  var mended = copy draft
-  if noun == "phrase" {
-    mended.phrases[at] = changed(draft.forms(at), from, to).map(form => part_of(form))
+  read = read_advice(advice.trim_suffix(", or declare it a variant"), draft.forms(at))
+  Advice { from, to, .. } = read
+  outcomes = if noun == "phrase" {
+    with_mended_parts(draft, at, read)
   } else {
-    mended.translations[at] = changed(draft.translations[at], from, to)
+    with_mended_tags(draft, at, read)
   }
 
-  expect fits_again(mended, aside, label)
+  expect not outcomes.is_empty() and outcomes.all(mended => fits_again(mended, aside, label))
 
   offers_variant = advice.ends_with("variant")
   if kind == "Likely typo" and noun == "phrase" and from.size == 1 and to.size == 1 {

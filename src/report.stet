@@ -3,10 +3,11 @@ import ./chain
 import ./corpus { Corpus, positions }
 import ./judge { Findings }
 import ./puzzle { Entry, Puzzle }
+import ./runs { all_demands, regrouped }
 import ./solution { Solution }
 import ./typo_report
 import ./typos { Diagnosis }
-import ./wording { by_label, columns, part_name }
+import ./wording { by_label, columns, order_text, part_name }
 
 fn headline(findings: Findings, has_roles: Bool) -> Text {
   count = findings.rivals.size + 1
@@ -51,12 +52,12 @@ fn pair_row(phrase: Entry, translation: Entry) -> List<Text> {
   ["{phrase.label} = {translation.label}", phrase.text, translation.text]
 }
 
-// Parts that only occur together share a line, since nothing says which of them is which.
+// Parts that only occur together, and in the same runs, share a line, since nothing says which of
+// them is which.
 fn glossary_lines(puzzle: Puzzle, corpus: Corpus, solution: Solution) -> List<Text> {
   var together = Map<List<Size>, List<Size>>()
-  for part, phrases in corpus.phrases.occurrences() {
-    together.get_or_insert(phrases, []).push(part)
-  }
+  runs = regrouped(corpus, all_demands(corpus, solution.pairing, solution.order))
+  for part, places in runs.phrases.occurrences() { together.get_or_insert(places, []).push(part) }
 
   together.values().map(parts => {
     forms = parts.map(part => part_name(puzzle, corpus.phrases.names[part]))
@@ -86,6 +87,11 @@ fn solution_section(puzzle: Puzzle, corpus: Corpus, solution: Solution) -> Text 
   "Solution\n{columns("  ", pairs)}\nGlossary\n{indented(glossary)}"
 }
 
+fn order_section(puzzle: Puzzle, solution: Solution, count: Size) -> Text {
+  note = if count > 1 { " (one of {count} orders that fit)" } else { "" }
+  "Order\n  {order_text(puzzle, solution.order)}{note}\n"
+}
+
 // Shows only where a rival differs from the first solution.
 fn rival_lines(puzzle: Puzzle, corpus: Corpus, first: Solution, rival: Solution) -> Text {
   pairs = phrases_in_order(puzzle)
@@ -99,7 +105,13 @@ fn rival_lines(puzzle: Puzzle, corpus: Corpus, first: Solution, rival: Solution)
     indented(changes.map(line => "with {line}"))
   }
 
-  columns("  ", pairs) + reason
+  order = if rival.order == first.order {
+    ""
+  } else {
+    "  with order {order_text(puzzle, rival.order)}\n"
+  }
+
+  columns("  ", pairs) + reason + order
 }
 
 pub fn write(
@@ -117,6 +129,10 @@ pub fn write(
   if diagnosis is some(found) { sections.push(typo_report.section(puzzle, found)) }
   if findings.solution is some(first) {
     sections.push(solution_section(puzzle, corpus, first))
+    if has_roles {
+      sections.push(order_section(puzzle, first, findings.orders.size))
+    }
+
     for at, rival in findings.rivals.first_items(max_rivals) {
       sections.push("Rival {at + 1}, where it differs\n{rival_lines(puzzle, corpus, first, rival)}")
     }

@@ -71,3 +71,8 @@ pub fn with_first_order(
 
   none
 }
+
+// Returns those of the orders that fit the pairing.
+pub fn fitting_orders(corpus: Corpus, pairing: [Size], orders: [Order]) -> List<Order> {
+  orders.filter(order => with_order(corpus, pairing, order) is not none)
+}

@@ -1,6 +1,7 @@
 // What the sections of the report share. Entries are listed in the order of their labels, so the
 // report doesn't depend on the order of the file's lines.
 import unicode
+import ./order { Order }
 import ./puzzle { Entry, Puzzle }
 
 // Lines up the rows' cells in columns.
@@ -15,6 +16,10 @@ pub fn by_label(entries: [Entry], chosen: [Size]) -> List<Size> {
 
 // Shows a part with all of its forms, as in "mi/me".
 pub fn part_name(puzzle: Puzzle, name: Str) -> Text { puzzle.variants.forms_of(name).join("/") }
+
+pub fn order_text(puzzle: Puzzle, order: Order) -> Text {
+  order.map(role => puzzle.roles[role]).join(", ")
+}
 
 pub fn labels(entries: [Entry], chosen: [Size]) -> List<Text> {
   by_label(entries, chosen).map(at => entries[at].label)
