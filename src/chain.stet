@@ -2,8 +2,9 @@
 import ./corpus { Corpus }
 import ./deduce { Deduction, Step }
 import ./groups { Group, Piece }
+import ./order { Order, all_orders }
 import ./puzzle { Puzzle }
-import ./wording { columns, labels, named, part_name }
+import ./wording { columns, labels, named, order_text, part_name }
 
 type Writer { puzzle: read Puzzle, corpus: read Corpus }
 
@@ -54,37 +55,115 @@ fn Writer.instruction(self, clue: Group) -> Text {
   }
 }
 
-// Shows the group that was split, and then each piece with its count.
-fn Writer.split_lines(self, pieces: [Piece]) -> Text {
-  whole = Group {
+fn whole_of(pieces: [Piece]) -> Group {
+  Group {
     kind: pieces[0].group.kind,
     left: pieces.flat_map(piece => piece.group.left),
     right: pieces.flat_map(piece => piece.group.right),
   }
+}
 
-  rows: List<List<Text>> = pieces.map(piece => ["count {piece.count}:", @equation(piece.group)])
+// Shows the group that was split, and then what became of it.
+fn Writer.within(self, whole: Group, rows: [List<Text>]) -> Text {
   if @is_everything(whole) { return columns("       ", rows) }
   "       Within {@equation(whole)}\n{columns("         ", rows)}"
 }
 
-fn Writer.step_lines(self, number: Int, step: Step) -> Text {
-  splits = step.splits.map(pieces => @split_lines(pieces)).join("")
-  "{"{number}".pad_start(3)}. {@instruction(step.clue)}\n{splits}"
+// Shows each piece with its count.
+fn Writer.split_lines(self, pieces: [Piece]) -> Text {
+  @within(whole_of(pieces), pieces.map(piece => ["count {piece.count}:", @equation(piece.group)]))
 }
 
-fn Writer.conclusion(self, deduction: Deduction) -> Text {
+// The first piece is an entry with the only partner that fits it, if any.
+fn Writer.fitting_lines(self, pieces: [Piece], by_translation: Bool) -> Text {
+  forced = pieces[0].group
+  (phrase, translation) = @sides(forced)
+  (entry, partner) = if by_translation { (translation, phrase) } else { (phrase, translation) }
+  if not forced.is_balanced() {
+    return @within(whole_of(pieces), [["{entry} fits none:", @equation(forced)]])
+  }
+
+  @within(whole_of(pieces), [
+    ["{entry} fits only {partner}:", @equation(forced)],
+    ["that leaves:", @equation(pieces[1].group)],
+  ])
+}
+
+// Divides a settled phrase in this order, as in "subject: kalu-mi, verb: noru".
+fn Writer.reading(self, pair: Group, order: Order) -> Text {
+  var forms = copy @puzzle.phrases[pair.left[0]].tokens, runs = List<Text>()
+  for role in order {
+    later = forms.split_off(@corpus.fillers[pair.right[0]][role].size)
+    run = replace(edit forms, later)
+    if not run.is_empty() { runs.push("{@puzzle.roles[role]}: {run.join("-")}") }
+  }
+
+  runs.join(", ")
+}
+
+fn Writer.ordering_text(self, pair: Group, left: [Order]) -> Text {
+  (phrase, translation) = @sides(pair)
+  readings = Set.of(left.map(order => @reading(pair, order))).keys()
+  outcome = match left.size {
+    0 => "No way fits."
+    1 => "That leaves the order {order_text(@puzzle, left[0])}."
+    else => "That leaves {left.size} orders."
+  }
+
+  lines = readings.map(reading => "       {reading}\n").join("")
+  "Divide phrase {phrase} among the roles of translation {translation}, in each order that's left. Keep the ways that fit.\n{lines}       {outcome}\n"
+}
+
+// `orders` are those that the earlier steps have left.
+fn Writer.step_text(self, step: Step, orders: [Order]) -> Text {
+  match step.method {
+    :counting =>
+      "{@instruction(step.clue)}\n" + step.splits.map(pieces => @split_lines(pieces)).join("")
+    :ordering(left) => @ordering_text(step.clue, left)
+    :fitting(by_translation) => {
+      how = if orders is [only] {
+        "the order {order_text(@puzzle, only)}"
+      } else {
+        "each order that's left"
+      }
+
+      "Try the open phrases on their possible translations, in {how}.\n"
+        + step.splits.map(pieces => @fitting_lines(pieces, by_translation)).join("")
+    }
+  }
+}
+
+fn Writer.conclusion(self, deduction: Deduction, has_solution: Bool) -> Text {
+  if deduction.orders.is_empty() { return "  No order is left, so nothing fits.\n" }
   if deduction.is_contradiction {
     return "  Those can't be matched one to one, so nothing fits.\n"
   }
 
+  is_only_counting = deduction.steps.all(step => step.method is :counting)
   open = deduction.open_groups().map(group => "       {@equation(group)}\n")
-  if open.is_empty() { return "  Counting alone pairs every phrase.\n" }
-  "  Counting goes no further, and leaves these to the search:\n{open.join("")}"
+  if not open.is_empty() {
+    start = if is_only_counting {
+      "Counting goes no further, and leaves"
+    } else {
+      "Counting and the order leave"
+    }
+
+    return "  {start} these to the search:\n{open.join("")}"
+  }
+
+  needs_order =
+    deduction.steps.any(step => step.method is not :counting and not step.splits.is_empty())
+  start = if needs_order { "Counting and the order pair" } else { "Counting alone pairs" }
+  "  {start} every phrase{if has_solution { "" } else { ", but no order fits those pairs" }}.\n"
 }
 
-pub fn section(puzzle: Puzzle, corpus: Corpus, deduction: Deduction) -> Text {
+pub fn section(puzzle: Puzzle, corpus: Corpus, deduction: Deduction, has_solution: Bool) -> Text {
   writer = Writer { puzzle, corpus }
-  var text = "Deductions\n"
-  for at, step in deduction.steps { text.add(writer.step_lines(at + 1, step)) }
-  text + writer.conclusion(deduction)
+  var text = "Deductions\n", orders = all_orders(corpus.role_count)
+  for at, step in deduction.steps {
+    text.add("{"{at + 1}".pad_start(3)}. {writer.step_text(step, orders)}")
+    if step.method is :ordering(left) { orders = left }
+  }
+
+  text + writer.conclusion(deduction, has_solution)
 }

@@ -7,27 +7,38 @@ import ./groups { Counts, Group, Kind, Piece, all_true_of, have_no_repeats, map_
 import ./order { Order, all_orders }
 import ./solution { Solution, one_to_one, solves }
 
-// A group that was counted, and the pieces of each group that the counts divided.
-pub data Step { clue: Group, splits: List<List<Piece>> }
+// How a step used its clue.
+pub type Method =
+  | counting                       // It counted the clue in each member of the other kind.
+  | ordering(List<Order>)          // It tried the orders on the clue's entries, and these are left.
+  | fitting(by_translation: Bool)  // The clue's phrases, or its translations, fit no others.
+
+// A group that was used as a clue, and the pieces of each group that it divided.
+pub data Step { clue: Group, splits: List<List<Piece>>, method: Method = :counting }
 
 // A group, and whether it has been used as a clue.
 pub data Fact { group: Group, is_used: Bool = false }
 
-// After a contradiction, the last step ends with the split that doesn't balance.
+// After a contradiction, the last step ends with the split that doesn't balance, or leaves no
+// order.
 pub data Deduction {
   facts: List<Fact>,
+  orders: List<Order>,
   steps: List<Step> = [],
   is_contradiction: Bool = false,
   work: Int = 0,  // This is in the units of a search's budget.
 }
 
 spec fn Step.is_true_of(self, solution: Solution) -> Bool {
-  @clue.is_true_of(solution) and every pieces in @splits { all_true_of(pieces, solution) }
+  @clue.is_true_of(solution)
+    and (every pieces in @splits { all_true_of(pieces, solution) })
+    and if @method is :ordering(orders) { orders.has(solution.order) }
 }
 
 // Nothing that has been deduced, or will be printed, rules this solution out.
 pub spec fn Deduction.allows(self, solution: Solution) -> Bool {
   not @is_contradiction
+    and @orders.has(solution.order)
     and (every fact in @facts { fact.group.is_true_of(solution) })
     and every step in @steps { step.is_true_of(solution) }
 }
@@ -147,6 +158,50 @@ fn Index.everything(self, kind: Kind) -> Group {
   }
 }
 
+// Splits each group of this kind by its members' counts, and returns the pieces.
+fn Deduction.divide(edit self, kind: Kind, counts: Counts) -> List<List<Piece>> {
+  claim every solution: Solution {
+    if (old self).allows(solution) and counts.agree(kind, solution) {
+      @allows(solution) and every pieces in result { all_true_of(pieces, solution) }
+    }
+  }
+
+  claim @narrows(old self)
+
+  var kept = List<Fact>(), splits = List<List<Piece>>()
+  for done, fact in replace(edit @facts, []) {
+    invariant are_within(kept, (old @facts)[..done])
+    invariant if (old self).has_no_repeats() { have_no_repeats(groups_of(kept)) }
+
+    // A solution preserves the counts, so each piece is as true of it as its group was.
+    invariant every solution: Solution {
+      if (old self).allows(solution) and counts.agree(kind, solution) {
+        not @is_contradiction
+          and (every each in kept { each.group.is_true_of(solution) })
+          and every pieces in splits { all_true_of(pieces, solution) }
+      }
+    }
+
+    prove if (old self).has_no_repeats() {
+      fact.group.right.all_distinct(member => member)
+        and every each in kept { fact.group.is_apart_from(each.group) }
+    }
+
+    if @is_contradiction or fact.group.kind != kind or not fact.group.is_divided_by(counts) {
+      kept.push(fact)
+      continue
+    }
+
+    pieces = fact.group.split(counts)
+    if pieces.any(piece => not piece.group.is_balanced()) { @is_contradiction = true }
+    kept.append(pieces.map(piece => Fact { group: piece.group }))
+    splits.push(pieces)
+  }
+
+  @facts = kept
+  splits
+}
+
 // Splits each group of the other kind by its counts of `clue`.
 fn Deduction.apply(edit self, index: Index, clue: Group) {
   claim every solution: Solution {
@@ -159,40 +214,33 @@ fn Deduction.apply(edit self, index: Index, clue: Group) {
 
   claim @narrows(old self)
 
-  counts = index.counts(clue)
   @work += index.corpus.size()
-  var kept = List<Fact>(), splits = List<List<Piece>>()
-  for done, fact in replace(edit @facts, []) {
-    invariant are_within(kept, (old @facts)[..done])
-    invariant if (old self).has_no_repeats() { have_no_repeats(groups_of(kept)) }
+  splits = @divide(clue.kind.other(), index.counts(clue))
+  if not splits.is_empty() { @steps.push(Step { clue, splits }) }
+}
 
-    // A solution preserves the counts, so each piece is as true of it as its group was.
-    invariant every solution: Solution {
-      if (old self).allows(solution) and counts.agree(clue.kind.other(), solution) {
-        not @is_contradiction
-          and (every each in kept { each.group.is_true_of(solution) })
-          and every pieces in splits { all_true_of(pieces, solution) }
-      }
-    }
-
-    prove if (old self).has_no_repeats() {
-      fact.group.right.all_distinct(member => member)
-        and every each in kept { fact.group.is_apart_from(each.group) }
-    }
-
-    if @is_contradiction or fact.group.kind == clue.kind or not fact.group.is_divided_by(counts) {
-      kept.push(fact)
-      continue
-    }
-
-    pieces = fact.group.split(counts)
-    if pieces.any(piece => not piece.group.is_balanced()) { @is_contradiction = true }
-    kept.append(pieces.map(piece => Fact { group: piece.group }))
-    splits.push(pieces)
+// Splits each group of the same kind by how often `clue` holds its members. Returns whether that
+// divided any.
+pub fn Deduction.separate(edit self, index: Index, clue: Group, method: Method) -> Bool {
+  all = index.everything(clue.kind)
+  counts = Counts {
+    left: tally([clue.left], [0], all.left.size),
+    right: tally([clue.right], [0], all.right.size),
   }
 
-  @facts = kept
-  if not splits.is_empty() { @steps.push(Step { clue, splits }) }
+  @work += index.corpus.size()
+  splits = @divide(clue.kind, counts)
+  if splits.is_empty() { return false }
+  @steps.push(Step { clue, splits, method })
+  true
+}
+
+// Rules out all but these orders, because of the entries in `clue`.
+pub fn Deduction.keep_orders(edit self, clue: Group, kept: List<Order>) {
+  if kept.size == @orders.size { return }
+  @steps.push(Step { clue, splits: [], method: :ordering(kept) })
+  @orders = kept
+  if kept.is_empty() { @is_contradiction = true }
 }
 
 // Small clues go first, since a reader can follow them most easily.
@@ -202,7 +250,7 @@ fn next_clue(facts: [Fact]) -> Size? {
 }
 
 // Uses each group as a clue, including the new ones, until none is left or one doesn't balance.
-fn Deduction.settle(edit self, index: Index) {
+pub fn Deduction.settle(edit self, index: Index) {
   claim every solution: Solution {
     if solves(index.corpus, solution) and (old self).allows(solution) { @allows(solution) }
   }
@@ -229,6 +277,7 @@ pub fn deduce(index: Index) -> Deduction {
   symbols = index.everything(:symbols)
   var deduction = Deduction {
     facts: [Fact { group: entries, is_used: true }, Fact { group: symbols, is_used: true }],
+    orders: index.orders,
   }
 
   deduction.apply(index, entries)
@@ -265,7 +314,7 @@ pub fn Deduction.assuming(
 
   size = index.corpus.size()
   guess = Counts { left: marking(phrase, size), right: marking(translation, size) }
-  var next = Deduction { facts: @facts }
+  var next = Deduction { facts: @facts, orders: @orders }
   group = next.facts.remove(open).group
   prove if @has_no_repeats() {
     next.has_no_repeats() and every each in next.facts { group.is_apart_from(each.group) }
@@ -295,6 +344,14 @@ fn marking(chosen: Size, size: Size) -> List<Size> {
 // The groups of entries that aren't yet a single pair.
 pub fn Deduction.open_groups(self) -> List<Group> {
   @facts.map(fact => fact.group).filter(group => group.is_open())
+}
+
+pub fn Deduction.settled_pairs(self) -> List<Group> {
+  @facts.map(fact => fact.group).filter(group => group.kind == :entries and group.is_settled())
+}
+
+pub fn Deduction.symbol_groups(self) -> List<Group> {
+  @facts.map(fact => fact.group).filter(group => group.kind == :symbols)
 }
 
 // Returns the position of the fact that offers the fewest guesses.

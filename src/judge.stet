@@ -1,6 +1,7 @@
 // Decides what the data supports.
 import ./deduce { Deduction, Index, deduce }
 import ./order { Order }
+import ./ordering { follow_order }
 import ./puzzle { Puzzle }
 import ./runs { fitting_orders, with_first_order, with_order }
 import ./search { Budget, Search, all_differ, all_solve, has_pairing, search }
@@ -129,7 +130,8 @@ pub fn judge(
       and if intended is some(pairing) { result.solution is some(only) and only.pairing == pairing }
   }
 
-  deduction = deduce(index)
+  var deduction = deduce(index)
+  follow_order(edit deduction, index, edit budget)
   searched = search(index, deduction, max_rivals, edit budget)
   fitting = if intended is some(pairing) {
     with_first_order(index.corpus, pairing, index.orders, edit budget)

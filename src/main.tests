@@ -2,7 +2,7 @@
 import random
 import tasks
 import server/scenarios { CommandResult, run_command }
-import ./model { careless_draft, ordered_draft, random_draft }
+import ./model { Draft, careless_draft, ordered_draft, random_draft }
 import ./read_report
 import ./swollen
 
@@ -239,6 +239,13 @@ test "all that a report says is true of a drawn puzzle that has roles" {
     "with order",
     "(in any order",
     "reorder as",
+    "That leaves the order",
+    "No way fits",
+    "fits only T",
+    "fits none",
+    "Counting and the order pair",
+    "Counting and the order leave",
+    "but no order fits",
     ", giving ",
     " under ",
     "drop \"object: ",
@@ -247,6 +254,33 @@ test "all that a report says is true of a drawn puzzle that has roles" {
   ] {
     expect reports.contains(words)
   }
+}
+
+fn token_lists(entries: Str) -> List<List<Text>> {
+  entries.split(',').map(entry => entry.words().map(word => "{word}"))
+}
+
+// Checks all that the report says, for a puzzle of a kind that's seldom drawn.
+fn report_for(phrases: Str, tags: Str, roles: Str) -> Text {
+  draft = Draft {
+    phrases: token_lists(phrases),
+    translations: token_lists(tags),
+    answer: none,
+    roles: token_lists(roles),
+  }
+
+  var rng = random.new(0)
+  (text, exit_code) = check(parse.parse(draft.file(edit rng)), 1_000_000, 3)
+  read_report.check(draft, text, exit_code, 3)
+  text
+}
+
+test "a translation may fit only one phrase, though each phrase fits several" {
+  expect report_for(
+    "ka lo, lo ka, lo ka, ka nu",
+    "dog eat, dog eat, dog eat, dog big",
+    "subject verb, , , subject verb",
+  ).contains("T0 fits only P0:")
 }
 
 // An unexplained translation is quoted as it was written.
@@ -450,6 +484,34 @@ test "the order tells mirrored sentences apart" with scenarios {
 
   with_tool(() => {
     expect run_command("--brief", input: ordered) == CommandResult { exit_code: 0, stdout: report }
+  })
+}
+
+test "the deductions find the order, and then use it" with scenarios {
+  with_tool(() => {
+    expect run_command("", input: ordered).stdout.ends_with("""
+        7. Divide phrase 5 among the roles of translation F, in each order that's left. Keep the ways that fit.
+             subject: pese-me, object: kalu-mi, verb: wiki-ta
+             That leaves the order subject, object, verb.
+        8. Try the open phrases on their possible translations, in the order subject, object, verb.
+             Within \{3, 4} = \{B, G}
+               4 fits only B:  4 = B
+               that leaves:    3 = G
+             Within \{1, 2} = \{A, D}
+               1 fits only D:  1 = D
+               that leaves:    2 = A
+        Counting and the order pair every phrase.
+
+      """)
+  })
+}
+
+test "the limit covers trying orders, but the intended answer is always tried" with scenarios {
+  with_tool(() => {
+    (exit_code, lines) = summary("--limit 0", ordered)
+    expect exit_code == 3 and lines.ends_with("The intended answer fits.")
+    swapped = summary("--limit 0", ordered.replace("1 = D, 2 = A", "1 = A, 2 = D"))
+    expect swapped.0 == 1 and swapped.1.ends_with("No glossary and order fit the intended answer.")
   })
 }
 

@@ -4,6 +4,9 @@ import ./model { Draft, numbers, position_of }
 // Labels of phrases and of translations, or else parts and meanings. Each side is sorted.
 type Equation { left: List<Text>, right: List<Text> }
 
+// What the steps so far have shown.
+type Known { equations: List<Equation>, orders: List<List<Text>> }
+
 // Reads "ka", "P0, P1" or "{ka, me/mi}".
 fn read_names(text: Str) -> List<Text> {
   text.trim_chars(ascii_set("\{}\""))
@@ -101,36 +104,145 @@ fn follow_step(draft: Draft, step: Str, edit known: List<Equation>) {
   }
 }
 
-fn check_conclusion(lines: [Text], known: [Equation]) {
+// Whether each run has parts that could mean its tags, going by the equations.
+fn Known.fits(self, draft: Draft, phrase: Str, translation: Str, order: [Text]) -> Bool {
+  draft.runs(position_of(phrase), position_of(translation), order).all(
+    ((parts, tags)) => @equations.all(
+      each => parts.count(part => each.left.has(part)) == tags.count(tag => each.right.has(tag))
+    )
+  )
+}
+
+fn Known.orders_text(self) -> Text {
+  match @orders {
+    [] => "No way fits."
+    [only] => "That leaves the order {only.join(", ")}."
+    else => "That leaves {@orders.size} orders."
+  }
+}
+
+// The step has to list each way to divide a settled phrase that fits, and no other.
+fn Known.follow_dividing(edit self, draft: Draft, lines: [Str]) {
+  words = lines[0].replace(",", "").words().map(word => "{word}")
+  (phrase, translation) = (words[2], words[8])
+  expect @equations.has(Equation { left: [phrase], right: [translation] })
+  @orders = @orders.filter(order => @fits(draft, phrase, translation, order))
+  readings = @orders.map(order => {
+    runs = draft.runs(position_of(phrase), position_of(translation), order)
+    numbers(order.size)
+      .filter(at => not runs[at].0.is_empty())
+      .map(at => "{order[at]}: {runs[at].0.join("-")}")
+      .join(", ")
+  })
+
+  expect lines[1..].map(line => line.replace("me", "mi"))
+    == Set.of(readings).keys() + [@orders_text()]
+}
+
+// Each entry that's named has to fit just the partner that's named, in the orders that are left.
+fn Known.follow_fitting(edit self, draft: Draft, step: Str) {
+  (instruction, some(body)) = step.cut('\n') else panic("a step splits nothing")
+  expect instruction.ends_with(
+    if @orders is [only] { "the order {only.join(", ")}." } else { "each order that's left." }
+  )
+  for split in body.replace("\nWithin", "|Within").split('|') {
+    lines = split.lines()
+    (whole, rows) = match lines[0].strip_prefix("Within ") {
+      some(equation) => (read_equation(equation), lines[1..])
+      none => (all_labels(draft), lines[..])
+    }
+
+    entry: Text = rows[0].cut(' ').0
+    is_phrase = entry.starts_with("P")
+    partners = (if is_phrase { whole.right } else { whole.left }).filter(other => {
+      (phrase, translation) = if is_phrase {
+        (entry[..], other[..])
+      } else {
+        (other[..], entry[..])
+      }
+
+      @orders.any(order => @fits(draft, phrase, translation, order))
+    })
+
+    expect rows[0].starts_with(
+      if partners is [only] { "{entry} fits only {only}:" } else { "{entry} fits none:" }
+    )
+    pieces = rows.map(row => read_equation(row.cut_text(": ").1 else ""))
+    expect pieces[0]
+      == if is_phrase {
+        Equation { left: [entry], right: partners }
+      } else {
+        Equation { left: partners, right: [entry] }
+      }
+
+    expect partners.size <= 1 and pieces.size == partners.size + 1 and @equations.has(whole)
+    if not partners.is_empty() {
+      expect (pieces[0].left + pieces[1].left).sorted() == whole.left
+      expect (pieces[0].right + pieces[1].right).sorted() == whole.right
+    }
+
+    @equations.retain(equation => equation != whole)
+    @equations.append(pieces)
+  }
+}
+
+fn Known.follow(edit self, draft: Draft, step: Str) {
+  if step.starts_with("Divide") { return @follow_dividing(draft, step.lines()) }
+  if step.starts_with("Try the open") { return @follow_fitting(draft, step) }
+  follow_step(draft, step, edit @equations)
+}
+
+fn Known.pairs(self) -> List<Equation> { @equations.filter(equation => equation.has_labels()) }
+
+// `counted` is what was known before the first step that used the order, if there was one.
+fn check_conclusion(lines: [Text], all: Known, counted: Known?, has_solution: Bool) {
+  known = all.equations
   open = known.filter(equation => equation.has_labels() and equation.left.size > 1)
-  if known.any(equation => not equation.is_balanced()) {
+  if all.orders.is_empty() {
+    expect lines == ["No order is left, so nothing fits."]
+  } else if known.any(equation => not equation.is_balanced()) {
     expect lines == ["Those can't be matched one to one, so nothing fits."]
   } else if open.is_empty() {
-    expect lines == ["Counting alone pairs every phrase."]
+    needs_order = counted is some(earlier) and earlier.pairs() != all.pairs()
+    start = if needs_order { "Counting and the order pair" } else { "Counting alone pairs" }
+    expect lines == [
+      "{start} every phrase{if has_solution { "" } else { ", but no order fits those pairs" }}.",
+    ]
   } else {
-    expect lines[0] == "Counting goes no further, and leaves these to the search:"
+    start = if counted is none {
+      "Counting goes no further, and leaves"
+    } else {
+      "Counting and the order leave"
+    }
+
+    expect lines[0] == "{start} these to the search:"
     expect lines.size == open.size + 1
     expect Set.of(lines[1..].map(line => read_equation(line))) == Set.of(open)
   }
 }
 
 pub fn check(draft: Draft, lines: [Text], solutions: [List<Size>]) {
-  end = lines.find_where(line => line.starts_with("Those") or line.starts_with("Counting"))
-    else panic("the chain has no conclusion")
-  var known: List<Equation> = [all_labels(draft), all_tokens(draft)]
+  end = lines.find_where(
+    line => ["Those", "Counting", "No order"].any(start => line.starts_with(start))
+  ) else panic("the chain has no conclusion")
+  var known = Known {
+    equations: [all_labels(draft), all_tokens(draft)],
+    orders: draft.all_orders(),
+  }
+
+  var counted: Known? = none
   starts = numbers(end).filter(at => lines[at][0].is_digit())
   for at, start in starts {
     step = lines[start..(starts.get(at + 1) else end)].join("\n")
-    follow_step(
-      draft,
-      step.strip_prefix("{at + 1}. ") else panic("a step is misnumbered"),
-      edit known,
-    )
+    text = step.strip_prefix("{at + 1}. ") else panic("a step is misnumbered")
+    if counted is none and not text.starts_with("Count") { counted = known }
+    known.follow(draft, text)
   }
 
-  check_conclusion(lines[end..], known)
+  check_conclusion(lines[end..], known, counted, not solutions.is_empty())
   for pairing in solutions {
-    for equation in known {
+    expect draft.orders_for(pairing).all(order => known.orders.has(order))
+    for equation in known.equations {
       expect equation.is_balanced()
       if equation.has_labels() {
         expect equation.left.map(label => "T{pairing[position_of(label)]}").sorted()

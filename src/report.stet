@@ -139,7 +139,7 @@ pub fn write(
   }
 
   if is_brief { return sections.join("\n") }
-  sections.push(chain.section(puzzle, corpus, findings.deduction))
+  sections.push(chain.section(puzzle, corpus, findings.deduction, findings.solution is not none))
   if findings.search.guesses > 0 or findings.search.ending != :finished {
     sections.push(search_section(findings))
   }

@@ -1,6 +1,7 @@
 // Tries each way of pairing the entries that counting left open.
 import ./corpus { Corpus }
 import ./deduce { Deduction, Index }
+import ./ordering { follow_order }
 import ./runs { with_first_order }
 import ./solution { Solution, solves }
 
@@ -56,7 +57,7 @@ fn only_solution(index: Index, deduction: Deduction, edit budget: Budget) -> Sol
   }
 
   pairing = deduction.pairing(index.corpus.size())
-  found = with_first_order(index.corpus, pairing, index.orders, edit budget)
+  found = with_first_order(index.corpus, pairing, deduction.orders, edit budget)
   if found is none and index.corpus.role_count == 0 { panic("a settled pairing has no glossary") }
   found
 }
@@ -122,7 +123,8 @@ fn Search.explore(
     if @ending != :finished { return }
 
     @guesses += 1
-    next = deduction.assuming(index, open, phrase, translation)
+    var next = deduction.assuming(index, open, phrase, translation)
+    follow_order(edit next, index, edit budget)
     budget.spend(next.work)
     prove if is_new_ground(deduction, old @found) { not group.right[..tried].has(translation) }
 

@@ -4,6 +4,7 @@ import ./corpus { Side, positions }
 import ./deduce { Index, deduce }
 import ./numbering
 import ./order { all_orders }
+import ./ordering { follow_order }
 import ./profile { Profile, leaves, profile_of, workable_rests_match }
 import ./puzzle { Entry, Puzzle }
 import ./runs { with_first_order }
@@ -115,7 +116,8 @@ pub fn solution_of(puzzle: Puzzle, edit budget: Budget) -> Solution? {
   }
 
   index = Index.of(corpus)
-  deduction = deduce(index)
+  var deduction = deduce(index)
+  follow_order(edit deduction, index, edit budget)
   budget.spend(deduction.work)
   search(index, deduction, 0, edit budget).found.first()
 }

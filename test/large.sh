@@ -26,6 +26,11 @@ expect_report mistyped 1 'The hunt for typos stopped at its limit.'
 awk 'BEGIN { print "[answer]"; for (i = 1; i <= 500; i++) print i " = T" i }' >> mistyped
 expect_report mistyped 1 'Likely typo: in phrase 250, change "q250" to "p250"'
 
+# Sixty sentences, most of them in mirrored pairs.
+here=$(dirname "$0")
+"$PROGRAM" "$here/mirrored.txt" --brief > out
+cmp out "$here/mirrored.report"
+
 # Twenty triangles, against eighteen and a hexagon. Counting can't tell them apart, and the search
 # would try every order of the triangles, so only its limit ends this one.
 awk 'function ring(label, bar, from, size,  i) {

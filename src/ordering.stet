@@ -1,0 +1,105 @@
+// Narrows the orders by the pairs that are settled, and then the pairings by the orders that are
+// left.
+import ./classes { classes_of, may_pair }
+import ./deduce { Deduction, Index, Method }
+import ./groups { Counts, Group }
+import ./search { Budget }
+
+// Trying one order on one pair takes about this many of the search's steps.
+pub const order_steps = 2
+
+// Keeps the orders in which each settled pair fits.
+fn read_pairs(edit deduction: Deduction, index: Index, classes: Counts, edit budget: Budget) {
+  for pair in deduction.settled_pairs() {
+    if deduction.is_contradiction or budget.is_spent() { return }
+    budget.spend(order_steps * deduction.orders.size)
+    kept = deduction.orders.filter(
+      order => may_pair(index.corpus, classes, order, pair.left[0], pair.right[0])
+    )
+    deduction.keep_orders(pair, kept)
+  }
+}
+
+fn fits_some_order(
+  deduction: Deduction,
+  index: Index,
+  classes: Counts,
+  phrase: Size,
+  translation: Size,
+  edit budget: Budget,
+) -> Bool {
+  for order in deduction.orders {
+    budget.spend(order_steps)
+    if may_pair(index.corpus, classes, order, phrase, translation) { return true }
+  }
+
+  false
+}
+
+// Returns a phrase of this group with the one translation that it fits, or with none if it fits
+// none. With `by_translation`, the two trade places.
+fn forced_in(
+  group: Group,
+  by_translation: Bool,
+  deduction: Deduction,
+  index: Index,
+  classes: Counts,
+  edit budget: Budget,
+) -> Group? {
+  for entry in if by_translation { group.right } else { group.left } {
+    if budget.is_spent() { return none }
+    var partners = List<Size>()
+    for other in if by_translation { group.left } else { group.right } {
+      (phrase, translation) = if by_translation { (other, entry) } else { (entry, other) }
+      if fits_some_order(deduction, index, classes, phrase, translation, edit budget) {
+        partners.push(other)
+      }
+
+      if partners.size > 1 { break }
+    }
+
+    if partners.size > 1 { continue }
+    if by_translation {
+      return Group { kind: :entries, left: partners, right: [entry] }
+    }
+
+    return Group { kind: :entries, left: [entry], right: partners }
+  }
+
+  none
+}
+
+// Settles a pair in each open group where the orders leave no choice, and says whether it found
+// one.
+fn pair_off(
+  edit deduction: Deduction,
+  by_translation: Bool,
+  index: Index,
+  classes: Counts,
+  edit budget: Budget,
+) -> Bool {
+  var forced = Group { kind: :entries, left: [], right: [] }
+  for group in deduction.open_groups() {
+    pair = forced_in(group, by_translation, deduction, index, classes, edit budget) else continue
+    forced.left.extend(pair.left)
+    forced.right.extend(pair.right)
+  }
+
+  deduction.separate(index, forced, :fitting(by_translation))
+}
+
+// Adds what follows from the order, and from counting again after that. It may stop early once the
+// budget is spent.
+pub fn follow_order(edit deduction: Deduction, index: Index, edit budget: Budget) {
+  if index.corpus.role_count == 0 { return }
+  while not deduction.is_contradiction and not budget.is_spent() {
+    budget.spend(order_steps * index.corpus.size())
+    classes = classes_of(index.corpus, deduction.symbol_groups())
+    read_pairs(edit deduction, index, classes, edit budget)
+    if deduction.is_contradiction { return }
+    has_news = pair_off(edit deduction, false, index, classes, edit budget)
+      or pair_off(edit deduction, true, index, classes, edit budget)
+    if not has_news { return }
+    deduction.settle(index)
+  }
+}
