@@ -89,16 +89,27 @@ fn Writer.fitting_lines(self, pieces: [Piece], by_translation: Bool) -> Text {
   ])
 }
 
-// Divides a settled phrase in this order, as in "subject: kalu-mi, verb: noru".
-fn Writer.reading(self, pair: Group, order: Order) -> Text {
-  var forms = copy @puzzle.phrases[pair.left[0]].tokens, runs = List<Text>()
+// The forms that a settled phrase has for each of its roles, in this order.
+fn Writer.runs(self, pair: Group, order: Order) -> Map<Size, Text> {
+  var forms = copy @puzzle.phrases[pair.left[0]].tokens, runs = Map<Size, Text>()
   for role in order {
     later = forms.split_off(@corpus.fillers[pair.right[0]][role].size)
     run = replace(edit forms, later)
-    if not run.is_empty() { runs.push("{@puzzle.roles[role]}: {run.join("-")}") }
+    if not run.is_empty() { runs[role] = run.join("-") }
   }
 
-  runs.join(", ")
+  runs
+}
+
+// Shows them as in "subject: kalu-mi, verb: noru".
+fn Writer.reading(self, pair: Group, order: Order) -> Text {
+  @runs(pair, order).map((role, run) => "{@puzzle.roles[role]}: {run}").join(", ")
+}
+
+fn Writer.run_instruction(self, pair: Group, role: Size, order: Order) -> Text {
+  (phrase, translation) = @sides(pair)
+  name = @puzzle.roles[role]
+  "The {name} of phrase {phrase} has to be \"{@runs(pair, order)[role]}\". Count each part in it, and each meaning in the {name} of translation {translation}."
 }
 
 fn Writer.ordering_text(self, pair: Group, left: [Order]) -> Text {
@@ -119,6 +130,8 @@ fn Writer.step_text(self, step: Step, orders: [Order]) -> Text {
   match step.method {
     :counting =>
       "{@instruction(step.clue)}\n" + step.splits.map(pieces => @split_lines(pieces)).join("")
+    :run(pair, role) => "{@run_instruction(pair, role, orders[0])}\n"
+      + step.splits.map(pieces => @split_lines(pieces)).join("")
     :ordering(left) => @ordering_text(step.clue, left)
     :fitting(by_translation) => {
       how = if orders is [only] {
@@ -139,10 +152,11 @@ fn Writer.conclusion(self, deduction: Deduction, has_solution: Bool) -> Text {
     return "  Those can't be matched one to one, so nothing fits.\n"
   }
 
-  is_only_counting = deduction.steps.all(step => step.method is :counting)
+  counted =
+    deduction.steps.find_where(step => step.method is not :counting) else deduction.steps.size
   open = deduction.open_groups().map(group => "       {@equation(group)}\n")
   if not open.is_empty() {
-    start = if is_only_counting {
+    start = if counted == deduction.steps.size {
       "Counting goes no further, and leaves"
     } else {
       "Counting and the order leave"
@@ -151,8 +165,9 @@ fn Writer.conclusion(self, deduction: Deduction, has_solution: Bool) -> Text {
     return "  {start} these to the search:\n{open.join("")}"
   }
 
-  needs_order =
-    deduction.steps.any(step => step.method is not :counting and not step.splits.is_empty())
+  needs_order = deduction.steps[counted..].any(
+    step => step.splits.any(pieces => pieces[0].group.kind == :entries)
+  )
   start = if needs_order { "Counting and the order pair" } else { "Counting alone pairs" }
   "  {start} every phrase{if has_solution { "" } else { ", but no order fits those pairs" }}.\n"
 }

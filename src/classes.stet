@@ -20,6 +20,17 @@ pub fn classes_of(corpus: Corpus, groups: [Group]) -> Counts {
   }
 }
 
+// Whether some class has members that are in this list more often than others.
+pub fn is_uneven(symbols: [Size], classes: [Size], class_sizes: Map<Size, Int>) -> Bool {
+  var counts = Map<Size, Int>(), totals = Map<Size, Int>()
+  for symbol in symbols {
+    counts.increment(symbol)
+    totals.increment(classes[symbol])
+  }
+
+  counts.any((symbol, count) => totals[classes[symbol]] != count * class_sizes[classes[symbol]])
+}
+
 fn may_mean(classes: Counts, parts: [Size], meanings: [Size]) -> Bool {
   match (parts, meanings) {
     ([], []) => true

@@ -11,6 +11,7 @@ import ./solution { Solution, one_to_one, solves }
 pub type Method =
   | counting                       // It counted the clue in each member of the other kind.
   | ordering(List<Order>)          // It tried the orders on the clue's entries, and these are left.
+  | run(pair: Group, role: Size)   // The clue is the run that this role has in every order left.
   | fitting(by_translation: Bool)  // The clue's phrases, or its translations, fit no others.
 
 // A group that was used as a clue, and the pieces of each group that it divided.

@@ -241,6 +241,7 @@ test "all that a report says is true of a drawn puzzle that has roles" {
     "reorder as",
     "That leaves the order",
     "No way fits",
+    "Count each part in it",
     "fits only T",
     "fits none",
     "Counting and the order pair",
@@ -273,6 +274,16 @@ fn report_for(phrases: Str, tags: Str, roles: Str) -> Text {
   (text, exit_code) = check(parse.parse(draft.file(edit rng)), 1_000_000, 3)
   read_report.check(draft, text, exit_code, 3)
   text
+}
+
+test "the order tells apart parts that only occur together, and that decides other phrases" {
+  report = report_for(
+    "ka lo nu, ka lo pe, lo ka pe, so mi nu, so",
+    "dog cat eat, dog cat big, cat dog big, past plural eat, past",
+    "subject object verb, subject object verb, subject object verb, subject object verb, subject",
+  )
+  expect report.contains(`The object of phrase P0 has to be "lo".`)
+  expect report.ends_with("Counting and the order pair every phrase.\n")
 }
 
 test "a translation may fit only one phrase, though each phrase fits several" {
@@ -493,7 +504,11 @@ test "the deductions find the order, and then use it" with scenarios {
         7. Divide phrase 5 among the roles of translation F, in each order that's left. Keep the ways that fit.
              subject: pese-me, object: kalu-mi, verb: wiki-ta
              That leaves the order subject, object, verb.
-        8. Try the open phrases on their possible translations, in the order subject, object, verb.
+        8. The subject of phrase 7 has to be "hiru". Count each part in it, and each meaning in the subject of translation E.
+             Within \{hiru, sabe} = \{bird, bite}
+               count 1:  hiru = bird
+               count 0:  sabe = bite
+        9. Try the open phrases on their possible translations, in the order subject, object, verb.
              Within \{3, 4} = \{B, G}
                4 fits only B:  4 = B
                that leaves:    3 = G

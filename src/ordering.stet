@@ -1,8 +1,10 @@
 // Narrows the orders by the pairs that are settled, and then the pairings by the orders that are
 // left.
-import ./classes { classes_of, may_pair }
+import ./classes { classes_of, is_uneven, may_pair }
 import ./deduce { Deduction, Index, Method }
 import ./groups { Counts, Group }
+import ./order { Order }
+import ./runs { run_of }
 import ./search { Budget }
 
 // Trying one order on one pair takes about this many of the search's steps.
@@ -18,6 +20,56 @@ fn read_pairs(edit deduction: Deduction, index: Index, classes: Counts, edit bud
     )
     deduction.keep_orders(pair, kept)
   }
+}
+
+// Returns the run that a role has in a pair, if it's the same in each of the orders.
+fn fixed_run(
+  index: Index,
+  orders: [Order],
+  pair: Group,
+  role: Size,
+  edit budget: Budget,
+) -> Group? {
+  var fixed: Group? = none
+  for order in orders {
+    budget.spend(order_steps)
+    run = run_of(index.corpus, order, pair.left[0], pair.right[0], role)
+    if fixed is some(earlier) and earlier != run { return none }
+    fixed = run
+  }
+
+  fixed
+}
+
+// Tells apart the parts that are in different runs of a settled phrase, and says whether it found
+// any.
+fn count_runs(
+  edit deduction: Deduction,
+  index: Index,
+  classes: Counts,
+  edit budget: Budget,
+) -> Bool {
+  var class_sizes = Map<Size, Int>(), has_news = false
+  for class in classes.left { class_sizes.increment(class) }
+  for pair in deduction.settled_pairs() {
+    if index.corpus.phrases.entries[pair.left[0]].all(
+      part => class_sizes[classes.left[part]] == 1
+    ) {
+      continue
+    }
+
+    for role, filler in index.corpus.fillers[pair.right[0]] {
+      if deduction.is_contradiction or budget.is_spent() { return has_news }
+      if filler.is_empty() { continue }
+      run = fixed_run(index, deduction.orders, pair, role, edit budget) else continue
+      if is_uneven(run.left, classes.left, class_sizes)
+          or is_uneven(run.right, classes.right, class_sizes) {
+        if deduction.separate(index, run, :run(pair, role)) { has_news = true }
+      }
+    }
+  }
+
+  has_news
 }
 
 fn fits_some_order(
@@ -97,7 +149,8 @@ pub fn follow_order(edit deduction: Deduction, index: Index, edit budget: Budget
     classes = classes_of(index.corpus, deduction.symbol_groups())
     read_pairs(edit deduction, index, classes, edit budget)
     if deduction.is_contradiction { return }
-    has_news = pair_off(edit deduction, false, index, classes, edit budget)
+    has_news = count_runs(edit deduction, index, classes, edit budget)
+      or pair_off(edit deduction, false, index, classes, edit budget)
       or pair_off(edit deduction, true, index, classes, edit budget)
     if not has_news { return }
     deduction.settle(index)

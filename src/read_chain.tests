@@ -88,11 +88,27 @@ fn follow_step(draft: Draft, step: Str, edit known: List<Equation>) {
   (instruction, some(body)) = step.cut('\n') else panic("a step splits nothing")
   clue = read_clue(draft, instruction)
   expect known.has(clue) or clue == all_tokens(draft)
+  follow_counts(
+    draft,
+    clue,
+    body,
+    if clue.has_labels() { all_tokens(draft) } else { all_labels(draft) },
+    edit known,
+  )
+}
+
+fn follow_counts(
+  draft: Draft,
+  clue: Equation,
+  body: Str,
+  everything: Equation,
+  edit known: List<Equation>,
+) {
   for split in body.replace("\nWithin", "|Within").split('|') {
     lines = split.lines()
     (whole, rows) = match lines[0].strip_prefix("Within ") {
       some(equation) => (read_equation(equation), lines[1..])
-      none => (if clue.has_labels() { all_tokens(draft) } else { all_labels(draft) }, lines[..])
+      none => (everything, lines[..])
     }
 
     pieces = read_pieces(draft, clue, rows)
@@ -186,8 +202,37 @@ fn Known.follow_fitting(edit self, draft: Draft, step: Str) {
   }
 }
 
+// The run has to be the same in each order that's left. Its counts are then checked as if it were a
+// phrase by itself.
+fn Known.follow_run(edit self, draft: Draft, step: Str) {
+  (instruction, some(body)) = step.cut('\n') else panic("a step splits nothing")
+  words = instruction.trim_suffix(".").words().map(word => "{word}")
+  (role, phrase, translation) = (words[1], words[4], words[words.size - 1])
+  run = instruction.split('"').list()[1].replace("me", "mi").split('-').map(part => "{part}")
+  expect @equations.has(Equation { left: [phrase], right: [translation] })
+  expect instruction.ends_with("in the {role} of translation {translation}.")
+  tags = draft.filler(position_of(translation), role)
+  for order in @orders {
+    expect draft.runs(position_of(phrase), position_of(translation), order)[order.find(role)
+        else panic("no role")]
+      == (run, tags)
+  }
+
+  var alone = copy draft
+  alone.phrases[position_of(phrase)] = run
+  alone.translations[position_of(translation)] = tags
+  follow_counts(
+    alone,
+    Equation { left: [phrase], right: [translation] },
+    body,
+    all_tokens(draft),
+    edit @equations,
+  )
+}
+
 fn Known.follow(edit self, draft: Draft, step: Str) {
   if step.starts_with("Divide") { return @follow_dividing(draft, step.lines()) }
+  if step.starts_with("The ") { return @follow_run(draft, step) }
   if step.starts_with("Try the open") { return @follow_fitting(draft, step) }
   follow_step(draft, step, edit @equations)
 }

@@ -9,18 +9,17 @@ pub spec fn all_hold(groups: [Group], glossary: [Size]) -> Bool {
   every group in groups { maps_onto(glossary, group.left, group.right) }
 }
 
-// Returns a group for each role of the order, with the parts in its run and the meanings that fill
-// it. The phrase has to be as long as the translation.
-pub fn runs_of(corpus: Corpus, order: Order, phrase: Size, translation: Size) -> List<Group> {
-  parts = corpus.phrases.entries[phrase]
-  var runs = List<Group>(), start: Size = 0
-  for role in order {
-    filler = corpus.fillers[translation][role]
-    runs.push(Group { kind: :symbols, left: parts[start..start + filler.size], right: filler })
-    start += filler.size
+// Returns the parts in a role's run, and the meanings that fill it. The phrase has to be as long as
+// the translation.
+pub fn run_of(corpus: Corpus, order: Order, phrase: Size, translation: Size, role: Size) -> Group {
+  fillers = corpus.fillers[translation]
+  at = order.find(role) else panic("the order lacks a role")
+  start = order[..at].sum(earlier => fillers[earlier].size)
+  Group {
+    kind: :symbols,
+    left: corpus.phrases.entries[phrase][start..start + fillers[role].size],
+    right: fillers[role],
   }
-
-  runs
 }
 
 // All that a pair asks of the glossary, in this order.
@@ -32,7 +31,8 @@ pub fn demands_of(corpus: Corpus, order: Order, phrase: Size, translation: Size)
   }
 
   if whole.left.size != whole.right.size { return [whole] }
-  [whole] + runs_of(corpus, order, phrase, translation).filter(run => not run.left.is_empty())
+  used = order.filter(role => not corpus.fillers[translation][role].is_empty())
+  [whole] + used.map(role => run_of(corpus, order, phrase, translation, role))
 }
 
 pub fn all_demands(corpus: Corpus, pairing: [Size], order: Order) -> List<Group> {
