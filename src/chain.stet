@@ -112,17 +112,29 @@ fn Writer.run_instruction(self, pair: Group, role: Size, order: Order) -> Text {
   "The {name} of phrase {phrase} has to be \"{@runs(pair, order)[role]}\". Count each part in it, and each meaning in the {name} of translation {translation}."
 }
 
-fn Writer.ordering_text(self, pair: Group, left: [Order]) -> Text {
-  (phrase, translation) = @sides(pair)
-  readings = Set.of(left.map(order => @reading(pair, order))).keys()
-  outcome = match left.size {
-    0 => "No way fits."
-    1 => "That leaves the order {order_text(@puzzle, left[0])}."
+// Lists what's been kept, and then says how many orders that leaves.
+fn Writer.kept_lines(self, kept: [Text], left: [Order]) -> Text {
+  outcome = match left {
+    [] => "None of them fits."
+    [only] => "That leaves the order {order_text(@puzzle, only)}."
     else => "That leaves {left.size} orders."
   }
 
-  lines = readings.map(reading => "       {reading}\n").join("")
-  "Divide phrase {phrase} among the roles of translation {translation}, in each order that's left. Keep the ways that fit.\n{lines}       {outcome}\n"
+  (kept + [outcome]).map(line => "       {line}\n").join("")
+}
+
+fn Writer.dividing_text(self, pair: Group, left: [Order]) -> Text {
+  (phrase, translation) = @sides(pair)
+  "Divide phrase {phrase} among the roles of translation {translation}, in each order that's left. Keep the ways that fit.\n"
+    + @kept_lines(Set.of(left.map(order => @reading(pair, order))).keys(), left)
+}
+
+fn Writer.together_text(self, left: [Order]) -> Text {
+  "Try each order that's left. Drop it if the settled pairs then disagree on a part, or if some open phrase fits no translation.\n"
+    + @kept_lines(
+      if left.size > 1 { left.map(order => order_text(@puzzle, order)) } else { [] },
+      left,
+    )
 }
 
 // `orders` are those that the earlier steps have left.
@@ -132,7 +144,8 @@ fn Writer.step_text(self, step: Step, orders: [Order]) -> Text {
       "{@instruction(step.clue)}\n" + step.splits.map(pieces => @split_lines(pieces)).join("")
     :run(pair, role) => "{@run_instruction(pair, role, orders[0])}\n"
       + step.splits.map(pieces => @split_lines(pieces)).join("")
-    :ordering(left) => @ordering_text(step.clue, left)
+    :ordering(left) if step.clue.is_settled() => @dividing_text(step.clue, left)
+    :ordering(left) => @together_text(left)
     :fitting(by_translation) => {
       how = if orders is [only] {
         "the order {order_text(@puzzle, only)}"

@@ -9,8 +9,9 @@ import ./solution { Solution, one_to_one, solves }
 
 // How a step used its clue.
 pub type Method =
-  | counting                       // It counted the clue in each member of the other kind.
-  | ordering(List<Order>)          // It tried the orders on the clue's entries, and these are left.
+  | counting  // It counted the clue in each member of the other kind.
+  // It tried the orders on the clue, or on all entries if that's empty, and these are left.
+  | ordering(List<Order>)
   | run(pair: Group, role: Size)   // The clue is the run that this role has in every order left.
   | fitting(by_translation: Bool)  // The clue's phrases, or its translations, fit no others.
 

@@ -142,7 +142,7 @@ pub fn judge(
   solution = fitting else searched.found.first()
   var orders = List<Order>(), rivals = List<Solution>()
   if solution is some(first) {
-    orders = fitting_orders(index.corpus, first.pairing, index.orders)
+    orders = fitting_orders(index.corpus, first.pairing, index.orders, edit budget)
     rivals = searched.found
       .filter(other => other.pairing != first.pairing)
       .map(other => keeping(index, other, first.order))

@@ -240,13 +240,13 @@ test "all that a report says is true of a drawn puzzle that has roles" {
     "(in any order",
     "reorder as",
     "That leaves the order",
-    "No way fits",
+    "None of them fits",
+    "Try each order",
     "Count each part in it",
     "fits only T",
     "fits none",
     "Counting and the order pair",
     "Counting and the order leave",
-    "but no order fits",
     ", giving ",
     " under ",
     "drop \"object: ",
@@ -528,6 +528,14 @@ test "the limit covers trying orders, but the intended answer is always tried" w
     swapped = summary("--limit 0", ordered.replace("1 = D, 2 = A", "1 = A, 2 = D"))
     expect swapped.0 == 1 and swapped.1.ends_with("No glossary and order fit the intended answer.")
   })
+}
+
+test "a pairing that counting settles is tried in each order, whatever the limit" {
+  lists = "[roles]\ns v\n[translations]\nA. | s: x\nB. | s: x v: y\nC. | s: x v: z z\n[phrases]\n1. a\n2. a b\n3."
+  expect check(parse.parse("{lists} a c c"), 0, 3).1 == 0
+  (report, exit_code) = check(parse.parse("{lists} c c a"), 0, 3)
+  expect exit_code == 1 and report.starts_with("Result: impossible.")
+  expect report.ends_with("Counting alone pairs every phrase, but no order fits those pairs.\n")
 }
 
 test "a rival that needs another order ends with it" with scenarios {

@@ -183,7 +183,7 @@ pub fn orders(size: Int) -> List<List<Size>> {
 }
 
 // Tries each way of giving the unglossed parts a meaning that's still free.
-fn has_glossary(pairs: [(List<Text>, List<Text>)], glossary: Map<Text, Text>) -> Bool {
+pub fn has_glossary(pairs: [(List<Text>, List<Text>)], glossary: Map<Text, Text>) -> Bool {
   [(phrase, translation), ..] = pairs else return true
   part = phrase.first_where(each => not glossary.has(each))
     else return phrase.map(each => glossary[each]).sorted() == translation.sorted()

@@ -4,17 +4,14 @@ import ./classes { classes_of, is_uneven, may_pair }
 import ./deduce { Deduction, Index, Method }
 import ./groups { Counts, Group }
 import ./order { Order }
-import ./runs { run_of }
+import ./runs { demands_of, run_of }
 import ./search { Budget }
-
-// Trying one order on one pair takes about this many of the search's steps.
-pub const order_steps = 2
 
 // Keeps the orders in which each settled pair fits.
 fn read_pairs(edit deduction: Deduction, index: Index, classes: Counts, edit budget: Budget) {
   for pair in deduction.settled_pairs() {
     if deduction.is_contradiction or budget.is_spent() { return }
-    budget.spend(order_steps * deduction.orders.size)
+    budget.spend(deduction.orders.size)
     kept = deduction.orders.filter(
       order => may_pair(index.corpus, classes, order, pair.left[0], pair.right[0])
     )
@@ -32,7 +29,7 @@ fn fixed_run(
 ) -> Group? {
   var fixed: Group? = none
   for order in orders {
-    budget.spend(order_steps)
+    budget.spend(1)
     run = run_of(index.corpus, order, pair.left[0], pair.right[0], role)
     if fixed is some(earlier) and earlier != run { return none }
     fixed = run
@@ -81,7 +78,7 @@ fn fits_some_order(
   edit budget: Budget,
 ) -> Bool {
   for order in deduction.orders {
-    budget.spend(order_steps)
+    budget.spend(1)
     if may_pair(index.corpus, classes, order, phrase, translation) { return true }
   }
 
@@ -140,18 +137,66 @@ fn pair_off(
   deduction.separate(index, forced, :fitting(by_translation))
 }
 
+fn has_partner(
+  index: Index,
+  classes: Counts,
+  order: Order,
+  phrase: Size,
+  translations: [Size],
+  edit budget: Budget,
+) -> Bool {
+  for translation in translations {
+    budget.spend(1)
+    if may_pair(index.corpus, classes, order, phrase, translation) { return true }
+  }
+
+  false
+}
+
+// Whether one glossary fits the settled pairs in this order, and leaves each open phrase a partner.
+fn could_hold(deduction: Deduction, index: Index, order: Order, edit budget: Budget) -> Bool {
+  demands = deduction.symbol_groups() + deduction.settled_pairs()
+    .flat_map(pair => demands_of(index.corpus, order, pair.left[0], pair.right[0]))
+  budget.spend(demands.size)
+  classes = classes_of(index.corpus, demands)
+  if classes.left.sorted() != classes.right.sorted() { return false }
+  for group in deduction.open_groups() {
+    for phrase in group.left {
+      if budget.is_spent() { return true }
+      if not has_partner(index, classes, order, phrase, group.right, edit budget) { return false }
+    }
+  }
+
+  true
+}
+
+// Rules out the orders that only fail on several pairs together, and says whether it found any.
+fn try_together(edit deduction: Deduction, index: Index, edit budget: Budget) -> Bool {
+  // With only one order, counting each run has already done as much.
+  if deduction.orders.size == 1 { return false }
+  var kept = List<Order>()
+  for order in deduction.orders {
+    if budget.is_spent() or could_hold(deduction, index, order, edit budget) { kept.push(order) }
+  }
+
+  has_news = kept.size < deduction.orders.size
+  deduction.keep_orders(Group { kind: :entries, left: [], right: [] }, kept)
+  has_news
+}
+
 // Adds what follows from the order, and from counting again after that. It may stop early once the
 // budget is spent.
 pub fn follow_order(edit deduction: Deduction, index: Index, edit budget: Budget) {
   if index.corpus.role_count == 0 { return }
   while not deduction.is_contradiction and not budget.is_spent() {
-    budget.spend(order_steps * index.corpus.size())
+    budget.spend(index.corpus.size())
     classes = classes_of(index.corpus, deduction.symbol_groups())
     read_pairs(edit deduction, index, classes, edit budget)
     if deduction.is_contradiction { return }
     has_news = count_runs(edit deduction, index, classes, edit budget)
       or pair_off(edit deduction, false, index, classes, edit budget)
       or pair_off(edit deduction, true, index, classes, edit budget)
+      or try_together(edit deduction, index, edit budget)
     if not has_news { return }
     deduction.settle(index)
   }

@@ -1,5 +1,5 @@
 // Follows a printed chain of deductions as a reader would, and recounts each step in the draft.
-import ./model { Draft, numbers, position_of }
+import ./model { Draft, has_glossary, numbers, position_of }
 
 // Labels of phrases and of translations, or else parts and meanings. Each side is sorted.
 type Equation { left: List<Text>, right: List<Text> }
@@ -131,7 +131,7 @@ fn Known.fits(self, draft: Draft, phrase: Str, translation: Str, order: [Text]) 
 
 fn Known.orders_text(self) -> Text {
   match @orders {
-    [] => "No way fits."
+    [] => "None of them fits."
     [only] => "That leaves the order {only.join(", ")}."
     else => "That leaves {@orders.size} orders."
   }
@@ -230,9 +230,43 @@ fn Known.follow_run(edit self, draft: Draft, step: Str) {
   )
 }
 
+// Whether one glossary fits the equations and the settled pairs, and one more pair for each open
+// phrase in turn.
+fn Known.could_hold(self, draft: Draft, order: [Text]) -> Bool {
+  runs = @equations.flat_map(each => match (each.has_labels(), each.left, each.right) {
+    (false, _, _) => [(each.left, each.right)]
+    (true, [phrase], [translation]) =>
+      draft.runs(position_of(phrase), position_of(translation), order)
+    else => []
+  })
+
+  @pairs().all(
+    group => group.left.all(
+      phrase => group.right.any(
+        translation => has_glossary(
+          draft.runs(position_of(phrase), position_of(translation), order) + runs,
+          Map(),
+        )
+      )
+    )
+  )
+}
+
+// Each order that's dropped has to fail in the way that the step says.
+fn Known.follow_together(edit self, draft: Draft, lines: [Str]) {
+  kept = @orders.filter(
+    order => lines.has(order.join(", ")) or lines.has("That leaves the order {order.join(", ")}.")
+  )
+  expect kept.size < @orders.size
+    and @orders.all(order => kept.has(order) or not @could_hold(draft, order))
+  @orders = kept
+  expect lines.last() == @orders_text()[..]
+}
+
 fn Known.follow(edit self, draft: Draft, step: Str) {
   if step.starts_with("Divide") { return @follow_dividing(draft, step.lines()) }
   if step.starts_with("The ") { return @follow_run(draft, step) }
+  if step.starts_with("Try each order") { return @follow_together(draft, step.lines()) }
   if step.starts_with("Try the open") { return @follow_fitting(draft, step) }
   follow_step(draft, step, edit @equations)
 }

@@ -5,8 +5,8 @@ import ./ordering { follow_order }
 import ./runs { with_first_order }
 import ./solution { Solution, solves }
 
-// The work that may still be done, in steps. A step is one look at one phrase and its translation.
-// It's tested before each guess, so the last guess may overdraw it.
+// The work that may still be done, in steps. A step is one look at one phrase and its translation,
+// in one order. It's tested before each guess, so the last guess may overdraw it.
 pub data Budget { steps: Int }
 
 pub fn Budget.is_spent(self) -> Bool { @steps <= 0 }
