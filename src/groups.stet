@@ -1,6 +1,7 @@
 // What's known partway through: which phrases go with which translations, and which parts with
 // which meanings, as groups that get smaller.
 import ./counting { counts_agree, pieces_match, with_count }
+import ./puzzle { Target }
 import ./solution { Solution, image, maps_onto }
 
 pub type Kind = symbols | entries
@@ -74,6 +75,15 @@ pub fn Group.is_settled(self) -> Bool { @left.size == 1 and @right.size == 1 }
 
 // Whether it holds entries that have yet to be paired.
 pub fn Group.is_open(self) -> Bool { @kind == :entries and not @is_settled() }
+
+// Each pair that it offers for this entry.
+pub fn Group.pairs_of(self, entry: Target) -> List<(Size, Size)> {
+  match entry {
+    :phrase(at) if @left.has(at) => @right.map(translation => (at, translation))
+    :translation(at) if @right.has(at) => @left.map(phrase => (phrase, at))
+    else => []
+  }
+}
 
 // Returns false if the group is balanced and all its members have the same count, which tells us
 // nothing.

@@ -45,6 +45,15 @@ pub data Puzzle {
   roles: List<Text> = [],
 }
 
+pub type Target = phrase(Size) | translation(Size)
+
+pub fn Target.entry_in(self, puzzle: Puzzle) -> read Entry {
+  match self {
+    :phrase(at) => puzzle.phrases[at]
+    :translation(at) => puzzle.translations[at]
+  }
+}
+
 pub fn Puzzle.has_roles(self) -> Bool { not @roles.is_empty() }
 
 // All that follows works on sorted lists, so shuffling can't even change which solutions a search

@@ -2,6 +2,7 @@
 import ./corpus { Corpus }
 import ./deduce { Deduction, Index }
 import ./ordering { follow_order }
+import ./puzzle { Target }
 import ./runs { with_first_order }
 import ./solution { Solution, solves }
 
@@ -15,7 +16,15 @@ pub fn Budget.spend(edit self, steps: Int) { @steps -= steps }
 
 pub type Ending = finished | found_enough | out_of_steps
 
-pub data Search { found: List<Solution> = [], guesses: Int = 0, ending: Ending = :finished }
+pub data Search {
+  found: List<Solution> = [],
+  guesses: Int = 0,
+  ending: Ending = :finished,
+  // The entries of the latest group in which every guess failed.
+  stuck: List<Target> = [],
+  // One of them turned out to have no partner even before the first guess.
+  is_hopeless: Bool = false,
+}
 
 pub spec fn has_pairing(found: [Solution], solution: Solution) -> Bool {
   any each in found { each.pairing == solution.pairing }
@@ -62,9 +71,75 @@ fn only_solution(index: Index, deduction: Deduction, edit budget: Budget) -> Sol
   found
 }
 
+// Finds all that follows from a guess.
+fn guessing(
+  index: Index,
+  deduction: Deduction,
+  open: Size,
+  phrase: Size,
+  translation: Size,
+  edit budget: Budget,
+) -> Deduction {
+  var next = deduction.assuming(index, open, phrase, translation)
+  follow_order(edit next, index, edit budget)
+  budget.spend(next.work)
+  next
+}
+
+// Whether this entry is still open, and each guess at its partner leads straight to a
+// contradiction.
+fn Search.has_no_partner(
+  edit self,
+  entry: Target,
+  index: Index,
+  deduction: Deduction,
+  edit budget: Budget,
+) -> Bool {
+  open = deduction.facts.find_where(
+    fact => fact.group.is_open() and not fact.group.pairs_of(entry).is_empty()
+  ) else return false
+  for (phrase, translation) in deduction.facts[open].group.pairs_of(entry) {
+    if budget.is_spent() { return false }
+    @guesses += 1
+    if not guessing(index, deduction, open, phrase, translation, edit budget).is_contradiction {
+      return false
+    }
+  }
+
+  true
+}
+
+// Whether an entry that got stuck after later guesses already has no partner. Counting can't see a
+// flaw in the order, so without this the search would meet it anew for each way to pair the rest.
+fn Search.is_dead_end(
+  edit self,
+  index: Index,
+  root: Deduction,
+  deduction: Deduction,
+  edit budget: Budget,
+) -> Bool {
+  if @is_hopeless { return true }
+  stuck = replace(edit @stuck, [])
+  for entry in stuck {
+    if @has_no_partner(entry, index, deduction, edit budget) {
+      // A new culprit often has no partner from the start, which saves trying it after each guess.
+      if stuck.size > 1 {
+        @is_hopeless = @has_no_partner(entry, index, root, edit budget)
+      }
+
+      @stuck = [entry]
+      return true
+    }
+  }
+
+  false
+}
+
+// `root` is the deduction that the search began with.
 fn Search.explore(
   edit self,
   index: Index,
+  root: Deduction,
   deduction: Deduction,
   max_rivals: Int,
   edit budget: Budget,
@@ -97,6 +172,7 @@ fn Search.explore(
 
   group = deduction.facts[open].group
   phrase = group.left[0]
+  earlier_count = @found.size
   for tried, translation in group.right {
     invariant every solution: Solution {
       if @ending == :finished
@@ -123,14 +199,17 @@ fn Search.explore(
     if @ending != :finished { return }
 
     @guesses += 1
-    var next = deduction.assuming(index, open, phrase, translation)
-    follow_order(edit next, index, edit budget)
-    budget.spend(next.work)
+    next = guessing(index, deduction, open, phrase, translation, edit budget)
     prove if is_new_ground(deduction, old @found) { not group.right[..tried].has(translation) }
 
     // Each earlier guess gave this phrase another translation, so none of its finds can recur.
     prove if is_new_ground(deduction, old @found) { is_new_ground(next, @found) }
-    @explore(index, next, max_rivals, edit budget)
+    @explore(index, root, next, max_rivals, edit budget)
+    if @is_dead_end(index, root, deduction, edit budget) { return }
+  }
+
+  if index.corpus.role_count > 0 and @found.size == earlier_count {
+    @stuck = group.left.map(at => Target.phrase(at)) + group.right.map(at => Target.translation(at))
   }
 }
 
@@ -152,6 +231,6 @@ pub fn search(index: Index, deduction: Deduction, max_rivals: Int, edit budget: 
   }
 
   var state = Search {}
-  state.explore(index, deduction, max_rivals, edit budget)
+  state.explore(index, deduction, deduction, max_rivals, edit budget)
   state
 }

@@ -2,6 +2,7 @@ import random
 import ./corpus { positions }
 import ./deduce { deduce }
 import ./helpers { corpus_of }
+import ./parse { parse }
 
 fn searched(
   phrases: Str,
@@ -66,4 +67,37 @@ test "the search gets through full-sized puzzles, with a solution or without" (s
   result = searched(left, spelled(translations, glossary))
   expect result.ending == :finished and result.found.count(each => each.pairing == pairing) == 1
   expect searched(left, spelled(even_entries(size, edit rng), glossary)).ending == :finished
+}
+
+// Sixty sentences in mirrored pairs, where each pair has its own nouns. They go through the ways to
+// choose two of the roles.
+fn mirrored_pairs(roles: [Text]) -> Text {
+  choices = positions(roles.size).flat_map(a => positions(a).map(b => (roles[a], roles[b])))
+  var phrases = "", translations = ""
+  for at in 0..60 {
+    (first, second) = choices[at / 2 % choices.size]
+    other = at ^ 1
+    phrases.add("{at}. p{at} p{other}\n")
+    translations.add("{at}. | {first}: m{at} {second}: m{other}\n")
+  }
+
+  "[roles]\n{roles.join(" ")}\n[phrases]\n{phrases}[translations]\n{translations}"
+}
+
+fn searched_in_order(text: Str) -> Search {
+  index = Index.of(parse(text).corpus())
+  var budget = Budget { steps: 20_000_000 }, deduction = deduce(index)
+  follow_order(edit deduction, index, edit budget)
+  search(index, deduction, 3, edit budget)
+}
+
+test "one sentence that's out of order is found without trying each way to pair the others" {
+  set_time_limit(120s)
+  roles: List<Text> = ["a", "b", "c", "d", "e", "f"]
+  text = mirrored_pairs(roles[..each(2, 6)])
+  expect searched_in_order(text).ending == :found_enough
+
+  (right, wrong) = each(("p30 p31", "p31 p30"), ("m30 a: m31", "m31 a: m30"))
+  result = searched_in_order(text.replace(right, wrong))
+  expect result.ending == :finished and result.found.is_empty()
 }

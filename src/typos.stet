@@ -1,14 +1,12 @@
 // Suggests what went wrong in the unexplained entries. A correction is only suggested once it has
 // been tried, and has made its entry fit with all those that were explained.
 import ./edits { Edit, Place, respellings, rewordings }
-import ./puzzle { Entry, Puzzle }
+import ./puzzle { Entry, Puzzle, Target }
 import ./reordering { reordered }
 import ./search { Budget }
 import ./unexplained { Selection, rest_of, without, works }
 import ./variants { Variants }
 import ./written { is_workable }
-
-pub type Target = phrase(Size) | translation(Size)
 
 // It only has a place if it wouldn't work just anywhere.
 pub data Correction { target: Target, change: Edit, place: Place? = none }
@@ -120,13 +118,6 @@ fn vocabulary_of(puzzle: Puzzle) -> Vocabulary {
   Vocabulary {
     forms: distinct(puzzle.phrases.flat_map(entry => entry.tokens) + puzzle.variants.all_forms()),
     meanings: distinct(puzzle.translations.flat_map(entry => entry.tokens)),
-  }
-}
-
-pub fn Target.entry_in(self, puzzle: Puzzle) -> read Entry {
-  match self {
-    :phrase(at) => puzzle.phrases[at]
-    :translation(at) => puzzle.translations[at]
   }
 }
 
