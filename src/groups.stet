@@ -76,6 +76,10 @@ pub fn Group.is_settled(self) -> Bool { @left.size == 1 and @right.size == 1 }
 // Whether it holds entries that have yet to be paired.
 pub fn Group.is_open(self) -> Bool { @kind == :entries and not @is_settled() }
 
+pub fn Group.entries(self) -> List<Target> {
+  @left.map(at => Target.phrase(at)) + @right.map(at => Target.translation(at))
+}
+
 // Each pair that it offers for this entry.
 pub fn Group.pairs_of(self, entry: Target) -> List<(Size, Size)> {
   match entry {

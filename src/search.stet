@@ -16,15 +16,7 @@ pub fn Budget.spend(edit self, steps: Int) { @steps -= steps }
 
 pub type Ending = finished | found_enough | out_of_steps
 
-pub data Search {
-  found: List<Solution> = [],
-  guesses: Int = 0,
-  ending: Ending = :finished,
-  // The entries of the latest group in which every guess failed.
-  stuck: List<Target> = [],
-  // One of them turned out to have no partner even before the first guess.
-  is_hopeless: Bool = false,
-}
+pub data Search { found: List<Solution> = [], guesses: Int = 0, ending: Ending = :finished }
 
 pub spec fn has_pairing(found: [Solution], solution: Solution) -> Bool {
   any each in found { each.pairing == solution.pairing }
@@ -86,60 +78,51 @@ fn guessing(
   next
 }
 
-// Whether this entry is still open, and each guess at its partner leads straight to a
-// contradiction.
+// Whether each guess at this entry's partner leads straight to a contradiction. If one doesn't, the
+// entries that it pairs are added to `paired`.
 fn Search.has_no_partner(
   edit self,
-  entry: Target,
   index: Index,
   deduction: Deduction,
+  open: Size,
+  entry: Target,
+  edit paired: Set<Target>,
   edit budget: Budget,
 ) -> Bool {
-  open = deduction.facts.find_where(
-    fact => fact.group.is_open() and not fact.group.pairs_of(entry).is_empty()
-  ) else return false
-  for (phrase, translation) in deduction.facts[open].group.pairs_of(entry) {
+  pairs = deduction.facts[open].group.pairs_of(entry)
+  for (phrase, translation) in pairs.sorted_by(pair => paired.has(:translation(pair.1))) {
     if budget.is_spent() { return false }
     @guesses += 1
-    if not guessing(index, deduction, open, phrase, translation, edit budget).is_contradiction {
-      return false
-    }
+    next = guessing(index, deduction, open, phrase, translation, edit budget)
+    if next.is_contradiction { continue }
+    for pair in next.settled_pairs() { paired.extend(pair.entries()) }
+    return false
   }
 
   true
 }
 
-// Whether an entry that got stuck after later guesses already has no partner. Counting can't see a
-// flaw in the order, so without this the search would meet it anew for each way to pair the rest.
-fn Search.is_dead_end(
-  edit self,
-  index: Index,
-  root: Deduction,
-  deduction: Deduction,
-  edit budget: Budget,
-) -> Bool {
-  if @is_hopeless { return true }
-  stuck = replace(edit @stuck, [])
-  for entry in stuck {
-    if @has_no_partner(entry, index, deduction, edit budget) {
-      // A new culprit often has no partner from the start, which saves trying it after each guess.
-      if stuck.size > 1 {
-        @is_hopeless = @has_no_partner(entry, index, root, edit budget)
+// Whether some open entry has no partner. Counting can't see a flaw in the order, so without this
+// the search would meet it anew for each way to pair the other entries.
+fn Search.is_hopeless(edit self, index: Index, deduction: Deduction, edit budget: Budget) -> Bool {
+  var paired = Set<Target>()
+  for open, fact in deduction.facts {
+    if not fact.group.is_open() { continue }
+    for entry in fact.group.entries() {
+      if budget.is_spent() { return false }
+      if not paired.has(entry)
+          and @has_no_partner(index, deduction, open, entry, edit paired, edit budget) {
+        return true
       }
-
-      @stuck = [entry]
-      return true
     }
   }
 
   false
 }
 
-// `root` is the deduction that the search began with.
 fn Search.explore(
   edit self,
   index: Index,
-  root: Deduction,
   deduction: Deduction,
   max_rivals: Int,
   edit budget: Budget,
@@ -172,7 +155,6 @@ fn Search.explore(
 
   group = deduction.facts[open].group
   phrase = group.left[0]
-  earlier_count = @found.size
   for tried, translation in group.right {
     invariant every solution: Solution {
       if @ending == :finished
@@ -204,12 +186,7 @@ fn Search.explore(
 
     // Each earlier guess gave this phrase another translation, so none of its finds can recur.
     prove if is_new_ground(deduction, old @found) { is_new_ground(next, @found) }
-    @explore(index, root, next, max_rivals, edit budget)
-    if @is_dead_end(index, root, deduction, edit budget) { return }
-  }
-
-  if index.corpus.role_count > 0 and @found.size == earlier_count {
-    @stuck = group.left.map(at => Target.phrase(at)) + group.right.map(at => Target.translation(at))
+    @explore(index, next, max_rivals, edit budget)
   }
 }
 
@@ -231,6 +208,15 @@ pub fn search(index: Index, deduction: Deduction, max_rivals: Int, edit budget: 
   }
 
   var state = Search {}
-  state.explore(index, deduction, deduction, max_rivals, edit budget)
+  if index.corpus.role_count > 0 and not deduction.is_contradiction {
+    // Half of the budget is kept back, since this finds no solution if there is one.
+    kept = budget.steps / 2
+    budget.spend(kept)
+    is_hopeless = state.is_hopeless(index, deduction, edit budget)
+    budget.steps += kept
+    if is_hopeless { return state }
+  }
+
+  state.explore(index, deduction, max_rivals, edit budget)
   state
 }

@@ -101,3 +101,29 @@ test "one sentence that's out of order is found without trying each way to pair 
   result = searched_in_order(text.replace(right, wrong))
   expect result.ending == :finished and result.found.is_empty()
 }
+
+// Each subject, verb and object of ten triangles of nouns, or of five nouns and three verbs.
+fn regular_sentences(is_complete: Bool) -> List<(Int, Int, Int)> {
+  var sentences = List<(Int, Int, Int)>()
+  for subject in 0..if is_complete { 5 } else { 30 } {
+    for object in 0..if is_complete { 5 } else { 30 } {
+      if subject == object or not (is_complete or subject / 3 == object / 3) { continue }
+      for verb in 0..if is_complete { 3 } else { 1 } { sentences.push((subject, verb, object)) }
+    }
+  }
+
+  sentences
+}
+
+test "sixty sentences that counting can't tell apart are decided, even if one is flipped" {
+  flipped = each(-1, 0, 7, 14, 23, 41, 59)
+  var phrases = "", translations = ""
+  for at, (s, v, o) in regular_sentences(each(false, true)) {
+    phrases.add(if at == flipped { "{at}. p{o} p{s} q{v}\n" } else { "{at}. p{s} p{o} q{v}\n" })
+    translations.add("{at}. | s: m{s} v: n{v} o: m{o}\n")
+  }
+
+  result = searched_in_order("[roles]\ns v o\n[phrases]\n{phrases}[translations]\n{translations}")
+  expect (result.ending, result.found.size)
+    == if flipped < 0 { (:found_enough, 4) } else { (:finished, 0) }
+}
