@@ -65,6 +65,7 @@ pub fn Side.of(entries: [List<Text>]) -> Side {
 // Other entries, of the same symbols.
 pub fn Side.with_entries(self, take entries: List<List<Size>>) -> Side {
   require entries.all(entry => entry.all(symbol => symbol < @names.size))
+  claim identical(result.entries, old entries), result.names == @names
 
   Side { entries, names: @names }
 }

@@ -2,7 +2,9 @@
 // as many of those parts as its translation has of those meanings. In the same way, if some phrases
 // are known to go with some translations, a part occurs in them as often as its meaning does.
 import ./corpus { Corpus, positions, tally }
-import ./counting { entries_agree, everything_matches, rows_agree, totals_agree, totals_match }
+import ./counting {
+  entries_agree, everything_matches, mapping_keeps_count, rows_agree, totals_agree, totals_match,
+}
 import ./groups { Counts, Group, Kind, Piece, all_true_of, have_no_repeats, map_for }
 import ./order { Order, all_orders }
 import ./solution { Solution, one_to_one, solves }
@@ -147,6 +149,36 @@ fn Index.counts(self, clue: Group) -> Counts {
   }
 }
 
+fn member_counts(members: [Size], size: Size) -> List<Size> {
+  claim result.size == size, every at in 0..size { result[at] == members.count_of(at) }
+
+  var counts = List.filled(size, Size(0))
+  for member in members { counts[member] += 1 }
+  counts
+}
+
+// Counts how often a group holds each entry, or each symbol.
+fn Index.members(self, group: Group) -> Counts {
+  claim every solution: Solution {
+    if solves(@corpus, solution) and group.is_true_of(solution) {
+      result.agree(group.kind, solution)
+    }
+  } by {
+    map = map_for(group.kind, solution)
+    prove every at in 0..map.size { group.left.count_of(at) == group.right.count_of(map[at]) } by {
+      mapping_keeps_count(map, group.left, group.right, at)
+    }
+  }
+
+  (left, right) = if group.kind == :entries {
+    (@corpus.size(), @corpus.size())
+  } else {
+    (@parts.size, @meanings.size)
+  }
+
+  Counts { left: member_counts(group.left, left), right: member_counts(group.right, right) }
+}
+
 fn Index.everything(self, kind: Kind) -> Group {
   claim every solution: Solution {
     if solves(@corpus, solution) { result.is_true_of(solution) }
@@ -224,14 +256,19 @@ fn Deduction.apply(edit self, index: Index, clue: Group) {
 // Splits each group of the same kind by how often `clue` holds its members. Returns whether that
 // divided any.
 pub fn Deduction.separate(edit self, index: Index, clue: Group, method: Method) -> Bool {
-  all = index.everything(clue.kind)
-  counts = Counts {
-    left: tally([clue.left], [0], all.left.size),
-    right: tally([clue.right], [0], all.right.size),
+  proved require method is not :ordering(_)
+  claim every solution: Solution {
+    if solves(index.corpus, solution)
+        and (old self).allows(solution)
+        and clue.is_true_of(solution) {
+      @allows(solution)
+    }
   }
 
+  claim @narrows(old self)
+
   @work += index.corpus.size()
-  splits = @divide(clue.kind, counts)
+  splits = @divide(clue.kind, index.members(clue))
   if splits.is_empty() { return false }
   @steps.push(Step { clue, splits, method })
   true
@@ -239,6 +276,14 @@ pub fn Deduction.separate(edit self, index: Index, clue: Group, method: Method) 
 
 // Rules out all but these orders, because of the entries in `clue`.
 pub fn Deduction.keep_orders(edit self, clue: Group, kept: List<Order>) {
+  claim every solution: Solution {
+    if (old self).allows(solution) and clue.is_true_of(solution) and kept.has(solution.order) {
+      @allows(solution)
+    }
+  }
+
+  claim @narrows(old self)
+
   if kept.size == @orders.size { return }
   @steps.push(Step { clue, splits: [], method: :ordering(kept) })
   @orders = kept
@@ -345,14 +390,38 @@ fn marking(chosen: Size, size: Size) -> List<Size> {
 
 // The groups of entries that aren't yet a single pair.
 pub fn Deduction.open_groups(self) -> List<Group> {
+  claim every group in result { group.kind == :entries }
+  claim every solution: Solution {
+    if @allows(solution) {
+      every group in result { group.is_true_of(solution) }
+    }
+  }
+
   @facts.map(fact => fact.group).filter(group => group.is_open())
 }
 
 pub fn Deduction.settled_pairs(self) -> List<Group> {
+  claim every group in result {
+    group.kind == :entries and group.left.size == 1 and group.right.size == 1
+  }
+
+  claim every solution: Solution {
+    if @allows(solution) {
+      every group in result { group.is_true_of(solution) }
+    }
+  }
+
   @facts.map(fact => fact.group).filter(group => group.kind == :entries and group.is_settled())
 }
 
 pub fn Deduction.symbol_groups(self) -> List<Group> {
+  claim every group in result { group.kind == :symbols }
+  claim every solution: Solution {
+    if @allows(solution) {
+      every group in result { group.is_true_of(solution) }
+    }
+  }
+
   @facts.map(fact => fact.group).filter(group => group.kind == :symbols)
 }
 

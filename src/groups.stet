@@ -76,12 +76,27 @@ pub fn Group.is_settled(self) -> Bool { @left.size == 1 and @right.size == 1 }
 // Whether it holds entries that have yet to be paired.
 pub fn Group.is_open(self) -> Bool { @kind == :entries and not @is_settled() }
 
+pub spec fn Group.holds(self, entry: Target) -> Bool {
+  match entry {
+    :phrase(at) => @left.has(at)
+    :translation(at) => @right.has(at)
+  }
+}
+
 pub fn Group.entries(self) -> List<Target> {
+  claim every entry in result { @holds(entry) }
+
   @left.map(at => Target.phrase(at)) + @right.map(at => Target.translation(at))
 }
 
 // Each pair that it offers for this entry.
 pub fn Group.pairs_of(self, entry: Target) -> List<(Size, Size)> {
+  claim every solution: Solution {
+    if @kind == :entries and @holds(entry) and @is_true_of(solution) {
+      any pair in result { solution.pairing.get(pair.0) == pair.1 }
+    }
+  }
+
   match entry {
     :phrase(at) if @left.has(at) => @right.map(translation => (at, translation))
     :translation(at) if @right.has(at) => @left.map(phrase => (phrase, at))

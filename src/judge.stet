@@ -3,7 +3,7 @@ import ./deduce { Deduction, Index, deduce }
 import ./order { Order }
 import ./ordering { follow_order }
 import ./puzzle { Puzzle }
-import ./runs { fitting_orders, with_first_order, with_order }
+import ./runs { fitting_orders, order_fits, with_first_order, with_order }
 import ./search { Budget, Search, all_differ, all_solve, has_pairing, search }
 import ./solution { Solution, solves }
 import ./written { fits }
@@ -69,6 +69,10 @@ table verdict_of(has_solution: Bool, has_rival: Bool, is_finished: Bool) -> Verd
 
 // Gives a rival this order, unless it doesn't fit.
 fn keeping(index: Index, rival: Solution, order: Order) -> Solution {
+  claim result.pairing == rival.pairing,
+    if solves(index.corpus, rival) { solves(index.corpus, result) }
+  claim if order_fits(index.corpus, rival.pairing, order) { result.order == order }
+
   if rival.order == order { return rival }
   with_order(index.corpus, rival.pairing, order) else rival
 }
@@ -86,6 +90,17 @@ pub fn judge(
     solves(index.corpus, first)
       and all_solve(index.corpus, result.rivals)
       and every rival in result.rivals { rival.pairing != first.pairing }
+  }
+
+  // Each order that fits the solution is counted once, and a rival keeps its order if it can.
+  claim if result.solution is some(first) {
+    result.orders.all_distinct(order => order)
+      and (every order: Order {
+        result.orders.has(order) == order_fits(index.corpus, first.pairing, order)
+      })
+      and every rival in result.rivals {
+        if order_fits(index.corpus, rival.pairing, first.order) { rival.order == first.order }
+      }
   }
 
   // No rival is counted twice, and after a finished search none is left out.

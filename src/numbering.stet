@@ -1,8 +1,9 @@
 // Why numbering the parts and meanings neither adds a solution nor loses one. Nothing here runs.
 import ./corpus { Corpus }
-import ./puzzle { Puzzle }
-import ./solution { Solution, image, maps_onto, one_to_one, solves }
-import ./written { Glossary, explains, fits, forms_in }
+import ./order { Order, divides_into, renaming_keeps_runs }
+import ./puzzle { Puzzle, renaming_keeps_filling }
+import ./solution { Solution, follows_order, glosses, image, maps_onto, one_to_one, solves }
+import ./written { Glossary, explains, explains_in_order, fillers_of, fits, forms_in }
 
 spec fn part_number(puzzle: Puzzle, corpus: Corpus, form: Text) -> Size {
   corpus.phrases.number(puzzle.variants.part_name(form))
@@ -39,10 +40,9 @@ spec fn in_words(puzzle: Puzzle, corpus: Corpus, numbers: [Size]) -> Glossary {
   Glossary { forms, meanings }
 }
 
-// A solution of the numbered lists fits the puzzle as it was written.
-proof fn adds_no_solution(puzzle: Puzzle, corpus: Corpus, solution: Solution) {
-  require puzzle.is_numbered_as(corpus), solves(corpus, solution)
-  claim fits(puzzle, solution.pairing)
+proof fn glossary_in_words(puzzle: Puzzle, corpus: Corpus, solution: Solution) {
+  require puzzle.is_numbered_as(corpus), glosses(corpus, solution)
+  claim explains(puzzle, solution.pairing, in_words(puzzle, corpus, solution.glossary))
 
   forms_are_numbered(puzzle, corpus)
   glossary = in_words(puzzle, corpus, solution.glossary)
@@ -73,6 +73,83 @@ proof fn adds_no_solution(puzzle: Puzzle, corpus: Corpus, solution: Solution) {
   }
 }
 
+// The numbers that fill each role stand for the tags that do.
+proof fn fillers_are_numbered(puzzle: Puzzle, corpus: Corpus, order: Order, translation: Size) {
+  require puzzle.is_numbered_as(corpus),
+    one_to_one(order, puzzle.roles.size),
+    translation < puzzle.translations.size
+
+  spec numbered = corpus.fillers_in(order, translation)
+  spec tags = fillers_of(puzzle, puzzle.translations[translation], order)
+  claim every at in 0..order.size {
+    identical(numbered[at].map(symbol => corpus.translations.name(symbol)), tags[at])
+      and identical(tags[at].map(tag => corpus.translations.number(tag)), numbered[at])
+  } by {
+    entry = puzzle.translations[translation]
+    symbols = corpus.translations.entries[translation]
+    prove identical(symbols.map(symbol => corpus.translations.name(symbol)), entry.tokens)
+    prove identical(entry.tokens.map(tag => corpus.translations.number(tag)), symbols)
+    renaming_keeps_filling(
+      symbols,
+      entry.roles,
+      puzzle.roles[order[at]],
+      symbol => corpus.translations.name(symbol),
+    )
+    renaming_keeps_filling(
+      entry.tokens,
+      entry.roles,
+      puzzle.roles[order[at]],
+      tag => corpus.translations.number(tag),
+    )
+  }
+}
+
+proof fn runs_in_words(puzzle: Puzzle, corpus: Corpus, solution: Solution, at: Size) {
+  require puzzle.is_numbered_as(corpus), solves(corpus, solution), at < puzzle.phrases.size
+
+  spec glossary = in_words(puzzle, corpus, solution.glossary)
+  claim divides_into(
+    puzzle.phrases[at].tokens.map(form => glossary.meaning(form)),
+    fillers_of(puzzle, puzzle.translations[solution.pairing[at]], solution.order),
+  )
+
+  forms_are_numbered(puzzle, corpus)
+  fillers_are_numbered(puzzle, corpus, solution.order, solution.pairing[at])
+  glossed = corpus.phrases.entries[at].map(part => image(solution.glossary, part))
+  prove follows_order(corpus, solution.glossary, solution.order, at, solution.pairing[at])
+  renaming_keeps_runs(
+    glossed,
+    corpus.fillers_in(solution.order, solution.pairing[at]),
+    fillers_of(puzzle, puzzle.translations[solution.pairing[at]], solution.order),
+    symbol => corpus.translations.name(symbol),
+  )
+  prove identical(
+    puzzle.phrases[at].tokens.map(form => glossary.meaning(form)),
+    glossed.map(symbol => corpus.translations.name(symbol)),
+  )
+}
+
+// A solution of the numbered lists fits the puzzle as it was written, in the same order.
+proof fn adds_no_solution(puzzle: Puzzle, corpus: Corpus, solution: Solution) {
+  require puzzle.is_numbered_as(corpus), solves(corpus, solution)
+  claim any glossary: Glossary {
+    explains_in_order(puzzle, solution.pairing, glossary, solution.order)
+  }
+
+  glossary_in_words(puzzle, corpus, solution)
+  glossary = in_words(puzzle, corpus, solution.glossary)
+  prove every at, phrase in puzzle.phrases {
+    divides_into(
+      phrase.tokens.map(form => glossary.meaning(form)),
+      fillers_of(puzzle, puzzle.translations[solution.pairing[at]], solution.order),
+    )
+  } by {
+    runs_in_words(puzzle, corpus, solution, at)
+  }
+
+  prove explains_in_order(puzzle, solution.pairing, glossary, solution.order)
+}
+
 // One of the ways in which a part is written.
 pub spec fn form_of(puzzle: Puzzle, name: Text) -> Text {
   forms_in(puzzle).first_where(form => puzzle.variants.part_name(form) == name) else ""
@@ -96,6 +173,13 @@ proof fn phrase_is_translated(
     in_numbers(puzzle, corpus, glossary),
     corpus.phrases.entries[at],
     corpus.translations.entries[pairing[at]],
+  )
+
+  claim identical(
+    puzzle.phrases[at].tokens
+      .map(form => glossary.meaning(form))
+      .map(tag => corpus.translations.number(tag)),
+    corpus.phrases.entries[at].map(part => image(in_numbers(puzzle, corpus, glossary), part)),
   )
 
   forms_are_numbered(puzzle, corpus)
@@ -175,26 +259,69 @@ proof fn every_meaning_has_a_part(corpus: Corpus, pairing: [Size], numbers: [Siz
   )
 }
 
+proof fn glossary_in_numbers(
+  puzzle: Puzzle,
+  corpus: Corpus,
+  pairing: [Size],
+  glossary: Glossary,
+  order: Order,
+) {
+  require puzzle.is_numbered_as(corpus), explains(puzzle, pairing, glossary)
+  claim glosses(corpus, Solution { pairing, glossary: in_numbers(puzzle, corpus, glossary), order })
+
+  numbers = in_numbers(puzzle, corpus, glossary)
+  prove every at, parts in corpus.phrases.entries {
+    maps_onto(numbers, parts, corpus.translations.entries[pairing[at]])
+  } by {
+    phrase_is_translated(puzzle, corpus, pairing, glossary, at)
+  }
+
+  meanings_differ(puzzle, corpus, pairing, glossary)
+  pigeonhole_in_range(numbers, each => each, 0, corpus.translations.names.size)
+  every_meaning_has_a_part(corpus, pairing, numbers)
+}
+
+proof fn runs_in_numbers(
+  puzzle: Puzzle,
+  corpus: Corpus,
+  pairing: [Size],
+  glossary: Glossary,
+  order: Order,
+  at: Size,
+) {
+  require puzzle.is_numbered_as(corpus),
+    explains_in_order(puzzle, pairing, glossary, order),
+    at < pairing.size
+  claim follows_order(corpus, in_numbers(puzzle, corpus, glossary), order, at, pairing[at])
+
+  phrase_is_translated(puzzle, corpus, pairing, glossary, at)
+  fillers_are_numbered(puzzle, corpus, order, pairing[at])
+  renaming_keeps_runs(
+    puzzle.phrases[at].tokens.map(form => glossary.meaning(form)),
+    fillers_of(puzzle, puzzle.translations[pairing[at]], order),
+    corpus.fillers_in(order, pairing[at]),
+    tag => corpus.translations.number(tag),
+  )
+}
+
 // A pairing that fits the puzzle as it was written is a solution of the numbered lists.
 proof fn loses_no_solution(puzzle: Puzzle, corpus: Corpus, pairing: [Size]) {
   require puzzle.is_numbered_as(corpus), fits(puzzle, pairing)
   claim any solution: Solution { solves(corpus, solution) and solution.pairing == pairing }
 
   prove every glossary: Glossary {
-    if explains(puzzle, pairing, glossary) {
-      solves(corpus, Solution { pairing, glossary: in_numbers(puzzle, corpus, glossary) })
+    every order: Order {
+      if explains_in_order(puzzle, pairing, glossary, order) {
+        solves(corpus, Solution { pairing, glossary: in_numbers(puzzle, corpus, glossary), order })
+      }
     }
   } by {
-    numbers = in_numbers(puzzle, corpus, glossary)
-    prove every at, parts in corpus.phrases.entries {
-      maps_onto(numbers, parts, corpus.translations.entries[pairing[at]])
+    glossary_in_numbers(puzzle, corpus, pairing, glossary, order)
+    prove every at in 0..pairing.size {
+      follows_order(corpus, in_numbers(puzzle, corpus, glossary), order, at, pairing[at])
     } by {
-      phrase_is_translated(puzzle, corpus, pairing, glossary, at)
+      runs_in_numbers(puzzle, corpus, pairing, glossary, order, at)
     }
-
-    meanings_differ(puzzle, corpus, pairing, glossary)
-    pigeonhole_in_range(numbers, each => each, 0, corpus.translations.names.size)
-    every_meaning_has_a_part(corpus, pairing, numbers)
   }
 }
 

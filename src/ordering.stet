@@ -1,19 +1,70 @@
 // Narrows the orders by the pairs that are settled, and then the pairings by the orders that are
 // left.
-import ./classes { classes_of, is_uneven, may_pair }
+import ./classes { are_balanced, classes_of, is_uneven, may_pair }
 import ./deduce { Deduction, Index, Method }
 import ./groups { Counts, Group }
 import ./order { Order }
-import ./runs { demands_of, run_of }
+import ./runs { all_hold, demands_of, pair_fits, run_of }
 import ./search { Budget }
+import ./solution { Solution, maps_onto, solves }
+
+// It's a solution that hasn't been ruled out, and it keeps to these classes.
+spec fn is_possible(
+  solution: Solution,
+  deduction: Deduction,
+  index: Index,
+  classes: Counts,
+) -> Bool {
+  solves(index.corpus, solution)
+    and deduction.allows(solution)
+    and classes.agree(:symbols, solution)
+}
+
+spec fn is_pair_of(solution: Solution, phrase: Size, translation: Size) -> Bool {
+  solution.pairing.get(phrase) == translation
+}
+
+// Each pair of a solution fits its glossary and its order.
+proof fn pairs_fit(index: Index, solution: Solution, phrase: Size, translation: Size) {
+  require solves(index.corpus, solution), is_pair_of(solution, phrase, translation)
+  claim pair_fits(index.corpus, solution.glossary, solution.order, phrase, translation)
+}
+
+// Whether the pair passes the quick test in this order.
+fn could_pair(
+  index: Index,
+  classes: Counts,
+  order: Order,
+  phrase: Size,
+  translation: Size,
+) -> Bool {
+  claim every solution: Solution {
+    if solves(index.corpus, solution)
+        and classes.agree(:symbols, solution)
+        and solution.order == order
+        and is_pair_of(solution, phrase, translation) {
+      result
+    }
+  } by {
+    pairs_fit(index, solution, phrase, translation)
+  }
+
+  may_pair(index.corpus, classes, order, phrase, translation)
+}
 
 // Keeps the orders in which each settled pair fits.
 fn read_pairs(edit deduction: Deduction, index: Index, classes: Counts, edit budget: Budget) {
+  claim every solution: Solution {
+    if is_possible(solution, old deduction, index, classes) { deduction.allows(solution) }
+  }
+
+  claim deduction.narrows(old deduction)
+
   for pair in deduction.settled_pairs() {
     if deduction.is_contradiction or budget.is_spent() { return }
     budget.spend(deduction.orders.size)
     kept = deduction.orders.filter(
-      order => may_pair(index.corpus, classes, order, pair.left[0], pair.right[0])
+      order => could_pair(index, classes, order, pair.left[0], pair.right[0])
     )
     deduction.keep_orders(pair, kept)
   }
@@ -27,10 +78,42 @@ fn fixed_run(
   role: Size,
   edit budget: Budget,
 ) -> Group? {
+  proved require pair.left.size == 1, pair.right.size == 1
+  claim every solution: Solution {
+    if result is some(run)
+        and solves(index.corpus, solution)
+        and orders.has(solution.order)
+        and is_pair_of(solution, pair.left[0], pair.right[0]) {
+      run.is_true_of(solution)
+    }
+  }
+
   var fixed: Group? = none
-  for order in orders {
+  for done, order in orders {
+    invariant if done > 0 { fixed is not none }
+    invariant if fixed is some(run) { run.kind == :symbols }
+    invariant every solution: Solution {
+      if fixed is some(run)
+          and solves(index.corpus, solution)
+          and orders[..done].has(solution.order)
+          and is_pair_of(solution, pair.left[0], pair.right[0]) {
+        run.is_true_of(solution)
+      }
+    }
+
     budget.spend(1)
-    run = run_of(index.corpus, order, pair.left[0], pair.right[0], role)
+    at = order.find(role) else panic("the order lacks a role")
+    run = run_of(index.corpus, order, pair.left[0], pair.right[0], at)
+    prove every solution: Solution {
+      if solves(index.corpus, solution)
+          and solution.order == order
+          and is_pair_of(solution, pair.left[0], pair.right[0]) {
+        run.is_true_of(solution)
+      }
+    } by {
+      pairs_fit(index, solution, pair.left[0], pair.right[0])
+    }
+
     if fixed is some(earlier) and earlier != run { return none }
     fixed = run
   }
@@ -46,6 +129,12 @@ fn count_runs(
   classes: Counts,
   edit budget: Budget,
 ) -> Bool {
+  claim every solution: Solution {
+    if is_possible(solution, old deduction, index, classes) { deduction.allows(solution) }
+  }
+
+  claim deduction.narrows(old deduction)
+
   var class_sizes = Map<Size, Int>(), has_news = false
   for class in classes.left { class_sizes.increment(class) }
   for pair in deduction.settled_pairs() {
@@ -77,9 +166,16 @@ fn fits_some_order(
   translation: Size,
   edit budget: Budget,
 ) -> Bool {
+  claim every solution: Solution {
+    if is_possible(solution, deduction, index, classes)
+        and is_pair_of(solution, phrase, translation) {
+      result
+    }
+  }
+
   for order in deduction.orders {
     budget.spend(1)
-    if may_pair(index.corpus, classes, order, phrase, translation) { return true }
+    if could_pair(index, classes, order, phrase, translation) { return true }
   }
 
   false
@@ -95,10 +191,34 @@ fn forced_in(
   classes: Counts,
   edit budget: Budget,
 ) -> Group? {
+  proved require group.kind == :entries
+  claim every solution: Solution {
+    if result is some(forced)
+        and is_possible(solution, deduction, index, classes)
+        and group.is_true_of(solution) {
+      maps_onto(solution.pairing, forced.left, forced.right)
+    }
+  }
+
   for entry in if by_translation { group.right } else { group.left } {
     if budget.is_spent() { return none }
     var partners = List<Size>()
-    for other in if by_translation { group.left } else { group.right } {
+    others = if by_translation { group.left } else { group.right }
+    for done, other in others {
+      invariant partners.size <= 1
+      invariant every solution: Solution {
+        every each in others[..done] {
+          if is_possible(solution, deduction, index, classes)
+              and if by_translation {
+                is_pair_of(solution, each, entry)
+              } else {
+                is_pair_of(solution, entry, each)
+              } {
+            partners == [each]
+          }
+        }
+      }
+
       (phrase, translation) = if by_translation { (other, entry) } else { (entry, other) }
       if fits_some_order(deduction, index, classes, phrase, translation, edit budget) {
         partners.push(other)
@@ -127,8 +247,19 @@ fn pair_off(
   classes: Counts,
   edit budget: Budget,
 ) -> Bool {
+  claim every solution: Solution {
+    if is_possible(solution, old deduction, index, classes) { deduction.allows(solution) }
+  }
+
+  claim deduction.narrows(old deduction)
+
   var forced = Group { kind: :entries, left: [], right: [] }
   for group in deduction.open_groups() {
+    invariant forced.kind == :entries
+    invariant every solution: Solution {
+      if is_possible(solution, deduction, index, classes) { forced.is_true_of(solution) }
+    }
+
     pair = forced_in(group, by_translation, deduction, index, classes, edit budget) else continue
     forced.left.extend(pair.left)
     forced.right.extend(pair.right)
@@ -145,9 +276,19 @@ fn has_partner(
   translations: [Size],
   edit budget: Budget,
 ) -> Bool {
+  claim every solution: Solution {
+    if solves(index.corpus, solution)
+        and classes.agree(:symbols, solution)
+        and solution.order == order
+        and solution.pairing.get(phrase) is some(partner)
+        and translations.has(partner) {
+      result
+    }
+  }
+
   for translation in translations {
     budget.spend(1)
-    if may_pair(index.corpus, classes, order, phrase, translation) { return true }
+    if could_pair(index, classes, order, phrase, translation) { return true }
   }
 
   false
@@ -155,11 +296,34 @@ fn has_partner(
 
 // Whether one glossary fits the settled pairs in this order, and leaves each open phrase a partner.
 fn could_hold(deduction: Deduction, index: Index, order: Order, edit budget: Budget) -> Bool {
-  demands = deduction.symbol_groups() + deduction.settled_pairs()
-    .flat_map(pair => demands_of(index.corpus, order, pair.left[0], pair.right[0]))
+  claim every solution: Solution {
+    if solves(index.corpus, solution) and deduction.allows(solution) and solution.order == order {
+      result
+    }
+  }
+
+  var demands = deduction.symbol_groups()
+  for pair in deduction.settled_pairs() {
+    invariant every solution: Solution {
+      if solves(index.corpus, solution) and deduction.allows(solution) and solution.order == order {
+        all_hold(demands, solution.glossary)
+      }
+    }
+
+    prove every solution: Solution {
+      if solves(index.corpus, solution) and deduction.allows(solution) {
+        pair_fits(index.corpus, solution.glossary, solution.order, pair.left[0], pair.right[0])
+      }
+    } by {
+      pairs_fit(index, solution, pair.left[0], pair.right[0])
+    }
+
+    demands.append(demands_of(index.corpus, order, pair.left[0], pair.right[0]))
+  }
+
   budget.spend(demands.size)
   classes = classes_of(index.corpus, demands)
-  if classes.left.sorted() != classes.right.sorted() { return false }
+  if not are_balanced(classes) { return false }
   for group in deduction.open_groups() {
     for phrase in group.left {
       if budget.is_spent() { return true }
@@ -172,10 +336,26 @@ fn could_hold(deduction: Deduction, index: Index, order: Order, edit budget: Bud
 
 // Rules out the orders that only fail on several pairs together, and says whether it found any.
 fn try_together(edit deduction: Deduction, index: Index, edit budget: Budget) -> Bool {
+  claim every solution: Solution {
+    if solves(index.corpus, solution) and (old deduction).allows(solution) {
+      deduction.allows(solution)
+    }
+  }
+
+  claim deduction.narrows(old deduction)
+
   // With only one order, counting each run has already done as much.
   if deduction.orders.size == 1 { return false }
   var kept = List<Order>()
-  for order in deduction.orders {
+  for done, order in deduction.orders {
+    invariant every solution: Solution {
+      if solves(index.corpus, solution)
+          and deduction.allows(solution)
+          and deduction.orders[..done].has(solution.order) {
+        kept.has(solution.order)
+      }
+    }
+
     if budget.is_spent() or could_hold(deduction, index, order, edit budget) { kept.push(order) }
   }
 
@@ -187,6 +367,14 @@ fn try_together(edit deduction: Deduction, index: Index, edit budget: Budget) ->
 // Adds what follows from the order, and from counting again after that. It may stop early once the
 // budget is spent.
 pub fn follow_order(edit deduction: Deduction, index: Index, edit budget: Budget) {
+  claim every solution: Solution {
+    if solves(index.corpus, solution) and (old deduction).allows(solution) {
+      deduction.allows(solution)
+    }
+  }
+
+  claim deduction.narrows(old deduction)
+
   if index.corpus.role_count == 0 { return }
   while not deduction.is_contradiction and not budget.is_spent() {
     budget.spend(index.corpus.size())

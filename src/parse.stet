@@ -273,6 +273,11 @@ fn parse_answer(lines: [Line], phrases: [Entry], translations: [Entry]) -> List<
 
 // Only the roles that are used have a place in the order.
 fn roles_in(translations: [Entry]) -> List<Text> {
+  claim result.all_distinct(role => role)
+  claim every role: Text {
+    result.has(role) == any entry in translations { entry.roles.has(role) }
+  }
+
   Set.of(translations.flat_map(entry => entry.roles))
     .keys()
     .sorted_by(role => (unicode.lower(role), role))

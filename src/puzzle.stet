@@ -23,9 +23,27 @@ pub spec fn filling<T: Exact>(items: [T], roles: [Text], role: Text) -> [T] {
   filling(items[..last], roles, role) + if roles.get(last) == role { [items[last]] } else { [] }
 }
 
+pub proof fn renaming_keeps_filling<A: Exact, B: Exact>(
+  items: [A],
+  roles: [Text],
+  role: Text,
+  rename: fn(A) -> B,
+) {
+  claim identical(filling(items, roles, role).map(rename), filling(items.map(rename), roles, role))
+
+  if not items.is_empty() {
+    renaming_keeps_filling(items[..items.size - 1], roles, role, rename)
+    prove identical(items[..items.size - 1].map(rename), items.map(rename)[..items.size - 1])
+  }
+}
+
 pub fn in_role<T: Copy>(items: [T], roles: [Text], role: Text) -> List<T> {
+  claim identical(result, filling(items, roles, role))
+
   var found = List<T>()
   for at, item in items {
+    invariant identical(found, filling(items[..at], roles, role))
+
     if roles.get(at) == role { found.push(item) }
   }
 
@@ -75,6 +93,16 @@ pub spec fn Puzzle.is_numbered_as(self, corpus: Corpus) -> Bool {
     and corpus.translations.spells(@translations.map(translation => translation.tokens))
     and corpus.phrases.uses_every_name()
     and corpus.translations.uses_every_name()
+    and corpus.role_count == @roles.size
+    and corpus.fillers.size == @translations.size
+    and every at, translation in @translations {
+      corpus.fillers[at].size == @roles.size and every role, name in @roles {
+        identical(
+          corpus.fillers[at][role],
+          filling(corpus.translations.entries[at], translation.roles, name),
+        )
+      }
+    }
 }
 
 pub fn Puzzle.corpus(self) -> Corpus {

@@ -2,24 +2,108 @@
 import ./classes { classes_of, may_pair }
 import ./corpus { Corpus, positions }
 import ./groups { Counts, Group }
-import ./order { Order }
+import ./order { Order, divides_into, run_start }
 import ./search { Budget }
-import ./solution { Solution, follows_order, maps_onto, one_to_one, solves, with_glossary }
+import ./solution {
+  Solution, follows_order, glosses, image, is_one_to_one, maps_onto, one_to_one, solves,
+  with_glossary,
+}
 
 pub spec fn all_hold(groups: [Group], glossary: [Size]) -> Bool {
   every group in groups { maps_onto(glossary, group.left, group.right) }
 }
 
-// Returns the parts in a role's run, and the meanings that fill it. The phrase has to be as long as
-// the translation.
-pub fn run_of(corpus: Corpus, order: Order, phrase: Size, translation: Size, role: Size) -> Group {
+// The glossary turns the phrase into its translation, in this order.
+pub spec fn pair_fits(
+  corpus: Corpus,
+  glossary: [Size],
+  order: Order,
+  phrase: Size,
+  translation: Size,
+) -> Bool {
+  maps_onto(
+    glossary,
+    corpus.phrases.entries.get(phrase) else [],
+    corpus.translations.entries.get(translation) else [],
+  ) and follows_order(corpus, glossary, order, phrase, translation)
+}
+
+// The group has the parts in the order's run number `at`, and the meanings that fill its role.
+pub spec fn is_run(run: Group, parts: [Size], fillers: [List<Size>], at: Size) -> Bool {
+  at < fillers.size
+    and run.right == fillers[at]
+    and 0 <= run_start(fillers, at) <= parts.size - run.right.size
+    and run.left == parts[run_start(fillers, at)..run_start(fillers, at) + run.right.size]
+}
+
+// A glossary that knows the parts divides them into the fillers just if it fits each run.
+proof fn runs_divide(glossary: [Size], parts: [Size], fillers: [List<Size>], runs: [Group]) {
+  require runs.size == fillers.size, every at, run in runs { is_run(run, parts, fillers, at) }
+  require every part in parts { part < glossary.size }
+  claim all_hold(runs, glossary) == divides_into(parts.map(part => image(glossary, part)), fillers)
+
+  prove every at, run in runs {
+    identical(
+      run.left.map(part => image(glossary, part)),
+      parts.map(part => image(glossary, part))[
+        run_start(fillers, at)..run_start(fillers, at) + fillers[at].size
+      ],
+    )
+  }
+}
+
+pub proof fn run_holds(
+  glossary: [Size],
+  parts: [Size],
+  fillers: [List<Size>],
+  run: Group,
+  at: Size,
+) {
+  require is_run(run, parts, fillers, at), every part in parts { part < glossary.size }
+  require divides_into(parts.map(part => image(glossary, part)), fillers)
+  claim maps_onto(glossary, run.left, run.right)
+
+  prove identical(
+    run.left.map(part => image(glossary, part)),
+    parts.map(part => image(glossary, part))[
+      run_start(fillers, at)..run_start(fillers, at) + fillers[at].size
+    ],
+  )
+}
+
+// Returns the run for the role at this position of the order. The phrase has to be as long as the
+// translation.
+pub fn run_of(corpus: Corpus, order: Order, phrase: Size, translation: Size, at: Size) -> Group {
+  claim result.kind == :symbols, phrase < corpus.phrases.entries.size
+  claim is_run(result, corpus.phrases.entries[phrase], corpus.fillers_in(order, translation), at)
+  claim every glossary: List<Size> {
+    if pair_fits(corpus, glossary, order, phrase, translation) {
+      maps_onto(glossary, result.left, result.right)
+    }
+  } by {
+    run_holds(
+      glossary,
+      corpus.phrases.entries[phrase],
+      corpus.fillers_in(order, translation),
+      result,
+      at,
+    )
+  }
+
   fillers = corpus.fillers[translation]
-  at = order.find(role) else panic("the order lacks a role")
-  start = order[..at].sum(earlier => fillers[earlier].size)
+  var start: Size = 0
+  for earlier in 0..at {
+    invariant earlier <= order.size,
+      start == run_start(corpus.fillers_in(order, translation), earlier)
+
+    start += fillers[order[earlier]].size
+  }
+
+  filler = fillers[order[at]]
   Group {
     kind: :symbols,
-    left: corpus.phrases.entries[phrase][start..start + fillers[role].size],
-    right: fillers[role],
+    left: corpus.phrases.entries[phrase][start..start + filler.size],
+    right: filler,
   }
 }
 
@@ -33,37 +117,106 @@ fn whole_pair(corpus: Corpus, phrase: Size, translation: Size) -> Group {
 
 // All that a pair asks of the glossary, in this order.
 pub fn demands_of(corpus: Corpus, order: Order, phrase: Size, translation: Size) -> List<Group> {
+  claim every glossary: List<Size> {
+    all_hold(result, glossary) == pair_fits(corpus, glossary, order, phrase, translation)
+  }
+
   whole = whole_pair(corpus, phrase, translation)
   if whole.left.size != whole.right.size { return [whole] }
-  used = order.filter(role => not corpus.fillers[translation][role].is_empty())
-  [whole] + used.map(role => run_of(corpus, order, phrase, translation, role))
+  runs = List.filled_by(order.size, at => run_of(corpus, order, phrase, translation, at))
+  prove every glossary: List<Size> {
+    if maps_onto(glossary, whole.left, whole.right) {
+      all_hold(runs, glossary) == follows_order(corpus, glossary, order, phrase, translation)
+    }
+  } by {
+    runs_divide(glossary, whole.left, corpus.fillers_in(order, translation), runs)
+  }
+
+  used = runs.filter(run => not run.right.is_empty())
+  prove every glossary: List<Size> { all_hold(used, glossary) == all_hold(runs, glossary) }
+  [whole] + used
 }
 
 pub fn all_demands(corpus: Corpus, pairing: [Size], order: Order) -> List<Group> {
-  positions(corpus.size()).flat_map(phrase => demands_of(corpus, order, phrase, pairing[phrase]))
+  claim every glossary: List<Size> {
+    all_hold(result, glossary)
+      == every at in 0..pairing.size { pair_fits(corpus, glossary, order, at, pairing[at]) }
+  }
+
+  var demands = List<Group>()
+  for phrase, translation in pairing {
+    invariant every glossary: List<Size> {
+      all_hold(demands, glossary)
+        == every at in 0..phrase { pair_fits(corpus, glossary, order, at, pairing[at]) }
+    }
+
+    demands.append(demands_of(corpus, order, phrase, translation))
+  }
+
+  demands
 }
 
 // Makes each group a phrase and its translation, which have no roles.
 pub fn regrouped(corpus: Corpus, groups: [Group]) -> Corpus {
+  claim result.phrases.names == corpus.phrases.names,
+    result.translations.names == corpus.translations.names
+  claim identical(result.phrases.entries, groups.map(group => group.left))
+  claim identical(result.translations.entries, groups.map(group => group.right))
+
   Corpus {
     phrases: corpus.phrases.with_entries(groups.map(group => group.left)),
     translations: corpus.translations.with_entries(groups.map(group => group.right)),
   }
 }
 
+pub spec fn is_reading(corpus: Corpus, solution: Solution, pairing: [Size], order: Order) -> Bool {
+  solves(corpus, solution) and solution.pairing == pairing and solution.order == order
+}
+
+// Some glossary fits the pairing in this order.
+pub spec fn order_fits(corpus: Corpus, pairing: [Size], order: Order) -> Bool {
+  any solution: Solution { is_reading(corpus, solution, pairing, order) }
+}
+
 // Returns the pairing with a glossary that fits it in this order, if there is one.
 pub fn with_order(corpus: Corpus, pairing: [Size], order: Order) -> Solution? {
+  claim if result is some(found) { is_reading(corpus, found, pairing, order) }
+  claim every other: Solution {
+    if is_reading(corpus, other, pairing, order) { result is not none }
+  }
+
+  if not is_one_to_one(pairing, corpus.size()) or not is_one_to_one(order, corpus.role_count) {
+    return none
+  }
+
   demands = all_demands(corpus, pairing, order)
-  found = try with_glossary(regrouped(corpus, demands), positions(demands.size))
+  lists = regrouped(corpus, demands)
+  in_place = positions(demands.size)
+  prove every other: Solution {
+    if is_reading(corpus, other, pairing, order) {
+      glosses(lists, Solution { pairing: in_place, glossary: other.glossary })
+    }
+  } by {
+    prove all_hold(demands, other.glossary)
+  }
+
+  found = try with_glossary(lists, in_place)
+  prove all_hold(demands, found.glossary)
   Solution { pairing, glossary: found.glossary, order }
 }
 
 // Sorts the symbols by the pairs that they're in, which is the same in every order.
 fn pair_classes(corpus: Corpus, pairing: [Size]) -> Counts {
-  classes_of(
-    corpus,
-    positions(corpus.size()).map(phrase => whole_pair(corpus, phrase, pairing[phrase])),
-  )
+  claim every other: Solution {
+    if solves(corpus, other) and other.pairing == pairing { result.agree(:symbols, other) }
+  }
+
+  pairs = positions(corpus.size()).map(phrase => whole_pair(corpus, phrase, pairing[phrase]))
+  prove every other: Solution {
+    if solves(corpus, other) and other.pairing == pairing { all_hold(pairs, other.glossary) }
+  }
+
+  classes_of(corpus, pairs)
 }
 
 // Does what `with_order` does, but gives up on most wrong orders after a pair or two.
@@ -74,6 +227,15 @@ fn try_order(
   order: Order,
   edit budget: Budget,
 ) -> Solution? {
+  proved require every other: Solution {
+    if solves(corpus, other) and other.pairing == pairing { classes.agree(:symbols, other) }
+  }
+
+  claim if result is some(found) { is_reading(corpus, found, pairing, order) }
+  claim every other: Solution {
+    if is_reading(corpus, other, pairing, order) { result is not none }
+  }
+
   for phrase, translation in pairing {
     budget.spend(1)
     if not may_pair(corpus, classes, order, phrase, translation) { return none }
@@ -91,10 +253,19 @@ pub fn with_first_order(
   orders: [Order],
   edit budget: Budget,
 ) -> Solution? {
+  claim if result is some(found) { solves(corpus, found) and found.pairing == pairing }
+  claim every other: Solution {
+    if solves(corpus, other) and other.pairing == pairing and orders.has(other.order) {
+      result is not none
+    }
+  }
+
   unordered = try with_glossary(corpus, pairing)
   if corpus.role_count == 0 { return unordered }
   classes = pair_classes(corpus, pairing)
-  for order in orders {
+  for done, order in orders {
+    invariant every earlier in orders[..done] { not order_fits(corpus, pairing, earlier) }
+
     if try_order(corpus, pairing, classes, order, edit budget) is some(found) { return found }
   }
 
@@ -108,9 +279,21 @@ pub fn fitting_orders(
   orders: [Order],
   edit budget: Budget,
 ) -> List<Order> {
+  claim every order: Order {
+    result.has(order) == (orders.has(order) and order_fits(corpus, pairing, order))
+  }
+
+  claim if orders.all_distinct(order => order) { result.all_distinct(order => order) }
+
   classes = pair_classes(corpus, pairing)
   var fitting = List<Order>()
-  for order in orders {
+  for done, order in orders {
+    invariant every each: Order {
+      fitting.has(each) == (orders[..done].has(each) and order_fits(corpus, pairing, each))
+    }
+
+    invariant if orders.all_distinct(each => each) { fitting.all_distinct(each => each) }
+
     if try_order(corpus, pairing, classes, order, edit budget) is not none { fitting.push(order) }
   }
 

@@ -72,6 +72,22 @@ fn guessing(
   translation: Size,
   edit budget: Budget,
 ) -> Deduction {
+  proved require open < deduction.facts.size, deduction.facts[open].group.kind == :entries
+  claim every solution: Solution {
+    if solves(index.corpus, solution)
+        and deduction.allows(solution)
+        and solution.pairing.get(phrase) == translation {
+      result.allows(solution)
+    }
+  }
+
+  claim result.narrows(deduction), phrase < index.corpus.size()
+  claim if deduction.has_no_repeats() and deduction.facts[open].group.left.has(phrase) {
+    every other: Size {
+      if result.offers(phrase, other) { other == translation }
+    }
+  }
+
   var next = deduction.assuming(index, open, phrase, translation)
   follow_order(edit next, index, edit budget)
   budget.spend(next.work)
@@ -89,8 +105,22 @@ fn Search.has_no_partner(
   edit paired: Set<Target>,
   edit budget: Budget,
 ) -> Bool {
-  pairs = deduction.facts[open].group.pairs_of(entry)
-  for (phrase, translation) in pairs.sorted_by(pair => paired.has(:translation(pair.1))) {
+  proved require open < deduction.facts.size, deduction.facts[open].group.kind == :entries
+  proved require deduction.facts[open].group.holds(entry)
+  claim @found == old @found, @ending == old @ending
+  claim every solution: Solution {
+    if solves(index.corpus, solution) and deduction.allows(solution) { not result }
+  }
+
+  pairs =
+    deduction.facts[open].group.pairs_of(entry).sorted_by(pair => paired.has(:translation(pair.1)))
+  for done, (phrase, translation) in pairs {
+    invariant every solution: Solution {
+      if solves(index.corpus, solution) and deduction.allows(solution) {
+        every pair in pairs[..done] { solution.pairing.get(pair.0) != pair.1 }
+      }
+    }
+
     if budget.is_spent() { return false }
     @guesses += 1
     next = guessing(index, deduction, open, phrase, translation, edit budget)
@@ -105,6 +135,11 @@ fn Search.has_no_partner(
 // Whether some open entry has no partner. Counting can't see a flaw in the order, so without this
 // the search would meet it anew for each way to pair the other entries.
 fn Search.is_hopeless(edit self, index: Index, deduction: Deduction, edit budget: Budget) -> Bool {
+  claim @found == old @found, @ending == old @ending
+  claim every solution: Solution {
+    if solves(index.corpus, solution) and deduction.allows(solution) { not result }
+  }
+
   var paired = Set<Target>()
   for open, fact in deduction.facts {
     if not fact.group.is_open() { continue }

@@ -57,7 +57,7 @@ pub spec fn solves(corpus: Corpus, solution: Solution) -> Bool {
     }
 }
 
-fn is_one_to_one(targets: [Size], size: Size) -> Bool {
+pub fn is_one_to_one(targets: [Size], size: Size) -> Bool {
   claim result == one_to_one(targets, size)
 
   if targets.size != size { return false }

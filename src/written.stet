@@ -72,3 +72,11 @@ pub spec fn is_workable(puzzle: Puzzle) -> Bool {
     none => any pairing: List<Size> { fits(puzzle, pairing) }
   }
 }
+
+// Without roles, a glossary is all that a pairing needs.
+pub proof fn order_needs_roles(puzzle: Puzzle, pairing: [Size], glossary: Glossary) {
+  require puzzle.roles.is_empty(), explains(puzzle, pairing, glossary)
+  claim fits(puzzle, pairing)
+
+  prove explains_in_order(puzzle, pairing, glossary, [])
+}
