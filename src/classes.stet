@@ -28,7 +28,6 @@ proof fn places_agree(
       mapping_keeps_count(glossary, lists.phrases.entries[at], lists.translations.entries[at], part)
     }
 
-    prove is_permutation(places, meanings[glossary[part]])
     permutation_sorted(places, meanings[glossary[part]], (a, b) => a < b)
   }
 }

@@ -249,7 +249,8 @@ fn Deduction.apply(edit self, index: Index, clue: Group) {
   claim @narrows(old self)
 
   @work += index.corpus.size()
-  splits = @divide(clue.kind.other(), index.counts(clue))
+  kind: Kind = if clue.kind == :symbols { :entries } else { :symbols }
+  splits = @divide(kind, index.counts(clue))
   if not splits.is_empty() { @steps.push(Step { clue, splits }) }
 }
 

@@ -16,7 +16,7 @@ pub data Counts { left: List<Size>, right: List<Size> }
 // The members of a group that had the same count.
 pub data Piece { count: Size, group: Group }
 
-pub fn Kind.other(self) -> Kind {
+pub spec fn Kind.other(self) -> Kind {
   if self == :symbols { :entries } else { :symbols }
 }
 

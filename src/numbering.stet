@@ -87,7 +87,6 @@ proof fn fillers_are_numbered(puzzle: Puzzle, corpus: Corpus, order: Order, tran
   } by {
     entry = puzzle.translations[translation]
     symbols = corpus.translations.entries[translation]
-    prove identical(symbols.map(symbol => corpus.translations.name(symbol)), entry.tokens)
     prove identical(entry.tokens.map(tag => corpus.translations.number(tag)), symbols)
     renaming_keeps_filling(
       symbols,
@@ -116,7 +115,6 @@ proof fn runs_in_words(puzzle: Puzzle, corpus: Corpus, solution: Solution, at: S
   forms_are_numbered(puzzle, corpus)
   fillers_are_numbered(puzzle, corpus, solution.order, solution.pairing[at])
   glossed = corpus.phrases.entries[at].map(part => image(solution.glossary, part))
-  prove follows_order(corpus, solution.glossary, solution.order, at, solution.pairing[at])
   renaming_keeps_runs(
     glossed,
     corpus.fillers_in(solution.order, solution.pairing[at]),
@@ -146,8 +144,6 @@ proof fn adds_no_solution(puzzle: Puzzle, corpus: Corpus, solution: Solution) {
   } by {
     runs_in_words(puzzle, corpus, solution, at)
   }
-
-  prove explains_in_order(puzzle, solution.pairing, glossary, solution.order)
 }
 
 // One of the ways in which a part is written.

@@ -67,14 +67,6 @@ fn continuations(start: Order, role_count: Size) -> List<Order> {
 
   var longer = List<Order>()
   for role in 0..role_count {
-    invariant every order: Order {
-      longer.has(order)
-        == (order.size == start.size + 1
-          and order[..start.size] == start
-          and order[start.size] < role
-          and not start.has(order[start.size]))
-    }
-
     if not start.has(role) { longer.push(start + [role]) }
   }
 

@@ -1,10 +1,10 @@
 // Narrows the orders by the pairs that are settled, and then the pairings by the orders that are
 // left.
 import ./classes { are_balanced, classes_of, is_uneven, may_pair }
-import ./deduce { Deduction, Index, Method }
+import ./deduce { Deduction, Index }
 import ./groups { Counts, Group }
 import ./order { Order }
-import ./runs { all_hold, demands_of, pair_fits, run_of }
+import ./runs { all_hold, demands_of, run_of }
 import ./search { Budget }
 import ./solution { Solution, maps_onto, solves }
 
@@ -24,34 +24,6 @@ spec fn is_pair_of(solution: Solution, phrase: Size, translation: Size) -> Bool 
   solution.pairing.get(phrase) == translation
 }
 
-// Each pair of a solution fits its glossary and its order.
-proof fn pairs_fit(index: Index, solution: Solution, phrase: Size, translation: Size) {
-  require solves(index.corpus, solution), is_pair_of(solution, phrase, translation)
-  claim pair_fits(index.corpus, solution.glossary, solution.order, phrase, translation)
-}
-
-// Whether the pair passes the quick test in this order.
-fn could_pair(
-  index: Index,
-  classes: Counts,
-  order: Order,
-  phrase: Size,
-  translation: Size,
-) -> Bool {
-  claim every solution: Solution {
-    if solves(index.corpus, solution)
-        and classes.agree(:symbols, solution)
-        and solution.order == order
-        and is_pair_of(solution, phrase, translation) {
-      result
-    }
-  } by {
-    pairs_fit(index, solution, phrase, translation)
-  }
-
-  may_pair(index.corpus, classes, order, phrase, translation)
-}
-
 // Keeps the orders in which each settled pair fits.
 fn read_pairs(edit deduction: Deduction, index: Index, classes: Counts, edit budget: Budget) {
   claim every solution: Solution {
@@ -64,7 +36,7 @@ fn read_pairs(edit deduction: Deduction, index: Index, classes: Counts, edit bud
     if deduction.is_contradiction or budget.is_spent() { return }
     budget.spend(deduction.orders.size)
     kept = deduction.orders.filter(
-      order => could_pair(index, classes, order, pair.left[0], pair.right[0])
+      order => may_pair(index.corpus, classes, order, pair.left[0], pair.right[0])
     )
     deduction.keep_orders(pair, kept)
   }
@@ -91,7 +63,6 @@ fn fixed_run(
   var fixed: Group? = none
   for done, order in orders {
     invariant if done > 0 { fixed is not none }
-    invariant if fixed is some(run) { run.kind == :symbols }
     invariant every solution: Solution {
       if fixed is some(run)
           and solves(index.corpus, solution)
@@ -104,15 +75,6 @@ fn fixed_run(
     budget.spend(1)
     at = order.find(role) else panic("the order lacks a role")
     run = run_of(index.corpus, order, pair.left[0], pair.right[0], at)
-    prove every solution: Solution {
-      if solves(index.corpus, solution)
-          and solution.order == order
-          and is_pair_of(solution, pair.left[0], pair.right[0]) {
-        run.is_true_of(solution)
-      }
-    } by {
-      pairs_fit(index, solution, pair.left[0], pair.right[0])
-    }
 
     if fixed is some(earlier) and earlier != run { return none }
     fixed = run
@@ -175,7 +137,7 @@ fn fits_some_order(
 
   for order in deduction.orders {
     budget.spend(1)
-    if could_pair(index, classes, order, phrase, translation) { return true }
+    if may_pair(index.corpus, classes, order, phrase, translation) { return true }
   }
 
   false
@@ -288,7 +250,7 @@ fn has_partner(
 
   for translation in translations {
     budget.spend(1)
-    if could_pair(index, classes, order, phrase, translation) { return true }
+    if may_pair(index.corpus, classes, order, phrase, translation) { return true }
   }
 
   false
@@ -308,14 +270,6 @@ fn could_hold(deduction: Deduction, index: Index, order: Order, edit budget: Bud
       if solves(index.corpus, solution) and deduction.allows(solution) and solution.order == order {
         all_hold(demands, solution.glossary)
       }
-    }
-
-    prove every solution: Solution {
-      if solves(index.corpus, solution) and deduction.allows(solution) {
-        pair_fits(index.corpus, solution.glossary, solution.order, pair.left[0], pair.right[0])
-      }
-    } by {
-      pairs_fit(index, solution, pair.left[0], pair.right[0])
     }
 
     demands.append(demands_of(index.corpus, order, pair.left[0], pair.right[0]))

@@ -33,7 +33,6 @@ pub proof fn renaming_keeps_filling<A: Exact, B: Exact>(
 
   if not items.is_empty() {
     renaming_keeps_filling(items[..items.size - 1], roles, role, rename)
-    prove identical(items[..items.size - 1].map(rename), items.map(rename)[..items.size - 1])
   }
 }
 
@@ -42,8 +41,6 @@ pub fn in_role<T: Copy>(items: [T], roles: [Text], role: Text) -> List<T> {
 
   var found = List<T>()
   for at, item in items {
-    invariant identical(found, filling(items[..at], roles, role))
-
     if roles.get(at) == role { found.push(item) }
   }
 

@@ -5,8 +5,7 @@ import ./groups { Counts, Group }
 import ./order { Order, divides_into, run_start }
 import ./search { Budget }
 import ./solution {
-  Solution, follows_order, glosses, image, is_one_to_one, maps_onto, one_to_one, solves,
-  with_glossary,
+  Solution, follows_order, glosses, image, is_one_to_one, maps_onto, solves, with_glossary,
 }
 
 pub spec fn all_hold(groups: [Group], glossary: [Size]) -> Bool {
@@ -36,22 +35,6 @@ pub spec fn is_run(run: Group, parts: [Size], fillers: [List<Size>], at: Size) -
     and run.left == parts[run_start(fillers, at)..run_start(fillers, at) + run.right.size]
 }
 
-// A glossary that knows the parts divides them into the fillers just if it fits each run.
-proof fn runs_divide(glossary: [Size], parts: [Size], fillers: [List<Size>], runs: [Group]) {
-  require runs.size == fillers.size, every at, run in runs { is_run(run, parts, fillers, at) }
-  require every part in parts { part < glossary.size }
-  claim all_hold(runs, glossary) == divides_into(parts.map(part => image(glossary, part)), fillers)
-
-  prove every at, run in runs {
-    identical(
-      run.left.map(part => image(glossary, part)),
-      parts.map(part => image(glossary, part))[
-        run_start(fillers, at)..run_start(fillers, at) + fillers[at].size
-      ],
-    )
-  }
-}
-
 pub proof fn run_holds(
   glossary: [Size],
   parts: [Size],
@@ -62,13 +45,6 @@ pub proof fn run_holds(
   require is_run(run, parts, fillers, at), every part in parts { part < glossary.size }
   require divides_into(parts.map(part => image(glossary, part)), fillers)
   claim maps_onto(glossary, run.left, run.right)
-
-  prove identical(
-    run.left.map(part => image(glossary, part)),
-    parts.map(part => image(glossary, part))[
-      run_start(fillers, at)..run_start(fillers, at) + fillers[at].size
-    ],
-  )
 }
 
 // Returns the run for the role at this position of the order. The phrase has to be as long as the
@@ -128,12 +104,9 @@ pub fn demands_of(corpus: Corpus, order: Order, phrase: Size, translation: Size)
     if maps_onto(glossary, whole.left, whole.right) {
       all_hold(runs, glossary) == follows_order(corpus, glossary, order, phrase, translation)
     }
-  } by {
-    runs_divide(glossary, whole.left, corpus.fillers_in(order, translation), runs)
   }
 
   used = runs.filter(run => not run.right.is_empty())
-  prove every glossary: List<Size> { all_hold(used, glossary) == all_hold(runs, glossary) }
   [whole] + used
 }
 
@@ -145,11 +118,6 @@ pub fn all_demands(corpus: Corpus, pairing: [Size], order: Order) -> List<Group>
 
   var demands = List<Group>()
   for phrase, translation in pairing {
-    invariant every glossary: List<Size> {
-      all_hold(demands, glossary)
-        == every at in 0..phrase { pair_fits(corpus, glossary, order, at, pairing[at]) }
-    }
-
     demands.append(demands_of(corpus, order, phrase, translation))
   }
 
@@ -196,12 +164,9 @@ pub fn with_order(corpus: Corpus, pairing: [Size], order: Order) -> Solution? {
     if is_reading(corpus, other, pairing, order) {
       glosses(lists, Solution { pairing: in_place, glossary: other.glossary })
     }
-  } by {
-    prove all_hold(demands, other.glossary)
   }
 
   found = try with_glossary(lists, in_place)
-  prove all_hold(demands, found.glossary)
   Solution { pairing, glossary: found.glossary, order }
 }
 
@@ -212,9 +177,6 @@ fn pair_classes(corpus: Corpus, pairing: [Size]) -> Counts {
   }
 
   pairs = positions(corpus.size()).map(phrase => whole_pair(corpus, phrase, pairing[phrase]))
-  prove every other: Solution {
-    if solves(corpus, other) and other.pairing == pairing { all_hold(pairs, other.glossary) }
-  }
 
   classes_of(corpus, pairs)
 }
@@ -263,9 +225,7 @@ pub fn with_first_order(
   unordered = try with_glossary(corpus, pairing)
   if corpus.role_count == 0 { return unordered }
   classes = pair_classes(corpus, pairing)
-  for done, order in orders {
-    invariant every earlier in orders[..done] { not order_fits(corpus, pairing, earlier) }
-
+  for order in orders {
     if try_order(corpus, pairing, classes, order, edit budget) is some(found) { return found }
   }
 
@@ -287,13 +247,7 @@ pub fn fitting_orders(
 
   classes = pair_classes(corpus, pairing)
   var fitting = List<Order>()
-  for done, order in orders {
-    invariant every each: Order {
-      fitting.has(each) == (orders[..done].has(each) and order_fits(corpus, pairing, each))
-    }
-
-    invariant if orders.all_distinct(each => each) { fitting.all_distinct(each => each) }
-
+  for order in orders {
     if try_order(corpus, pairing, classes, order, edit budget) is not none { fitting.push(order) }
   }
 

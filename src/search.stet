@@ -217,7 +217,6 @@ fn Search.explore(
 
     @guesses += 1
     next = guessing(index, deduction, open, phrase, translation, edit budget)
-    prove if is_new_ground(deduction, old @found) { not group.right[..tried].has(translation) }
 
     // Each earlier guess gave this phrase another translation, so none of its finds can recur.
     prove if is_new_ground(deduction, old @found) { is_new_ground(next, @found) }

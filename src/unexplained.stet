@@ -244,7 +244,6 @@ fn setting_aside_entries(puzzle: Puzzle, count: Size, edit budget: Budget) -> Un
       invariant every each in found.choices { each.explains(puzzle, count) }
 
       for column, translations in translation_choices {
-        invariant every each in earlier { found.choices.has(each) }
         invariant found.has_tried(puzzle, phrase_choices[..row], translation_choices)
         invariant found.has_tried(puzzle, [phrases], translation_choices[..column])
         invariant every each in found.choices { each.explains(puzzle, count) }
