@@ -31,6 +31,25 @@ here=$(dirname "$0")
 "$PROGRAM" "$here/mirrored.txt" --brief > out
 cmp out "$here/mirrored.report"
 
+# A chain of 1,000 mirrored pairs, one sentence that shows the order, and three roles that could go
+# anywhere.
+awk 'BEGIN {
+  print "[roles]\ns v o x y z\n[phrases]\nF. p1 p3 first\nX. px\nY. py py\nZ. pz pz pz"
+  for (i = 1; i <= 1000; i++) print "A" i ". p" i " p" (i + 1) " pv\nB" i ". p" (i + 1) " p" i " pv"
+  print "[translations]\nF. | s: m1 v: start o: m3\nX. | x: x\nY. | y: y y\nZ. | z: z z z"
+  for (i = 1; i <= 1000; i++) print "A" i ". | s: m" i " v: v o: m" (i + 1) "\nB" i ". | s: m" (i + 1) " v: v o: m" i
+}' > ordered
+expect_report ordered 0 's, o, v, x, y, z (one of 120 orders that fit)'
+
+# Only the limit ends this one, as each guess leaves all 720 orders.
+awk 'BEGIN {
+  print "[roles]\na b c d e f\n[phrases]"
+  for (i = 1; i <= 1000; i++) print i ". p p p p p p"
+  print "[translations]"
+  for (i = 1; i <= 1000; i++) print i ". | a: m b: m c: m d: m e: m f: m"
+}' > alike
+expect_report alike 3 'Stopped at its limit'
+
 # Twenty triangles, against eighteen and a hexagon. Counting can't tell them apart, and the search
 # would try every order of the triangles, so only its limit ends this one.
 awk 'function ring(label, bar, from, size,  i) {
