@@ -1,9 +1,8 @@
 # Notes
 
 ## Open questions about the spec
-- **Is "alphabetically first" blind to case?** Yes, so `object` comes before `Verb`. Accented letters come after plain ones.
-- **Does the limit also cover the deductions that use the order?** Yes, since they try orders, so a tiny limit can leave them out. Counting still runs to its end, and a pairing that's complete is always tried in every order, as the intended answer is.
-- **Should the hunt suggest moving a tag to another role?** It doesn't. If a translation has its subject and object swapped, both entries are listed, but the repair that's offered reorders the phrase.
+- **Does "no rival" mean just the rivals that are shown?** No, it means every pairing that fits, since the markers give credit for what the data forces. So a phrase can be in doubt though no rival in the report moves it.
+- **What if the limit is reached before a pair is known to be safe?** Its phrase is listed as in doubt. The ticket gives the section just two lines, so nothing tells it apart from a phrase that a rival moves. Should a third line say so?
 
 ## Rules that must always hold
 1. Every solution that we're shown pairs the two lists one to one, under a single consistent glossary and a single order of the roles.
@@ -17,6 +16,9 @@
 9. Two forms count as one part only if they're the same, or we declared them variants of each other.
 10. No pairing is counted twice, however many orders fit it. Whatever the limit, our intended answer is said not to fit just if no glossary and order fit it.
 11. A puzzle without roles gets the same report as it did before there were roles.
+12. A pair is never called safe if any solution gives its phrase another translation, whatever `--rivals` and `--limit` are.
+13. With `--safe`, each phrase of the solution is in the Safe pairs section just once.
+14. The rest of the report and the exit code are the same with `--safe` as without it.
 
 ## Other rules that a user would notice
 - A glossary gives each part one meaning and each meaning one part, in every role. So an unmarked singular is left untagged, and a fused ending gets a single tag.
@@ -26,11 +28,14 @@
 - Parts, tags, roles and labels are case-sensitive. Accents compare equal however they're encoded, and a control character outside a comment is refused.
 - An invisible character, such as a zero-width space or a soft hyphen, belongs to its part. So a likely typo can read as changing "kalu" to "kalu".
 - `[roles]` may stand anywhere in the file and take several lines, and an empty one lists no roles. Only a colon at the end of a word names a role, so `subject:dog` is one tag.
+- "Alphabetically first" is blind to case, so `object` comes before `Verb`. Accented letters come after plain ones.
+- A tiny limit can leave out the deductions that use the order. A pairing that's complete is still tried in every order.
 - A form can be in only one line of variants. A variant may stand anywhere, since the sounds around it aren't checked.
 - A `#` only begins a comment at the start of a line. Later in an entry, it's a part or a tag.
 - The search gets no help from the intended answer, but an answer that fits counts as a solution even if the search stops before reaching it.
 - With an intended answer, the hunt for typos keeps to that answer's pairs. To hunt without it, remove the `[answer]` section.
 - The hunt doesn't suspect the answer itself. If two of its pairs are swapped, their sound entries are listed as unexplained.
+- The hunt doesn't suggest moving a tag to another role. If a translation has its subject and object swapped, both entries are listed, but the repair that's offered reorders the phrase.
 - The hunt sets aside fewer than half of the entries, so none in a puzzle of one or two phrases. It suggests one change to an entry at a time.
 - A correction that names no place works wherever it can be made. If only some places work, it's offered once for each of those.
 - A reordering moves whole runs if that's enough, and keeps the parts of each run in the order that they were written.
@@ -38,3 +43,4 @@
 - A correction writes a hyphen between a phrase's parts, even where the phrase has a space.
 - If several choices of entries are equally small, it shows up to three of those with the most likely typos, and counts the rest. A hunt that stopped at its limit only counts those that it found, and doesn't say that they're less likely.
 - A typo that leaves the puzzle working, as in a part that occurs only once, isn't noticed.
+- In an undecided puzzle, only the pairs that the deductions settle are called safe. So a report never calls every pair safe unless it says unique.
