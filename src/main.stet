@@ -1,4 +1,4 @@
-// puzzle-check [FILE] [--limit STEPS] [--rivals N] [--brief]
+// puzzle-check [FILE] [--limit STEPS] [--rivals N] [--brief] [--safe]
 import cli
 import io
 import system
@@ -8,6 +8,7 @@ import ./numbering
 import ./parse
 import ./puzzle { Puzzle }
 import ./report
+import ./safety
 import ./search
 import ./typos
 import ./written { fits, is_workable }
@@ -20,10 +21,15 @@ data Options {
   limit: Size = 20_000_000,  // how many steps the search may take
   rivals: Rivals = 3,        // how many rival solutions to show
   brief: Bool,               // leave out the deductions and the search
+  safe: Bool,                // list the pairs that every solution shares
 }
 
 Options is cli.Cli {
-  file as "FILE", limit as "--limit STEPS", rivals as "--rivals N", brief as "--brief"
+  file as "FILE",
+  limit as "--limit STEPS",
+  rivals as "--rivals N",
+  brief as "--brief",
+  safe as "--safe"
 }
 
 fn read_puzzle(file: cli.FileOrDash?) -> Puzzle {
@@ -38,7 +44,13 @@ fn report_trouble(message: Str) -> u8 {
 }
 
 // Returns the report and the exit code.
-fn check(puzzle: Puzzle, limit: Size, rivals: Rivals, is_brief: Bool = false) -> (Text, u8) {
+fn check(
+  puzzle: Puzzle,
+  limit: Size,
+  rivals: Rivals,
+  is_brief: Bool = false,
+  lists_safe: Bool = false,
+) -> (Text, u8) {
   // A puzzle only passes if just one pairing fits it as it was written, and that's the intended
   // one.
   claim if result.1 == 0 {
@@ -52,7 +64,7 @@ fn check(puzzle: Puzzle, limit: Size, rivals: Rivals, is_brief: Bool = false) ->
   }
 
   // The report is only given what's true of the puzzle, and only blames typos if it doesn't work.
-  claim before report.write(shown, corpus, findings, diagnosis, _, _) {
+  claim before report.write(shown, corpus, findings, diagnosis, _, _, _) {
     identical(shown, puzzle)
       and puzzle.is_numbered_as(corpus)
       and findings.are_true_of(puzzle)
@@ -65,7 +77,13 @@ fn check(puzzle: Puzzle, limit: Size, rivals: Rivals, is_brief: Bool = false) ->
   var budget = search.Budget { steps: looks }
   findings = judge.judge(index, puzzle.answer, rivals, edit budget)
   diagnosis = if findings.is_broken() { some(typos.diagnose(puzzle, looks)) } else { none }
-  text = report.write(puzzle, index.corpus, findings, diagnosis, rivals, is_brief)
+  standings = if lists_safe and findings.solution is some(first) {
+    some(safety.standings_of(findings, first.pairing))
+  } else {
+    none
+  }
+
+  text = report.write(puzzle, index.corpus, findings, diagnosis, standings, rivals, is_brief)
   (text, judge.exit_code(findings.verdict, findings.answer))
 }
 
@@ -76,11 +94,12 @@ pub proof fn shuffling_changes_nothing(
   limit: Size,
   rivals: Rivals,
   is_brief: Bool,
+  lists_safe: Bool,
 ) {
   require parse.is_shuffled(text, shuffled)
   claim if parse.parse(text) returns first and parse.parse(shuffled) returns second {
-    if check(first, limit, rivals, is_brief) returns a
-        and check(second, limit, rivals, is_brief) returns b {
+    if check(first, limit, rivals, is_brief, lists_safe) returns a
+        and check(second, limit, rivals, is_brief, lists_safe) returns b {
       a == b
     }
   }
@@ -98,7 +117,7 @@ fn main() -> u8 {
     })
   }
 
-  (output, exit_code) = check(puzzle, options.limit, options.rivals, options.brief)
+  (output, exit_code) = check(puzzle, options.limit, options.rivals, options.brief, options.safe)
   io.write_stdout(output) catch e { return report_trouble("the report is incomplete: {e}") }
   exit_code
 }

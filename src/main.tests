@@ -784,6 +784,161 @@ test "a correction isn't offered if it would leave the parts out of order" with 
   })
 }
 
+// Checks that --safe changes nothing but to add a section before the solution, and returns that
+// section's lines.
+fn safe_lines(arguments: Str, input: [u8]) -> List<Text> {
+  plain = run_command(arguments, input: input)
+  result = run_command("--safe {arguments}", input: input)
+  lines = (result.stdout.cut_text("\n\nSafe pairs\n").1 else "").cut_text("\n\n").0
+  expect result == CommandResult {
+    ..plain,
+    stdout: plain.stdout.replace("\n\nSolution\n", "\n\nSafe pairs\n{lines}\n\nSolution\n"),
+  }
+
+  lines.lines().map(line => "{line}")
+}
+
+test "a pair is safe though a rival gives it another order" with scenarios {
+  input = """
+    [roles]
+    subject, verb, object
+    [phrases]
+    1. kalu pese wiki
+    2. pese kalu wiki
+    3. kalu noru
+    4. kalu wiki
+    [translations]
+    A. The cat sees the dog. | subject: cat, verb: see, object: dog
+    B. The dog sees. | subject: dog, verb: see
+    C. The dog sees the cat. | subject: dog, verb: see, object: cat
+    D. The dog sleeps. | subject: dog, verb: sleep
+    [answer]
+    1 = C, 2 = A, 3 = D, 4 = B
+    """
+
+  with_tool(() => {
+    expect safe_lines("--brief", input) == ["  3 = D, 4 = B", "  In doubt: 1, 2"]
+  })
+}
+
+test "the safe pairs are those that none of several rivals moves" with scenarios {
+  input = """
+    [phrases]
+    1. kalu-mi noru
+    2. kalu sabe
+    3. kalu wiki
+    4. pese-me noru
+    5. hiru-mi noru
+    9. kalu-mi noru-ta
+    10. kalu noru
+    [translations]
+    A. The dog eats. | dog eat
+    B. The cats sleep. | cat plural sleep
+    C. The dogs slept. | dog plural sleep past
+    D. The dogs sleep. | dog plural sleep
+    E. The dog sleeps. | dog sleep
+    F. The dog sings. | dog sing
+    G. The birds sleep. | bird plural sleep
+    [variants]
+    mi / me
+    [answer]
+    1 = D, 2 = A, 3 = F, 4 = B, 5 = G, 9 = C, 10 = E
+    """
+
+  with_tool(() => {
+    expect safe_lines("--brief --rivals 5", input)
+      == ["  1 = D, 9 = C, 10 = E", "  In doubt: 2, 3, 4, 5"]
+  })
+}
+
+test "a pair is safe though a rival gives it another glossary" with scenarios {
+  input = """
+    [phrases]
+    1. kalu noru
+    2. pese noru
+    3. kalu pese wiki
+    [translations]
+    A. The dog sees the cat. | dog see cat
+    B. The dog sleeps. | dog sleep
+    C. The cat sleeps. | cat sleep
+    [answer]
+    1 = B, 2 = C, 3 = A
+    """
+
+  with_tool(() => {
+    expect safe_lines("", input) == ["  3 = A", "  In doubt: 1, 2"]
+  })
+}
+
+test "there may be no safe pairs" with scenarios {
+  input = """
+    [phrases]
+    1. kalu noru
+    2. pese noru
+    [translations]
+    A. The cat sleeps. | cat sleep
+    B. The dog sleeps. | dog sleep
+    """
+
+  with_tool(() => {
+    expect safe_lines("--brief", input) == ["  None.", "  In doubt: 1, 2"]
+  })
+}
+
+test "no phrase of a unique solution is in doubt" with scenarios {
+  with_tool(() => {
+    expect safe_lines("--brief", readme_puzzle) == ["  1 = D, 2 = A, 3 = B, 4 = C"]
+  })
+}
+
+test "the safe pairs are the solution's, even where the intended answer differs" with scenarios {
+  input = """
+    [phrases]
+    1. kalu-mi noru
+    2. kalu sabe
+    3. pese-me noru
+    4. kalu-mi
+    5. pese-mi sabe-ta
+    [translations]
+    A. The dog eats. | dog eat
+    B. The cats sleep. | cat plural sleep
+    C. The dogs | dog plural
+    D. The dogs sleep. | dog plural sleep
+    E. The cats ate. | cat plural eat past
+    [variants]
+    mi / me
+    [answer]
+    1 = D, 2 = C, 3 = B, 4 = A, 5 = E
+    """
+
+  with_tool(() => {
+    expect safe_lines("--brief", input) == ["  1 = D, 2 = A, 3 = B, 4 = C, 5 = E"]
+  })
+}
+
+test "a report with no solution has no safe pairs" with scenarios {
+  input = """
+    [phrases]
+    1. kalo-mi noru
+    2. kalu sabe
+    3. pese-me noru
+    4. kalu-mi
+    5. pese-mi sabe-ta
+    [translations]
+    A. The dog eats. | dog eat
+    B. The cats sleep. | cat plural sleep
+    C. The dogs | dog plural
+    D. The dogs sleep. | dog plural sleep
+    E. The cats ate. | cat plural eat past
+    [variants]
+    mi / me
+    [answer]
+    1 = D, 2 = A, 3 = B, 4 = C, 5 = E
+    """
+
+  with_tool(() => { expect safe_lines("--brief", input).is_empty() })
+}
+
 // The test fails if the check takes far longer than an ordinary puzzle's would at this limit.
 fn check_in_time(puzzle: Puzzle) -> Text {
   tasks.isolated(

@@ -4,6 +4,7 @@ import ./corpus { Corpus, positions }
 import ./judge { Findings }
 import ./puzzle { Entry, Puzzle }
 import ./runs { all_demands, regrouped }
+import ./safety { Standing }
 import ./solution { Solution }
 import ./typo_report
 import ./typos { Diagnosis }
@@ -48,8 +49,10 @@ fn search_section(findings: Findings) -> Text {
   "Search\n  {outcome}\n"
 }
 
+fn pair_text(phrase: Entry, translation: Entry) -> Text { "{phrase.label} = {translation.label}" }
+
 fn pair_row(phrase: Entry, translation: Entry) -> List<Text> {
-  ["{phrase.label} = {translation.label}", phrase.text, translation.text]
+  [pair_text(phrase, translation), phrase.text, translation.text]
 }
 
 // Parts that only occur together, and in the same runs, share a line, since nothing says which of
@@ -72,6 +75,21 @@ fn phrases_in_order(puzzle: Puzzle) -> List<Size> {
 }
 
 fn indented(lines: [Text]) -> Text { lines.map(line => "  {line}\n").join("") }
+
+// A phrase is in doubt unless its pair is known to be safe.
+fn safe_section(puzzle: Puzzle, solution: Solution, standings: [Standing]) -> Text {
+  var pairs = List<Text>(), in_doubt = List<Text>()
+  for at in phrases_in_order(puzzle) {
+    match standings[at] {
+      :safe => pairs.push(pair_text(puzzle.phrases[at], puzzle.translations[solution.pairing[at]]))
+      :moved | :unknown => in_doubt.push(puzzle.phrases[at].label)
+    }
+  }
+
+  var lines: List<Text> = [if pairs.is_empty() { "None." } else { pairs.join(", ") }]
+  if not in_doubt.is_empty() { lines.push("In doubt: {in_doubt.join(", ")}") }
+  "Safe pairs\n{indented(lines)}"
+}
 
 fn solution_section(puzzle: Puzzle, corpus: Corpus, solution: Solution) -> Text {
   pairs = phrases_in_order(puzzle).map(at => {
@@ -119,6 +137,7 @@ pub fn write(
   corpus: Corpus,
   findings: Findings,
   diagnosis: Diagnosis?,
+  standings: List<Standing>?,
   max_rivals: Int,
   is_brief: Bool,
 ) -> Text {
@@ -128,6 +147,7 @@ pub fn write(
   ]
   if diagnosis is some(found) { sections.push(typo_report.section(puzzle, found)) }
   if findings.solution is some(first) {
+    if standings is some(known) { sections.push(safe_section(puzzle, first, known)) }
     sections.push(solution_section(puzzle, corpus, first))
     if has_roles {
       sections.push(order_section(puzzle, first, findings.orders.size))
