@@ -362,7 +362,7 @@ pub fn Deduction.assuming(
 
   size = index.corpus.size()
   guess = Counts { left: marking(phrase, size), right: marking(translation, size) }
-  var next = Deduction { facts: @facts, orders: @orders }
+  var next = Deduction { facts: copy @facts, orders: copy @orders }
   group = next.facts.remove(open).group
   prove if @has_no_repeats() {
     next.has_no_repeats() and every each in next.facts { group.is_apart_from(each.group) }
@@ -432,6 +432,12 @@ pub fn Deduction.smallest_open_group(self) -> Size? {
 
   at = try @facts.find_min_by(fact => (not fact.group.is_open(), fact.group.left.size))
   if @facts[at].group.is_open() { at } else { none }
+}
+
+// Returns the position of the fact that holds this phrase.
+pub fn Deduction.group_of(self, phrase: Size) -> Size {
+  @facts.find_where(fact => fact.group.kind == :entries and fact.group.left.has(phrase))
+    else panic("a phrase is in no group")
 }
 
 // Gives each phrase its translation, once no group is open.

@@ -78,7 +78,9 @@ fn check(
   findings = judge.judge(index, puzzle.answer, rivals, edit budget)
   diagnosis = if findings.is_broken() { some(typos.diagnose(puzzle, looks)) } else { none }
   standings = if lists_safe and findings.solution is some(first) {
-    some(safety.standings_of(findings, first.pairing))
+    // This has a budget of its own, but mustn't decide a puzzle that the report calls undecided.
+    budget = search.Budget { steps: if findings.verdict == :undecided { 0 } else { looks } }
+    some(safety.standings_of(index, findings, first.pairing, edit budget))
   } else {
     none
   }

@@ -939,6 +939,55 @@ test "a report with no solution has no safe pairs" with scenarios {
   with_tool(() => { expect safe_lines("--brief", input).is_empty() })
 }
 
+test "the safe pairs of a drawn puzzle are those that all of its solutions share" {
+  has_order = each(false, true)
+  var rng = random.new(14)
+  for _ in 0..1000 {
+    draft = careless_draft(has_order, edit rng)
+    puzzle = parse.parse(draft.file(edit rng))
+    limit = Size(if rng.chance(0.7) { 1_000_000 } else { rng.below(1 << rng.below(12)) })
+    max_rivals = rng.between(1, 2)
+    (text, exit_code) = check(puzzle, limit, max_rivals, lists_safe: true)
+    read_report.check_safe(draft, text, limit == 1_000_000)
+
+    (before, after) = text.cut_text("Safe pairs\n")
+    rest = (after else "").cut_text("\n\n").1 else ""
+    expect ("{before}{rest}", exit_code) == check(puzzle, limit, max_rivals)
+  }
+}
+
+// Adds two phrases that could trade translations, and that share no part with the rest.
+fn with_twins(puzzle: [u8], n: Size) -> Text {
+  phrases = "X{n}. x{n} z{n}\nY{n}. y{n} z{n}\n"
+  translations = "X{n}. | x{n} z{n}\nY{n}. | y{n} z{n}\n"
+  without_answer(puzzle)
+    .utf8_lossy()
+    .replace("[translations]\n", "{phrases}[translations]\n{translations}")
+}
+
+const all_of_needs_search =
+  "  1 = F, 2 = H, 3 = G, 4 = I, 5 = J, 6 = E, 7 = C, 8 = K, 9 = B, 10 = D, 11 = A, 12 = L"
+
+test "--rivals doesn't change which pairs are safe, even those that take a search" with scenarios {
+  input = with_twins(with_twins(with_twins(needs_search, 1), 2), 3)
+  with_tool(() => {
+    expect safe_lines("--rivals {each(1, 3, 7, 100)}", input)
+      == [all_of_needs_search, "  In doubt: X1, X2, X3, Y1, Y2, Y3"]
+  })
+}
+
+test "in an undecided puzzle, only the pairs that the deductions settle are safe" with scenarios {
+  input = needs_search
+    .replace("[translations]", "13. zo\n[translations]\nM. | yak")
+    .replace("12 = L", "12 = L, 13 = M")
+  with_tool(() => {
+    expect safe_lines("", input) == ["{all_of_needs_search}, 13 = M"]
+    expect safe_lines("--limit {each(0, 1, 100)}", input)
+      == ["  13 = M", "  In doubt: 1, 2, 3, 4, 5, 6, 7, 8, 9, 10, 11, 12"]
+    expect safe_lines("--limit 0", without_answer(input)).is_empty()
+  })
+}
+
 // The test fails if the check takes far longer than an ordinary puzzle's would at this limit.
 fn check_in_time(puzzle: Puzzle) -> Text {
   tasks.isolated(

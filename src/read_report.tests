@@ -143,6 +143,30 @@ fn read_headline(draft: Draft, report: Str, solutions: [Pairing], shown: [Pairin
   headline.cut('.').0
 }
 
+// Checks the section that --safe adds. With enough steps, it has to have every pair that's safe.
+pub fn check_safe(draft: Draft, report: Str, has_enough_steps: Bool) {
+  rows = section(report, "Solution") else {
+    expect not report.contains("Safe pairs")
+    return
+  }
+
+  lines = section(report, "Safe pairs") else panic("the section is missing")
+  pairing = read_solution(draft, rows)
+  solutions = solutions_of(draft)
+  var pairs = List<Text>(), in_doubt = List<Text>()
+  for at, translation in pairing {
+    pair = "P{at} = T{translation}"
+    is_listed = lines[0].contains(pair)
+    is_safe = solutions.all(other => other[at] == translation)
+    expect is_listed == is_safe or (is_safe and not has_enough_steps)
+    if is_listed { pairs.push(pair) } else { in_doubt.push("P{at}") }
+  }
+
+  expect lines[0] == if pairs.is_empty() { "None." } else { pairs.join(", ") }
+  expect lines[1..] == if in_doubt.is_empty() { [] } else { ["In doubt: {in_doubt.join(", ")}"] }
+  expect in_doubt.is_empty() == report.starts_with("Result: unique")
+}
+
 pub fn check(draft: Draft, report: Str, exit_code: u8, max_rivals: Int) {
   solutions = solutions_of(draft)
   shown = read_pairings(draft, report)

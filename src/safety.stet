@@ -1,5 +1,7 @@
 // Finds the pairs of a solution that every other solution shares.
+import ./deduce { Deduction, Index }
 import ./judge { Findings }
+import ./search { Budget, guessing, search }
 
 // What's known of a phrase's pair: all solutions have it, some solution doesn't, or neither yet.
 pub type Standing = safe | moved | unknown
@@ -10,12 +12,55 @@ fn mark_moved(edit standings: List<Standing>, pairing: [Size], rival: [Size]) {
   }
 }
 
+// Looks for a rival that gives the phrase another translation, and marks what that shows.
+fn try_moving(
+  edit standings: List<Standing>,
+  edit deduction: Deduction,
+  index: Index,
+  pairing: [Size],
+  phrase: Size,
+  edit budget: Budget,
+) {
+  open = deduction.group_of(phrase)
+  for translation in deduction.facts[open].group.right {
+    if translation == pairing[phrase] { continue }
+    if budget.is_spent() { return }
+    next = guessing(index, deduction, open, phrase, translation, edit budget)
+    searched = search(index, next, 0, edit budget)
+    if searched.found.first() is some(rival) {
+      mark_moved(edit standings, pairing, rival.pairing)
+      return
+    }
+
+    if searched.ending != :finished { return }
+  }
+
+  standings[phrase] = :safe
+
+  // What follows from this pair often settles many others.
+  if deduction.facts[open].group.is_open() and not budget.is_spent() {
+    deduction = guessing(index, deduction, open, phrase, pairing[phrase], edit budget)
+  }
+}
+
 // Returns the standing of each phrase in `pairing`, which is that of the findings' solution.
-pub fn standings_of(findings: Findings, pairing: [Size]) -> List<Standing> {
+pub fn standings_of(
+  index: Index,
+  findings: Findings,
+  pairing: [Size],
+  edit budget: Budget,
+) -> List<Standing> {
   // A search that stopped early may have missed the only rival that moves a phrase.
   unmoved: Standing = if findings.search.ending == :finished { :safe } else { :unknown }
   var standings = List.filled(pairing.size, unmoved)
-  for pair in findings.deduction.settled_pairs() { standings[pair.left[0]] = :safe }
   for rival in findings.rivals { mark_moved(edit standings, pairing, rival.pairing) }
+
+  var deduction = findings.deduction
+  for phrase in 0..pairing.size {
+    if standings[phrase] == :unknown {
+      try_moving(edit standings, edit deduction, index, pairing, phrase, edit budget)
+    }
+  }
+
   standings
 }

@@ -64,7 +64,7 @@ fn only_solution(index: Index, deduction: Deduction, edit budget: Budget) -> Sol
 }
 
 // Finds all that follows from a guess.
-fn guessing(
+pub fn guessing(
   index: Index,
   deduction: Deduction,
   open: Size,
