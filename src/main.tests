@@ -956,9 +956,10 @@ test "the safe pairs of a drawn puzzle are those that all of its solutions share
   }
 }
 
-// Adds two phrases that could trade translations, and that share no part with the rest.
+// Adds two phrases that could trade translations, and that share no part with the rest. They
+// come early in the alphabet, so they're tried first.
 fn with_twins(puzzle: [u8], n: Size) -> Text {
-  phrases = "X{n}. x{n} z{n}\nY{n}. y{n} z{n}\n"
+  phrases = "X{n}. ax{n} az{n}\nY{n}. ay{n} az{n}\n"
   translations = "X{n}. | x{n} z{n}\nY{n}. | y{n} z{n}\n"
   without_answer(puzzle)
     .utf8_lossy()
@@ -973,6 +974,14 @@ test "--rivals doesn't change which pairs are safe, even those that take a searc
   with_tool(() => {
     expect safe_lines("--rivals {each(1, 3, 7, 100)}", input)
       == [all_of_needs_search, "  In doubt: X1, X2, X3, Y1, Y2, Y3"]
+  })
+}
+
+test "many phrases in doubt don't use up the limit before the safe ones are tried" with scenarios {
+  var input = needs_search.utf8_lossy()
+  for n in 0..60 { input = with_twins(input, n) }
+  with_tool(() => {
+    expect safe_lines("--limit 1000000", input)[0] == all_of_needs_search
   })
 }
 

@@ -12,13 +12,15 @@ fn mark_moved(edit standings: List<Standing>, pairing: [Size], rival: [Size]) {
   }
 }
 
-// Looks for a rival that gives the phrase another translation, and marks what that shows.
+// Looks for a rival that gives the phrase another translation, and marks what that shows. If
+// it's only a quick look, it gives up at the first guess that doesn't contradict itself.
 fn try_moving(
   edit standings: List<Standing>,
   edit deduction: Deduction,
   index: Index,
   pairing: [Size],
   phrase: Size,
+  is_quick: Bool,
   edit budget: Budget,
 ) {
   open = deduction.group_of(phrase)
@@ -26,6 +28,8 @@ fn try_moving(
     if translation == pairing[phrase] { continue }
     if budget.is_spent() { return }
     next = guessing(index, deduction, open, phrase, translation, edit budget)
+    if next.is_contradiction { continue }
+    if is_quick { return }
     searched = search(index, next, 0, edit budget)
     if searched.found.first() is some(rival) {
       mark_moved(edit standings, pairing, rival.pairing)
@@ -55,10 +59,14 @@ pub fn standings_of(
   var standings = List.filled(pairing.size, unmoved)
   for rival in findings.rivals { mark_moved(edit standings, pairing, rival.pairing) }
 
+  // Most safe pairs only need a quick look, while finding the other phrases' rivals can use up the
+  // budget.
   var deduction = findings.deduction
-  for phrase in 0..pairing.size {
-    if standings[phrase] == :unknown {
-      try_moving(edit standings, edit deduction, index, pairing, phrase, edit budget)
+  for is_quick in [true, false] {
+    for phrase in 0..pairing.size {
+      if standings[phrase] == :unknown {
+        try_moving(edit standings, edit deduction, index, pairing, phrase, is_quick, edit budget)
+      }
     }
   }
 
