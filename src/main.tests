@@ -985,6 +985,29 @@ test "many phrases in doubt don't use up the limit before the safe ones are trie
   })
 }
 
+test "a pair is found safe without trying each way to pair unrelated phrases" with scenarios {
+  // Counting can't tell "g" from "h", but one goes with a ring of six and the other with two
+  // triangles.
+  var entries: List<Text> = ["g", "h"]
+  for at in 0..6 {
+    entries.push("g g{at} g{(at + 1) % 6}")
+    entries.push("h h{at} h{at / 3 * 3 + (at + 1) % 3}")
+  }
+
+  // Each of these has just one other that it could trade with.
+  for at in 0..40 { entries.push("a{at}{" b{at / 2}".repeat(at / 2 + 1)}") }
+
+  var phrases = "[phrases]\n", translations = "[translations]\n"
+  for at, entry in entries {
+    phrases.add("{at}. {entry}\n")
+    translations.add("{at}. | {entry}\n")
+  }
+
+  with_tool(() => {
+    expect safe_lines("", phrases + translations)[0] == "  0 = 0, 1 = 1"
+  })
+}
+
 test "in an undecided puzzle, only the pairs that the deductions settle are safe" with scenarios {
   input = needs_search
     .replace("[translations]", "13. zo\n[translations]\nM. | yak")

@@ -30,7 +30,7 @@ fn try_moving(
     next = guessing(index, deduction, open, phrase, translation, edit budget)
     if next.is_contradiction { continue }
     if is_quick { return }
-    searched = search(index, next, 0, edit budget)
+    searched = search(index, next, 0, edit budget, expects_none: true)
     if searched.found.first() is some(rival) {
       mark_moved(edit standings, pairing, rival.pairing)
       return

@@ -225,8 +225,14 @@ fn Search.explore(
 }
 
 // Finds the solutions that `deduction` allows, until one has `max_rivals` rivals or the budget is
-// spent.
-pub fn search(index: Index, deduction: Deduction, max_rivals: Int, edit budget: Budget) -> Search {
+// spent. If there are roles, or if it `expects_none`, it first looks for an entry with no partner.
+pub fn search(
+  index: Index,
+  deduction: Deduction,
+  max_rivals: Int,
+  edit budget: Budget,
+  expects_none: Bool = false,
+) -> Search {
   claim all_solve(index.corpus, result.found), result.has_right_ending(max_rivals, budget)
 
   // No pairing is found twice.
@@ -242,7 +248,7 @@ pub fn search(index: Index, deduction: Deduction, max_rivals: Int, edit budget: 
   }
 
   var state = Search {}
-  if index.corpus.role_count > 0 and not deduction.is_contradiction {
+  if (index.corpus.role_count > 0 or expects_none) and not deduction.is_contradiction {
     // Half of the budget is kept back, since this finds no solution if there is one.
     kept = budget.steps / 2
     budget.spend(kept)
