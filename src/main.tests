@@ -985,27 +985,33 @@ test "many phrases in doubt don't use up the limit before the safe ones are trie
   })
 }
 
-test "a pair is found safe without trying each way to pair unrelated phrases" with scenarios {
+// Checks that two pairs which take several guesses are found safe, among these other phrases.
+fn check_rings_among(take entries: List<Text>) {
   // Counting can't tell "g" from "h", but one goes with a ring of six and the other with two
   // triangles.
-  var entries: List<Text> = ["g", "h"]
   for at in 0..6 {
     entries.push("g g{at} g{(at + 1) % 6}")
     entries.push("h h{at} h{at / 3 * 3 + (at + 1) % 3}")
   }
 
-  // Each of these has just one other that it could trade with.
-  for at in 0..40 { entries.push("a{at}{" b{at / 2}".repeat(at / 2 + 1)}") }
-
-  var phrases = "[phrases]\n", translations = "[translations]\n"
+  // The meanings of "g" and "h" are in the other order, so a search tries them the wrong way first.
+  var phrases = "[phrases]\nG. g\nH. h\n", translations = "[translations]\nG. | z\nH. | h\n"
   for at, entry in entries {
     phrases.add("{at}. {entry}\n")
-    translations.add("{at}. | {entry}\n")
+    translations.add("{at}. | {entry.replace("g", "z")}\n")
   }
 
+  expect safe_lines("", phrases + translations)[0] == "  G = G, H = H"
+}
+
+test "a pair is found safe without trying each way to pair unrelated phrases" with scenarios {
   with_tool(() => {
-    expect safe_lines("", phrases + translations)[0] == "  0 = 0, 1 = 1"
+    check_rings_among(List.filled_by(40, at => "a{at}{" b{at / 2}".repeat(at / 2 + 1)}"))
   })
+}
+
+test "a rival is found without solving the whole puzzle again" with scenarios {
+  with_tool(() => check_rings_among(List.filled_by(14, at => "a{at} b{at / 5}")))
 }
 
 test "in an undecided puzzle, only the pairs that the deductions settle are safe" with scenarios {
