@@ -436,6 +436,9 @@ pub fn Deduction.smallest_open_group(self) -> Size? {
 
 // Returns the position of the fact that holds this phrase.
 pub fn Deduction.group_of(self, phrase: Size) -> Size {
+  claim result < @facts.size, @facts[result].group.kind == :entries
+  claim @facts[result].group.left.has(phrase)
+
   @facts.find_where(fact => fact.group.kind == :entries and fact.group.left.has(phrase))
     else panic("a phrase is in no group")
 }

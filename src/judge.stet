@@ -104,6 +104,7 @@ pub fn judge(
   }
 
   // No rival is counted twice, and after a finished search none is left out.
+  claim result.deduction.has_no_repeats()
   claim all_differ(result.rivals), if result.solution is none { result.rivals.is_empty() }
   claim every other: Solution {
     if solves(index.corpus, other) and result.search.ending == :finished {

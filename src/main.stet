@@ -71,6 +71,15 @@ fn check(
       and if diagnosis is some(found) { found.is_true_of(puzzle) and not is_workable(puzzle) }
   }
 
+  // A pair is only called safe if every pairing that fits has it, whatever the options.
+  claim before report.write(_, _, findings, _, standings, _, _) {
+    if lists_safe and findings.solution is some(first) {
+      standings is some(known) and safety.are_true_of(known, puzzle, first.pairing)
+    } else {
+      standings is none
+    }
+  }
+
   index = deduce.Index.of(puzzle.corpus())
   proof numbering.keeps_the_solutions(puzzle, index.corpus)
   looks = Size(limit.ceil_div(puzzle.steps_per_look()))
@@ -107,6 +116,14 @@ pub proof fn shuffling_changes_nothing(
   }
 
   parse.shuffling_gives_the_same_puzzle(text, shuffled)
+}
+
+// Listing the safe pairs doesn't change the exit code.
+pub proof fn safe_keeps_the_exit_code(puzzle: Puzzle, limit: Size, rivals: Rivals, is_brief: Bool) {
+  claim if check(puzzle, limit, rivals, is_brief, true) returns a
+      and check(puzzle, limit, rivals, is_brief, false) returns b {
+    a.1 == b.1
+  }
 }
 
 fn main() -> u8 {

@@ -1,15 +1,63 @@
 // Finds the pairs of a solution that every other solution shares.
+import ./corpus { Corpus }
 import ./deduce { Deduction, Index }
 import ./groups { Group }
 import ./judge { Findings }
+import ./puzzle { Puzzle }
 import ./runs { with_first_order }
-import ./search { Budget, guessing, search }
-import ./solution { Solution }
+import ./search { Budget, all_solve, guessing, has_pairing, search }
+import ./solution { Solution, solves }
+import ./written { fits }
 
 // What's known of a phrase's pair: all solutions have it, some solution doesn't, or neither yet.
 pub type Standing = safe | moved | unknown
 
+// Each standing is true of the puzzle as it was written.
+pub spec fn are_true_of(standings: [Standing], puzzle: Puzzle, pairing: [Size]) -> Bool {
+  standings.size == puzzle.phrases.size and every phrase, standing in standings {
+    match standing {
+      :safe => every other: List<Size> {
+        if fits(puzzle, other) { other.get(phrase) == pairing.get(phrase) }
+      }
+      :moved => any other: List<Size> {
+        fits(puzzle, other) and other.get(phrase) != pairing.get(phrase)
+      }
+      :unknown => true
+    }
+  }
+}
+
+spec fn is_forced(corpus: Corpus, pairing: [Size], phrase: Int) -> Bool {
+  every other: Solution {
+    if solves(corpus, other) { other.pairing.get(phrase) == pairing.get(phrase) }
+  }
+}
+
+// The same, of the numbered lists.
+pub spec fn are_right(standings: [Standing], corpus: Corpus, pairing: [Size]) -> Bool {
+  standings.size == pairing.size and every phrase, standing in standings {
+    if standing != :unknown { (standing == :safe) == is_forced(corpus, pairing, phrase) }
+  }
+}
+
+// The deduction offers no pair twice, and rules out no solution.
+spec fn is_sound(deduction: Deduction, corpus: Corpus) -> Bool {
+  deduction.has_no_repeats() and every other: Solution {
+    if solves(corpus, other) { deduction.allows(other) }
+  }
+}
+
 fn mark_moved(edit standings: List<Standing>, pairing: [Size], rival: [Size]) {
+  claim standings.size == old standings.size
+  claim every at, standing in standings {
+    standing
+      == if at < pairing.size and rival.get(at) != pairing[at] {
+        :moved
+      } else {
+        (old standings)[at]
+      }
+  }
+
   for phrase, translation in pairing {
     if rival[phrase] != translation { standings[phrase] = :moved }
   }
@@ -32,6 +80,9 @@ fn nearby_solution(
   pairing: [Size],
   edit budget: Budget,
 ) -> Solution? {
+  claim if result is some(found) { solves(index.corpus, found) }
+  claim if old budget.steps <= 0 { budget.steps <= 0 }
+
   if deduction.is_contradiction or budget.is_spent() { return none }
   for open, fact in deduction.facts {
     (phrase, translation) = stray_pair(fact.group, pairing) else continue
@@ -55,8 +106,29 @@ fn try_moving(
   is_quick: Bool,
   edit budget: Budget,
 ) {
+  proved require are_right(standings, index.corpus, pairing), is_sound(deduction, index.corpus)
+  proved require phrase < pairing.size, pairing.size == index.corpus.size()
+  claim are_right(standings, index.corpus, pairing), is_sound(deduction, index.corpus)
+
+  // Nothing is forgotten, and a full look only leaves the phrase unknown if the budget is spent.
+  claim every at, standing in standings {
+    if standing == :unknown { (old standings)[at] == :unknown }
+  }
+
+  claim if old budget.steps <= 0 or (not is_quick and standings[phrase] == :unknown) {
+    budget.steps <= 0
+  }
+
   open = deduction.group_of(phrase)
-  for translation in deduction.facts[open].group.right {
+  translations = deduction.facts[open].group.right
+  for tried, translation in translations {
+    invariant if old budget.steps <= 0 { budget.steps <= 0 }
+    invariant every other: Solution {
+      if solves(index.corpus, other) and translations[..tried].has(other.pairing[phrase]) {
+        other.pairing[phrase] == pairing[phrase]
+      }
+    }
+
     if translation == pairing[phrase] { continue }
     if budget.is_spent() { return }
     next = guessing(index, deduction, open, phrase, translation, edit budget)
@@ -91,6 +163,19 @@ pub fn standings_of(
   pairing: [Size],
   edit budget: Budget,
 ) -> List<Standing> {
+  proved require pairing.size == index.corpus.size(), all_solve(index.corpus, findings.rivals)
+  proved require is_sound(findings.deduction, index.corpus)
+  proved require every other: Solution {
+    if solves(index.corpus, other) and findings.search.ending == :finished {
+      other.pairing == pairing or has_pairing(findings.rivals, other)
+    }
+  }
+
+  claim are_right(result, index.corpus, pairing)
+
+  // Only the limit leaves a phrase unknown.
+  claim if result.has(:unknown) { findings.search.ending != :finished and budget.steps <= 0 }
+
   // A search that stopped early may have missed the only rival that moves a phrase.
   unmoved: Standing = if findings.search.ending == :finished { :safe } else { :unknown }
   var standings = List.filled(pairing.size, unmoved)

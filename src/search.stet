@@ -234,6 +234,7 @@ pub fn search(
   expects_none: Bool = false,
 ) -> Search {
   claim all_solve(index.corpus, result.found), result.has_right_ending(max_rivals, budget)
+  claim every each in result.found { deduction.offers_all(each.pairing) }
 
   // No pairing is found twice.
   claim if deduction.has_no_repeats() { all_differ(result.found) }
