@@ -122,7 +122,6 @@ fn try_moving(
   open = deduction.group_of(phrase)
   translations = deduction.facts[open].group.right
   for tried, translation in translations {
-    invariant if old budget.steps <= 0 { budget.steps <= 0 }
     invariant every other: Solution {
       if solves(index.corpus, other) and translations[..tried].has(other.pairing[phrase]) {
         other.pairing[phrase] == pairing[phrase]
@@ -179,7 +178,19 @@ pub fn standings_of(
   // A search that stopped early may have missed the only rival that moves a phrase.
   unmoved: Standing = if findings.search.ending == :finished { :safe } else { :unknown }
   var standings = List.filled(pairing.size, unmoved)
-  for rival in findings.rivals { mark_moved(edit standings, pairing, rival.pairing) }
+  for done, rival in findings.rivals {
+    invariant standings.size == pairing.size
+    invariant every phrase, standing in standings {
+      if standing == :moved {
+        not is_forced(index.corpus, pairing, phrase)
+      } else {
+        standing == unmoved
+          and every each in findings.rivals[..done] { each.pairing.get(phrase) == pairing[phrase] }
+      }
+    }
+
+    mark_moved(edit standings, pairing, rival.pairing)
+  }
 
   // A quick look settles most phrases, so it comes before any search that could use up the budget.
   var deduction = findings.deduction
