@@ -192,8 +192,10 @@ pub fn standings_of(
     mark_moved(edit standings, pairing, rival.pairing)
   }
 
+  // This leaves out the chain of steps, which can be very large.
+  var deduction = Deduction { facts: findings.deduction.facts, orders: findings.deduction.orders }
+
   // A quick look settles most phrases, so it comes before any search that could use up the budget.
-  var deduction = findings.deduction
   for is_quick in [true, false] {
     for phrase in 0..pairing.size {
       if standings[phrase] == :unknown {
