@@ -1,4 +1,5 @@
-import ./corpus { Corpus, Side }
+import random
+import ./corpus { Corpus, Side, positions }
 
 // Reads entries such as "a b, a c".
 pub fn side_of(entries: Str) -> Side {
@@ -18,4 +19,16 @@ pub fn rising_limits() -> List<Size> {
   }
 
   limits
+}
+
+// Each entry has `width` symbols and each symbol occurs that often, so counting has little to go
+// on.
+pub fn even_entries(size: Size, width: Size, edit rng: random.Rng) -> List<List<Size>> {
+  var symbols = positions(size * width).map(at => Size(at % size))
+  rng.shuffle(edit symbols)
+  symbols.chunks(width).map(entry => copy entry)
+}
+
+pub fn spelled(entries: [List<Size>], names: [Size]) -> Text {
+  entries.map(entry => entry.map(symbol => "s{names[symbol]}").join(" ")).join(", ")
 }

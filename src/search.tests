@@ -1,7 +1,7 @@
 import random
 import ./corpus { positions }
 import ./deduce { deduce }
-import ./helpers { corpus_of }
+import ./helpers { corpus_of, even_entries, spelled }
 import ./parse { parse }
 
 fn searched(
@@ -41,23 +41,12 @@ test "what counting settles needs no steps" {
   expect result.ending == :finished and result.found.size == 1 and result.guesses == 0
 }
 
-// Each entry has three symbols and each symbol occurs three times, so counting has little to go on.
-fn even_entries(size: Size, edit rng: random.Rng) -> List<List<Size>> {
-  var symbols = positions(size) + positions(size) + positions(size)
-  rng.shuffle(edit symbols)
-  symbols.chunks(3).map(entry => copy entry)
-}
-
-fn spelled(entries: [List<Size>], names: [Size]) -> Text {
-  entries.map(entry => entry.map(symbol => "s{names[symbol]}").join(" ")).join(", ")
-}
-
 // No claim says that a pairing which counting has settled has a glossary, and the search panics if
 // it doesn't. These puzzles are too large for the slow solver.
 test "the search gets through full-sized puzzles, with a solution or without" (seed: u32) {
   var rng = random.new(seed)
   size = Size(rng.between(7, 16))
-  phrases = even_entries(size, edit rng)
+  phrases = even_entries(size, 3, edit rng)
   var pairing = positions(size), glossary = positions(size), translations = copy phrases
   rng.shuffle(edit pairing)
   rng.shuffle(edit glossary)
@@ -66,7 +55,7 @@ test "the search gets through full-sized puzzles, with a solution or without" (s
   left = spelled(phrases, positions(size))
   result = searched(left, spelled(translations, glossary))
   expect result.ending == :finished and result.found.count(each => each.pairing == pairing) == 1
-  expect searched(left, spelled(even_entries(size, edit rng), glossary)).ending == :finished
+  expect searched(left, spelled(even_entries(size, 3, edit rng), glossary)).ending == :finished
 }
 
 // Sixty sentences in mirrored pairs, where each pair has its own nouns. They go through the ways to

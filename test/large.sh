@@ -4,7 +4,7 @@ set -eu
 
 expect_report() {
   code=0
-  "$PROGRAM" "$1" > out || code=$?
+  "$PROGRAM" "$1" ${4:-} > out || code=$?
   [ "$code" = "$2" ] || { echo "$1: expected exit code $2, but got $code"; exit 1; }
   grep -qF -- "$3" out || { echo "$1: expected '$3' in: $(head -c 1000 out)"; exit 1; }
 }
@@ -40,6 +40,19 @@ awk 'BEGIN {
   for (i = 1; i <= 1000; i++) print "A" i ". | s: m" i " v: v o: m" (i + 1) "\nB" i ". | s: m" (i + 1) " v: v o: m" i
 }' > ordered
 expect_report ordered 0 's, o, v, x, y, z (one of 120 orders that fit)'
+
+# The chain of 500, and 1,000 pairs of phrases that could trade translations, of which the rivals
+# that are shown move only two.
+awk 'function twins(bar,  i) {
+  for (i = 1; i <= 1000; i++) print "X" i ". " bar " x" i " z" i "\nY" i ". " bar " y" i " z" i
+}
+{ print }
+/^\[phrases/ { twins("") }
+/^\[translations/ { twins("|") }' chain > twins
+expect_report twins 1 'Safe pairs' --safe
+awk 'BEGIN { for (i = 1; i <= 500; i++) printf "%s%d = T%d", (i == 1 ? "  " : ", "), i, i; print "" }' > safe
+sed -n 5p out | cmp - safe
+[ "$(sed -n 6p out | tr , '\n' | wc -l)" -eq 2000 ]
 
 # Only the limit ends this one, as each guess leaves all 720 orders.
 awk 'BEGIN {
