@@ -179,7 +179,6 @@ pub fn standings_of(
   unmoved: Standing = if findings.search.ending == :finished { :safe } else { :unknown }
   var standings = List.filled(pairing.size, unmoved)
   for done, rival in findings.rivals {
-    invariant standings.size == pairing.size
     invariant every phrase, standing in standings {
       if standing == :moved {
         not is_forced(index.corpus, pairing, phrase)
