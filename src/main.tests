@@ -708,6 +708,68 @@ test "a mistake in a translation's roles is refused with its line" with scenario
   })
 }
 
+// The verb of phrase 5 is in the wrong place.
+const reversed = """
+  [roles]
+  subject, verb
+  [phrases]
+  1. kalu noru
+  2. kalu-mi noru
+  3. kalu noru-ta
+  4. kalu-mi sabe
+  5. wiki-ta pese-mi
+  [translations]
+  A. The dog sleeps. | subject: dog, verb: sleep
+  B. The dogs sleep. | subject: dog plural, verb: sleep
+  C. The dog slept. | subject: dog, verb: sleep past
+  D. The dogs eat. | subject: dog plural, verb: eat
+  E. The cats sang. | subject: cat plural, verb: sing past
+  [answer]
+  1 = A, 2 = B, 3 = C, 4 = D, 5 = E
+  """
+
+test "a role with no space after its colon is refused with its line" with scenarios {
+  with_tool(() => {
+    expect run_command("--brief", input: reversed.replace(": ", ":"))
+      == trouble(`line 10: the tag "subject:dog" needs a space after "subject:"`)
+  })
+}
+
+test "with roles listed, other tags keep their colons" with scenarios {
+  input = reversed
+    .replace("wiki-ta pese-mi", "pese-mi wiki-ta")
+    .replace("past", "tense:past")
+    .replace("verb: eat", "verb: verbal:eat")
+  report = """
+    Result: unique. Exactly one pairing fits the data.
+    The data supports the intended answer alone.
+
+    Solution
+      1 = A  kalu noru        The dog sleeps.
+      2 = B  kalu-mi noru     The dogs sleep.
+      3 = C  kalu noru-ta     The dog slept.
+      4 = D  kalu-mi sabe     The dogs eat.
+      5 = E  pese-mi wiki-ta  The cats sang.
+
+    Glossary
+      kalu = dog
+      mi = plural
+      noru = sleep
+      pese = cat
+      sabe = verbal:eat
+      ta = tense:past
+      wiki = sing
+
+    Order
+      subject, verb
+
+    """
+
+  with_tool(() => {
+    expect run_command("--brief", input: input) == CommandResult { exit_code: 0, stdout: report }
+  })
+}
+
 test "roles that no translation uses change nothing" with scenarios {
   input = each(unique, rival, needs_search, typo)
   with_tool(() => {
