@@ -1,3 +1,6 @@
+import random
+import ./model { ordered_draft }
+
 const lists = "[phrases]\n1. tan\n2. kalu-mi tan\n[translations]\nA. Sleep! | sleep\nB. Dogs sleep. | dog, plural sleep\n"
 
 fn mistake_in(text: Str) -> Text {
@@ -109,4 +112,24 @@ test "a mistake in a translation's roles is refused" {
     == `4: the role "verb" has no tags`
   expect mistake_in(with_tags("plural, subject: dog"))
     == `4: the tag "plural" comes before the first role`
+}
+
+test "a role that loses its space is refused on its line, and never read as a tag" (seed: u32) {
+  var rng = random.new(seed), text = "", first_slip: Int? = none
+  for index, line in ordered_draft(edit rng).file(edit rng).lines() {
+    for at, piece in line.split_text(": ").list() {
+      if at > 0 and rng.chance(0.3) {
+        first_slip = first_slip else index + 1
+        text.add(":")
+      } else if at > 0 {
+        text.add(": ")
+      }
+
+      text.add(piece)
+    }
+
+    text.add("\n")
+  }
+
+  expect mistake_in(text).starts_with(first_slip.map(number => "{number}: ") else "none")
 }
