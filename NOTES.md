@@ -27,7 +27,7 @@
 - Lists of different lengths are refused as a mistake in the file, as is an answer that's incomplete or not one to one. An empty `[answer]` counts as none.
 - Parts, tags, roles and labels are case-sensitive. Accents compare equal however they're encoded, and a control character outside a comment is refused.
 - An invisible character, such as a zero-width space or a soft hyphen, belongs to its part. So a likely typo can read as changing "kalu" to "kalu".
-- `[roles]` may stand anywhere in the file and take several lines, and an empty one lists no roles. Only a colon at the end of a word names a role, so `subject:dog` is one tag.
+- `[roles]` may stand anywhere in the file and take several lines, and an empty one lists no roles. A listed role needs its space even if no translation uses that role.
 - "Alphabetically first" is blind to case, so `object` comes before `Verb`. Accented letters come after plain ones.
 - A tiny limit can leave out the deductions that use the order. A pairing that's complete is still tried in every order.
 - A form can be in only one line of variants. A variant may stand anywhere, since the sounds around it aren't checked.

@@ -125,6 +125,15 @@ fn parse_fillers(words: [Text], listed: [Text]) -> Map<Text, List<Text>> {
   fillers
 }
 
+// Read as a tag, "subject:dog" would leave the order of its phrase unchecked.
+fn refuse_joined_roles(words: [Text], listed: [Text]) {
+  for word in words {
+    if word.cut(':') is (role, some(_)) and listed.has(role) and not word.ends_with(":") {
+      fail BadEntry { message: "the tag \"{word}\" needs a space after \"{role}:\"" }
+    }
+  }
+}
+
 fn parse_translation(written: Str, listed: [Text]) -> Entry {
   (label, body) = cut_label(written)
   (text, tags) = body.cut_last('|')
@@ -133,6 +142,7 @@ fn parse_translation(written: Str, listed: [Text]) -> Entry {
     fail BadEntry { message: "expected a | and then the translation's meanings" }
   }
 
+  refuse_joined_roles(tokens, listed)
   entry = Entry { tokens, text: unicode.trim(text), label }
   if listed.is_empty() or not tokens.any(word => word.ends_with(":")) { return entry }
 

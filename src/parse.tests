@@ -90,10 +90,17 @@ test "a translation's tags fill the roles that they follow" {
     == ["o", "S", "s", "V"]
 }
 
-test "a colon belongs to its tag, unless it ends a word and roles are listed" {
+test "a colon belongs to its tag, unless roles are listed and it ends a word or a role's name" {
   expect parse(with_tags("subject: dog", "")).translations[0].tokens == ["subject:", "dog"]
-  expect parse(with_tags("subject:dog see")) == parse(with_tags("subject:dog see", ""))
+  expect parse(with_tags("subject:dog see", "")).translations[0].tokens == ["subject:dog", "see"]
+  tags = "{each("tense:past", "subjects:dog", "Subject:dog", "a:subject:dog", ":dog")} see"
+  expect parse(with_tags(tags)) == parse(with_tags(tags, ""))
   expect parse(with_tags("verb: see:past")).translations[0].filler("verb") == ["see:past"]
+}
+
+test "a tag that begins with a listed role and a colon is refused wherever it stands" {
+  tags = each("object:a:b", "see object:a:b", "object:a:b verb: see", "verb: see,object:a:b")
+  expect mistake_in(with_tags(tags)) == `4: the tag "object:a:b" needs a space after "object:"`
 }
 
 test "a mistake in the list of roles is refused" {
