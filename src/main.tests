@@ -840,6 +840,43 @@ test "a phrase with the right parts in a wrong order is reordered" with scenario
   })
 }
 
+test "a reordering moves whole words, or whole runs if it's all one word" with scenarios {
+  input = reversed.replace("wiki-ta pese-mi", each("wiki-ta pese-mi", "wiki-ta-pese-mi"))
+  with_tool(() => {
+    expect run_command("--brief", input: input) == CommandResult {
+      exit_code: 1,
+      stdout: """
+        Result: impossible. No pairing fits a single glossary and order.
+        No glossary and order fit the intended answer.
+
+        Unexplained entries
+          The rest of the intended answer fits without these:
+            {input.lines()[7]}
+            E. The cats sang. | subject: cat plural, verb: sing past
+            Possible repair: in phrase 5, reorder as "pese-mi-wiki-ta".
+
+        """,
+    }
+
+    expect unexplained_in(without_answer(input)).contains(`5, reorder as "pese-mi-wiki-ta".`)
+  })
+}
+
+// Adds an eighth pair to the example that has roles, and returns the last thing that's suggested.
+fn advice_for(phrase: Str, tags: Str) -> Text {
+  input = ordered
+    .replace("[translations]", "8. {phrase}\n[translations]\nH. | {tags}")
+    .replace("7 = E", "7 = E, 8 = H")
+  unexplained_in(input).cut_text("Possible repair: in phrase 8, ").1 else ""
+}
+
+test "a noun that's both subject and object keeps its suffix" with scenarios {
+  with_tool(() => {
+    expect advice_for("wiki kalu-mi kalu", "subject: dog plural, verb: see, object: dog")
+      == `reorder as "kalu-mi-kalu-wiki".`
+  })
+}
+
 test "a correction isn't offered if it would leave the parts out of order" with scenarios {
   with_tool(() => {
     expect ordered_suggestions("7. hiru pese sabe", "7. hiru sabe pase").is_empty()
