@@ -19,6 +19,7 @@
 12. A pair is never called safe if any solution gives its phrase another translation, whatever `--rivals` and `--limit` are.
 13. With `--safe`, each phrase of the solution is in the Safe pairs section just once.
 14. The rest of the report and the exit code are the same with `--safe` as without it.
+15. A reordering never breaks up a written word if moving whole words would do. Failing that, it moves whole runs if that would.
 
 ## Other rules that a user would notice
 - A glossary gives each part one meaning and each meaning one part, in every role. So an unmarked singular is left untagged, and a fused ending gets a single tag.
@@ -38,7 +39,9 @@
 - The hunt doesn't suggest moving a tag to another role. If a translation has its subject and object swapped, both entries are listed, but the repair that's offered reorders the phrase.
 - The hunt sets aside fewer than half of the entries, so none in a puzzle of one or two phrases. It suggests one change to an entry at a time.
 - A correction that names no place works wherever it can be made. If only some places work, it's offered once for each of those.
-- A reordering moves whole runs if that's enough, and keeps the parts of each run in the order that they were written.
+- A written word is whatever stands between spaces, so `kalu - mi` is two.
+- Of the ways to move whole words, a reordering prefers one that keeps the runs whole too, and then one in which no run ends inside a word. The parts of each run stay in the order that they were written, unless a word reaches into another run.
+- If the limit is reached before whole words have been ruled out, no reordering is offered, and the hunt says that it stopped.
 - An unexplained translation shows its roles in the order that they were written.
 - A correction writes a hyphen between a phrase's parts, even where the phrase has a space.
 - If several choices of entries are equally small, it shows up to three of those with the most likely typos, and counts the rest. A hunt that stopped at its limit only counts those that it found, and doesn't say that they're less likely.

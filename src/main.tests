@@ -877,6 +877,32 @@ test "a noun that's both subject and object keeps its suffix" with scenarios {
   })
 }
 
+test "of the reorderings that fit, the one that disturbs the phrase least is advised"
+    with scenarios {
+  with_tool(() => {
+    // "kalu-mi kalu wiki" would fit too, if the second dog took the first one's suffix.
+    expect advice_for("kalu-mi wiki kalu", "subject: dog, verb: see, object: dog plural")
+      == `reorder as "kalu-kalu-mi-wiki".`
+    expect advice_for("wiki-kalu-mi-kalu", "subject: dog plural, verb: see, object: dog")
+      == `reorder as "kalu-mi-kalu-wiki".`
+
+    // Each "mi" stays after its own noun, though it's a word.
+    expect advice_for("wiki pese mi kalu mi", "subject: dog plural, verb: see, object: cat plural")
+      == `reorder as "kalu-mi-pese-mi-wiki".`
+  })
+}
+
+test "a word stays whole even if its run was split, or a run ends inside it" with scenarios {
+  with_tool(() => {
+    expect advice_for(
+      "doma pese-mi wiki kalu-mi",
+      "subject: big dog plural, verb: see, object: cat plural",
+    ) == `reorder as "doma-kalu-mi-pese-mi-wiki".`
+    expect advice_for("pese-wiki ta kalu", "subject: dog, verb: see past, object: cat")
+      == `reorder as "kalu-pese-wiki-ta".`
+  })
+}
+
 test "a correction isn't offered if it would leave the parts out of order" with scenarios {
   with_tool(() => {
     expect ordered_suggestions("7. hiru pese sabe", "7. hiru sabe pase").is_empty()

@@ -79,6 +79,13 @@ fn parse_phrase(written: Str) -> Entry {
   Entry { tokens, text, label }
 }
 
+// A phrase's parts, grouped by the spaces that it was written with.
+pub fn written_words(phrase: Entry) -> List<List<Text>> {
+  unicode.words(phrase.text)
+    .map(word => tokens_of(word, hyphens))
+    .filter(parts => not parts.is_empty())
+}
+
 fn parse_roles(lines: [Line]) -> List<Text> {
   var names = List<Text>()
   for line in lines {

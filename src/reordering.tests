@@ -9,8 +9,9 @@ type Parts = List<Text>
 // Cuts the parts into words at random.
 fn random_words(parts: [Text], edit rng: random.Rng) -> List<Parts> {
   var words = List<Parts>()
+  spacing = rng.float()
   for part in parts {
-    if words.is_empty() or rng.chance(0.5) { words.push([]) }
+    if words.is_empty() or rng.chance(spacing) { words.push([]) }
     words[words.size - 1].push(part)
   }
 
@@ -71,10 +72,10 @@ fn moves_for(draft: Draft, aside: Selection, phrase: Size, words: [Parts]) -> Mo
   moves
 }
 
-type Move = words | runs | parts
+type Moved = words | runs | parts
 
 // Draws a puzzle with a phrase or two out of order, and returns what each reordering had to move.
-fn checked_moves(edit rng: random.Rng) -> List<Move> {
+fn checked_moves(edit rng: random.Rng) -> List<Moved> {
   var draft = ordered_draft(edit rng)
   for _ in 0..rng.between(1, 2) {
     edit parts = draft.phrases[rng.below(draft.phrases.size)]
@@ -94,7 +95,7 @@ fn checked_moves(edit rng: random.Rng) -> List<Move> {
   puzzle = parse(text)
   diagnosis = diagnose(puzzle, 10_000_000)
   expect diagnosis.is_finished
-  var made = List<Move>()
+  var made = List<Moved>()
   for suspect in diagnosis.suspects {
     aside = Selection {
       phrases: suspect.aside.phrases.map(at => position_of(puzzle.phrases[at].label)),
@@ -123,10 +124,10 @@ fn checked_moves(edit rng: random.Rng) -> List<Move> {
 }
 
 test "a reordering moves whole words if that's enough, or else whole runs if that is" {
-  var rng = random.new(each(0..4)), counts = Map<Move, Int>()
-  for _ in 0..500 {
+  var rng = random.new(each(0..4)), counts = Map<Moved, Int>()
+  for _ in 0..1500 {
     for move in checked_moves(edit rng) { counts.increment(move) }
   }
 
-  expect Move.all.all(move => (counts.get(move) else 0) >= 5)
+  expect Moved.all.all(move => (counts.get(move) else 0) >= 5)
 }

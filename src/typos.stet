@@ -2,7 +2,7 @@
 // been tried, and has made its entry fit with all those that were explained.
 import ./edits { Edit, Place, respellings, rewordings }
 import ./puzzle { Entry, Puzzle, Target }
-import ./reordering { reordered }
+import ./reordering { Trial, reordered }
 import ./search { Budget }
 import ./unexplained { Selection, rest_of, without, works }
 import ./variants { Variants }
@@ -229,12 +229,17 @@ fn reorderings(puzzle: Puzzle, aside: Selection, edit budget: Budget) -> List<Co
   claim every correction in result { correction.mends(puzzle, aside) }
 
   var found = List<Correction>()
-  for pair in possible_pairs(puzzle, aside) {
-    if budget.is_spent() { break }
-    to = reordered(puzzle, all_but(aside, pair), pair, edit budget) else continue
-    change = Edit { from: puzzle.phrases[pair.0].tokens, to }
-    candidate = Correction { target: :phrase(pair.0), change }
-    for working in tried(puzzle, aside, pair, candidate, edit budget) { found.push_unique(working) }
+  for at in aside.phrases {
+    pairs = possible_pairs(puzzle, aside).filter(pair => pair.0 == at)
+    trials = pairs.map(pair => Trial { pair, aside: all_but(aside, pair) })
+    for index, parts in reordered(puzzle, puzzle.phrases[at], trials, edit budget) {
+      to = parts else continue
+      change = Edit { from: puzzle.phrases[pairs[index].0].tokens, to }
+      candidate = Correction { target: :phrase(at), change }
+      for working in tried(puzzle, aside, pairs[index], candidate, edit budget) {
+        found.push_unique(working)
+      }
+    }
   }
 
   found

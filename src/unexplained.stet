@@ -19,7 +19,7 @@ pub data Selection { phrases: List<Size>, translations: List<Size> }
 pub data Unexplained { choices: List<Selection>, is_finished: Bool }
 
 // Setting up a trial takes about this many of the search's steps for each entry.
-const setup_steps = 10
+pub const setup_steps = 10
 
 // The positions that aren't chosen, in order.
 pub spec fn remaining(chosen: [Size], size: Size) -> [Size] {

@@ -41,6 +41,21 @@ awk 'BEGIN {
 }' > ordered
 expect_report ordered 0 's, o, v, x, y, z (one of 120 orders that fit)'
 
+# A phrase of 200 words, in which the subject's words and the verb's take turns. No run is whole,
+# and there are far too many orders of the words to try each.
+awk 'function each(pattern,  i, text) {
+  for (i = 1; i <= 100; i++) { text = pattern; gsub("#", i % 10, text); printf "%s", text }
+}
+BEGIN {
+  printf "[roles]\ns v\n[phrases]\n1. a b\n2. a c c\n3."; each(" s#-mi"); printf " b\n4. a"; each(" v#-ta")
+  printf "\n5."; each(" v#-ta s#-mi")
+  printf "\n[translations]\nA. | s: a v: b\nB. | s: a v: c c\nC. | s:"; each(" s# mi")
+  printf " v: b\nD. | s: a v:"; each(" v# ta"); printf "\nE. | s:"; each(" s# mi"); printf " v:"; each(" v# ta")
+  print ""
+}' > woven
+expect_report woven 1 'in phrase 5, reorder as "s1-mi-s2-mi-s3-mi-' --brief
+grep -qF -- '-s0-mi-v1-ta-v2-ta-' out
+
 # The chain of 500, and 1,000 pairs of phrases that could trade translations, of which the rivals
 # that are shown move only two.
 awk 'function twins(bar,  i) {
