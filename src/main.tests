@@ -413,6 +413,34 @@ test "a hunt that's cut short doesn't vouch for the choices that it hasn't tried
   })
 }
 
+test "a choice that only repeats another's advice is passed over" with scenarios {
+  input = """
+    [phrases]
+    1. kalu noru
+    2. kelu sabe
+    3. pese noru
+    4. pese sabe
+    5. hiru noru
+    6. hiru sabe
+    [translations]
+    A. The dog sleeps. | dog sleep
+    B. The dog eats. | dog eat
+    C. The cat sleeps. | cat sleep
+    D. The cat eats. | cat eat
+    E. The bird sleeps. | bird sleep
+    F. The bird eats. | bird eat
+    """
+
+  with_tool(() => {
+    expect unexplained_in(input).lines().filter(line => line.has(':') and not line.ends_with(":"))
+      == [
+        `    Likely typo: in phrase 1, change "kalu" to "kelu", or declare it a variant.`,
+        `    Likely typo: in phrase 2, change "kelu" to "kalu", or declare it a variant.`,
+        "  Not shown: 10 other choices of as many entries, with no better sign of a typo.",
+      ]
+  })
+}
+
 // Mistypes the unique example, and returns what's suggested.
 fn suggestions(right: Str, wrong: Str, has_answer: Bool) -> Text {
   input = unique.replace(right, wrong)
