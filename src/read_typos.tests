@@ -147,12 +147,18 @@ pub fn check(draft: Draft, lines: [Text]) {
   text = lines.join("\n")
   expected = smallest_choices(draft)
   is_finished = not text.contains("stopped at its limit")
-  var shown = Set<Masks>()
+  var shown = Set<Masks>(), given = Set<List<Text>>()
   for choice in text.split_text("without these:\n").list()[1..] {
     aside = read_choice(draft, choice.lines())
     expect expected.has(aside) and not shown.has(aside)
     shown.add(aside)
     for line in choice.lines() { check_suggestion(draft, aside, line, is_finished) }
+
+    // No two choices give the same advice.
+    advice = choice.lines().filter(line => line.contains(": in ")).map(line => "{line}")
+    distinct = Set.of(advice).keys().sorted()
+    expect advice.is_empty() or not given.has(distinct)
+    given.add(distinct)
   }
 
   hidden = (text.cut_text("Not shown: ").1 else "0").cut(' ').0.to_int() else panic("no count")
