@@ -20,6 +20,7 @@
 13. With `--safe`, each phrase of the solution is in the Safe pairs section just once.
 14. The rest of the report and the exit code are the same with `--safe` as without it.
 15. A reordering never breaks up a written word if moving whole words would do. Failing that, it moves whole runs if that would.
+16. No two choices of entries that are shown give the same advice, and those shown and counted add up to all that were found.
 
 ## Other rules that a user would notice
 - A glossary gives each part one meaning and each meaning one part, in every role. So an unmarked singular is left untagged, and a fused ending gets a single tag.
@@ -44,6 +45,6 @@
 - If the limit is reached before whole words have been ruled out, no reordering is offered, and the hunt says that it stopped.
 - An unexplained translation shows its roles in the order that they were written.
 - A correction writes a hyphen between a phrase's parts, even where the phrase has a space.
-- If several choices of entries are equally small, it shows up to three of those with the most likely typos, and counts the rest. A hunt that stopped at its limit only counts those that it found, and doesn't say that they're less likely.
+- If several choices of entries are equally small, it shows up to three of those with the most likely typos, and counts the rest. It passes over a choice that has the same lines of advice as one that's shown, in any order, but not one that has only some of them, or no advice. A hunt that stopped at its limit only counts those that it found, and doesn't say that they're less likely.
 - A typo that leaves the puzzle working, as in a part that occurs only once, isn't noticed.
 - In an undecided puzzle, only the pairs that the deductions settle are called safe. So a report never calls every pair safe unless it says unique.

@@ -1,7 +1,7 @@
 // Words the section on the entries that are left unexplained.
 import ./edits { Edit, Place }
 import ./puzzle { Entry, Puzzle }
-import ./typos { Correction, Diagnosis }
+import ./typos { Correction, Diagnosis, Suspect }
 import ./unexplained { Selection }
 import ./wording { by_label }
 
@@ -61,6 +61,15 @@ fn correction_text(puzzle: Puzzle, correction: Correction) -> Text {
   }
 }
 
+pub fn advice_lines(puzzle: Puzzle, suspect: Suspect) -> List<Text> {
+  typos = suspect.typos.map(typo => {
+    other_way = if suspect.undeclared.has(typo) { ", or declare it a variant" } else { "" }
+    "Likely typo: {correction_text(puzzle, typo)}{other_way}."
+  })
+
+  typos + suspect.repairs.map(repair => "Possible repair: {correction_text(puzzle, repair)}.")
+}
+
 pub fn section(puzzle: Puzzle, diagnosis: Diagnosis) -> Text {
   var text = "Unexplained entries\n"
   rest = if puzzle.answer is none {
@@ -72,14 +81,7 @@ pub fn section(puzzle: Puzzle, diagnosis: Diagnosis) -> Text {
   for at, suspect in diagnosis.suspects {
     text.add(if at == 0 { "  {rest} without these:\n" } else { "  Or without these:\n" })
     text.add(entry_lines(puzzle, suspect.aside))
-    for typo in suspect.typos {
-      other_way = if suspect.undeclared.has(typo) { ", or declare it a variant" } else { "" }
-      text.add("    Likely typo: {correction_text(puzzle, typo)}{other_way}.\n")
-    }
-
-    for repair in suspect.repairs {
-      text.add("    Possible repair: {correction_text(puzzle, repair)}.\n")
-    }
+    for line in advice_lines(puzzle, suspect) { text.add("    {line}\n") }
   }
 
   if diagnosis.other_count > 0 {

@@ -4,6 +4,7 @@ import ./edits { Edit, Place, respellings, rewordings }
 import ./puzzle { Entry, Puzzle, Target }
 import ./reordering { Trial, reordered }
 import ./search { Budget }
+import ./typo_report { advice_lines }
 import ./unexplained { Selection, rest_of, without, works }
 import ./variants { Variants }
 import ./written { is_workable }
@@ -306,7 +307,6 @@ pub fn diagnose(puzzle: Puzzle, limit: Size) -> Diagnosis {
 
   best = suspects.map(suspect => suspect.entries_with_typos()).max()
   suspects.retain(suspect => suspect.entries_with_typos() == best)
-  suspects.truncate(max_suspects)
 
   // One form of each part is enough here, since its variants would all work alike.
   parts = Vocabulary {
@@ -314,12 +314,22 @@ pub fn diagnose(puzzle: Puzzle, limit: Size) -> Diagnosis {
     forms: distinct(known.forms.map(form => puzzle.variants.part_of(form))),
   }
 
+  // A choice that only repeats the advice of another would crowd out one that has more to say.
+  var shown = List<Suspect>(), given = Set<List<Text>>()
   for edit suspect in suspects {
-    invariant are_among(suspects, found.choices, puzzle)
+    invariant are_among(suspects, found.choices, puzzle), are_among(shown, found.choices, puzzle)
 
+    if shown.size == max_suspects { break }
     suspect.look_further(puzzle, parts, edit budget)
+    advice = distinct(advice_lines(puzzle, suspect))
+    if advice.is_empty() or not given.has(advice) { shown.push(suspect) }
+    given.add(advice)
   }
 
-  other_count = found.choices.size - suspects.size
-  Diagnosis { suspects, other_count, is_finished: found.is_finished and not budget.is_spent() }
+  other_count = found.choices.size - shown.size
+  Diagnosis {
+    suspects: shown,
+    other_count,
+    is_finished: found.is_finished and not budget.is_spent(),
+  }
 }
