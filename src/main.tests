@@ -397,6 +397,60 @@ test "the hunt for typos says when it gives up" with scenarios {
   })
 }
 
+const none_singled_out = "  At least half of the entries would have to go, so none is singled out. One typo can still be the cause."
+
+test "a typo isn't ruled out where no entry can be singled out" with scenarios {
+  input =
+    "[phrases]\n1. kalu-mi\n2. kalo\n[translations]\nA. The dogs | dog plural\nB. The dog | dog\n"
+  with_tool(() => {
+    expect unexplained_in(input, "--brief") == "{none_singled_out}\n"
+  })
+}
+
+test "a mistyped variant is named" with scenarios {
+  input = """
+    [phrases]
+    1. kalu noru-ta
+    2. kalu sabe-ta
+    3. kalu-mi noru-ta
+    4. pese wiki-ta
+    5. pese noru-te
+    6. kalu-mi sabe-te
+    7. hiru noru-te
+    8. pese-mi noru-te
+    [translations]
+    A. The dog slept. | dog sleep past
+    B. The dog ate. | dog eat past
+    C. The dogs slept. | dog plural sleep past
+    D. The cat sang. | cat sing past
+    E. The cat slept. | cat sleep past
+    F. The dogs ate. | dog plural eat past
+    G. The bird slept. | bird sleep past
+    H. The cats slept. | cat plural sleep past
+    [variants]
+    ta / tw
+    [answer]
+    1 = A, 2 = B, 3 = C, 4 = D, 5 = E, 6 = F, 7 = G, 8 = H
+    """
+
+  with_tool(() => {
+    expect unexplained_in(input, "--brief")
+      == "{none_singled_out}\n  No phrase uses the variant \"tw\".\n"
+  })
+}
+
+test "the unused variants end the section however the hunt went, in the order declared"
+    with scenarios {
+  input = unique.replace("ta / te", "zo / -lo\ntw / ta / dog / kal")
+  arguments = each("", "--limit 0")
+  with_tool(() => {
+    expect unexplained_in(input, arguments).lines().last_items(5).map(line => "{line}")
+      == ["zo", "lo", "tw", "dog", "kal"].map(form => "  No phrase uses the variant \"{form}\".")
+    expect not run_command("", input: unique.replace("ta / te", "ta / te / tw")).stdout
+      .contains("No phrase")
+  })
+}
+
 test "a hunt that's cut short doesn't vouch for the choices that it hasn't tried" with scenarios {
   with_tool(() => {
     input = "[phrases]\n1. ke-ka\n2. ki-lu\n3. ke-ki\n[translations]\nA. | eat dog\nB. | eat sing\nC. | cat eat"
