@@ -221,6 +221,7 @@ test "all that a drawn puzzle's report says is true of its file" {
     ", drop ",
     "Not shown",
     "At least half",
+    "No phrase uses",
     "The hunt for typos stopped",
   ] {
     expect reports.contains(words)
@@ -449,6 +450,16 @@ test "the unused variants end the section however the hunt went, in the order de
     expect not run_command("", input: unique.replace("ta / te", "ta / te / tw")).stdout
       .contains("No phrase")
   })
+}
+
+test "whichever declared form is mistyped, the report names it" {
+  has_answer = each(true, false)
+  text = (if has_answer { unique[..] } else { without_answer(unique) }).utf8_lossy()
+  (lists, some(rest)) = text.cut_text("[variants]") else panic("no variants")
+  form = each("mi", "me", "ta", "te")
+  slip = each("{form}w", "w{form[1..]}", "{form[..1]}w", "{form[1..]}")
+  report = check(parse.parse("{lists}[variants]{rest.replace(form, slip)}"), 20_000_000, 3).0
+  expect report.contains("\n  No phrase uses the variant \"{slip}\".\n")
 }
 
 test "a hunt that's cut short doesn't vouch for the choices that it hasn't tried" with scenarios {

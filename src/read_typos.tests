@@ -143,8 +143,18 @@ fn check_suggestion(draft: Draft, aside: Masks, line: Str, is_finished: Bool) {
   }
 }
 
+// The section ends with each declared form that's in no phrase. Returns the lines before those.
+fn check_variants(draft: Draft, lines: [Text]) -> [Text] {
+  written = numbers(draft.phrases.size).flat_map(at => draft.forms(at))
+  declared: List<Text> = ["me", "mi"]
+  unused = declared.filter(form => not written.has(form))
+  expect lines.ends_with(unused.map(form => "No phrase uses the variant \"{form}\"."))
+  expect lines.count(line => line.starts_with("No phrase")) == unused.size
+  lines[..lines.size - unused.size]
+}
+
 pub fn check(draft: Draft, lines: [Text]) {
-  text = lines.join("\n")
+  text = check_variants(draft, lines).join("\n")
   expected = smallest_choices(draft)
   is_finished = not text.contains("stopped at its limit")
   var shown = Set<Masks>(), given = Set<List<Text>>()
@@ -165,6 +175,7 @@ pub fn check(draft: Draft, lines: [Text]) {
   expect shown.size <= 3 and shown.size + hidden <= expected.size
   if is_finished { expect shown.size + hidden == expected.size }
   expect text.contains("At least half") == (is_finished and expected.is_empty())
+  expect text.contains("At least half") == text.contains("One typo can still be the cause.")
   expect text.contains("no better sign") == (is_finished and hidden > 0)
   expect text.contains("intended answer fits") == (shown.size > 0 and draft.answer is not none)
 }
