@@ -15,7 +15,7 @@
 8. No fewer entries would do than those called unexplained, and a hunt for typos that was cut short says so.
 9. Two forms count as one part only if they're the same, or we declared them variants of each other.
 10. No pairing is counted twice, however many orders fit it. Whatever the limit, our intended answer is said not to fit just if no glossary and order fit it.
-11. A puzzle without roles gets the same report as it did before there were roles.
+11. Outside the Unexplained entries section, a puzzle without roles gets the same report as it did before there were roles.
 12. A pair is never called safe if any solution gives its phrase another translation, whatever `--rivals` and `--limit` are.
 13. With `--safe`, each phrase of the solution is in the Safe pairs section just once.
 14. The rest of the report and the exit code are the same with `--safe` as without it.
@@ -46,5 +46,6 @@
 - An unexplained translation shows its roles in the order that they were written.
 - A correction writes a hyphen between a phrase's parts, even where the phrase has a space.
 - If several choices of entries are equally small, it shows up to three of those with the most likely typos, and counts the rest. It passes over a choice that has the same lines of advice as one that's shown, in any order, but not one that has only some of them, or no advice. A hunt that stopped at its limit only counts those that it found, and doesn't say that they're less likely.
+- The declared forms that no phrase uses are listed in the order declared, even if the hunt stopped at its limit. A report with no Unexplained entries section doesn't list them.
 - A typo that leaves the puzzle working, as in a part that occurs only once, isn't noticed.
 - In an undecided puzzle, only the pairs that the deductions settle are called safe. So a report never calls every pair safe unless it says unique.

@@ -394,7 +394,7 @@ test "the hunt for typos says when it gives up" with scenarios {
     expect unexplained_in(typo, "--limit 0")
       == "  The hunt for typos stopped at its limit. Raise --limit to go further."
     expect unexplained_in("[phrases]\n1. a\n2. b\n3. c\n[translations]\nA. | x\nB. | x\nC. | x")
-      == "  At least half of the entries would have to go, which is more than a typo explains."
+      == none_singled_out
   })
 }
 

@@ -70,6 +70,12 @@ pub fn advice_lines(puzzle: Puzzle, suspect: Suspect) -> List<Text> {
   typos + suspect.repairs.map(repair => "Possible repair: {correction_text(puzzle, repair)}.")
 }
 
+// The hunt only suspects entries, so these are the only sign of a slip in [variants].
+fn unused_variants(puzzle: Puzzle) -> List<Text> {
+  written = Set.of(puzzle.phrases.flat_map(phrase => phrase.tokens))
+  puzzle.variants.declared.flatten().filter(form => not written.has(form))
+}
+
 pub fn section(puzzle: Puzzle, diagnosis: Diagnosis) -> Text {
   var text = "Unexplained entries\n"
   rest = if puzzle.answer is none {
@@ -96,9 +102,11 @@ pub fn section(puzzle: Puzzle, diagnosis: Diagnosis) -> Text {
     text.add("  The hunt for typos stopped at its limit. Raise --limit to go further.\n")
   } else if diagnosis.suspects.is_empty() {
     text.add(
-      "  At least half of the entries would have to go, which is more than a typo explains.\n"
+      "  At least half of the entries would have to go, so none is singled out. One typo can still be the cause.\n"
     )
   }
+
+  for form in unused_variants(puzzle) { text.add("  No phrase uses the variant \"{form}\".\n") }
 
   text
 }

@@ -277,7 +277,7 @@ fn setting_aside_entries(puzzle: Puzzle, count: Size, edit budget: Budget) -> Un
   found
 }
 
-// It sets aside fewer than half of the entries, since any more than that is no typo.
+// It sets aside fewer than half of the entries, since any more than that singles none out.
 pub fn find(puzzle: Puzzle, edit budget: Budget) -> Unexplained {
   // When entries are called unexplained, all the others do fit one glossary and order.
   claim every aside in result.choices { aside.could_be_typos(puzzle) }
