@@ -531,6 +531,18 @@ test "a slip of the fingers is named, with or without an answer" with scenarios 
   })
 }
 
+test "advice writes a soft hyphen by number, and the entry is shown as written" with scenarios {
+  input = unique.replace("3. kalu", "3. ka\u{ad}lu")
+  with_tool(() => {
+    expect unexplained_in(input, "--brief").lines() == [
+      "  The rest of the intended answer fits without these:",
+      "    3. ka\u{ad}lu sabe",
+      "    E. The dog eats. | dog eat",
+      `    Likely typo: in phrase 3, change "ka<U+00AD>lu" to "kalu", or declare it a variant.`,
+    ]
+  })
+}
+
 test "a forgotten tag can be mended on either side" with scenarios {
   with_tool(() => {
     expect suggestions("big bird plural sleep past", "big bird sleep past", true).lines() == [
