@@ -543,6 +543,58 @@ test "advice writes a soft hyphen by number, and the entry is shown as written" 
   })
 }
 
+const invisibles: List<(Text, Text)> = [
+  ("\u{ad}", "<U+00AD>"),
+  ("\u{200b}", "<U+200B>"),
+  ("\u{200c}", "<U+200C>"),
+  ("\u{200d}", "<U+200D>"),
+  ("\u{2060}", "<U+2060>"),
+  ("\u{feff}", "<U+FEFF>"),
+]
+
+// The readers of a report know "mi" by its spelling.
+fn with_endings(entries: [List<Text>], ending: Str) -> List<List<Text>> {
+  entries.map(entry => entry.map(token => if token == "mi" { token } else { token + ending }))
+}
+
+test "advice of every kind writes invisible characters by number, and no other line does" {
+  var rng = random.new(10), advice = ""
+  for round in 0..1200 {
+    (unseen, number) = invisibles[rng.below(invisibles.size)]
+    var draft = careless_draft(round % 3 > 0, edit rng)
+    draft.phrases = with_endings(draft.phrases, unseen)
+    draft.translations = with_endings(draft.translations, unseen)
+    (text, exit_code) = check(parse.parse(draft.file(edit rng)), 1_000_000, 3)
+    for line in text.lines() {
+      is_advice = line.contains(": in ")
+      expect not line.contains(if is_advice { unseen[..] } else { "<U+" })
+      if is_advice { advice.add(line.replace(number, "?")) }
+    }
+
+    read_report.check(draft, text.replace(number, unseen), exit_code, 3)
+  }
+
+  for words in [
+    `?" to "`,
+    `?", giving "`,
+    `?" under "`,
+    "add \"",
+    "drop \"",
+    "reorder as",
+    `"object: `,
+  ] {
+    expect advice.contains(words)
+  }
+}
+
+test "an unused variant's invisible characters are written by number" with scenarios {
+  (unseen, number) = each(invisibles)
+  with_tool(() => {
+    expect unexplained_in(unique.replace("ta / te", "ta / t{unseen}\u{e9}{unseen}"))
+      .ends_with("\n  No phrase uses the variant \"t{number}\u{e9}{number}\".")
+  })
+}
+
 test "a forgotten tag can be mended on either side" with scenarios {
   with_tool(() => {
     expect suggestions("big bird plural sleep past", "big bird sleep past", true).lines() == [

@@ -45,6 +45,11 @@ test "a mistake in the lists is refused" {
     == "0: 2 phrases and 3 translations can't be paired one to one"
 }
 
+test "a mark that changes the direction of text is refused" {
+  expect mistake_in("[phrases]\n1. ka{each("\u{200e}", "\u{200f}")}lu")
+    == "2: the line has a control character"
+}
+
 test "a mistake in the variants is refused" {
   expect mistake_in("{lists}[variants]\n{each("mi", "mi me", "mi /", "mi / m-e")}")
     == "8: expected the forms of one part, such as \"mi / me\""
