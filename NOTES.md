@@ -1,8 +1,7 @@
 # Notes
 
 ## Open questions about the spec
-- **Does "no rival" mean just the rivals that are shown?** No, it means every pairing that fits, since the markers give credit for what the data forces. So a phrase can be in doubt though no rival in the report moves it.
-- **What if the limit is reached before a pair is known to be safe?** Its phrase is listed as in doubt. The ticket gives the section just two lines, so nothing tells it apart from a phrase that a rival moves. Should a third line say so?
+- **Should U+200E and U+200F be accepted in a puzzle?** The ticket lists them among the characters that advice writes by number, and says that those "still belong to their parts". But these two marks of direction have always been refused as control characters, and it also says that every exit code is as before. So they're still refused, with their line. Advice would write them by number if they were let in.
 
 ## Rules that must always hold
 1. Every solution that we're shown pairs the two lists one to one, under a single consistent glossary and a single order of the roles.
@@ -28,7 +27,7 @@
 - A search that stops after finding two solutions gives ambiguous, and not undecided.
 - Lists of different lengths are refused as a mistake in the file, as is an answer that's incomplete or not one to one. An empty `[answer]` counts as none.
 - Parts, tags, roles and labels are case-sensitive. Accents compare equal however they're encoded, and a control character outside a comment is refused.
-- An invisible character, such as a zero-width space or a soft hyphen, belongs to its part. So a likely typo can read as changing "kalu" to "kalu".
+- An invisible character belongs to its part. Only those that README.md lists are written by number, so another, such as a variation selector, can still make two spellings look alike.
 - `[roles]` may stand anywhere in the file and take several lines, and an empty one lists no roles. A listed role needs its space even if no translation uses that role.
 - "Alphabetically first" is blind to case, so `object` comes before `Verb`. Accented letters come after plain ones.
 - A tiny limit can leave out the deductions that use the order. A pairing that's complete is still tried in every order.

@@ -24,6 +24,22 @@ fn entry_lines(puzzle: Puzzle, aside: Selection) -> Text {
   text
 }
 
+// Writes the invisible characters by number, or advice could read as changing "kalu" to "kalu".
+fn made_visible(text: Str) -> Text {
+  var shown = ""
+  for c in text.chars {
+    if c is '\u{ad}' | '\u{200b}'..='\u{200f}' | '\u{2060}' | '\u{feff}' {
+      shown.add("<U+{Int(c).hex(4).upper_ascii()}>")
+    } else {
+      shown.push_char(c)
+    }
+  }
+
+  shown
+}
+
+expect made_visible("\u{200a}\u{200e}\u{200f}\u{2010}") == "\u{200a}<U+200E><U+200F>\u{2010}"
+
 fn change_text(from: Str, to: Str) -> Text {
   if from.is_empty() { return "add \"{to}\"" }
   if to.is_empty() { return "drop \"{from}\"" }
@@ -55,10 +71,10 @@ fn translation_advice(translation: Entry, change: Edit, place: Place?) -> Text {
 fn correction_text(puzzle: Puzzle, correction: Correction) -> Text {
   Correction { target, change, place } = correction
   entry = target.entry_in(puzzle)
-  match target {
+  made_visible(match target {
     :phrase(_) => "in phrase {entry.label}, {phrase_advice(entry, change, place)}"
     :translation(_) => "in translation {entry.label}, {translation_advice(entry, change, place)}"
-  }
+  })
 }
 
 pub fn advice_lines(puzzle: Puzzle, suspect: Suspect) -> List<Text> {
@@ -106,7 +122,9 @@ pub fn section(puzzle: Puzzle, diagnosis: Diagnosis) -> Text {
     )
   }
 
-  for form in unused_variants(puzzle) { text.add("  No phrase uses the variant \"{form}\".\n") }
+  for form in unused_variants(puzzle) {
+    text.add("  No phrase uses the variant \"{made_visible(form)}\".\n")
+  }
 
   text
 }
