@@ -316,8 +316,9 @@ pub fn diagnose(puzzle: Puzzle, limit: Size) -> Diagnosis {
 
   // A choice that only repeats the advice of another would crowd out one that has more to say.
   var shown = List<Suspect>(), given = Set<List<Text>>()
-  for edit suspect in suspects {
+  for done, edit suspect in suspects {
     invariant are_among(suspects, found.choices, puzzle), are_among(shown, found.choices, puzzle)
+    invariant if shown.is_empty() { done == 0 and given.is_empty() }
 
     if shown.size == max_suspects { break }
     suspect.look_further(puzzle, parts, edit budget)
