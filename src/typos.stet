@@ -289,10 +289,27 @@ spec fn are_among(suspects: [Suspect], choices: [Selection], puzzle: Puzzle) -> 
   every suspect in suspects { choices.has(suspect.aside) and suspect.is_true_of(puzzle) }
 }
 
+// A choice's lines of advice, without regard to their order.
+fn advice_of(puzzle: Puzzle, suspect: Suspect) -> List<Text> {
+  distinct(advice_lines(puzzle, suspect))
+}
+
+spec fn have_own_advice(suspects: [Suspect], puzzle: Puzzle) -> Bool {
+  every at, suspect in suspects {
+    every earlier in 0..at {
+      advice_of(puzzle, suspect).is_empty()
+        or advice_of(puzzle, suspect) != advice_of(puzzle, suspects[earlier])
+    }
+  }
+}
+
 // Finding the entries may take `limit` steps, and so may trying corrections on them.
 pub fn diagnose(puzzle: Puzzle, limit: Size) -> Diagnosis {
   // The entries that aren't set aside fit, and each correction makes its entry fit with them.
   claim result.is_true_of(puzzle)
+
+  // No more than three choices are shown, and no two of them give the same advice.
+  claim result.suspects.size <= 3, have_own_advice(result.suspects, puzzle)
 
   var budget = Budget { steps: limit }
   found = unexplained.find(puzzle, edit budget)
@@ -319,10 +336,12 @@ pub fn diagnose(puzzle: Puzzle, limit: Size) -> Diagnosis {
   for done, edit suspect in suspects {
     invariant are_among(suspects, found.choices, puzzle), are_among(shown, found.choices, puzzle)
     invariant if shown.is_empty() { done == 0 and given.is_empty() }
+    invariant have_own_advice(shown, puzzle),
+      every each in shown { given.has(advice_of(puzzle, each)) }
 
     if shown.size == max_suspects { break }
     suspect.look_further(puzzle, parts, edit budget)
-    advice = distinct(advice_lines(puzzle, suspect))
+    advice = advice_of(puzzle, suspect)
     if advice.is_empty() or not given.has(advice) { shown.push(suspect) }
     given.add(advice)
   }
