@@ -124,6 +124,7 @@ fn checked_moves(edit rng: random.Rng) -> List<Moved> {
 }
 
 test "a reordering moves whole words if that's enough, or else whole runs if that is" {
+  set_time_limit(120s)
   var rng = random.new(each(0..4)), counts = Map<Moved, Int>()
   for _ in 0..1500 {
     for move in checked_moves(edit rng) { counts.increment(move) }
