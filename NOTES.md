@@ -36,7 +36,7 @@
 - The search gets no help from the intended answer, but an answer that fits counts as a solution even if the search stops before reaching it.
 - With an intended answer, the hunt for typos keeps to that answer's pairs. To hunt without it, remove the `[answer]` section.
 - The hunt doesn't suspect the answer itself. If two of its pairs are swapped, their sound entries are listed as unexplained.
-- The hunt doesn't suggest moving a tag to another role. If a translation has its subject and object swapped, both entries are listed, but the repair that's offered reorders the phrase.
+- The hunt doesn't suggest moving a tag to another role.
 - The hunt sets aside fewer than half of the entries, so none in a puzzle of one or two phrases. It suggests one change to an entry at a time.
 - A correction that names no place works wherever it can be made. If only some places work, it's offered once for each of those.
 - A written word is whatever stands between spaces, so `kalu - mi` is two.
