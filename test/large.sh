@@ -2,12 +2,8 @@
 # Runs puzzles far larger than any that a committee would set, with the default limit.
 set -eu
 
-expect_report() {
-  code=0
-  "$PROGRAM" "$1" ${4:-} > out || code=$?
-  [ "$code" = "$2" ] || { echo "$1: expected exit code $2, but got $code"; exit 1; }
-  grep -qF -- "$3" out || { echo "$1: expected '$3' in: $(head -c 1000 out)"; exit 1; }
-}
+here=$(dirname "$0")
+. "$here/helpers.sh"
 
 # A chain of 500 phrases, each of which shares parts with the next two. One end is marked.
 awk 'BEGIN {
@@ -16,18 +12,20 @@ awk 'BEGIN {
   print "[translations]"
   for (i = 500; i >= 1; i--) print "T" i ". | m" i " m" (i + 1) " m" (i + 2) (i == 1 ? " start" : "")
 }' > chain
-expect_report chain 0 'Result: unique.'
+expect_exit 0 "$PROGRAM" chain
+expect_text out 'Result: unique.'
 
 sed 's/^250\. p250/250. q250/' chain > mistyped
 
 # The chain looks alike wherever an entry is set aside, so without an answer the hunt has 250,000
 # choices to try, and has to say that it gave up. With one, it has only 500.
-expect_report mistyped 1 'The hunt for typos stopped at its limit.'
+expect_exit 1 "$PROGRAM" mistyped
+expect_text out 'The hunt for typos stopped at its limit.'
 awk 'BEGIN { print "[answer]"; for (i = 1; i <= 500; i++) print i " = T" i }' >> mistyped
-expect_report mistyped 1 'Likely typo: in phrase 250, change "q250" to "p250"'
+expect_exit 1 "$PROGRAM" mistyped
+expect_text out 'Likely typo: in phrase 250, change "q250" to "p250"'
 
 # Sixty sentences, most of them in mirrored pairs.
-here=$(dirname "$0")
 "$PROGRAM" "$here/mirrored.txt" --brief > out
 cmp out "$here/mirrored.report"
 
@@ -39,7 +37,8 @@ awk 'BEGIN {
   print "[translations]\nF. | s: m1 v: start o: m3\nX. | x: x\nY. | y: y y\nZ. | z: z z z"
   for (i = 1; i <= 1000; i++) print "A" i ". | s: m" i " v: v o: m" (i + 1) "\nB" i ". | s: m" (i + 1) " v: v o: m" i
 }' > ordered
-expect_report ordered 0 's, o, v, x, y, z (one of 120 orders that fit)'
+expect_exit 0 "$PROGRAM" ordered
+expect_text out 's, o, v, x, y, z (one of 120 orders that fit)'
 
 # A phrase of 200 words, in which the subject's words and the verb's take turns. No run is whole,
 # and there are far too many orders of the words to try each.
@@ -53,8 +52,9 @@ BEGIN {
   printf " v: b\nD. | s: a v:"; each(" v# ta"); printf "\nE. | s:"; each(" s# mi"); printf " v:"; each(" v# ta")
   print ""
 }' > woven
-expect_report woven 1 'in phrase 5, reorder as "s1-mi-s2-mi-s3-mi-' --brief
-grep -qF -- '-s0-mi-v1-ta-v2-ta-' out
+expect_exit 1 "$PROGRAM" woven --brief
+expect_text out 'in phrase 5, reorder as "s1-mi-s2-mi-s3-mi-'
+expect_text out '-s0-mi-v1-ta-v2-ta-'
 
 # The chain of 500, and 1,000 pairs of phrases that could trade translations, of which the rivals
 # that are shown move only two.
@@ -64,7 +64,8 @@ awk 'function twins(bar,  i) {
 { print }
 /^\[phrases/ { twins("") }
 /^\[translations/ { twins("|") }' chain > twins
-expect_report twins 1 'Safe pairs' --safe
+expect_exit 1 "$PROGRAM" twins --safe
+expect_text out 'Safe pairs'
 awk 'BEGIN { for (i = 1; i <= 500; i++) printf "%s%d = T%d", (i == 1 ? "  " : ", "), i, i; print "" }' > safe
 sed -n 5p out | cmp - safe
 [ "$(sed -n 6p out | tr , '\n' | wc -l)" -eq 2000 ]
@@ -76,7 +77,8 @@ awk 'BEGIN {
   print "[translations]"
   for (i = 1; i <= 1000; i++) print i ". | a: m b: m c: m d: m e: m f: m"
 }' > alike
-expect_report alike 3 'Stopped at its limit'
+expect_exit 3 "$PROGRAM" alike
+expect_text out 'Stopped at its limit'
 
 # Twenty triangles, against eighteen and a hexagon. Counting can't tell them apart, and the search
 # would try every order of the triangles, so only its limit ends this one.
@@ -90,4 +92,5 @@ BEGIN {
   for (at = 0; at < 54; at += 3) ring("T", "|", at, 3)
   ring("T", "|", 54, 6)
 }' > rings
-expect_report rings 3 'Result: undecided.'
+expect_exit 3 "$PROGRAM" rings
+expect_text out 'Result: undecided.'
