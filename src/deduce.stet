@@ -3,7 +3,7 @@
 // are known to go with some translations, a part occurs in them as often as its meaning does.
 import ./corpus { Corpus, positions, tally }
 import ./counting {
-  entries_agree, everything_matches, mapping_keeps_count, rows_agree, totals_agree, totals_match,
+  entries_agree, everything_matches, mapping_keeps_count, totals_agree, totals_match,
 }
 import ./groups { Counts, Group, Kind, Piece, all_true_of, have_no_repeats, map_for }
 import ./order { Order, all_orders }

@@ -28,7 +28,7 @@ fn entry_lines(puzzle: Puzzle, aside: Selection) -> Text {
 fn made_visible(text: Str) -> Text {
   var shown = ""
   for c in text.chars {
-    if c is '\u{ad}' | '\u{200b}'..='\u{200f}' | '\u{2060}' | '\u{feff}' {
+    if c is '\u{ad}' | '\u{200b}'..='\u{200d}' | '\u{2060}' | '\u{feff}' {
       shown.add("<U+{Int(c).hex(4).upper_ascii()}>")
     } else {
       shown.push_char(c)
@@ -38,7 +38,7 @@ fn made_visible(text: Str) -> Text {
   shown
 }
 
-expect made_visible("\u{200a}\u{200e}\u{200f}\u{2010}") == "\u{200a}<U+200E><U+200F>\u{2010}"
+expect made_visible("\u{200a}\u{200b}\u{200d}\u{2010}") == "\u{200a}<U+200B><U+200D>\u{2010}"
 
 fn change_text(from: Str, to: Str) -> Text {
   if from.is_empty() { return "add \"{to}\"" }

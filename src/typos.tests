@@ -1,6 +1,6 @@
 import random
 import ./helpers { rising_limits }
-import ./model { Draft, any_draft, careless_draft, orders, position_of, random_draft, solutions_of }
+import ./model { Draft, any_draft, careless_draft, orders, random_draft, solutions_of }
 import ./parse { parse }
 
 const example: [u8] = embed "../examples/unique.txt"
