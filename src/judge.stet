@@ -1,10 +1,11 @@
 // Decides what the data supports.
+import ./budget { Budget }
 import ./deduce { Deduction, Index, deduce }
 import ./order { Order }
 import ./ordering { follow_order }
 import ./puzzle { Puzzle }
 import ./runs { fitting_orders, order_fits, with_first_order, with_order }
-import ./search { Budget, Search, all_differ, all_solve, has_pairing, search }
+import ./search { Search, all_differ, all_solve, has_pairing, search }
 import ./solution { Solution, solves }
 import ./written { fits }
 

@@ -1,7 +1,6 @@
 import random
 import ./model { any_draft, position_of, solutions_of }
 import ./parse { parse }
-import ./puzzle { Puzzle }
 
 fn judged(puzzle: Puzzle, max_rivals: Int, steps: Int) -> Findings {
   var budget = Budget { steps }

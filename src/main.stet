@@ -2,6 +2,7 @@
 import cli
 import io
 import system
+import ./budget { Budget }
 import ./deduce
 import ./judge
 import ./numbering
@@ -9,7 +10,6 @@ import ./parse
 import ./puzzle { Puzzle }
 import ./report
 import ./safety
-import ./search
 import ./typos
 import ./written { fits, is_workable }
 
@@ -83,12 +83,12 @@ fn check(
   index = deduce.Index.of(puzzle.corpus())
   proof numbering.keeps_the_solutions(puzzle, index.corpus)
   looks = Size(limit.ceil_div(puzzle.steps_per_look()))
-  var budget = search.Budget { steps: looks }
+  var budget = Budget { steps: looks }
   findings = judge.judge(index, puzzle.answer, rivals, edit budget)
   diagnosis = if findings.is_broken() { some(typos.diagnose(puzzle, looks)) } else { none }
   standings = if lists_safe and findings.solution is some(first) {
     // This has a budget of its own, but mustn't decide a puzzle that the report calls undecided.
-    budget = search.Budget { steps: if findings.verdict == :undecided { 0 } else { looks } }
+    budget = Budget { steps: if findings.verdict == :undecided { 0 } else { looks } }
     some(safety.standings_of(index, findings, first.pairing, edit budget))
   } else {
     none

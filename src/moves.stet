@@ -1,8 +1,8 @@
 // Finds ways to move a phrase's words or runs so that each run has parts of the right classes.
 // That rules out nearly all of the wrong ways, and the caller tries those that are left.
+import ./budget { Budget }
 import ./corpus { positions }
 import ./order { all_orders }
-import ./search { Budget }
 
 // The class of each of a phrase's parts, and the classes that each run needs, in the right order.
 pub data Reading { parts: List<Size>, runs: List<List<Size>> }

@@ -1,11 +1,11 @@
 // Narrows the orders by the pairs that are settled, and then the pairings by the orders that are
 // left.
+import ./budget { Budget }
 import ./classes { are_balanced, classes_of, is_uneven, may_pair }
 import ./deduce { Deduction, Index }
 import ./groups { Counts, Group }
 import ./order { Order }
 import ./runs { all_hold, demands_of, run_of }
-import ./search { Budget }
 import ./solution { Solution, maps_onto, solves }
 
 // It's a solution that hasn't been ruled out, and it keeps to these classes.

@@ -1,5 +1,6 @@
 // Proposes a new order for a phrase's parts. Trying each would take too long, so it finds what they
 // could mean first.
+import ./budget { Budget }
 import ./classes { are_balanced, classes_of }
 import ./corpus { Side, positions }
 import ./deduce { Index, deduce }
@@ -9,7 +10,6 @@ import ./ordering { follow_order }
 import ./parse { written_words }
 import ./puzzle { Entry, Puzzle, in_role }
 import ./runs { demands_of, fitting_orders }
-import ./search { Budget }
 import ./unexplained { Selection, others, setup_steps, solution_of, without, works }
 
 // A pair that's put back, and the entries that are still set aside.

@@ -1,9 +1,9 @@
 // Divides phrases into runs for their translations' roles, and finds the orders that fit a pairing.
+import ./budget { Budget }
 import ./classes { classes_of, may_pair }
 import ./corpus { Corpus, positions }
 import ./groups { Counts, Group }
 import ./order { Order, divides_into, run_start }
-import ./search { Budget }
 import ./solution {
   Solution, follows_order, glosses, image, is_one_to_one, maps_onto, solves, with_glossary,
 }

@@ -1,11 +1,12 @@
 // Finds the pairs of a solution that every other solution shares.
+import ./budget { Budget }
 import ./corpus { Corpus }
 import ./deduce { Deduction, Index }
 import ./groups { Group }
 import ./judge { Findings }
 import ./puzzle { Puzzle }
 import ./runs { with_first_order }
-import ./search { Budget, all_solve, guessing, has_pairing, search }
+import ./search { all_solve, guessing, has_pairing, search }
 import ./solution { Solution, solves }
 import ./written { fits }
 

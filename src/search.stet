@@ -1,18 +1,11 @@
 // Tries each way of pairing the entries that counting left open.
+import ./budget { Budget }
 import ./corpus { Corpus }
 import ./deduce { Deduction, Index }
 import ./ordering { follow_order }
 import ./puzzle { Target }
 import ./runs { with_first_order }
 import ./solution { Solution, solves }
-
-// The work that may still be done, in steps. A step is one look at one phrase and its translation,
-// in one order. It's tested before each guess, so the last guess may overdraw it.
-pub data Budget { steps: Int }
-
-pub fn Budget.is_spent(self) -> Bool { @steps <= 0 }
-
-pub fn Budget.spend(edit self, steps: Int) { @steps -= steps }
 
 pub type Ending = finished | found_enough | out_of_steps
 

@@ -1,9 +1,9 @@
 // Suggests what went wrong in the unexplained entries. A correction is only suggested once it has
 // been tried, and has made its entry fit with all those that were explained.
+import ./budget { Budget }
 import ./edits { Edit, Place, respellings, rewordings }
 import ./puzzle { Entry, Puzzle, Target }
 import ./reordering { Trial, reordered }
-import ./search { Budget }
 import ./typo_report { advice_lines }
 import ./unexplained { Selection, rest_of, without, works }
 import ./variants { Variants }

@@ -1,4 +1,5 @@
 // When a puzzle doesn't work, finds the fewest entries to set aside so that the rest does.
+import ./budget { Budget }
 import ./choosing { advance, comes_before, first_choice, is_choice }
 import ./corpus { Side, positions }
 import ./deduce { Index, deduce }
@@ -8,7 +9,7 @@ import ./ordering { follow_order }
 import ./profile { Profile, leaves, profile_of, workable_rests_match }
 import ./puzzle { Entry, Puzzle }
 import ./runs { with_first_order }
-import ./search { Budget, search }
+import ./search { search }
 import ./solution { Solution, image }
 import ./written { is_workable }
 
