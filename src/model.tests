@@ -146,6 +146,18 @@ pub fn Draft.forms(self, phrase: Size) -> List<Text> {
   @phrases[phrase].map(part => if part == "mi" and phrase % 2 == 0 { "me" } else { part })
 }
 
+// The draft's part that a written form spells.
+pub fn part_of(form: Str) -> Text {
+  if form == "me" { "mi" } else { form }
+}
+
+pub fn parts_of(forms: [Text]) -> List<Text> { forms.map(form => part_of(form)) }
+
+// A report's equations name a part by all of its forms.
+pub fn part_named(name: Str) -> Text {
+  if name == "me/mi" { "mi" } else { name }
+}
+
 // The translation's tags, with any roles in this order.
 pub fn Draft.tags(self, translation: Size, order: [Text]) -> Text {
   roles = order.filter(role => @roles_of(translation).has(role))

@@ -1,5 +1,5 @@
 // Follows a printed chain of deductions as a reader would, and recounts each step in the draft.
-import ./model { Draft, has_glossary, numbers, position_of }
+import ./model { Draft, has_glossary, numbers, part_named, part_of, position_of }
 
 // Labels of phrases and of translations, or else parts and meanings. Each side is sorted.
 type Equation { left: List<Text>, right: List<Text> }
@@ -10,10 +10,9 @@ type Known { equations: List<Equation>, orders: List<List<Text>> }
 // Reads "ka", "P0, P1" or "{ka, me/mi}".
 fn read_names(text: Str) -> List<Text> {
   text.trim_chars(ascii_set("\{}\""))
-    .replace("me/mi", "mi")
     .replace(",", "")
     .words()
-    .map(name => "{name}")
+    .map(name => part_named(name))
     .sorted()
 }
 
@@ -143,16 +142,17 @@ fn Known.follow_dividing(edit self, draft: Draft, lines: [Str]) {
   (phrase, translation) = (words[2], words[8])
   expect @equations.has(Equation { left: [phrase], right: [translation] })
   @orders = @orders.filter(order => @fits(draft, phrase, translation, order))
-  readings = @orders.map(order => {
-    runs = draft.runs(position_of(phrase), position_of(translation), order)
+  var written = copy draft
+  written.phrases[position_of(phrase)] = draft.forms(position_of(phrase))
+  divisions = @orders.map(order => {
+    runs = written.runs(position_of(phrase), position_of(translation), order)
     numbers(order.size)
       .filter(at => not runs[at].0.is_empty())
       .map(at => "{order[at]}: {runs[at].0.join("-")}")
       .join(", ")
   })
 
-  expect lines[1..].map(line => line.replace("me", "mi"))
-    == Set.of(readings).keys() + [@orders_text()]
+  expect lines[1..].map(line => "{line}") == Set.of(divisions).keys() + [@orders_text()]
 }
 
 // Each entry that's named has to fit just the partner that's named, in the orders that are left.
@@ -208,7 +208,7 @@ fn Known.follow_run(edit self, draft: Draft, step: Str) {
   (instruction, some(body)) = step.cut('\n') else panic("a step splits nothing")
   words = instruction.trim_suffix(".").words().map(word => "{word}")
   (role, phrase, translation) = (words[1], words[4], words[words.size - 1])
-  run = instruction.split('"').list()[1].replace("me", "mi").split('-').map(part => "{part}")
+  run = instruction.split('"').list()[1].split('-').map(form => part_of(form))
   expect @equations.has(Equation { left: [phrase], right: [translation] })
   expect instruction.ends_with("in the {role} of translation {translation}.")
   tags = draft.filler(position_of(translation), role)

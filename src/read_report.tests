@@ -1,6 +1,6 @@
 // Reads a draft's report back, and checks what it says against the draft and the slow solver. It
 // calls none of the real code.
-import ./model { Draft, numbers, position_of, solutions_of }
+import ./model { Draft, numbers, part_named, position_of, solutions_of }
 import ./read_chain
 import ./read_typos
 
@@ -33,8 +33,9 @@ fn occurrences(runs: Runs, part: Str) -> List<Int> {
 fn read_glossary(runs: Runs, lines: [Text]) -> Map<Text, Text> {
   var glossary = Map<Text, Text>()
   for line in lines {
-    (equation, note) = line.replace("me/mi", "mi").cut_text(" (in any order")
-    sides = equation.split_text(" = ").map(side => side.split_text(", ").map(name => "{name}"))
+    (equation, note) = line.cut_text(" (in any order")
+    sides =
+      equation.split_text(" = ").map(side => side.split_text(", ").map(name => part_named(name)))
     [parts, meanings] = sides else panic("not a line of a glossary")
     expect parts.size == meanings.size and (note is not none) == (parts.size > 1)
     for other in runs.flat_map(run => run.0) {

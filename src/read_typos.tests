@@ -1,5 +1,7 @@
 // Reads the section on unexplained entries back, and tries what it says on the slow solver.
-import ./model { Draft, Masks, has_bit, numbers, position_of, rest_works, smallest_choices }
+import ./model {
+  Draft, Masks, has_bit, numbers, part_of, parts_of, position_of, rest_works, smallest_choices,
+}
 
 // Checks the entries that a choice quotes, and returns which they are.
 fn read_choice(draft: Draft, lines: [Str]) -> Masks {
@@ -91,13 +93,9 @@ fn with_mended_tags(draft: Draft, at: Size, advice: Advice) -> List<Draft> {
 fn with_mended_parts(draft: Draft, at: Size, advice: Advice) -> List<Draft> {
   advice.outcomes(draft.forms(at)).map(forms => {
     var mended = copy draft
-    mended.phrases[at] = forms.map(form => part_of(form))
+    mended.phrases[at] = parts_of(forms)
     mended
   })
-}
-
-fn part_of(form: Str) -> Text {
-  if form == "me" { "mi" } else { form }
 }
 
 // Whether the labeled entry fits with a partner and all that wasn't set aside.

@@ -1,6 +1,8 @@
 // Compares each reordering that's advised with all the moves that the slow solver finds to fit.
 import random
-import ./model { Draft, has_glossary, numbers, ordered_draft, orders, position_of, rest_works }
+import ./model {
+  Draft, has_glossary, numbers, ordered_draft, orders, parts_of, position_of, rest_works,
+}
 import ./parse { parse }
 import ./typos { diagnose }
 
@@ -87,9 +89,10 @@ fn checked_moves(edit rng: random.Rng) -> List<Moved> {
   if rest_works(draft, (0, 0)) { return [] }
   var text = draft.file(edit rng), words = List<List<Parts>>()
   for at in numbers(draft.phrases.size) {
-    written = random_words(draft.forms(at), edit rng).map(word => word.join("-")).join(" ")
+    spaced = random_words(draft.forms(at), edit rng)
+    written = spaced.map(word => word.join("-")).join(" ")
     text = text.replace("P{at}. {draft.forms(at).join("-")}\n", "P{at}. {written}\n")
-    words.push(written.replace("me", "mi").words().map(word => word.split('-').map(p => "{p}")))
+    words.push(spaced.map(word => parts_of(word)))
   }
 
   puzzle = parse(text)
@@ -106,7 +109,7 @@ fn checked_moves(edit rng: random.Rng) -> List<Moved> {
 
     for repair in suspect.repairs.filter(each => each.change.only_reorders()) {
       phrase = position_of(repair.target.entry_in(puzzle).label)
-      advised = repair.change.to.map(form => form.replace("me", "mi"))
+      advised = parts_of(repair.change.to)
       moves = moves_for(draft, aside, phrase, words[phrase])
       if not moves.of_words.is_empty() {
         expect moves.of_words.has(advised)

@@ -1,6 +1,6 @@
 import random
 import ./helpers { rising_limits }
-import ./model { Draft, any_draft, careless_draft, orders, random_draft, solutions_of }
+import ./model { Draft, any_draft, careless_draft, orders, parts_of, random_draft, solutions_of }
 import ./parse { parse }
 
 const example: [u8] = embed "../examples/unique.txt"
@@ -30,7 +30,7 @@ fn fits_after(puzzle: Puzzle, aside: Selection, correction: Correction, place: P
     phrases = all.filter(at => at == phrase or not aside.phrases.has(at))
     translations = all.filter(at => at == translation or not aside.translations.has(at))
     solutions = solutions_of(Draft {
-      phrases: phrases.map(at => mended.phrases[at].tokens.map(form => form.replace("me", "mi"))),
+      phrases: phrases.map(at => parts_of(mended.phrases[at].tokens)),
       translations: translations.map(at => mended.translations[at].tokens),
       answer: none,
       roles: translations.map(at => mended.translations[at].roles),
