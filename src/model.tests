@@ -256,26 +256,39 @@ pub type Masks = (Int, Int)
 
 pub fn has_bit(mask: Int, at: Size) -> Bool { (mask >> at) & 1 == 1 }
 
+// Just these entries, in this order. If there's an answer, they have to be whole pairs of it.
+pub fn Draft.only(self, phrases: [Size], translations: [Size]) -> Draft {
+  Draft {
+    phrases: phrases.map(at => @phrases[at]),
+    translations: translations.map(at => @translations[at]),
+    answer: @answer.map(
+      answer => phrases.map(at => Size(translations.find(answer[at]) else panic("half of a pair")))
+    ),
+    roles: translations.map(at => @roles_of(at)),
+  }
+}
+
 pub fn rest_works(draft: Draft, masks: Masks) -> Bool {
-  all = List.filled_by(draft.phrases.size, at => at)
+  all = numbers(draft.phrases.size)
   phrases = all.filter(at => not has_bit(masks.0, at))
   translations = all.filter(at => not has_bit(masks.1, at))
   if draft.answer is some(answer) and phrases.map(at => answer[at]).sorted() != translations {
     return false
   }
 
-  rest = Draft {
-    phrases: phrases.map(at => draft.phrases[at]),
-    translations: translations.map(at => draft.translations[at]),
-    answer: none,
-    roles: translations.map(at => draft.roles_of(at)),
-  }
+  rest = draft.only(phrases, translations)
+  solutions_of(rest).any(pairing => rest.answer is none or rest.answer == pairing)
+}
 
-  solutions_of(rest).any(
-    pairing => draft.answer.map(
-      answer => pairing.map(at => translations[at]) == phrases.map(at => answer[at])
-    ) else true
-  )
+// Whether the labeled entry fits with a partner and all that wasn't set aside.
+pub fn fits_again(draft: Draft, aside: Masks, label: Str) -> Bool {
+  all = numbers(draft.phrases.size)
+  all.any(phrase => all.any(translation => {
+    has_bit(aside.0, phrase)
+      and has_bit(aside.1, translation)
+      and (label == "P{phrase}" or label == "T{translation}")
+      and rest_works(draft, (aside.0 - (1 << phrase), aside.1 - (1 << translation)))
+  }))
 }
 
 pub fn smallest_choices(draft: Draft) -> List<Masks> {

@@ -1,6 +1,6 @@
 // Reads the section on unexplained entries back, and tries what it says on the slow solver.
 import ./model {
-  Draft, Masks, has_bit, numbers, part_of, parts_of, position_of, rest_works, smallest_choices,
+  Draft, Masks, fits_again, numbers, part_of, parts_of, position_of, smallest_choices,
 }
 
 // Checks the entries that a choice quotes, and returns which they are.
@@ -96,17 +96,6 @@ fn with_mended_parts(draft: Draft, at: Size, advice: Advice) -> List<Draft> {
     mended.phrases[at] = parts_of(forms)
     mended
   })
-}
-
-// Whether the labeled entry fits with a partner and all that wasn't set aside.
-fn fits_again(draft: Draft, aside: Masks, label: Str) -> Bool {
-  all = numbers(draft.phrases.size)
-  all.any(phrase => all.any(translation => {
-    has_bit(aside.0, phrase)
-      and has_bit(aside.1, translation)
-      and (label == "P{phrase}" or label == "T{translation}")
-      and rest_works(draft, (aside.0 - (1 << phrase), aside.1 - (1 << translation)))
-  }))
 }
 
 // Each thing that the line suggests has to make its entry fit. A finished hunt offers a variant for

@@ -20,16 +20,6 @@ fn random_words(parts: [Text], edit rng: random.Rng) -> List<Parts> {
   words
 }
 
-// Just these entries, in this order. If there's an answer, they have to be its pairs.
-fn Draft.only(self, phrases: [Size], translations: [Size]) -> Draft {
-  Draft {
-    phrases: phrases.map(at => @phrases[at]),
-    translations: translations.map(at => @translations[at]),
-    answer: @answer.map(_ => numbers(phrases.size)),
-    roles: translations.map(at => @roles_of(at)),
-  }
-}
-
 // What the first phrase could become by moving its words, and by moving its runs.
 type Moves { of_words: Set<Parts> = Set(), of_runs: Set<Parts> = Set() }
 

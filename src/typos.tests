@@ -1,6 +1,6 @@
 import random
 import ./helpers { rising_limits }
-import ./model { Draft, any_draft, careless_draft, orders, parts_of, random_draft, solutions_of }
+import ./model { Draft, any_draft, careless_draft, fits_again, orders, parts_of, random_draft }
 import ./parse { parse }
 
 const example: [u8] = embed "../examples/unique.txt"
@@ -22,27 +22,25 @@ test "a stray letter in any token of the example is found" {
   }
 }
 
+// The draft keeps the puzzle's positions, and not its labels.
+fn draft_of(puzzle: Puzzle) -> Draft {
+  Draft {
+    phrases: puzzle.phrases.map(entry => parts_of(entry.tokens)),
+    translations: puzzle.translations.map(entry => entry.tokens),
+    answer: puzzle.answer,
+    roles: puzzle.translations.map(entry => entry.roles),
+  }
+}
+
 // Whether the model can solve the explained entries, along with one more pair that has the target.
 fn fits_after(puzzle: Puzzle, aside: Selection, correction: Correction, place: Place) -> Bool {
-  mended = corrected(puzzle, correction, place)
-  all = List.filled_by(puzzle.phrases.size, at => at)
-  aside.phrases.any(phrase => aside.translations.any(translation => {
-    phrases = all.filter(at => at == phrase or not aside.phrases.has(at))
-    translations = all.filter(at => at == translation or not aside.translations.has(at))
-    solutions = solutions_of(Draft {
-      phrases: phrases.map(at => parts_of(mended.phrases[at].tokens)),
-      translations: translations.map(at => mended.translations[at].tokens),
-      answer: none,
-      roles: translations.map(at => mended.translations[at].roles),
-    })
+  masks = (aside.phrases.sum(at => 1 << at), aside.translations.sum(at => 1 << at))
+  label = match correction.target {
+    :phrase(at) => "P{at}"
+    :translation(at) => "T{at}"
+  }
 
-    (correction.target == :phrase(phrase) or correction.target == :translation(translation))
-      and solutions.any(
-        pairing => puzzle.answer.map(
-          answer => pairing.map(at => translations[at]) == phrases.map(at => answer[at])
-        ) else true
-      )
-  }))
+  fits_again(draft_of(corrected(puzzle, correction, place)), masks, label)
 }
 
 test "each suggestion makes its entry fit with the explained ones" {
