@@ -2,6 +2,7 @@
 import random
 import tasks
 import server/scenarios { CommandResult, run_command }
+import ./helpers { ample_limit, drawn_limit, small_or_ample, token_lists }
 import ./model { Draft, careless_draft, ordered_draft, random_draft }
 import ./read_report
 import ./swollen
@@ -179,11 +180,11 @@ test "--rivals holds even if the search stops before the intended answer" with s
 // Draws a puzzle and the options, checks all that its report says, and returns the report.
 fn checked_report(has_order: Bool, edit rng: random.Rng) -> Text {
   draft = careless_draft(has_order, edit rng)
-  limit = Size(if rng.chance(0.7) { 1_000_000 } else { rng.below(1 << rng.below(12)) })
+  limit = drawn_limit(edit rng)
   max_rivals = rng.between(1, 4)
   (text, exit_code) = check(parse.parse(draft.file(edit rng)), limit, max_rivals)
   read_report.check(draft, text, exit_code, max_rivals)
-  expect limit < 1_000_000 or not text.contains("limit")
+  expect limit < ample_limit or not text.contains("limit")
   text
 }
 
@@ -258,10 +259,6 @@ test "all that a report says is true of a drawn puzzle that has roles" {
   }
 }
 
-fn token_lists(entries: Str) -> List<List<Text>> {
-  entries.split(',').map(entry => entry.words().map(word => "{word}"))
-}
-
 // Checks all that the report says, for a puzzle of a kind that's seldom drawn.
 fn report_for(phrases: Str, tags: Str, roles: Str) -> Text {
   draft = Draft {
@@ -301,7 +298,7 @@ fn without_quotes(report: Str) -> List<Str> { report.lines().filter(line => not 
 test "the order in which roles are listed or written changes no finding" (seed: u32, limit: u8?) {
   var rng = random.new(seed)
   draft = ordered_draft(edit rng)
-  steps = if limit is some(small) { Size(small) } else { 1_000_000 }
+  steps = small_or_ample(limit)
   first = check(parse.parse(draft.file(edit rng)), steps, 3)
   second = check(parse.parse(draft.file(edit rng)), steps, 3)
   expect first.1 == second.1 and without_quotes(first.0) == without_quotes(second.0)
@@ -337,7 +334,7 @@ test "shuffling the lists changes nothing in the report, whatever the limit" (
 ) {
   var rng = random.new(seed)
   draft = random_draft(edit rng)
-  steps = if limit is some(small) { Size(small) } else { 1_000_000 }
+  steps = small_or_ample(limit)
   first = parse.parse(draft.file(edit rng))
   second = parse.parse(draft.file(edit rng))
   expect check(first, steps, 3) == check(second, steps, 3)
@@ -695,24 +692,25 @@ test "a pairing that counting settles is tried in each order, whatever the limit
   expect report.ends_with("Counting alone pairs every phrase, but no order fits those pairs.\n")
 }
 
-test "a rival that needs another order ends with it" with scenarios {
-  input = """
-    [roles]
-    subject, object, verb
-    [phrases]
-    1. kalu pese wiki
-    2. pese kalu wiki
-    3. kalu noru
-    4. kalu wiki
-    [translations]
-    A. The cat sees the dog. | subject: cat, verb: see, object: dog
-    B. The dog sees. | subject: dog, verb: see
-    C. The dog sees the cat. | subject: dog, verb: see, object: cat
-    D. The dog sleeps. | subject: dog, verb: sleep
-    [answer]
-    1 = C, 2 = A, 3 = D, 4 = B
-    """
+// Phrases 1 and 2 could trade translations, if the object came first.
+const two_orders = """
+  [roles]
+  subject, object, verb
+  [phrases]
+  1. kalu pese wiki
+  2. pese kalu wiki
+  3. kalu noru
+  4. kalu wiki
+  [translations]
+  A. The cat sees the dog. | subject: cat, verb: see, object: dog
+  B. The dog sees. | subject: dog, verb: see
+  C. The dog sees the cat. | subject: dog, verb: see, object: cat
+  D. The dog sleeps. | subject: dog, verb: sleep
+  [answer]
+  1 = C, 2 = A, 3 = D, 4 = B
+  """
 
+test "a rival that needs another order ends with it" with scenarios {
   report = """
     Result: ambiguous. 2 pairings fit the data.
     The intended answer fits.
@@ -741,7 +739,8 @@ test "a rival that needs another order ends with it" with scenarios {
     """
 
   with_tool(() => {
-    expect run_command("--brief", input: input) == CommandResult { exit_code: 1, stdout: report }
+    expect run_command("--brief", input: two_orders)
+      == CommandResult { exit_code: 1, stdout: report }
   })
 }
 
@@ -1081,25 +1080,8 @@ fn safe_lines(arguments: Str, input: [u8]) -> List<Text> {
 }
 
 test "a pair is safe though a rival gives it another order" with scenarios {
-  input = """
-    [roles]
-    subject, verb, object
-    [phrases]
-    1. kalu pese wiki
-    2. pese kalu wiki
-    3. kalu noru
-    4. kalu wiki
-    [translations]
-    A. The cat sees the dog. | subject: cat, verb: see, object: dog
-    B. The dog sees. | subject: dog, verb: see
-    C. The dog sees the cat. | subject: dog, verb: see, object: cat
-    D. The dog sleeps. | subject: dog, verb: sleep
-    [answer]
-    1 = C, 2 = A, 3 = D, 4 = B
-    """
-
   with_tool(() => {
-    expect safe_lines("--brief", input) == ["  3 = D, 4 = B", "  In doubt: 1, 2"]
+    expect safe_lines("--brief", two_orders) == ["  3 = D, 4 = B", "  In doubt: 1, 2"]
   })
 }
 
@@ -1173,51 +1155,34 @@ test "no phrase of a unique solution is in doubt" with scenarios {
   })
 }
 
-test "the safe pairs are the solution's, even where the intended answer differs" with scenarios {
-  input = """
-    [phrases]
-    1. kalu-mi noru
-    2. kalu sabe
-    3. pese-me noru
-    4. kalu-mi
-    5. pese-mi sabe-ta
-    [translations]
-    A. The dog eats. | dog eat
-    B. The cats sleep. | cat plural sleep
-    C. The dogs | dog plural
-    D. The dogs sleep. | dog plural sleep
-    E. The cats ate. | cat plural eat past
-    [variants]
-    mi / me
-    [answer]
-    1 = D, 2 = C, 3 = B, 4 = A, 5 = E
-    """
+const five_pairs = """
+  [phrases]
+  1. kalu-mi noru
+  2. kalu sabe
+  3. pese-me noru
+  4. kalu-mi
+  5. pese-mi sabe-ta
+  [translations]
+  A. The dog eats. | dog eat
+  B. The cats sleep. | cat plural sleep
+  C. The dogs | dog plural
+  D. The dogs sleep. | dog plural sleep
+  E. The cats ate. | cat plural eat past
+  [variants]
+  mi / me
+  [answer]
+  1 = D, 2 = A, 3 = B, 4 = C, 5 = E
+  """
 
+test "the safe pairs are the solution's, even where the intended answer differs" with scenarios {
+  input = five_pairs.replace("2 = A, 3 = B, 4 = C", "2 = C, 3 = B, 4 = A")
   with_tool(() => {
     expect safe_lines("--brief", input) == ["  1 = D, 2 = A, 3 = B, 4 = C, 5 = E"]
   })
 }
 
 test "a report with no solution has no safe pairs" with scenarios {
-  input = """
-    [phrases]
-    1. kalo-mi noru
-    2. kalu sabe
-    3. pese-me noru
-    4. kalu-mi
-    5. pese-mi sabe-ta
-    [translations]
-    A. The dog eats. | dog eat
-    B. The cats sleep. | cat plural sleep
-    C. The dogs | dog plural
-    D. The dogs sleep. | dog plural sleep
-    E. The cats ate. | cat plural eat past
-    [variants]
-    mi / me
-    [answer]
-    1 = D, 2 = A, 3 = B, 4 = C, 5 = E
-    """
-
+  input = five_pairs.replace("1. kalu", "1. kalo")
   with_tool(() => { expect safe_lines("--brief", input).is_empty() })
 }
 
@@ -1227,10 +1192,10 @@ test "the safe pairs of a drawn puzzle are those that all of its solutions share
   for _ in 0..1000 {
     draft = careless_draft(has_order, edit rng)
     puzzle = parse.parse(draft.file(edit rng))
-    limit = Size(if rng.chance(0.7) { 1_000_000 } else { rng.below(1 << rng.below(12)) })
+    limit = drawn_limit(edit rng)
     max_rivals = rng.between(1, 2)
     (text, exit_code) = check(puzzle, limit, max_rivals, lists_safe: true)
-    read_report.check_safe(draft, text, limit == 1_000_000)
+    read_report.check_safe(draft, text, limit == ample_limit)
 
     (before, after) = text.cut_text("Safe pairs\n")
     rest = (after else "").cut_text("\n\n").1 else ""
