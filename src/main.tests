@@ -122,6 +122,9 @@ fn summary(arguments: Str, input: [u8]) -> (Int, Text) {
 
 fn without_answer(puzzle: [u8]) -> [u8] { puzzle.cut_bytes("[answer]").0 }
 
+// The unique example, with its answer and without it.
+fn each_unique() -> [u8] { each(unique, without_answer(unique)) }
+
 test "a unique solution passes, unless it isn't the intended one" with scenarios {
   with_tool(() => {
     headline = "Result: unique. Exactly one pairing fits the data."
@@ -450,8 +453,7 @@ test "the unused variants end the section however the hunt went, in the order de
 }
 
 test "whichever declared form is mistyped, the report names it" {
-  has_answer = each(true, false)
-  text = (if has_answer { unique[..] } else { without_answer(unique) }).utf8_lossy()
+  text = each_unique().utf8_lossy()
   (lists, some(rest)) = text.cut_text("[variants]") else panic("no variants")
   form = each("mi", "me", "ta", "te")
   slip = each("{form}w", "w{form[1..]}", "{form[..1]}w", "{form[1..]}")
@@ -503,25 +505,23 @@ test "a choice that only repeats another's advice is passed over" with scenarios
   })
 }
 
-// Mistypes the unique example, and returns what's suggested.
-fn suggestions(right: Str, wrong: Str, has_answer: Bool) -> Text {
-  input = unique.replace(right, wrong)
-  section = unexplained_in(if has_answer { input[..] } else { without_answer(input) })
-  section.lines().filter(line => line.contains(": in ")).map(line => line.trim()).join("\n")
+// Returns each line of advice in the puzzle's report.
+fn advice_in(input: [u8]) -> List<Text> {
+  unexplained_in(input).lines().filter(line => line.contains(": in ")).map(line => "{line.trim()}")
 }
 
 test "a slip of the fingers is named, with or without an answer" with scenarios {
-  has_answer = each(true, false)
+  input = each_unique()
   with_tool(() => {
-    expect suggestions("5. doma", "5. dona", has_answer)
-      == `Likely typo: in phrase 5, change "dona" to "doma", or declare it a variant.`
-    expect suggestions("| cat sing", "| cat sign", has_answer)
-      == `Likely typo: in translation G, change "sign" to "sing".`
-    expect suggestions("10. kalu-mi", "10. kalumi", has_answer)
-      == `Likely typo: in phrase 10, change "kalumi" to "kalu-mi".`
-    expect suggestions("6. hiru", "6. hi-ru", has_answer)
-      == `Likely typo: in phrase 6, change "hi-ru" to "hiru".`
-    expect suggestions("ta / te", "", has_answer).lines().sorted() == [
+    expect advice_in(input.replace("5. doma", "5. dona"))
+      == [`Likely typo: in phrase 5, change "dona" to "doma", or declare it a variant.`]
+    expect advice_in(input.replace("| cat sing", "| cat sign"))
+      == [`Likely typo: in translation G, change "sign" to "sing".`]
+    expect advice_in(input.replace("10. kalu-mi", "10. kalumi"))
+      == [`Likely typo: in phrase 10, change "kalumi" to "kalu-mi".`]
+    expect advice_in(input.replace("6. hiru", "6. hi-ru"))
+      == [`Likely typo: in phrase 6, change "hi-ru" to "hiru".`]
+    expect advice_in(input.replace("ta / te", "")).sorted() == [
       `Likely typo: in phrase 12, change "te" to "ta", or declare it a variant.`,
       `Likely typo: in phrase 4, change "te" to "ta", or declare it a variant.`,
     ]
@@ -594,7 +594,7 @@ test "an unused variant's invisible characters are written by number" with scena
 
 test "a forgotten tag can be mended on either side" with scenarios {
   with_tool(() => {
-    expect suggestions("big bird plural sleep past", "big bird sleep past", true).lines() == [
+    expect advice_in(unique.replace("big bird plural sleep past", "big bird sleep past")) == [
       `Possible repair: in phrase 11, drop "mi".`,
       `Possible repair: in translation H, add "plural".`,
     ]
@@ -603,7 +603,7 @@ test "a forgotten tag can be mended on either side" with scenarios {
 
 test "a part that occurs twice could be mistyped in either place" with scenarios {
   with_tool(() => {
-    expect suggestions("9. hiru-mi ul", "9. hiru-mi ol", true).lines().sorted() == [
+    expect advice_in(unique.replace("9. hiru-mi ul", "9. hiru-mi ol")).sorted() == [
       `Likely typo: in phrase 7, change "ul" to "ol", or declare it a variant.`,
       `Likely typo: in phrase 9, change "ol" to "ul", or declare it a variant.`,
     ]
@@ -611,10 +611,11 @@ test "a part that occurs twice could be mistyped in either place" with scenarios
 }
 
 test "a part with a meaning of its own isn't offered as a variant of another" with scenarios {
+  input = each_unique()
   with_tool(() => {
     // "me" is the plural and "te" is the past, so no glossary fits once they're one part.
-    expect suggestions("ul-noru-ta", "ul-noru-me", each(true, false))
-      == `Likely typo: in phrase 7, change "me" to "te".`
+    expect advice_in(input.replace("ul-noru-ta", "ul-noru-me"))
+      == [`Likely typo: in phrase 7, change "me" to "te".`]
   })
 }
 
@@ -934,39 +935,34 @@ test "roles that no translation uses change nothing" with scenarios {
   })
 }
 
-// Mistypes the example that has roles, and returns what's suggested.
-fn ordered_suggestions(right: Str, wrong: Str) -> List<Text> {
-  unexplained_in(ordered.replace(right, wrong))
-    .lines()
-    .filter_map(line => line.cut_text(": in ").1.map(rest => "{rest}"))
-}
-
 test "a correction says where it goes, if that matters" with scenarios {
   with_tool(() => {
-    expect ordered_suggestions("7. hiru pese", "7. hiru pase")
-      == [`phrase 7, change "pase" to "pese", or declare it a variant.`]
-    expect ordered_suggestions("4. kalu hiru-mi", "4. kalu hiru") == [
-      `phrase 4, add "mi", giving "kalu-mi-hiru-sabe-ta".`,
-      `phrase 4, add "mi", giving "kalu-hiru-mi-sabe-ta".`,
-      `translation B, drop "plural".`,
+    expect advice_in(ordered.replace("7. hiru pese", "7. hiru pase"))
+      == [`Likely typo: in phrase 7, change "pase" to "pese", or declare it a variant.`]
+    expect advice_in(ordered.replace("4. kalu hiru-mi", "4. kalu hiru")) == [
+      `Possible repair: in phrase 4, add "mi", giving "kalu-mi-hiru-sabe-ta".`,
+      `Possible repair: in phrase 4, add "mi", giving "kalu-hiru-mi-sabe-ta".`,
+      `Possible repair: in translation B, drop "plural".`,
     ]
-    expect ordered_suggestions("object: dog plural", "object: dog") == [
-      `phrase 5, drop "mi".`,
-      `translation F, add "plural" under "object:".`,
-      `translation F, add "plural" under "verb:".`,
+    expect advice_in(ordered.replace("object: dog plural", "object: dog")) == [
+      `Possible repair: in phrase 5, drop "mi".`,
+      `Possible repair: in translation F, add "plural" under "object:".`,
+      `Possible repair: in translation F, add "plural" under "verb:".`,
     ]
-    expect ordered_suggestions("2. pese kalu", "2. kalu kalu") == [
-      `phrase 2, change "kalu" to "pese", giving "pese-kalu-wiki".`,
-      `translation A, change "cat" to "dog".`,
+    expect advice_in(ordered.replace("2. pese kalu", "2. kalu kalu")) == [
+      `Possible repair: in phrase 2, change "kalu" to "pese", giving "pese-kalu-wiki".`,
+      `Possible repair: in translation A, change "cat" to "dog".`,
     ]
-    expect ordered_suggestions("verb: bite, object: cat", "verb: bite") == [
-      `phrase 7, drop "pese".`,
-      `translation E, add "object: cat".`,
-      `translation E, add "cat" under "subject:".`,
-      `translation E, add "cat" under "verb:".`,
+    expect advice_in(ordered.replace("verb: bite, object: cat", "verb: bite")) == [
+      `Possible repair: in phrase 7, drop "pese".`,
+      `Possible repair: in translation E, add "object: cat".`,
+      `Possible repair: in translation E, add "cat" under "subject:".`,
+      `Possible repair: in translation E, add "cat" under "verb:".`,
     ]
-    expect ordered_suggestions("7. hiru pese", "7. hiru")
-      == [`phrase 7, add "pese", giving "hiru-pese-sabe".`, `translation E, drop "object: cat".`]
+    expect advice_in(ordered.replace("7. hiru pese", "7. hiru")) == [
+      `Possible repair: in phrase 7, add "pese", giving "hiru-pese-sabe".`,
+      `Possible repair: in translation E, drop "object: cat".`,
+    ]
   })
 }
 
@@ -989,10 +985,10 @@ test "a phrase with the right parts in a wrong order is reordered" with scenario
     }
 
     expect unexplained_in(without_answer(input)).ends_with(`phrase 7, reorder as "hiru-pese-sabe".`)
-    expect ordered_suggestions("pese-me kalu-mi wiki-ta", "wiki-ta kalu-mi pese-me")
-      == [`phrase 5, reorder as "pese-me-kalu-mi-wiki-ta".`]
-    expect ordered_suggestions("3. kalu-mi hiru sabe-ta", "3. kalu hiru sabe-ta-mi")
-      == [`phrase 3, reorder as "kalu-mi-hiru-sabe-ta".`]
+    expect advice_in(ordered.replace("pese-me kalu-mi wiki-ta", "wiki-ta kalu-mi pese-me"))
+      == [`Possible repair: in phrase 5, reorder as "pese-me-kalu-mi-wiki-ta".`]
+    expect advice_in(ordered.replace("3. kalu-mi hiru sabe-ta", "3. kalu hiru sabe-ta-mi"))
+      == [`Possible repair: in phrase 3, reorder as "kalu-mi-hiru-sabe-ta".`]
   })
 }
 
@@ -1018,18 +1014,23 @@ test "a reordering moves whole words, or whole runs if it's all one word" with s
   })
 }
 
-// Adds an eighth pair to the example that has roles, and returns the last thing that's suggested.
-fn advice_for(phrase: Str, tags: Str) -> Text {
+// Adds an eighth pair to the example that has roles. Reordering it has to be the only advice, and
+// to end the section.
+fn check_reordering(phrase: Str, tags: Str, to: Str) {
   input = ordered
     .replace("[translations]", "8. {phrase}\n[translations]\nH. | {tags}")
     .replace("7 = E", "7 = E, 8 = H")
-  unexplained_in(input).cut_text("Possible repair: in phrase 8, ").1 else ""
+  advice = "Possible repair: in phrase 8, reorder as \"{to}\"."
+  expect advice_in(input) == [advice] and unexplained_in(input).ends_with(advice)
 }
 
 test "a noun that's both subject and object keeps its suffix" with scenarios {
   with_tool(() => {
-    expect advice_for("wiki kalu-mi kalu", "subject: dog plural, verb: see, object: dog")
-      == `reorder as "kalu-mi-kalu-wiki".`
+    check_reordering(
+      "wiki kalu-mi kalu",
+      "subject: dog plural, verb: see, object: dog",
+      to: "kalu-mi-kalu-wiki",
+    )
   })
 }
 
@@ -1037,31 +1038,44 @@ test "of the reorderings that fit, the one that disturbs the phrase least is adv
     with scenarios {
   with_tool(() => {
     // "kalu-mi kalu wiki" would fit too, if the second dog took the first one's suffix.
-    expect advice_for("kalu-mi wiki kalu", "subject: dog, verb: see, object: dog plural")
-      == `reorder as "kalu-kalu-mi-wiki".`
-    expect advice_for("wiki-kalu-mi-kalu", "subject: dog plural, verb: see, object: dog")
-      == `reorder as "kalu-mi-kalu-wiki".`
+    check_reordering(
+      "kalu-mi wiki kalu",
+      "subject: dog, verb: see, object: dog plural",
+      to: "kalu-kalu-mi-wiki",
+    )
+    check_reordering(
+      "wiki-kalu-mi-kalu",
+      "subject: dog plural, verb: see, object: dog",
+      to: "kalu-mi-kalu-wiki",
+    )
 
     // Each "mi" stays after its own noun, though it's a word.
-    expect advice_for("wiki pese mi kalu mi", "subject: dog plural, verb: see, object: cat plural")
-      == `reorder as "kalu-mi-pese-mi-wiki".`
+    check_reordering(
+      "wiki pese mi kalu mi",
+      "subject: dog plural, verb: see, object: cat plural",
+      to: "kalu-mi-pese-mi-wiki",
+    )
   })
 }
 
 test "a word stays whole even if its run was split, or a run ends inside it" with scenarios {
   with_tool(() => {
-    expect advice_for(
+    check_reordering(
       "doma pese-mi wiki kalu-mi",
       "subject: big dog plural, verb: see, object: cat plural",
-    ) == `reorder as "doma-kalu-mi-pese-mi-wiki".`
-    expect advice_for("pese-wiki ta kalu", "subject: dog, verb: see past, object: cat")
-      == `reorder as "kalu-pese-wiki-ta".`
+      to: "doma-kalu-mi-pese-mi-wiki",
+    )
+    check_reordering(
+      "pese-wiki ta kalu",
+      "subject: dog, verb: see past, object: cat",
+      to: "kalu-pese-wiki-ta",
+    )
   })
 }
 
 test "a correction isn't offered if it would leave the parts out of order" with scenarios {
   with_tool(() => {
-    expect ordered_suggestions("7. hiru pese sabe", "7. hiru sabe pase").is_empty()
+    expect advice_in(ordered.replace("7. hiru pese sabe", "7. hiru sabe pase")).is_empty()
   })
 }
 
