@@ -2,16 +2,16 @@
 import cli
 import io
 import system
-import ./budget { Budget }
-import ./deduce
-import ./judge
-import ./numbering
-import ./parse
-import ./puzzle { Puzzle }
-import ./report
-import ./safety
-import ./typos
-import ./written { fits, is_workable }
+import ./proving/numbering
+import ./proving/written { fits, is_workable }
+import ./puzzle/parse
+import ./puzzle/puzzle { Puzzle }
+import ./report/report
+import ./solving/budget { Budget }
+import ./solving/deduce
+import ./solving/judge
+import ./solving/safety
+import ./typos/typos
 
 type Rivals = Int where 1 <= it
 

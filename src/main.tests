@@ -2,10 +2,10 @@
 import random
 import tasks
 import server/scenarios { CommandResult, run_command }
-import ./helpers { ample_limit, drawn_limit, small_or_ample, token_lists }
-import ./model { Draft, careless_draft, ordered_draft, random_draft }
-import ./read_report
-import ./swollen
+import ./testing/helpers { ample_limit, drawn_limit, small_or_ample, token_lists }
+import ./testing/model { Draft, careless_draft, ordered_draft, random_draft }
+import ./testing/read_report
+import ./testing/swollen
 
 const unique: [u8] = embed "../examples/unique.txt"
 const rival: [u8] = embed "../examples/rival.txt"

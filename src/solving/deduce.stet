@@ -1,0 +1,469 @@
+// Narrows the pairings by one rule. If some parts are known to go with some meanings, a phrase has
+// as many of those parts as its translation has of those meanings. In the same way, if some phrases
+// are known to go with some translations, a part occurs in them as often as its meaning does.
+import ../proving/counting {
+  entries_agree, everything_matches, mapping_keeps_count, totals_agree, totals_match,
+}
+import ../puzzle/corpus { Corpus, positions, tally }
+import ./groups { Counts, Group, Kind, Piece, all_true_of, have_no_repeats, map_for }
+import ./order { Order, all_orders }
+import ./solution { Solution, one_to_one, solves }
+
+// How a step used its clue.
+pub type Method =
+  | counting  // It counted the clue in each member of the other kind.
+  // It tried the orders on the clue, or on all entries if that's empty, and these are left.
+  | ordering(List<Order>)
+  | run(pair: Group, role: Size)   // The clue is the run that this role has in every order left.
+  | fitting(by_translation: Bool)  // The clue's phrases, or its translations, fit no others.
+
+// A group that was used as a clue, and the pieces of each group that it divided.
+pub data Step { clue: Group, splits: List<List<Piece>>, method: Method = :counting }
+
+// A group, and whether it has been used as a clue.
+pub data Fact { group: Group, is_used: Bool = false }
+
+// After a contradiction, the last step ends with the split that doesn't balance, or leaves no
+// order.
+pub data Deduction {
+  facts: List<Fact>,
+  orders: List<Order>,
+  steps: List<Step> = [],
+  is_contradiction: Bool = false,
+  work: Int = 0,  // This is in the units of a search's budget.
+}
+
+spec fn Step.is_true_of(self, solution: Solution) -> Bool {
+  @clue.is_true_of(solution)
+    and (every pieces in @splits { all_true_of(pieces, solution) })
+    and if @method is :ordering(orders) { orders.has(solution.order) }
+}
+
+// Nothing that has been deduced, or will be printed, rules this solution out.
+pub spec fn Deduction.allows(self, solution: Solution) -> Bool {
+  not @is_contradiction
+    and @orders.has(solution.order)
+    and (every fact in @facts { fact.group.is_true_of(solution) })
+    and every step in @steps { step.is_true_of(solution) }
+}
+
+spec fn groups_of(facts: [Fact]) -> [Group] { facts.map(fact => fact.group) }
+
+spec fn are_within(facts: [Fact], earlier: [Fact]) -> Bool {
+  every fact in facts {
+    any whole in earlier { fact.group.is_within(whole.group) }
+  }
+}
+
+pub spec fn Deduction.has_no_repeats(self) -> Bool { have_no_repeats(groups_of(@facts)) }
+
+pub spec fn Deduction.offers(self, phrase: Size, translation: Size) -> Bool {
+  any fact in @facts { fact.group.offers(phrase, translation) }
+}
+
+// None of this pairing's pairs has been ruled out.
+pub spec fn Deduction.offers_all(self, pairing: List<Size>) -> Bool {
+  every phrase: Size {
+    if pairing.get(phrase) is some(translation) { @offers(phrase, translation) }
+  }
+}
+
+// It offers no pair that the earlier one didn't, and adds no repeat.
+pub spec fn Deduction.narrows(self, earlier: Deduction) -> Bool {
+  (if earlier.has_no_repeats() { @has_no_repeats() }) and every phrase: Size {
+    every translation: Size {
+      if @offers(phrase, translation) { earlier.offers(phrase, translation) }
+    }
+  }
+}
+
+// The pieces of a group that's apart from the other facts repeat nothing in them.
+proof fn pieces_add_no_repeat(facts: [Fact], whole: Group, pieces: [Piece]) {
+  require have_no_repeats(groups_of(facts)), have_no_repeats(pieces.map(piece => piece.group))
+  require every fact in facts { whole.is_apart_from(fact.group) }
+  require every piece in pieces { piece.group.is_within(whole) }
+  claim have_no_repeats(groups_of(facts + pieces.map(piece => Fact { group: piece.group })))
+}
+
+// A corpus, with where each of its symbols occurs, and each order of its roles.
+pub type Index {
+  pub readonly corpus: Corpus,
+  pub readonly orders: List<Order>,
+  parts: List<List<Size>>,
+  meanings: List<List<Size>>,
+}
+  claim @corpus.phrases.has_occurrences(@parts), @corpus.translations.has_occurrences(@meanings)
+  claim every order: Order { @orders.has(order) == one_to_one(order, @corpus.role_count) }
+  claim @orders.all_distinct(order => order)
+
+pub fn Index.of(take corpus: Corpus) -> Index {
+  claim identical(result.corpus, old corpus)
+
+  parts = corpus.phrases.occurrences()
+  meanings = corpus.translations.occurrences()
+  orders = all_orders(corpus.role_count)
+  Index { corpus, orders, parts, meanings }
+}
+
+// Counting a true clue gives the same for anything as for its partner.
+proof fn Index.clue_totals_agree(self, clue: Group, solution: Solution) {
+  require solves(@corpus, solution), clue.is_true_of(solution)
+  claim match clue.kind {
+    :symbols => totals_match(solution.pairing, @parts, @meanings, clue.left, clue.right)
+    :entries => totals_match(
+      solution.glossary, @corpus.phrases.entries, @corpus.translations.entries, clue.left,
+      clue.right,
+    )
+  }
+
+  entries_agree(@corpus, solution)
+  match clue.kind {
+    :symbols =>
+      totals_agree(solution.glossary, solution.pairing, @parts, @meanings, clue.left, clue.right)
+    :entries => totals_agree(
+      solution.pairing, solution.glossary, @corpus.phrases.entries, @corpus.translations.entries,
+      clue.left, clue.right,
+    )
+  }
+}
+
+// Counts a clue's symbols in each entry, or each symbol in a clue's entries.
+fn Index.counts(self, clue: Group) -> Counts {
+  claim every solution: Solution {
+    if solves(@corpus, solution) and clue.is_true_of(solution) {
+      result.agree(clue.kind.other(), solution)
+    }
+  } by {
+    @clue_totals_agree(clue, solution)
+  }
+
+  match clue.kind {
+    :symbols => Counts {
+      left: tally(@parts, clue.left, @corpus.size()),
+      right: tally(@meanings, clue.right, @corpus.size()),
+    }
+    :entries => Counts {
+      left: tally(@corpus.phrases.entries, clue.left, @parts.size),
+      right: tally(@corpus.translations.entries, clue.right, @meanings.size),
+    }
+  }
+}
+
+fn member_counts(members: [Size], size: Size) -> List<Size> {
+  claim result.size == size, every at in 0..size { result[at] == members.count_of(at) }
+
+  var counts = List.filled(size, Size(0))
+  for member in members { counts[member] += 1 }
+  counts
+}
+
+// Counts how often a group holds each entry, or each symbol.
+fn Index.members(self, group: Group) -> Counts {
+  claim every solution: Solution {
+    if solves(@corpus, solution) and group.is_true_of(solution) {
+      result.agree(group.kind, solution)
+    }
+  } by {
+    map = map_for(group.kind, solution)
+    prove every at in 0..map.size { group.left.count_of(at) == group.right.count_of(map[at]) } by {
+      mapping_keeps_count(map, group.left, group.right, at)
+    }
+  }
+
+  (left, right) = if group.kind == :entries {
+    (@corpus.size(), @corpus.size())
+  } else {
+    (@parts.size, @meanings.size)
+  }
+
+  Counts { left: member_counts(group.left, left), right: member_counts(group.right, right) }
+}
+
+fn Index.everything(self, kind: Kind) -> Group {
+  claim every solution: Solution {
+    if solves(@corpus, solution) { result.is_true_of(solution) }
+  } by {
+    everything_matches(map_for(kind, solution), result.left)
+  }
+
+  match kind {
+    :symbols => Group { kind, left: positions(@parts.size), right: positions(@meanings.size) }
+    :entries => Group { kind, left: positions(@corpus.size()), right: positions(@corpus.size()) }
+  }
+}
+
+// Splits each group of this kind by its members' counts, and returns the pieces.
+fn Deduction.divide(edit self, kind: Kind, counts: Counts) -> List<List<Piece>> {
+  claim every solution: Solution {
+    if (old self).allows(solution) and counts.agree(kind, solution) {
+      @allows(solution) and every pieces in result { all_true_of(pieces, solution) }
+    }
+  }
+
+  claim @narrows(old self)
+
+  var kept = List<Fact>(), splits = List<List<Piece>>()
+  for done, fact in replace(edit @facts, []) {
+    invariant are_within(kept, (old @facts)[..done])
+    invariant if (old self).has_no_repeats() { have_no_repeats(groups_of(kept)) }
+
+    // A solution preserves the counts, so each piece is as true of it as its group was.
+    invariant every solution: Solution {
+      if (old self).allows(solution) and counts.agree(kind, solution) {
+        not @is_contradiction
+          and (every each in kept { each.group.is_true_of(solution) })
+          and every pieces in splits { all_true_of(pieces, solution) }
+      }
+    }
+
+    prove if (old self).has_no_repeats() {
+      fact.group.right.all_distinct(member => member)
+        and every each in kept { fact.group.is_apart_from(each.group) }
+    }
+
+    if @is_contradiction or fact.group.kind != kind or not fact.group.is_divided_by(counts) {
+      kept.push(fact)
+      continue
+    }
+
+    pieces = fact.group.split(counts)
+    if pieces.any(piece => not piece.group.is_balanced()) { @is_contradiction = true }
+    kept.append(pieces.map(piece => Fact { group: piece.group }))
+    splits.push(pieces)
+  }
+
+  @facts = kept
+  splits
+}
+
+// Splits each group of the other kind by its counts of `clue`.
+fn Deduction.apply(edit self, index: Index, clue: Group) {
+  claim every solution: Solution {
+    if solves(index.corpus, solution)
+        and (old self).allows(solution)
+        and clue.is_true_of(solution) {
+      @allows(solution)
+    }
+  }
+
+  claim @narrows(old self)
+
+  @work += index.corpus.size()
+  kind: Kind = if clue.kind == :symbols { :entries } else { :symbols }
+  splits = @divide(kind, index.counts(clue))
+  if not splits.is_empty() { @steps.push(Step { clue, splits }) }
+}
+
+// Splits each group of the same kind by how often `clue` holds its members. Returns whether that
+// divided any.
+pub fn Deduction.separate(edit self, index: Index, clue: Group, method: Method) -> Bool {
+  proved require method is not :ordering(_)
+  claim every solution: Solution {
+    if solves(index.corpus, solution)
+        and (old self).allows(solution)
+        and clue.is_true_of(solution) {
+      @allows(solution)
+    }
+  }
+
+  claim @narrows(old self)
+
+  @work += index.corpus.size()
+  splits = @divide(clue.kind, index.members(clue))
+  if splits.is_empty() { return false }
+  @steps.push(Step { clue, splits, method })
+  true
+}
+
+// Rules out all but these orders, because of the entries in `clue`.
+pub fn Deduction.keep_orders(edit self, clue: Group, kept: List<Order>) {
+  claim every solution: Solution {
+    if (old self).allows(solution) and clue.is_true_of(solution) and kept.has(solution.order) {
+      @allows(solution)
+    }
+  }
+
+  claim @narrows(old self)
+
+  if kept.size == @orders.size { return }
+  @steps.push(Step { clue, splits: [], method: :ordering(kept) })
+  @orders = kept
+  if kept.is_empty() { @is_contradiction = true }
+}
+
+// Small clues go first, since a reader can follow them most easily.
+fn next_clue(facts: [Fact]) -> Size? {
+  at = try facts.find_min_by(fact => (fact.is_used, fact.group.left.size, Int(fact.group.kind)))
+  if facts[at].is_used { none } else { at }
+}
+
+// Uses each group as a clue, including the new ones, until none is left or one doesn't balance.
+pub fn Deduction.settle(edit self, index: Index) {
+  claim every solution: Solution {
+    if solves(index.corpus, solution) and (old self).allows(solution) { @allows(solution) }
+  }
+
+  claim @narrows(old self)
+
+  while not @is_contradiction {
+    at = next_clue(@facts) else return
+    @facts[at].is_used = true
+    @apply(index, @facts[at].group)
+  }
+}
+
+// Finds all that follows from counting alone.
+pub fn deduce(index: Index) -> Deduction {
+  // No deduction rules out a real solution.
+  claim every solution: Solution {
+    if solves(index.corpus, solution) { result.allows(solution) }
+  }
+
+  claim result.has_no_repeats()
+
+  entries = index.everything(:entries)
+  symbols = index.everything(:symbols)
+  var deduction = Deduction {
+    facts: [Fact { group: entries, is_used: true }, Fact { group: symbols, is_used: true }],
+    orders: index.orders,
+  }
+
+  deduction.apply(index, entries)
+  deduction.apply(index, symbols)
+  deduction.settle(index)
+  deduction
+}
+
+// Finds what follows if a phrase of the fact at `open` is paired with one of its translations.
+pub fn Deduction.assuming(
+  self,
+  index: Index,
+  open: Size,
+  phrase: Size,
+  translation: Size,
+) -> Deduction {
+  require phrase < index.corpus.size()
+  proved require open < @facts.size, @facts[open].group.kind == :entries
+  claim every solution: Solution {
+    if solves(index.corpus, solution)
+        and @allows(solution)
+        and solution.pairing.get(phrase) == translation {
+      result.allows(solution)
+    }
+  }
+
+  // The guess is kept to, so different guesses lead to different pairings.
+  claim result.narrows(self)
+  claim if @has_no_repeats() and @facts[open].group.left.has(phrase) {
+    every other: Size {
+      if result.offers(phrase, other) { other == translation }
+    }
+  }
+
+  size = index.corpus.size()
+  guess = Counts { left: marking(phrase, size), right: marking(translation, size) }
+  var next = Deduction { facts: copy @facts, orders: copy @orders }
+  group = next.facts.remove(open).group
+  prove if @has_no_repeats() {
+    next.has_no_repeats() and every each in next.facts { group.is_apart_from(each.group) }
+  }
+
+  pieces = group.split(guess)
+  proof {
+    if @has_no_repeats() { pieces_add_no_repeat(next.facts, group, pieces) }
+  }
+
+  next.facts.append(pieces.map(piece => Fact { group: piece.group }))
+  prove if @has_no_repeats() and group.left.has(phrase) {
+    every other: Size {
+      if next.offers(phrase, other) { other == translation }
+    }
+  }
+
+  next.settle(index)
+  next
+}
+
+// Counts 1 for the chosen entry and 0 for the others.
+fn marking(chosen: Size, size: Size) -> List<Size> {
+  List.filled_by(size, at => if at == chosen { 1 } else { 0 })
+}
+
+// The groups of entries that aren't yet a single pair.
+pub fn Deduction.open_groups(self) -> List<Group> {
+  claim every group in result { group.kind == :entries }
+  claim every solution: Solution {
+    if @allows(solution) {
+      every group in result { group.is_true_of(solution) }
+    }
+  }
+
+  @facts.map(fact => fact.group).filter(group => group.is_open())
+}
+
+pub fn Deduction.settled_pairs(self) -> List<Group> {
+  claim every group in result {
+    group.kind == :entries and group.left.size == 1 and group.right.size == 1
+  }
+
+  claim every solution: Solution {
+    if @allows(solution) {
+      every group in result { group.is_true_of(solution) }
+    }
+  }
+
+  @facts.map(fact => fact.group).filter(group => group.kind == :entries and group.is_settled())
+}
+
+pub fn Deduction.symbol_groups(self) -> List<Group> {
+  claim every group in result { group.kind == :symbols }
+  claim every solution: Solution {
+    if @allows(solution) {
+      every group in result { group.is_true_of(solution) }
+    }
+  }
+
+  @facts.map(fact => fact.group).filter(group => group.kind == :symbols)
+}
+
+// Returns the position of the fact that offers the fewest guesses.
+pub fn Deduction.smallest_open_group(self) -> Size? {
+  claim if result is some(open) { open < @facts.size and @facts[open].group.kind == :entries }
+
+  at = try @facts.find_min_by(fact => (not fact.group.is_open(), fact.group.left.size))
+  if @facts[at].group.is_open() { at } else { none }
+}
+
+// Returns the position of the fact that holds this phrase.
+pub fn Deduction.group_of(self, phrase: Size) -> Size {
+  claim result < @facts.size, @facts[result].group.kind == :entries
+  claim @facts[result].group.left.has(phrase)
+
+  @facts.find_where(fact => fact.group.kind == :entries and fact.group.left.has(phrase))
+    else panic("a phrase is in no group")
+}
+
+// Gives each phrase its translation, once no group is open.
+pub fn Deduction.pairing(self, size: Size) -> List<Size> {
+  claim every solution: Solution {
+    if @allows(solution) and solution.pairing.size == size { result == solution.pairing }
+  }
+
+  claim @offers_all(result)
+
+  var partners = Map<Size, Size>()
+  for fact in @facts {
+    invariant every phrase, translation in partners { @offers(phrase, translation) }
+    invariant every solution: Solution {
+      if @allows(solution) {
+        every phrase, translation in partners { solution.pairing.get(phrase) == translation }
+      }
+    }
+
+    if fact.group.kind == :entries and fact.group.is_settled() {
+      partners[fact.group.left[0]] = fact.group.right[0]
+    }
+  }
+
+  List.filled_by(size, phrase => partners.get(phrase) else panic("a phrase is still unpaired"))
+}

@@ -1,171 +1,0 @@
-import random
-import ./helpers { rising_limits }
-import ./model { Draft, any_draft, careless_draft, fits_again, orders, parts_of, random_draft }
-import ./parse { parse }
-
-const example: [u8] = embed "../examples/unique.txt"
-
-test "a stray letter in any token of the example is found" {
-  original = parse(example.utf8_lossy())
-  var puzzle = Puzzle { ..original, answer: if each(true, false) { original.answer } else { none } }
-  at = Size(each(0..12))
-  target: Target = if each(true, false) { :phrase(at) } else { :translation(at) }
-  entry = if target is :phrase(_) { puzzle.phrases[at] } else { puzzle.translations[at] }
-  for position, token in entry.tokens {
-    broken = corrected(
-      puzzle,
-      Correction { target, change: Edit { from: [token], to: ["{token}q"] } },
-      Place { at: position },
-    )
-    mend = Correction { target, change: Edit { from: ["{token}q"], to: [token] } }
-    expect diagnose(broken, 1_000_000).suspects.any(suspect => suspect.typos.has(mend))
-  }
-}
-
-// The draft keeps the puzzle's positions, and not its labels.
-fn draft_of(puzzle: Puzzle) -> Draft {
-  Draft {
-    phrases: puzzle.phrases.map(entry => parts_of(entry.tokens)),
-    translations: puzzle.translations.map(entry => entry.tokens),
-    answer: puzzle.answer,
-    roles: puzzle.translations.map(entry => entry.roles),
-  }
-}
-
-// Whether the model can solve the explained entries, along with one more pair that has the target.
-fn fits_after(puzzle: Puzzle, aside: Selection, correction: Correction, place: Place) -> Bool {
-  masks = (aside.phrases.sum(at => 1 << at), aside.translations.sum(at => 1 << at))
-  label = match correction.target {
-    :phrase(at) => "P{at}"
-    :translation(at) => "T{at}"
-  }
-
-  fits_again(draft_of(corrected(puzzle, correction, place)), masks, label)
-}
-
-test "each suggestion makes its entry fit with the explained ones" {
-  has_order = each(false, true)
-  var rng = random.new(3), count = 0
-  for _ in 0..800 {
-    puzzle = parse(any_draft(has_order, edit rng).file(edit rng))
-    var budget = Budget { steps: 1_000_000 }
-    if works(puzzle, edit budget) { continue }
-    for suspect in diagnose(puzzle, 1_000_000).suspects {
-      for correction in suspect.typos + suspect.repairs {
-        places = correction.change.places_in(correction.target.entry_in(puzzle), puzzle.roles)
-        for place in places.filter(place => correction.place is none or correction.place == place) {
-          expect fits_after(puzzle, suspect.aside, correction, place)
-        }
-
-        count += 1
-      }
-    }
-  }
-
-  expect count > 100
-}
-
-test "a diagnosis is only finished if a higher limit would change nothing" {
-  var rng = random.new(5), stopped_among_corrections = 0
-  for _ in 0..60 {
-    puzzle = parse(random_draft(edit rng).file(edit rng))
-    var budget = Budget { steps: 1_000_000 }
-    if works(puzzle, edit budget) { continue }
-    whole = diagnose(puzzle, 1_000_000)
-    expect whole.is_finished
-    for limit in rising_limits() {
-      diagnosis = diagnose(puzzle, limit)
-      if diagnosis.is_finished {
-        expect diagnosis == whole
-        break
-      }
-
-      budget = Budget { steps: limit }
-      if unexplained.find(puzzle, edit budget).is_finished
-          and diagnosis.suspects != whole.suspects {
-        stopped_among_corrections += 1
-      }
-    }
-  }
-
-  expect stopped_among_corrections > 0
-}
-
-fn arrangements(tokens: [Text]) -> List<List<Text>> {
-  orders(tokens.size).map(order => order.map(at => tokens[at]))
-}
-
-test "a phrase is reordered just if some order of its parts would make it fit" {
-  var rng = random.new(7), count = 0
-  for _ in 0..600 {
-    puzzle = parse(any_draft(true, edit rng).file(edit rng))
-    var budget = Budget { steps: 1_000_000 }
-    if works(puzzle, edit budget) { continue }
-    for suspect in diagnose(puzzle, 10_000_000).suspects {
-      [phrase] = suspect.aside.phrases else continue
-      from = puzzle.phrases[phrase].tokens
-      if from.size > 4 { continue }
-      target = Target.phrase(phrase)
-      is_offered =
-        suspect.repairs.any(repair => repair.target == target and repair.change.only_reorders())
-      if is_offered { count += 1 }
-      could_fit = arrangements(from).any(
-        to => fits_after(
-          puzzle,
-          suspect.aside,
-          Correction { target, change: Edit { from, to } },
-          Place { at: 0 },
-        )
-      )
-      expect is_offered == could_fit
-    }
-  }
-
-  expect count > 20
-}
-
-fn Suspect.corrections(self) -> (Set<Correction>, Set<Correction>, Set<Correction>) {
-  (Set.of(@typos), Set.of(@undeclared), Set.of(@repairs))
-}
-
-test "a likeliest choice is only left out if three are shown, or one that is has its advice" {
-  has_order = each(false, true)
-  var rng = random.new(9), passed_over = 0, without_advice = 0
-  for _ in 0..800 {
-    puzzle = parse(careless_draft(has_order, edit rng).file(edit rng))
-    var budget = Budget { steps: 100_000_000 }
-    if works(puzzle, edit budget) { continue }
-    known = vocabulary_of(puzzle)
-    forms = distinct(known.forms.map(form => puzzle.variants.part_of(form)))
-    all = unexplained.find(puzzle, edit budget).choices.map(aside => {
-      pairs = possible_pairs(puzzle, aside)
-      var suspect = Suspect {
-        aside,
-        typos: corrections(puzzle, aside, pairs, known, respellings, edit budget),
-      }
-
-      suspect.look_further(puzzle, Vocabulary { ..known, forms }, edit budget)
-      suspect
-    })
-
-    best = all.map(suspect => suspect.entries_with_typos()).max()
-    likeliest = all.filter(suspect => suspect.entries_with_typos() == best)
-    diagnosis = diagnose(puzzle, 10_000_000)
-    shown = diagnosis.suspects
-    expect shown.size <= 3 and shown.size + diagnosis.other_count == all.size
-    expect shown.all(suspect => likeliest.has(suspect))
-    for suspect in likeliest {
-      has_advice = not (suspect.typos + suspect.repairs).is_empty()
-      alike = shown.count(other => other.corrections() == suspect.corrections())
-      if has_advice {
-        expect alike == 1 or (alike == 0 and shown.size == 3)
-        if alike == 1 and not shown.has(suspect) { passed_over += 1 }
-      } else {
-        expect shown.has(suspect) or shown.size == 3
-        if alike > 1 { without_advice += 1 }
-      }
-    }
-  }
-
-  expect passed_over > 0 and without_advice > 0
-}
