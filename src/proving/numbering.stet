@@ -1,7 +1,7 @@
 // Why numbering the parts and meanings neither adds a solution nor loses one. Nothing here runs.
 import ../puzzle/corpus { Corpus }
 import ../puzzle/puzzle { Puzzle, renaming_keeps_filling }
-import ../solving/order { Order, divides_into, renaming_keeps_runs }
+import ../solving/role_order { Order, divides_into, renaming_keeps_runs }
 import ../solving/solution {
   Solution, follows_order, glosses, image, maps_onto, one_to_one, solves,
 }

@@ -2,7 +2,7 @@
 // its meaning. Here `parts` and `meanings` list where each one occurs. Nothing here runs.
 import ../puzzle/corpus { Corpus, count_in }
 import ../solving/solution { Solution, glosses, image, maps_onto, one_to_one }
-import ./counting {
+import ./equal_counts {
   entries_agree, equal_counts_match, mapping_keeps_count, reordering_permutes, rows_agree,
 }
 

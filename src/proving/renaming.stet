@@ -1,7 +1,7 @@
 // Why two lists that can be paired have the same profile: renaming and reordering don't change it.
 // Nothing here runs.
 import ../solving/solution { one_to_one }
-import ./counting { reordering_permutes }
+import ./equal_counts { reordering_permutes }
 
 pub spec fn frequency<T: Exact>(rows: [List<T>], item: T) -> Size {
   Size.of(rows.sum(row => row.count_of(item))) else 0

@@ -1,7 +1,7 @@
 // What it means for a pairing to fit, in the puzzle's own words and not in numbers. Nothing here
 // runs.
 import ../puzzle/puzzle { Entry, Puzzle, filling }
-import ../solving/order { Order, divides_into }
+import ../solving/role_order { Order, divides_into }
 import ../solving/solution { one_to_one }
 
 // Gives each form the meaning that's at the same position.

@@ -3,7 +3,7 @@ import ../puzzle/corpus { Corpus }
 import ../puzzle/puzzle { Puzzle }
 import ../solving/deduce { Deduction, Step }
 import ../solving/groups { Group, Piece }
-import ../solving/order { Order, all_orders }
+import ../solving/role_order { Order, all_orders }
 import ./wording { columns, labels, named, order_text, part_name }
 
 type Writer { puzzle: read Puzzle, corpus: read Corpus }

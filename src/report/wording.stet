@@ -2,7 +2,7 @@
 // report doesn't depend on the order of the file's lines.
 import unicode
 import ../puzzle/puzzle { Entry, Puzzle }
-import ../solving/order { Order }
+import ../solving/role_order { Order }
 
 // Lines up the rows' cells in columns.
 pub fn columns(indent: Str, rows: [List<Text>]) -> Text {

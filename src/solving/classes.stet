@@ -1,9 +1,9 @@
 // A quick test of a pair. What's known sorts the symbols into classes, and a part can only have a
 // meaning from its own class.
-import ../proving/counting { counts_agree, mapping_keeps_count, reordering_permutes }
+import ../proving/equal_counts { counts_agree, mapping_keeps_count, reordering_permutes }
 import ../puzzle/corpus { Corpus }
 import ./groups { Counts, Group }
-import ./order { Order, run_start }
+import ./role_order { Order, run_start }
 import ./runs { all_hold, pair_fits, regrouped, run_holds }
 import ./solution { Solution, glosses, image, maps_onto, one_to_one }
 

@@ -1,12 +1,12 @@
 // Narrows the pairings by one rule. If some parts are known to go with some meanings, a phrase has
 // as many of those parts as its translation has of those meanings. In the same way, if some phrases
 // are known to go with some translations, a part occurs in them as often as its meaning does.
-import ../proving/counting {
+import ../proving/equal_counts {
   entries_agree, everything_matches, mapping_keeps_count, totals_agree, totals_match,
 }
 import ../puzzle/corpus { Corpus, positions, tally }
 import ./groups { Counts, Group, Kind, Piece, all_true_of, have_no_repeats, map_for }
-import ./order { Order, all_orders }
+import ./role_order { Order, all_orders }
 import ./solution { Solution, one_to_one, solves }
 
 // How a step used its clue.

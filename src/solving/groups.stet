@@ -1,6 +1,6 @@
 // What's known partway through: which phrases go with which translations, and which parts with
 // which meanings, as groups that get smaller.
-import ../proving/counting { counts_agree, pieces_match, with_count }
+import ../proving/equal_counts { counts_agree, pieces_match, with_count }
 import ../puzzle/puzzle { Target }
 import ./solution { Solution, image, maps_onto }
 

@@ -3,8 +3,8 @@ import ../proving/written { fits }
 import ../puzzle/puzzle { Puzzle }
 import ./budget { Budget }
 import ./deduce { Deduction, Index, deduce }
-import ./order { Order }
-import ./ordering { follow_order }
+import ./order_steps { follow_order }
+import ./role_order { Order }
 import ./runs { fitting_orders, order_fits, with_first_order, with_order }
 import ./search { Search, all_differ, all_solve, has_pairing, search }
 import ./solution { Solution, solves }

@@ -3,7 +3,7 @@ import ../puzzle/corpus { Corpus, positions }
 import ./budget { Budget }
 import ./classes { classes_of, may_pair }
 import ./groups { Counts, Group }
-import ./order { Order, divides_into, run_start }
+import ./role_order { Order, divides_into, run_start }
 import ./solution {
   Solution, follows_order, glosses, image, is_one_to_one, maps_onto, solves, with_glossary,
 }

@@ -3,7 +3,7 @@ import ../puzzle/corpus { Corpus }
 import ../puzzle/puzzle { Target }
 import ./budget { Budget }
 import ./deduce { Deduction, Index }
-import ./ordering { follow_order }
+import ./order_steps { follow_order }
 import ./runs { with_first_order }
 import ./solution { Solution, solves }
 

@@ -4,7 +4,7 @@ import ../proving/occurring {
 }
 import ../puzzle/corpus { Corpus }
 import ./matching { match_up }
-import ./order { Order, divides_into }
+import ./role_order { Order, divides_into }
 
 // `pairing` gives each phrase its translation, and `glossary` gives each part its meaning.
 pub data Solution { pairing: List<Size>, glossary: List<Size>, order: Order = [] }

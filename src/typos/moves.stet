@@ -2,7 +2,7 @@
 // That rules out nearly all of the wrong ways, and the caller tries those that are left.
 import ../puzzle/corpus { positions }
 import ../solving/budget { Budget }
-import ../solving/order { all_orders }
+import ../solving/role_order { all_orders }
 
 // The class of each of a phrase's parts, and the classes that each run needs, in the right order.
 pub data Reading { parts: List<Size>, runs: List<List<Size>> }

@@ -6,7 +6,7 @@ import ../puzzle/variants { Variants }
 import ../report/typo_report { advice_lines }
 import ../solving/budget { Budget }
 import ./edits { Edit, Place, respellings, rewordings }
-import ./reordering { Trial, reordered }
+import ./reorder_advice { Trial, reordered }
 import ./unexplained { Selection, rest_of, without, works }
 
 // It only has a place if it wouldn't work just anywhere.

@@ -5,8 +5,8 @@ import ../puzzle/corpus { Side, positions }
 import ../puzzle/puzzle { Entry, Puzzle }
 import ../solving/budget { Budget }
 import ../solving/deduce { Index, deduce }
-import ../solving/order { all_orders }
-import ../solving/ordering { follow_order }
+import ../solving/order_steps { follow_order }
+import ../solving/role_order { all_orders }
 import ../solving/runs { with_first_order }
 import ../solving/search { search }
 import ../solving/solution { Solution, image }

@@ -4,7 +4,7 @@ import ./budget { Budget }
 import ./classes { are_balanced, classes_of, is_uneven, may_pair }
 import ./deduce { Deduction, Index }
 import ./groups { Counts, Group }
-import ./order { Order }
+import ./role_order { Order }
 import ./runs { all_hold, demands_of, run_of }
 import ./solution { Solution, maps_onto, solves }
 

@@ -7,7 +7,7 @@ import ../solving/budget { Budget }
 import ../solving/classes { are_balanced, classes_of }
 import ../solving/deduce { Index, deduce }
 import ../solving/groups { Group }
-import ../solving/ordering { follow_order }
+import ../solving/order_steps { follow_order }
 import ../solving/runs { demands_of, fitting_orders }
 import ./moves { Move, Reading, Word }
 import ./unexplained { Selection, others, setup_steps, solution_of, without, works }
