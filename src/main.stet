@@ -44,7 +44,7 @@ fn report_trouble(message: Str) -> u8 {
 }
 
 // Returns the report and the exit code.
-fn check(
+pub fn check(
   puzzle: Puzzle,
   limit: Size,
   rivals: Rivals,
@@ -126,7 +126,7 @@ pub proof fn safe_keeps_the_exit_code(puzzle: Puzzle, limit: Size, rivals: Rival
   }
 }
 
-fn main() -> u8 {
+pub fn main() -> u8 {
   options = cli.read<Options>("puzzle-check") catch e { return cli.report(e) }
   puzzle = read_puzzle(options.file) catch e {
     return report_trouble(match e {

@@ -2,23 +2,15 @@
 import random
 import tasks
 import server/scenarios { CommandResult, run_command }
+import ./testing/command { advice_in, summary, trouble, unexplained_in, with_tool }
 import ./testing/helpers { ample_limit, drawn_limit, small_or_ample, token_lists }
 import ./testing/model { Draft, careless_draft, ordered_draft, random_draft }
 import ./testing/read_report
+import ./testing/samples {
+  each_unique, needs_search, ordered, readme_puzzle, reversed, rival, two_orders, typo, unique,
+  without_answer,
+}
 import ./testing/swollen
-
-const unique: [u8] = embed "../examples/unique.txt"
-const rival: [u8] = embed "../examples/rival.txt"
-const needs_search: [u8] = embed "../examples/needs-search.txt"
-const ordered: [u8] = embed "../examples/order.txt"
-
-fn with_tool(scene: fn()) {
-  scenarios.run(main, autostart: false, files: [("unique.txt", unique.utf8_lossy())], scene)
-}
-
-fn trouble(message: Str) -> CommandResult {
-  CommandResult { exit_code: 2, stderr: "puzzle-check: {message}\n" }
-}
 
 test "reads a file or standard input" with scenarios {
   with_tool(() => {
@@ -55,23 +47,6 @@ test "the glossary doesn't choose between parts that only occur together" with s
       .contains("\n  a, b = dog, plural (in any order, as these only occur together)\n")
   })
 }
-
-const readme_puzzle = """
-  [phrases]
-  1. kalu-mi noru
-  2. kalu sabe
-  3. pese-me noru
-  4. kalu-mi
-  [translations]
-  A. The dog eats.   | dog eat
-  B. The cats sleep. | cat plural sleep
-  C. The dogs        | dog plural
-  D. The dogs sleep. | dog plural sleep
-  [variants]
-  mi / me
-  [answer]
-  1 = D, 2 = A, 3 = B, 4 = C
-  """
 
 test "the chain of deductions" with scenarios {
   with_tool(() => {
@@ -113,17 +88,6 @@ test "--brief leaves out the deductions and the search, and nothing else" with s
       == CommandResult { ..whole, stdout: whole.stdout.cut_text("\nDeductions\n").0 }
   })
 }
-
-// Returns the exit code and the report's first two lines.
-fn summary(arguments: Str, input: [u8]) -> (Int, Text) {
-  result = run_command(arguments, input: input)
-  (Int(result.exit_code), result.stdout.lines().first_items(2).join(" / "))
-}
-
-fn without_answer(puzzle: [u8]) -> [u8] { puzzle.cut_bytes("[answer]").0 }
-
-// The unique example, with its answer and without it.
-fn each_unique() -> [u8] { each(unique, without_answer(unique)) }
 
 test "a unique solution passes, unless it isn't the intended one" with scenarios {
   with_tool(() => {
@@ -364,16 +328,6 @@ test "damaged input is refused or checked, and never hangs" (position: u16, new_
   )
 }
 
-const typo: [u8] = embed "../examples/typo.txt"
-
-// Returns the lines of the report's section on unexplained entries.
-fn unexplained_in(input: [u8], arguments: Str = "") -> Text {
-  result = run_command(arguments, input: input)
-  expect result.exit_code == 1
-  (_, rest) = result.stdout.cut_text("\nUnexplained entries\n")
-  (rest else "").cut_text("\n\n").0
-}
-
 test "a typo leaves its entries unexplained" with scenarios {
   with_tool(() => {
     expect summary("", typo)
@@ -503,11 +457,6 @@ test "a choice that only repeats another's advice is passed over" with scenarios
         "  Not shown: 10 other choices of as many entries, with no better sign of a typo.",
       ]
   })
-}
-
-// Returns each line of advice in the puzzle's report.
-fn advice_in(input: [u8]) -> List<Text> {
-  unexplained_in(input).lines().filter(line => line.contains(": in ")).map(line => "{line.trim()}")
 }
 
 test "a slip of the fingers is named, with or without an answer" with scenarios {
@@ -693,24 +642,6 @@ test "a pairing that counting settles is tried in each order, whatever the limit
   expect report.ends_with("Counting alone pairs every phrase, but no order fits those pairs.\n")
 }
 
-// Phrases 1 and 2 could trade translations, if the object came first.
-const two_orders = """
-  [roles]
-  subject, object, verb
-  [phrases]
-  1. kalu pese wiki
-  2. pese kalu wiki
-  3. kalu noru
-  4. kalu wiki
-  [translations]
-  A. The cat sees the dog. | subject: cat, verb: see, object: dog
-  B. The dog sees. | subject: dog, verb: see
-  C. The dog sees the cat. | subject: dog, verb: see, object: cat
-  D. The dog sleeps. | subject: dog, verb: sleep
-  [answer]
-  1 = C, 2 = A, 3 = D, 4 = B
-  """
-
 test "a rival that needs another order ends with it" with scenarios {
   report = """
     Result: ambiguous. 2 pairings fit the data.
@@ -864,26 +795,6 @@ test "a mistake in a translation's roles is refused with its line" with scenario
       == trouble(`line 8: the tag "plural" comes before the first role`)
   })
 }
-
-// The verb of phrase 5 is in the wrong place.
-const reversed = """
-  [roles]
-  subject, verb
-  [phrases]
-  1. kalu noru
-  2. kalu-mi noru
-  3. kalu noru-ta
-  4. kalu-mi sabe
-  5. wiki-ta pese-mi
-  [translations]
-  A. The dog sleeps. | subject: dog, verb: sleep
-  B. The dogs sleep. | subject: dog plural, verb: sleep
-  C. The dog slept. | subject: dog, verb: sleep past
-  D. The dogs eat. | subject: dog plural, verb: eat
-  E. The cats sang. | subject: cat plural, verb: sing past
-  [answer]
-  1 = A, 2 = B, 3 = C, 4 = D, 5 = E
-  """
 
 test "a role with no space after its colon is refused with its line" with scenarios {
   with_tool(() => {
