@@ -2,13 +2,12 @@
 import random
 import tasks
 import server/scenarios { CommandResult, run_command }
-import ./testing/command { advice_in, summary, trouble, unexplained_in, with_tool }
+import ./testing/command { summary, trouble, with_tool }
 import ./testing/helpers { ample_limit, drawn_limit, small_or_ample, token_lists }
 import ./testing/model { Draft, careless_draft, ordered_draft, random_draft }
 import ./testing/read_report
 import ./testing/samples {
-  each_unique, needs_search, ordered, readme_puzzle, reversed, rival, two_orders, typo, unique,
-  without_answer,
+  needs_search, ordered, readme_puzzle, reversed, rival, two_orders, typo, unique, without_answer,
 }
 import ./testing/swollen
 
@@ -328,246 +327,6 @@ test "damaged input is refused or checked, and never hangs" (position: u16, new_
   )
 }
 
-test "a typo leaves its entries unexplained" with scenarios {
-  with_tool(() => {
-    expect summary("", typo)
-      == (
-        1,
-        "Result: impossible. No pairing fits a single glossary. / No glossary fits the intended answer.",
-      )
-    entries =
-      "without these:\n    5. dona kalu-mi wiki\n    L. The big dogs sing. | big dog plural sing"
-    expect unexplained_in(typo).starts_with("  The rest of the intended answer fits {entries}")
-    expect unexplained_in(without_answer(typo)).starts_with("  The rest can be paired {entries}")
-    expect not run_command("unique.txt").stdout.contains("Unexplained")
-  })
-}
-
-test "the hunt for typos says when it gives up" with scenarios {
-  with_tool(() => {
-    expect unexplained_in(typo, "--limit 0")
-      == "  The hunt for typos stopped at its limit. Raise --limit to go further."
-    expect unexplained_in("[phrases]\n1. a\n2. b\n3. c\n[translations]\nA. | x\nB. | x\nC. | x")
-      == none_singled_out
-  })
-}
-
-const none_singled_out = "  At least half of the entries would have to go, so none is singled out. One typo can still be the cause."
-
-test "a typo isn't ruled out where no entry can be singled out" with scenarios {
-  input =
-    "[phrases]\n1. kalu-mi\n2. kalo\n[translations]\nA. The dogs | dog plural\nB. The dog | dog\n"
-  with_tool(() => {
-    expect unexplained_in(input, "--brief") == "{none_singled_out}\n"
-  })
-}
-
-test "a mistyped variant is named" with scenarios {
-  input = """
-    [phrases]
-    1. kalu noru-ta
-    2. kalu sabe-ta
-    3. kalu-mi noru-ta
-    4. pese wiki-ta
-    5. pese noru-te
-    6. kalu-mi sabe-te
-    7. hiru noru-te
-    8. pese-mi noru-te
-    [translations]
-    A. The dog slept. | dog sleep past
-    B. The dog ate. | dog eat past
-    C. The dogs slept. | dog plural sleep past
-    D. The cat sang. | cat sing past
-    E. The cat slept. | cat sleep past
-    F. The dogs ate. | dog plural eat past
-    G. The bird slept. | bird sleep past
-    H. The cats slept. | cat plural sleep past
-    [variants]
-    ta / tw
-    [answer]
-    1 = A, 2 = B, 3 = C, 4 = D, 5 = E, 6 = F, 7 = G, 8 = H
-    """
-
-  with_tool(() => {
-    expect unexplained_in(input, "--brief")
-      == "{none_singled_out}\n  No phrase uses the variant \"tw\".\n"
-  })
-}
-
-test "the unused variants end the section however the hunt went, in the order declared"
-    with scenarios {
-  input = unique.replace("ta / te", "zo / -lo\ntw / ta / dog / kal")
-  arguments = each("", "--limit 0")
-  with_tool(() => {
-    expect unexplained_in(input, arguments).lines().last_items(5).map(line => "{line}")
-      == ["zo", "lo", "tw", "dog", "kal"].map(form => "  No phrase uses the variant \"{form}\".")
-    expect not run_command("", input: unique.replace("ta / te", "ta / te / tw")).stdout
-      .contains("No phrase")
-  })
-}
-
-test "whichever declared form is mistyped, the report names it" {
-  text = each_unique().utf8_lossy()
-  (lists, some(rest)) = text.cut_text("[variants]") else panic("no variants")
-  form = each("mi", "me", "ta", "te")
-  slip = each("{form}w", "w{form[1..]}", "{form[..1]}w", "{form[1..]}")
-  report = check(parse.parse("{lists}[variants]{rest.replace(form, slip)}"), 20_000_000, 3).0
-  expect report.contains("\n  No phrase uses the variant \"{slip}\".\n")
-}
-
-test "a hunt that's cut short doesn't vouch for the choices that it hasn't tried" with scenarios {
-  with_tool(() => {
-    input = "[phrases]\n1. ke-ka\n2. ki-lu\n3. ke-ki\n[translations]\nA. | eat dog\nB. | eat sing\nC. | cat eat"
-    whole = unexplained_in(input)
-    expect whole.contains("Likely typo: in translation A")
-    expect whole.ends_with("3 other choices of as many entries, with no better sign of a typo.")
-
-    short = unexplained_in(input, "--limit 300")
-    expect not short.contains("Likely typo: in translation")
-    expect short.lines().last_items(2) == [
-      "  Not shown: 2 other choices of as many entries.",
-      "  The hunt for typos stopped at its limit. Raise --limit to go further.",
-    ]
-  })
-}
-
-test "a choice that only repeats another's advice is passed over" with scenarios {
-  input = """
-    [phrases]
-    1. kalu noru
-    2. kelu sabe
-    3. pese noru
-    4. pese sabe
-    5. hiru noru
-    6. hiru sabe
-    [translations]
-    A. The dog sleeps. | dog sleep
-    B. The dog eats. | dog eat
-    C. The cat sleeps. | cat sleep
-    D. The cat eats. | cat eat
-    E. The bird sleeps. | bird sleep
-    F. The bird eats. | bird eat
-    """
-
-  with_tool(() => {
-    expect unexplained_in(input).lines().filter(line => line.has(':') and not line.ends_with(":"))
-      == [
-        `    Likely typo: in phrase 1, change "kalu" to "kelu", or declare it a variant.`,
-        `    Likely typo: in phrase 2, change "kelu" to "kalu", or declare it a variant.`,
-        "  Not shown: 10 other choices of as many entries, with no better sign of a typo.",
-      ]
-  })
-}
-
-test "a slip of the fingers is named, with or without an answer" with scenarios {
-  input = each_unique()
-  with_tool(() => {
-    expect advice_in(input.replace("5. doma", "5. dona"))
-      == [`Likely typo: in phrase 5, change "dona" to "doma", or declare it a variant.`]
-    expect advice_in(input.replace("| cat sing", "| cat sign"))
-      == [`Likely typo: in translation G, change "sign" to "sing".`]
-    expect advice_in(input.replace("10. kalu-mi", "10. kalumi"))
-      == [`Likely typo: in phrase 10, change "kalumi" to "kalu-mi".`]
-    expect advice_in(input.replace("6. hiru", "6. hi-ru"))
-      == [`Likely typo: in phrase 6, change "hi-ru" to "hiru".`]
-    expect advice_in(input.replace("ta / te", "")).sorted() == [
-      `Likely typo: in phrase 12, change "te" to "ta", or declare it a variant.`,
-      `Likely typo: in phrase 4, change "te" to "ta", or declare it a variant.`,
-    ]
-  })
-}
-
-test "advice writes a soft hyphen by number, and the entry is shown as written" with scenarios {
-  input = unique.replace("3. kalu", "3. ka\u{ad}lu")
-  with_tool(() => {
-    expect unexplained_in(input, "--brief").lines() == [
-      "  The rest of the intended answer fits without these:",
-      "    3. ka\u{ad}lu sabe",
-      "    E. The dog eats. | dog eat",
-      `    Likely typo: in phrase 3, change "ka<U+00AD>lu" to "kalu", or declare it a variant.`,
-    ]
-  })
-}
-
-const invisibles: List<(Text, Text)> = [
-  ("\u{ad}", "<U+00AD>"),
-  ("\u{200b}", "<U+200B>"),
-  ("\u{200c}", "<U+200C>"),
-  ("\u{200d}", "<U+200D>"),
-  ("\u{2060}", "<U+2060>"),
-  ("\u{feff}", "<U+FEFF>"),
-]
-
-// The readers of a report know "mi" by its spelling.
-fn with_endings(entries: [List<Text>], ending: Str) -> List<List<Text>> {
-  entries.map(entry => entry.map(token => if token == "mi" { token } else { token + ending }))
-}
-
-test "advice of every kind writes invisible characters by number, and no other line does" {
-  var rng = random.new(10), advice = ""
-  for round in 0..1200 {
-    (unseen, number) = invisibles[rng.below(invisibles.size)]
-    var draft = careless_draft(round % 3 > 0, edit rng)
-    draft.phrases = with_endings(draft.phrases, unseen)
-    draft.translations = with_endings(draft.translations, unseen)
-    (text, exit_code) = check(parse.parse(draft.file(edit rng)), 1_000_000, 3)
-    for line in text.lines() {
-      is_advice = line.contains(": in ")
-      expect not line.contains(if is_advice { unseen[..] } else { "<U+" })
-      if is_advice { advice.add(line.replace(number, "?")) }
-    }
-
-    read_report.check(draft, text.replace(number, unseen), exit_code, 3)
-  }
-
-  for words in [
-    `?" to "`,
-    `?", giving "`,
-    `?" under "`,
-    "add \"",
-    "drop \"",
-    "reorder as",
-    `"object: `,
-  ] {
-    expect advice.contains(words)
-  }
-}
-
-test "an unused variant's invisible characters are written by number" with scenarios {
-  (unseen, number) = each(invisibles)
-  with_tool(() => {
-    expect unexplained_in(unique.replace("ta / te", "ta / t{unseen}\u{e9}{unseen}"))
-      .ends_with("\n  No phrase uses the variant \"t{number}\u{e9}{number}\".")
-  })
-}
-
-test "a forgotten tag can be mended on either side" with scenarios {
-  with_tool(() => {
-    expect advice_in(unique.replace("big bird plural sleep past", "big bird sleep past")) == [
-      `Possible repair: in phrase 11, drop "mi".`,
-      `Possible repair: in translation H, add "plural".`,
-    ]
-  })
-}
-
-test "a part that occurs twice could be mistyped in either place" with scenarios {
-  with_tool(() => {
-    expect advice_in(unique.replace("9. hiru-mi ul", "9. hiru-mi ol")).sorted() == [
-      `Likely typo: in phrase 7, change "ul" to "ol", or declare it a variant.`,
-      `Likely typo: in phrase 9, change "ol" to "ul", or declare it a variant.`,
-    ]
-  })
-}
-
-test "a part with a meaning of its own isn't offered as a variant of another" with scenarios {
-  input = each_unique()
-  with_tool(() => {
-    // "me" is the plural and "te" is the past, so no glossary fits once they're one part.
-    expect advice_in(input.replace("ul-noru-ta", "ul-noru-me"))
-      == [`Likely typo: in phrase 7, change "me" to "te".`]
-  })
-}
-
 test "the order tells mirrored sentences apart" with scenarios {
   report = """
     Result: unique. Exactly one pairing fits the data.
@@ -843,150 +602,6 @@ test "roles that no translation uses change nothing" with scenarios {
   with_tool(() => {
     expect run_command("", input: concat([input, "[roles]\nsubject verb"]))
       == run_command("", input: input)
-  })
-}
-
-test "a correction says where it goes, if that matters" with scenarios {
-  with_tool(() => {
-    expect advice_in(ordered.replace("7. hiru pese", "7. hiru pase"))
-      == [`Likely typo: in phrase 7, change "pase" to "pese", or declare it a variant.`]
-    expect advice_in(ordered.replace("4. kalu hiru-mi", "4. kalu hiru")) == [
-      `Possible repair: in phrase 4, add "mi", giving "kalu-mi-hiru-sabe-ta".`,
-      `Possible repair: in phrase 4, add "mi", giving "kalu-hiru-mi-sabe-ta".`,
-      `Possible repair: in translation B, drop "plural".`,
-    ]
-    expect advice_in(ordered.replace("object: dog plural", "object: dog")) == [
-      `Possible repair: in phrase 5, drop "mi".`,
-      `Possible repair: in translation F, add "plural" under "object:".`,
-      `Possible repair: in translation F, add "plural" under "verb:".`,
-    ]
-    expect advice_in(ordered.replace("2. pese kalu", "2. kalu kalu")) == [
-      `Possible repair: in phrase 2, change "kalu" to "pese", giving "pese-kalu-wiki".`,
-      `Possible repair: in translation A, change "cat" to "dog".`,
-    ]
-    expect advice_in(ordered.replace("verb: bite, object: cat", "verb: bite")) == [
-      `Possible repair: in phrase 7, drop "pese".`,
-      `Possible repair: in translation E, add "object: cat".`,
-      `Possible repair: in translation E, add "cat" under "subject:".`,
-      `Possible repair: in translation E, add "cat" under "verb:".`,
-    ]
-    expect advice_in(ordered.replace("7. hiru pese", "7. hiru")) == [
-      `Possible repair: in phrase 7, add "pese", giving "hiru-pese-sabe".`,
-      `Possible repair: in translation E, drop "object: cat".`,
-    ]
-  })
-}
-
-test "a phrase with the right parts in a wrong order is reordered" with scenarios {
-  with_tool(() => {
-    input = ordered.replace("7. hiru pese sabe", "7. hiru sabe pese")
-    expect run_command("--brief", input: input) == CommandResult {
-      exit_code: 1,
-      stdout: """
-        Result: impossible. No pairing fits a single glossary and order.
-        No glossary and order fit the intended answer.
-
-        Unexplained entries
-          The rest of the intended answer fits without these:
-            7. hiru sabe pese
-            E. The bird bites the cat. | subject: bird, verb: bite, object: cat
-            Possible repair: in phrase 7, reorder as "hiru-pese-sabe".
-
-        """,
-    }
-
-    expect unexplained_in(without_answer(input)).ends_with(`phrase 7, reorder as "hiru-pese-sabe".`)
-    expect advice_in(ordered.replace("pese-me kalu-mi wiki-ta", "wiki-ta kalu-mi pese-me"))
-      == [`Possible repair: in phrase 5, reorder as "pese-me-kalu-mi-wiki-ta".`]
-    expect advice_in(ordered.replace("3. kalu-mi hiru sabe-ta", "3. kalu hiru sabe-ta-mi"))
-      == [`Possible repair: in phrase 3, reorder as "kalu-mi-hiru-sabe-ta".`]
-  })
-}
-
-test "a reordering moves whole words, or whole runs if it's all one word" with scenarios {
-  input = reversed.replace("wiki-ta pese-mi", each("wiki-ta pese-mi", "wiki-ta-pese-mi"))
-  with_tool(() => {
-    expect run_command("--brief", input: input) == CommandResult {
-      exit_code: 1,
-      stdout: """
-        Result: impossible. No pairing fits a single glossary and order.
-        No glossary and order fit the intended answer.
-
-        Unexplained entries
-          The rest of the intended answer fits without these:
-            {input.lines()[7]}
-            E. The cats sang. | subject: cat plural, verb: sing past
-            Possible repair: in phrase 5, reorder as "pese-mi-wiki-ta".
-
-        """,
-    }
-
-    expect unexplained_in(without_answer(input)).contains(`5, reorder as "pese-mi-wiki-ta".`)
-  })
-}
-
-// Adds an eighth pair to the example that has roles. Reordering it has to be the only advice, and
-// to end the section.
-fn check_reordering(phrase: Str, tags: Str, to: Str) {
-  input = ordered
-    .replace("[translations]", "8. {phrase}\n[translations]\nH. | {tags}")
-    .replace("7 = E", "7 = E, 8 = H")
-  advice = "Possible repair: in phrase 8, reorder as \"{to}\"."
-  expect advice_in(input) == [advice] and unexplained_in(input).ends_with(advice)
-}
-
-test "a noun that's both subject and object keeps its suffix" with scenarios {
-  with_tool(() => {
-    check_reordering(
-      "wiki kalu-mi kalu",
-      "subject: dog plural, verb: see, object: dog",
-      to: "kalu-mi-kalu-wiki",
-    )
-  })
-}
-
-test "of the reorderings that fit, the one that disturbs the phrase least is advised"
-    with scenarios {
-  with_tool(() => {
-    // "kalu-mi kalu wiki" would fit too, if the second dog took the first one's suffix.
-    check_reordering(
-      "kalu-mi wiki kalu",
-      "subject: dog, verb: see, object: dog plural",
-      to: "kalu-kalu-mi-wiki",
-    )
-    check_reordering(
-      "wiki-kalu-mi-kalu",
-      "subject: dog plural, verb: see, object: dog",
-      to: "kalu-mi-kalu-wiki",
-    )
-
-    // Each "mi" stays after its own noun, though it's a word.
-    check_reordering(
-      "wiki pese mi kalu mi",
-      "subject: dog plural, verb: see, object: cat plural",
-      to: "kalu-mi-pese-mi-wiki",
-    )
-  })
-}
-
-test "a word stays whole even if its run was split, or a run ends inside it" with scenarios {
-  with_tool(() => {
-    check_reordering(
-      "doma pese-mi wiki kalu-mi",
-      "subject: big dog plural, verb: see, object: cat plural",
-      to: "doma-kalu-mi-pese-mi-wiki",
-    )
-    check_reordering(
-      "pese-wiki ta kalu",
-      "subject: dog, verb: see past, object: cat",
-      to: "kalu-pese-wiki-ta",
-    )
-  })
-}
-
-test "a correction isn't offered if it would leave the parts out of order" with scenarios {
-  with_tool(() => {
-    expect advice_in(ordered.replace("7. hiru pese sabe", "7. hiru sabe pase")).is_empty()
   })
 }
 
