@@ -6,7 +6,7 @@ import ../puzzle/parse
 import ../testing/command { advice_in, unexplained_in, with_tool }
 import ../testing/model { careless_draft }
 import ../testing/read_report
-import ../testing/samples { each_unique, ordered, typo, unique }
+import ../testing/samples { each_unique, ordered, unique }
 
 test "a slip of the fingers is named, with or without an answer" with scenarios {
   input = each_unique()
