@@ -1,5 +1,5 @@
 // Which entries a broken puzzle's report names, and what it says if it can name none.
-import server/scenarios { run_command }
+import server/scenarios { CommandResult, run_command }
 import ../main { check }
 import ../puzzle/parse
 import ../testing/command { summary, unexplained_in, with_tool }
@@ -126,12 +126,24 @@ test "a choice that only repeats another's advice is passed over" with scenarios
     F. The bird eats. | bird eat
     """
 
+  report = """
+    Result: impossible. No pairing fits a single glossary.
+    No intended answer was given.
+
+    Unexplained entries
+      The rest can be paired without these:
+        1. kalu noru
+        F. The bird eats. | bird eat
+        Likely typo: in phrase 1, change "kalu" to "kelu", or declare it a variant.
+      Or without these:
+        2. kelu sabe
+        F. The bird eats. | bird eat
+        Likely typo: in phrase 2, change "kelu" to "kalu", or declare it a variant.
+      Not shown: 10 other choices of as many entries, with no better sign of a typo.
+
+    """
+
   with_tool(() => {
-    expect unexplained_in(input).lines().filter(line => line.has(':') and not line.ends_with(":"))
-      == [
-        `    Likely typo: in phrase 1, change "kalu" to "kelu", or declare it a variant.`,
-        `    Likely typo: in phrase 2, change "kelu" to "kalu", or declare it a variant.`,
-        "  Not shown: 10 other choices of as many entries, with no better sign of a typo.",
-      ]
+    expect run_command("--brief", input: input) == CommandResult { exit_code: 1, stdout: report }
   })
 }
