@@ -102,7 +102,7 @@ fn Writer.runs(self, pair: Group, order: Order) -> Map<Size, Text> {
 }
 
 // Shows them as in "subject: kalu-mi, verb: noru".
-fn Writer.reading(self, pair: Group, order: Order) -> Text {
+fn Writer.runs_text(self, pair: Group, order: Order) -> Text {
   @runs(pair, order).map((role, run) => "{@puzzle.roles[role]}: {run}").join(", ")
 }
 
@@ -126,7 +126,7 @@ fn Writer.kept_lines(self, kept: [Text], left: [Order]) -> Text {
 fn Writer.dividing_text(self, pair: Group, left: [Order]) -> Text {
   (phrase, translation) = @sides(pair)
   "Divide phrase {phrase} among the roles of translation {translation}, in each order that's left. Keep the ways that fit.\n"
-    + @kept_lines(Set.of(left.map(order => @reading(pair, order))).keys(), left)
+    + @kept_lines(Set.of(left.map(order => @runs_text(pair, order))).keys(), left)
 }
 
 fn Writer.together_text(self, left: [Order]) -> Text {

@@ -137,20 +137,20 @@ pub fn regrouped(corpus: Corpus, groups: [Group]) -> Corpus {
   }
 }
 
-pub spec fn is_reading(corpus: Corpus, solution: Solution, pairing: [Size], order: Order) -> Bool {
+pub spec fn solves_with(corpus: Corpus, solution: Solution, pairing: [Size], order: Order) -> Bool {
   solves(corpus, solution) and solution.pairing == pairing and solution.order == order
 }
 
 // Some glossary fits the pairing in this order.
 pub spec fn order_fits(corpus: Corpus, pairing: [Size], order: Order) -> Bool {
-  any solution: Solution { is_reading(corpus, solution, pairing, order) }
+  any solution: Solution { solves_with(corpus, solution, pairing, order) }
 }
 
 // Returns the pairing with a glossary that fits it in this order, if there is one.
 pub fn with_order(corpus: Corpus, pairing: [Size], order: Order) -> Solution? {
-  claim if result is some(found) { is_reading(corpus, found, pairing, order) }
+  claim if result is some(found) { solves_with(corpus, found, pairing, order) }
   claim every other: Solution {
-    if is_reading(corpus, other, pairing, order) { result is not none }
+    if solves_with(corpus, other, pairing, order) { result is not none }
   }
 
   if not is_one_to_one(pairing, corpus.size()) or not is_one_to_one(order, corpus.role_count) {
@@ -161,7 +161,7 @@ pub fn with_order(corpus: Corpus, pairing: [Size], order: Order) -> Solution? {
   lists = regrouped(corpus, demands)
   in_place = positions(demands.size)
   prove every other: Solution {
-    if is_reading(corpus, other, pairing, order) {
+    if solves_with(corpus, other, pairing, order) {
       glosses(lists, Solution { pairing: in_place, glossary: other.glossary })
     }
   }
@@ -193,9 +193,9 @@ fn try_order(
     if solves(corpus, other) and other.pairing == pairing { classes.agree(:symbols, other) }
   }
 
-  claim if result is some(found) { is_reading(corpus, found, pairing, order) }
+  claim if result is some(found) { solves_with(corpus, found, pairing, order) }
   claim every other: Solution {
-    if is_reading(corpus, other, pairing, order) { result is not none }
+    if solves_with(corpus, other, pairing, order) { result is not none }
   }
 
   for phrase, translation in pairing {

@@ -5,7 +5,7 @@ import ../solving/budget { Budget }
 import ../solving/role_order { all_orders }
 
 // The class of each of a phrase's parts, and the classes that each run needs, in the right order.
-pub data Reading { parts: List<Size>, runs: List<List<Size>> }
+pub data Pattern { parts: List<Size>, runs: List<List<Size>> }
 
 // The positions of the phrase's parts, in their new order.
 pub type Move = List<Size>
@@ -16,7 +16,7 @@ pub type Word = List<Size>
 fn span(start: Size, size: Size) -> List<Size> { List.filled_by(size, at => start + at) }
 
 // Cuts the phrase into its runs, as if they'd been written in this order.
-fn Reading.cut(self, written: [Size]) -> List<List<Size>>? {
+fn Pattern.cut(self, written: [Size]) -> List<List<Size>>? {
   var runs = List.filled(written.size, List<Size>()), start: Size = 0
   for run in written {
     size = @runs[run].size
@@ -32,7 +32,7 @@ fn Reading.cut(self, written: [Size]) -> List<List<Size>>? {
 pub data RunMove { move: Move, cuts_in_words: Size }
 
 // Those that cut the fewest words come first, and then those that part the fewest neighbors.
-pub fn Reading.run_moves(self, words: [Word], edit budget: Budget) -> List<RunMove> {
+pub fn Pattern.run_moves(self, words: [Word], edit budget: Budget) -> List<RunMove> {
   word_starts = Set.of(words.map(word => word[0]))
   var found = List<RunMove>()
   for written in all_orders(@runs.size) {
@@ -55,9 +55,9 @@ type Need = part(run: Size, class: Size) | crossing(run: Size)
 // The runs, while words are being put in them.
 type Layout { parts: List<Size>, run_at: List<Size>, run_starts: List<Size>, room: Map<Need, Int> }
 
-fn Layout.of(reading: Reading, may_cross: Bool) -> Layout {
-  var layout = Layout { parts: reading.parts, run_at: [], run_starts: [], room: Map() }
-  for run, classes in reading.runs {
+fn Layout.of(pattern: Pattern, may_cross: Bool) -> Layout {
+  var layout = Layout { parts: pattern.parts, run_at: [], run_starts: [], room: Map() }
+  for run, classes in pattern.runs {
     layout.run_starts.push(layout.run_at.size)
     layout.run_at.grow_by(classes.size, run)
     for class in classes { layout.room.increment(:part(run, class)) }
@@ -110,7 +110,7 @@ fn Layout.move_for(self, words: [Options], chosen: [Size]) -> Move {
 
 // Tries each way to share the words out among the runs, until one fits or the budget is spent. A
 // run only ends inside a word if the word `may_cross` into the next.
-pub fn Reading.word_move(
+pub fn Pattern.word_move(
   self,
   words: [Word],
   may_cross: Bool,
@@ -166,18 +166,18 @@ pub fn Reading.word_move(
 
 test "words that are alike aren't shared out in every way" {
   // No word of two parts can fill a run of five, unless it crosses into the next.
-  reading = Reading { parts: List.filled(30, 0), runs: List.filled(6, List.filled(5, Size(0))) }
+  pattern = Pattern { parts: List.filled(30, 0), runs: List.filled(6, List.filled(5, Size(0))) }
   words = positions(15).map(at => span(2 * at, 2))
   var budget = Budget { steps: 100_000 }
-  expect reading.word_move(words, false, edit budget, (_, edit _left) => true) is none
-  expect reading.word_move(words, true, edit budget, (_, edit _left) => true) is not none
+  expect pattern.word_move(words, false, edit budget, (_, edit _left) => true) is none
+  expect pattern.word_move(words, true, edit budget, (_, edit _left) => true) is not none
 }
 
 test "each way to share out the words is offered, until one fits" {
-  reading = Reading { parts: [0, 0, 0], runs: [[0], [0], [0]] }
+  pattern = Pattern { parts: [0, 0, 0], runs: [[0], [0], [0]] }
   wanted = each(all_orders(3))
   var budget = Budget { steps: 1000 }
-  expect reading.word_move(
+  expect pattern.word_move(
     [[0], [1], [2]],
     false,
     edit budget,

@@ -9,7 +9,7 @@ import ../solving/deduce { Index, deduce }
 import ../solving/groups { Group }
 import ../solving/order_steps { follow_order }
 import ../solving/runs { demands_of, fitting_orders }
-import ./moves { Move, Reading, Word }
+import ./moves { Move, Pattern, Word }
 import ./unexplained { Selection, others, setup_steps, solution_of, without, works }
 
 // A pair that's put back, and the entries that are still set aside.
@@ -70,9 +70,9 @@ fn first_runs(puzzle: Puzzle, trial: Trial, edit budget: Budget) -> List<List<Si
     .filter(run => not run.is_empty())
 }
 
-// Returns a reading for each order that may fit, if the phrase goes with this translation. Any
-// glossary that fits in that order keeps to the reading's classes.
-fn readings_of(puzzle: Puzzle, trial: Trial, partner: Size, edit budget: Budget) -> List<Reading> {
+// Returns a pattern for each order that may fit, if the phrase goes with this translation. Any
+// glossary that fits in that order keeps to the pattern's classes.
+fn patterns_of(puzzle: Puzzle, trial: Trial, partner: Size, edit budget: Budget) -> List<Pattern> {
   rest = without(loosened(copy puzzle, (trial.pair.0, partner)), trial.aside)
   index = Index.of(rest.corpus())
   corpus = index.corpus
@@ -92,7 +92,7 @@ fn readings_of(puzzle: Puzzle, trial: Trial, partner: Size, edit budget: Budget)
   roles = puzzle.translations[partner].roles
   parts = loosened_entry(corpus.phrases, roles.size)
   meanings = loosened_entry(corpus.translations, roles.size)
-  var readings = Set<Reading>()
+  var patterns = Set<Pattern>()
   for order in orders {
     if budget.is_spent() { break }
     var demands = pairs.flat_map(pair => demands_of(corpus, order, pair.0, pair.1))
@@ -101,7 +101,7 @@ fn readings_of(puzzle: Puzzle, trial: Trial, partner: Size, edit budget: Budget)
     classes = classes_of(corpus, demands)
     if not are_balanced(classes) { continue }
     needed = meanings.map(meaning => classes.right[meaning])
-    readings.add(Reading {
+    patterns.add(Pattern {
       parts: parts.map(part => classes.left[part]),
       runs: order
         .map(role => in_role(needed, roles, puzzle.roles[role]))
@@ -109,7 +109,7 @@ fn readings_of(puzzle: Puzzle, trial: Trial, partner: Size, edit budget: Budget)
     })
   }
 
-  readings.keys()
+  patterns.keys()
 }
 
 // With no answer, the phrase could also fit by taking another phrase's translation.
@@ -139,12 +139,12 @@ type Unit = words | runs
 fn move_of(unit: Unit, puzzle: Puzzle, trial: Trial, words: [Word], edit budget: Budget) -> Move? {
   for partner in partners(puzzle, trial) {
     if budget.is_spent() { break }
-    readings = readings_of(puzzle, trial, partner, edit budget)
+    patterns = patterns_of(puzzle, trial, partner, edit budget)
 
     // Words are best moved a run at a time.
-    for reading in readings {
+    for pattern in patterns {
       if budget.is_spent() { break }
-      for each in reading.run_moves(words, edit budget) {
+      for each in pattern.run_moves(words, edit budget) {
         if unit == :words and each.cuts_in_words > 0 { break }
         if fits_after(puzzle, trial, each.move, edit budget) { return each.move }
       }
@@ -154,8 +154,8 @@ fn move_of(unit: Unit, puzzle: Puzzle, trial: Trial, words: [Word], edit budget:
 
     // A run that ends inside a word gives an affix to its neighbor, so that's tried last.
     for may_cross in [false, true] {
-      for reading in readings {
-        found = reading.word_move(
+      for pattern in patterns {
+        found = pattern.word_move(
           words,
           may_cross,
           edit budget,
