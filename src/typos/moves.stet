@@ -98,15 +98,81 @@ fn Layout.put(edit self, word: Word, start: Size) -> Bool {
 // A word, and where it could start if it were the first to be put in.
 type Options { word: Word, starts: List<Size> }
 
-// Words that share a run keep the order that they were written in.
-fn Layout.move_for(self, words: [Options], chosen: [Size]) -> Move {
-  positions(words.size)
-    .sorted_by(at => {
-      start = words[at].starts[chosen[at]]
-      (@run_at[start], @run_at[start + words[at].word.size - 1], words[at].word[0])
-    })
-    .flat_map(at => words[at].word)
+// It leaves the layout as empty as it found it.
+fn Layout.options_for(edit self, word: Word) -> Options {
+  var starts = List<Size>()
+  for start in @starts_for(word) {
+    if not @put(word, start) { continue }
+    @remove(word, start)
+    starts.push(start)
+  }
+
+  Options { word, starts }
 }
+
+// The words, partway through being shared out among the runs.
+type Sharing {
+  layout: Layout,
+  words: List<Options>,
+  // For each word that's in the layout, which of its starts it has.
+  chosen: List<Size> = [],
+  // Which start the next word tries next.
+  next: Size = 0,
+}
+
+fn Sharing.of(pattern: Pattern, words: [Word], may_cross: Bool) -> Sharing {
+  var layout = Layout.of(pattern, may_cross), options = List<Options>()
+  for word in words { options.push(layout.options_for(word)) }
+
+  // A dead end shows soonest if the words with no choice go first, and then the longest.
+  options.sort_by(each => (each.starts.size > 1, -each.word.size))
+  Sharing { layout, words: options }
+}
+
+fn Sharing.is_complete(self) -> Bool { @chosen.size == @words.size }
+
+fn Sharing.has_start_left(self) -> Bool { @next < @words[@chosen.size].starts.size }
+
+fn Sharing.try_next_start(edit self) {
+  options = @words[@chosen.size]
+  if @layout.put(options.word, options.starts[@next]) {
+    @chosen.push(replace(edit @next, 0))
+  } else {
+    @next += 1
+  }
+}
+
+// Takes the last word out, so that it can try its other starts. Returns false if none is in.
+fn Sharing.back_up(edit self) -> Bool {
+  last = @chosen.pop() else return false
+  options = @words[@chosen.size]
+  @layout.remove(options.word, options.starts[last])
+  @next = last + 1
+  true
+}
+
+// Words that share a run keep the order that they were written in.
+fn Sharing.move(self) -> Move {
+  positions(@words.size)
+    .sorted_by(at => {
+      Options { word, starts } = @words[at]
+      start = starts[@chosen[at]]
+      (@layout.run_at[start], @layout.run_at[start + word.size - 1], word[0])
+    })
+    .flat_map(at => @words[at].word)
+}
+
+// Words of the same classes leave the same room in many ways, so each room is only explored once.
+type DeadEnds { rooms: Set<List<Int>> = Set(), is_closed: Bool = false }
+
+fn DeadEnds.has(self, room: List<Int>) -> Bool { @rooms.has(room) }
+
+fn DeadEnds.add(edit self, room: List<Int>) {
+  if not @is_closed { @rooms.add(room) }
+}
+
+// A move that's complete may fail where its like would fit, so no room is blamed after that.
+fn DeadEnds.close(edit self) { @is_closed = true }
 
 // Tries each way to share the words out among the runs, until one fits or the budget is spent. A
 // run only ends inside a word if the word `may_cross` into the next.
@@ -117,48 +183,23 @@ pub fn Pattern.word_move(
   edit budget: Budget,
   fits: fn(Move, edit Budget) -> Bool,
 ) -> Move? {
-  var layout = Layout.of(self, may_cross), options = List<Options>()
   budget.spend(@runs.size * (words.map(word => word.size).max() else 0))
   if budget.is_spent() { return none }
-  for word in words {
-    var starts = List<Size>()
-    for start in layout.starts_for(word) {
-      if not layout.put(word, start) { continue }
-      layout.remove(word, start)
-      starts.push(start)
-    }
-
-    options.push(Options { word, starts })
-  }
-
-  // A dead end shows soonest if the words with no choice go first, and then the longest.
-  options.sort_by(each => (each.starts.size > 1, -each.word.size))
-  var chosen = List<Size>(), next: Size = 0
-
-  // Words of the same classes leave the same room in many ways, so it's only explored once. But a
-  // move that's complete may fail where its like would fit, so no room is blamed after that.
-  var dead_ends = Set<List<Int>>(), was_completed = false
+  var sharing = Sharing.of(self, words, may_cross), dead_ends = DeadEnds {}
   while not budget.is_spent() {
-    room = layout.room.values()
-    if chosen.size == options.size {
-      move = layout.move_for(options, chosen)
+    room = sharing.layout.room.values()
+    if sharing.is_complete() {
+      move = sharing.move()
       if fits(move, edit budget) { return move }
-      was_completed = true
-    } else if next < options[chosen.size].starts.size and not dead_ends.has(room) {
-      if layout.put(options[chosen.size].word, options[chosen.size].starts[next]) {
-        chosen.push(replace(edit next, 0))
-      } else {
-        next += 1
-      }
-
+      dead_ends.close()
+    } else if sharing.has_start_left() and not dead_ends.has(room) {
+      sharing.try_next_start()
       continue
     }
 
-    budget.spend(next + room.size)
-    if not was_completed { dead_ends.add(room) }
-    last = try chosen.pop()
-    layout.remove(options[chosen.size].word, options[chosen.size].starts[last])
-    next = last + 1
+    budget.spend(sharing.next + room.size)
+    dead_ends.add(room)
+    if not sharing.back_up() { return none }
   }
 
   none
