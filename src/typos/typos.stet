@@ -6,8 +6,8 @@ import ../puzzle/variants { Variants }
 import ../report/typo_report { advice_lines }
 import ../solving/budget { Budget }
 import ./edits { Edit, Place, respellings, rewordings }
-import ./reorder_advice { Trial, reordered }
-import ./unexplained { Selection, rest_of, without, works }
+import ./reorder_advice { Reordering, reordered }
+import ./unexplained { Selection, all_but, putting_back, rest_of, without, works }
 
 // It only has a place if it wouldn't work just anywhere.
 pub data Correction { target: Target, change: Edit, place: Place? = none }
@@ -50,13 +50,6 @@ spec fn is_possible_pair(puzzle: Puzzle, aside: Selection, pair: (Size, Size)) -
   aside.phrases.has(pair.0) and match puzzle.answer {
     some(answer) => answer.get(pair.0) == pair.1
     none => aside.translations.has(pair.1)
-  }
-}
-
-spec fn putting_back(aside: Selection, pair: (Size, Size)) -> Selection {
-  Selection {
-    phrases: aside.phrases.filter(at => at != pair.0),
-    translations: aside.translations.filter(at => at != pair.1),
   }
 }
 
@@ -142,16 +135,6 @@ fn possible_pairs(puzzle: Puzzle, aside: Selection) -> List<(Size, Size)> {
   aside.phrases.flat_map(phrase => aside.translations.map(translation => (phrase, translation)))
 }
 
-// What's still set aside once this pair is put back.
-fn all_but(aside: Selection, pair: (Size, Size)) -> Selection {
-  claim identical(result, putting_back(aside, pair))
-
-  Selection {
-    phrases: aside.phrases.filter(at => at != pair.0),
-    translations: aside.translations.filter(at => at != pair.1),
-  }
-}
-
 // Tries a correction in each place, and returns it for those in which it makes the pair fit.
 fn tried(
   puzzle: Puzzle,
@@ -231,13 +214,12 @@ fn reorderings(puzzle: Puzzle, aside: Selection, edit budget: Budget) -> List<Co
 
   var found = List<Correction>()
   for at in aside.phrases {
+    phrase = puzzle.phrases[at]
     pairs = possible_pairs(puzzle, aside).filter(pair => pair.0 == at)
-    trials = pairs.map(pair => Trial { pair, aside: all_but(aside, pair) })
-    for index, parts in reordered(puzzle, puzzle.phrases[at], trials, edit budget) {
-      to = parts else continue
-      change = Edit { from: puzzle.phrases[pairs[index].0].tokens, to }
+    for Reordering { pair, parts } in reordered(puzzle, aside, phrase, pairs, edit budget) {
+      change = Edit { from: phrase.tokens, to: parts }
       candidate = Correction { target: :phrase(at), change }
-      for working in tried(puzzle, aside, pairs[index], candidate, edit budget) {
+      for working in tried(puzzle, aside, pair, candidate, edit budget) {
         found.push_unique(working)
       }
     }

@@ -101,6 +101,23 @@ pub fn without(puzzle: Puzzle, aside: Selection) -> Puzzle {
   }
 }
 
+pub spec fn putting_back(aside: Selection, pair: (Size, Size)) -> Selection {
+  Selection {
+    phrases: aside.phrases.filter(at => at != pair.0),
+    translations: aside.translations.filter(at => at != pair.1),
+  }
+}
+
+// What's still set aside once this pair is put back.
+pub fn all_but(aside: Selection, pair: (Size, Size)) -> Selection {
+  claim identical(result, putting_back(aside, pair))
+
+  Selection {
+    phrases: aside.phrases.filter(at => at != pair.0),
+    translations: aside.translations.filter(at => at != pair.1),
+  }
+}
+
 // Returns the intended answer if it fits, or any solution if there's no answer. It's also none if
 // the budget runs out first.
 pub fn solution_of(puzzle: Puzzle, edit budget: Budget) -> Solution? {
