@@ -11,7 +11,7 @@ import ./solving/budget { Budget }
 import ./solving/deduce
 import ./solving/judge
 import ./solving/safety
-import ./typos/typos
+import ./typos/diagnosis { diagnose }
 
 type Rivals = Int where 1 <= it
 
@@ -85,7 +85,7 @@ pub fn check(
   looks = Size(limit.ceil_div(puzzle.steps_per_look()))
   var budget = Budget { steps: looks }
   findings = judge.judge(index, puzzle.answer, rivals, edit budget)
-  diagnosis = if findings.is_broken() { some(typos.diagnose(puzzle, looks)) } else { none }
+  diagnosis = if findings.is_broken() { some(diagnose(puzzle, looks)) } else { none }
   standings = if lists_safe and findings.solution is some(first) {
     // This has a budget of its own, but mustn't decide a puzzle that the report calls undecided.
     budget = Budget { steps: if findings.verdict == :undecided { 0 } else { looks } }

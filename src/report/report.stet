@@ -5,7 +5,7 @@ import ../solving/judge { Findings }
 import ../solving/runs { all_demands, regrouped }
 import ../solving/safety { Standing }
 import ../solving/solution { Solution }
-import ../typos/typos { Diagnosis }
+import ../typos/diagnosis { Diagnosis }
 import ./chain
 import ./typo_report
 import ./wording { by_label, columns, order_text, part_name }

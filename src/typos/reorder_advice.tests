@@ -4,7 +4,7 @@ import ../puzzle/parse { parse }
 import ../testing/model {
   Draft, has_glossary, numbers, ordered_draft, orders, parts_of, position_of, rest_works,
 }
-import ./typos { diagnose }
+import ./diagnosis { diagnose }
 
 type Parts = List<Text>
 

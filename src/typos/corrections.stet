@@ -3,7 +3,6 @@
 import ../proving/written { is_workable }
 import ../puzzle/puzzle { Entry, Puzzle, Target }
 import ../puzzle/variants { Variants }
-import ../report/typo_report { advice_lines }
 import ../solving/budget { Budget }
 import ./edits { Edit, Place, respellings, rewordings }
 import ./reorder_advice { Reordering, reordered }
@@ -12,6 +11,7 @@ import ./unexplained { Selection, all_but, putting_back, rest_of, without, works
 // It only has a place if it wouldn't work just anywhere.
 pub data Correction { target: Target, change: Edit, place: Place? = none }
 
+// A choice of entries to set aside, and the corrections that would mend them.
 pub data Suspect {
   aside: Selection,
   // Slips of spelling.
@@ -21,9 +21,6 @@ pub data Suspect {
   // New orders for a phrase's parts, and changes to a whole token in entries that have no typo.
   repairs: List<Correction> = [],
 }
-
-// The likeliest choices of entries to set aside, and how many others were found.
-pub data Diagnosis { suspects: List<Suspect>, other_count: Int, is_finished: Bool }
 
 // The entry at `at` has had this change made to its tokens, and the others are as they were.
 spec fn is_edited(entries: [Entry], edited: [Entry], at: Size, change: Edit, place: Place) -> Bool {
@@ -84,31 +81,19 @@ spec fn Correction.could_be_variant(self, puzzle: Puzzle, aside: Selection) -> B
   }
 }
 
-spec fn Suspect.is_true_of(self, puzzle: Puzzle) -> Bool {
+pub spec fn Suspect.is_true_of(self, puzzle: Puzzle) -> Bool {
   @aside.could_be_typos(puzzle)
     and (every typo in @typos { typo.mends(puzzle, @aside) })
     and (every typo in @undeclared { typo.could_be_variant(puzzle, @aside) })
     and every repair in @repairs { repair.mends(puzzle, @aside) }
 }
 
-// No fewer entries would do, and a finished hunt only names none if at least half would have to go.
-pub spec fn Diagnosis.is_true_of(self, puzzle: Puzzle) -> Bool {
-  (every suspect in @suspects { suspect.is_true_of(puzzle) }) and every other: Selection {
-    if other.could_be_typos(puzzle) {
-      (every suspect in @suspects { suspect.aside.phrases.size <= other.phrases.size })
-        and if @is_finished { not @suspects.is_empty() }
-    }
-  }
-}
-
-const max_suspects = 3
-
 // The tokens that a correction may use.
-type Vocabulary { forms: List<Text>, meanings: List<Text> }
+pub data Vocabulary { forms: List<Text>, meanings: List<Text> }
 
-fn distinct(words: [Text]) -> List<Text> { Set.of(words).keys().sorted() }
+pub fn distinct(words: [Text]) -> List<Text> { Set.of(words).keys().sorted() }
 
-fn vocabulary_of(puzzle: Puzzle) -> Vocabulary {
+pub fn vocabulary_of(puzzle: Puzzle) -> Vocabulary {
   Vocabulary {
     forms: distinct(puzzle.phrases.flat_map(entry => entry.tokens) + puzzle.variants.all_forms()),
     meanings: distinct(puzzle.translations.flat_map(entry => entry.tokens)),
@@ -248,12 +233,26 @@ fn works_as_variant(
   false
 }
 
+// Only tries the slips of spelling, which are enough to rank the choices by.
+pub fn Suspect.of(
+  puzzle: Puzzle,
+  aside: Selection,
+  known: Vocabulary,
+  edit budget: Budget,
+) -> Suspect {
+  claim identical(result.aside, aside)
+  claim if aside.could_be_typos(puzzle) { result.is_true_of(puzzle) }
+
+  pairs = possible_pairs(puzzle, aside)
+  Suspect { aside, typos: corrections(puzzle, aside, pairs, known, respellings, edit budget) }
+}
+
 fn Suspect.has_typo(self, target: Target) -> Bool { @typos.any(typo => typo.target == target) }
 
-fn Suspect.entries_with_typos(self) -> Size { Set.of(@typos.map(typo => typo.target)).size }
+pub fn Suspect.entries_with_typos(self) -> Size { Set.of(@typos.map(typo => typo.target)).size }
 
 // Tries what the ranking doesn't need: variants in place of the typos, and repairs.
-fn Suspect.look_further(edit self, puzzle: Puzzle, parts: Vocabulary, edit budget: Budget) {
+pub fn Suspect.look_further(edit self, puzzle: Puzzle, parts: Vocabulary, edit budget: Budget) {
   claim identical(@aside, old @aside)
   claim if (old self).is_true_of(puzzle) { @is_true_of(puzzle) }
 
@@ -265,73 +264,4 @@ fn Suspect.look_further(edit self, puzzle: Puzzle, parts: Vocabulary, edit budge
     .filter(pair => not @has_typo(:phrase(pair.0)) and not @has_typo(:translation(pair.1)))
   @repairs = reorderings(puzzle, @aside, edit budget)
   @repairs.append(corrections(puzzle, @aside, pairs, parts, rewordings, edit budget))
-}
-
-spec fn are_among(suspects: [Suspect], choices: [Selection], puzzle: Puzzle) -> Bool {
-  every suspect in suspects { choices.has(suspect.aside) and suspect.is_true_of(puzzle) }
-}
-
-// A choice's lines of advice, without regard to their order.
-fn advice_of(puzzle: Puzzle, suspect: Suspect) -> List<Text> {
-  distinct(advice_lines(puzzle, suspect))
-}
-
-spec fn have_own_advice(suspects: [Suspect], puzzle: Puzzle) -> Bool {
-  every at, suspect in suspects {
-    every earlier in 0..at {
-      advice_of(puzzle, suspect).is_empty()
-        or advice_of(puzzle, suspect) != advice_of(puzzle, suspects[earlier])
-    }
-  }
-}
-
-// Finding the entries may take `limit` steps, and so may trying corrections on them.
-pub fn diagnose(puzzle: Puzzle, limit: Size) -> Diagnosis {
-  // The entries that aren't set aside fit, and each correction makes its entry fit with them.
-  claim result.is_true_of(puzzle)
-
-  // No more than three choices are shown, and no two of them give the same advice.
-  claim result.suspects.size <= 3, have_own_advice(result.suspects, puzzle)
-
-  var budget = Budget { steps: limit }
-  found = unexplained.find(puzzle, edit budget)
-  budget = Budget { steps: limit }
-  known = vocabulary_of(puzzle)
-  var suspects = List<Suspect>()
-  for aside in found.choices {
-    typos =
-      corrections(puzzle, aside, possible_pairs(puzzle, aside), known, respellings, edit budget)
-    suspects.push(Suspect { aside, typos })
-  }
-
-  best = suspects.map(suspect => suspect.entries_with_typos()).max()
-  suspects.retain(suspect => suspect.entries_with_typos() == best)
-
-  // One form of each part is enough here, since its variants would all work alike.
-  parts = Vocabulary {
-    ..known,
-    forms: distinct(known.forms.map(form => puzzle.variants.part_of(form))),
-  }
-
-  // A choice that only repeats the advice of another would crowd out one that has more to say.
-  var shown = List<Suspect>(), given = Set<List<Text>>()
-  for done, edit suspect in suspects {
-    invariant are_among(suspects, found.choices, puzzle), are_among(shown, found.choices, puzzle)
-    invariant if shown.is_empty() { done == 0 and given.is_empty() }
-    invariant have_own_advice(shown, puzzle),
-      every each in shown { given.has(advice_of(puzzle, each)) }
-
-    if shown.size == max_suspects { break }
-    suspect.look_further(puzzle, parts, edit budget)
-    advice = advice_of(puzzle, suspect)
-    if advice.is_empty() or not given.has(advice) { shown.push(suspect) }
-    given.add(advice)
-  }
-
-  other_count = found.choices.size - shown.size
-  Diagnosis {
-    suspects: shown,
-    other_count,
-    is_finished: found.is_finished and not budget.is_spent(),
-  }
 }
