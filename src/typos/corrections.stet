@@ -93,11 +93,16 @@ pub data Vocabulary { forms: List<Text>, meanings: List<Text> }
 
 pub fn distinct(words: [Text]) -> List<Text> { Set.of(words).keys().sorted() }
 
-pub fn vocabulary_of(puzzle: Puzzle) -> Vocabulary {
+pub fn Vocabulary.of(puzzle: Puzzle) -> Vocabulary {
   Vocabulary {
     forms: distinct(puzzle.phrases.flat_map(entry => entry.tokens) + puzzle.variants.all_forms()),
     meanings: distinct(puzzle.translations.flat_map(entry => entry.tokens)),
   }
+}
+
+// One form of each part is enough for a repair, since its variants would all work alike.
+pub fn Vocabulary.without_variants(self, variants: Variants) -> Vocabulary {
+  Vocabulary { ..self, forms: distinct(@forms.map(form => variants.part_of(form))) }
 }
 
 fn corrected(take puzzle: Puzzle, correction: Correction, place: Place) -> Puzzle {

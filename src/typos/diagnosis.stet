@@ -2,7 +2,7 @@
 import ../puzzle/puzzle { Puzzle }
 import ../solving/budget { Budget }
 import ./advice { advice_lines }
-import ./corrections { Suspect, Vocabulary, distinct, vocabulary_of }
+import ./corrections { Suspect, Vocabulary, distinct }
 import ./unexplained { Selection }
 
 // The likeliest choices of entries to set aside, and how many others were found.
@@ -24,6 +24,23 @@ spec fn are_among(suspects: [Suspect], choices: [Selection], puzzle: Puzzle) -> 
   every suspect in suspects { choices.has(suspect.aside) and suspect.is_true_of(puzzle) }
 }
 
+// Returns the choices in which the most entries have a likely typo.
+fn likeliest(
+  puzzle: Puzzle,
+  choices: [Selection],
+  known: Vocabulary,
+  edit budget: Budget,
+) -> List<Suspect> {
+  proved require every aside in choices { aside.could_be_typos(puzzle) }
+  claim are_among(result, choices, puzzle), result.is_empty() == choices.is_empty()
+
+  var suspects = List<Suspect>()
+  for aside in choices { suspects.push(Suspect.of(puzzle, aside, known, edit budget)) }
+  best = suspects.map(suspect => suspect.entries_with_typos()).max()
+  suspects.retain(suspect => suspect.entries_with_typos() == best)
+  suspects
+}
+
 // A choice's lines of advice, without regard to their order.
 fn advice_of(puzzle: Puzzle, suspect: Suspect) -> List<Text> {
   distinct(advice_lines(puzzle, suspect))
@@ -38,34 +55,24 @@ spec fn have_own_advice(suspects: [Suspect], puzzle: Puzzle) -> Bool {
   }
 }
 
-// Finding the entries may take `limit` steps, and so may trying corrections on them.
-pub fn diagnose(puzzle: Puzzle, limit: Size) -> Diagnosis {
-  // The entries that aren't set aside fit, and each correction makes its entry fit with them.
-  claim result.is_true_of(puzzle)
+// Works out the rest of each suspect's advice in turn, until there are enough to show. One that
+// only repeats another's advice is passed over, or it would crowd out one that has more to say.
+fn chosen_to_show(
+  puzzle: Puzzle,
+  take suspects: List<Suspect>,
+  known: Vocabulary,
+  edit budget: Budget,
+) -> List<Suspect> {
+  proved require every suspect in suspects { suspect.is_true_of(puzzle) }
+  claim are_among(result, (old suspects).map(suspect => suspect.aside), puzzle)
+  claim result.is_empty() == (old suspects).is_empty()
+  claim result.size <= max_suspects, have_own_advice(result, puzzle)
 
-  // No more than three choices are shown, and no two of them give the same advice.
-  claim result.suspects.size <= 3, have_own_advice(result.suspects, puzzle)
-
-  var budget = Budget { steps: limit }
-  found = unexplained.find(puzzle, edit budget)
-  budget = Budget { steps: limit }
-  known = vocabulary_of(puzzle)
-  var suspects = List<Suspect>()
-  for aside in found.choices { suspects.push(Suspect.of(puzzle, aside, known, edit budget)) }
-
-  best = suspects.map(suspect => suspect.entries_with_typos()).max()
-  suspects.retain(suspect => suspect.entries_with_typos() == best)
-
-  // One form of each part is enough here, since its variants would all work alike.
-  parts = Vocabulary {
-    ..known,
-    forms: distinct(known.forms.map(form => puzzle.variants.part_of(form))),
-  }
-
-  // A choice that only repeats the advice of another would crowd out one that has more to say.
+  spec choices = suspects.map(suspect => suspect.aside)
+  parts = known.without_variants(puzzle.variants)
   var shown = List<Suspect>(), given = Set<List<Text>>()
   for done, edit suspect in suspects {
-    invariant are_among(suspects, found.choices, puzzle), are_among(shown, found.choices, puzzle)
+    invariant are_among(suspects, choices, puzzle), are_among(shown, choices, puzzle)
     invariant if shown.is_empty() { done == 0 and given.is_empty() }
     invariant have_own_advice(shown, puzzle),
       every each in shown { given.has(advice_of(puzzle, each)) }
@@ -77,6 +84,24 @@ pub fn diagnose(puzzle: Puzzle, limit: Size) -> Diagnosis {
     given.add(advice)
   }
 
+  shown
+}
+
+// Finding the entries may take `limit` steps, and so may trying corrections on them.
+pub fn diagnose(puzzle: Puzzle, limit: Size) -> Diagnosis {
+  // The entries that aren't set aside fit, and each correction makes its entry fit with them.
+  claim result.is_true_of(puzzle)
+
+  // No more than three choices are shown, and no two of them give the same advice.
+  claim result.suspects.size <= 3, have_own_advice(result.suspects, puzzle)
+
+  var budget = Budget { steps: limit }
+  found = unexplained.find(puzzle, edit budget)
+
+  budget = Budget { steps: limit }
+  known = Vocabulary.of(puzzle)
+  suspects = likeliest(puzzle, found.choices, known, edit budget)
+  shown = chosen_to_show(puzzle, suspects, known, edit budget)
   other_count = found.choices.size - shown.size
   Diagnosis {
     suspects: shown,

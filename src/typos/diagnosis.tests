@@ -42,7 +42,7 @@ test "a likeliest choice is only left out if three are shown, or one that is has
     puzzle = parse(careless_draft(has_order, edit rng).file(edit rng))
     var budget = Budget { steps: 100_000_000 }
     if works(puzzle, edit budget) { continue }
-    known = vocabulary_of(puzzle)
+    known = Vocabulary.of(puzzle)
     forms = distinct(known.forms.map(form => puzzle.variants.part_of(form)))
     all = unexplained.find(puzzle, edit budget).choices.map(aside => {
       var suspect = Suspect.of(puzzle, aside, known, edit budget)
