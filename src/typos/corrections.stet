@@ -125,7 +125,14 @@ fn possible_pairs(puzzle: Puzzle, aside: Selection) -> List<(Size, Size)> {
   aside.phrases.flat_map(phrase => aside.translations.map(translation => (phrase, translation)))
 }
 
-// Tries a correction in each place, and returns it for those in which it makes the pair fit.
+// Advice that makes a role come or go has to name it, as in `drop "object: cat"`. Dropping just the
+// tag would leave an empty role, which is refused. Only a correction's place says which role it is.
+fn must_name_role(change: Edit, entry: Entry, places: [Place]) -> Bool {
+  places.any(place => change.is_whole_role(entry, place))
+}
+
+// Tries a correction in each place, and returns it for those in which it makes the pair fit. If
+// that's all of them, it's returned once, without a place.
 fn tried(
   puzzle: Puzzle,
   aside: Selection,
@@ -154,8 +161,7 @@ fn tried(
     }
   }
 
-  if 0 < working.size == places.size
-      and not working.any(place => candidate.change.is_whole_role(entry, place)) {
+  if 0 < working.size == places.size and not must_name_role(candidate.change, entry, working) {
     return [candidate]
   }
 
