@@ -1,11 +1,19 @@
 // A quick test of a pair. What's known sorts the symbols into classes, and a part can only have a
 // meaning from its own class.
-import ../proving/equal_counts { counts_agree, mapping_keeps_count, reordering_permutes }
+import ../proving/equal_counts { mapping_keeps_count, reordering_permutes }
 import ../puzzle/corpus { Corpus }
-import ./groups { Counts, Group }
+import ./groups { Group }
 import ./role_order { Order, run_start }
 import ./runs { all_hold, pair_fits, regrouped, run_holds }
 import ./solution { Solution, glosses, image, maps_onto, one_to_one }
+
+// The number of each part's class, and of each meaning's.
+pub data Classes { parts: List<Size>, meanings: List<Size> }
+
+// The glossary gives each part a meaning from its own class.
+pub spec fn Classes.are_kept_by(self, glossary: [Size]) -> Bool {
+  every part in 0..glossary.size { image(@parts, part) == image(@meanings, glossary[part]) }
+}
 
 // With each group paired with itself, a part is in just the same groups as its meaning.
 proof fn places_agree(
@@ -33,15 +41,15 @@ proof fn places_agree(
 }
 
 // Gives symbols the same number just if they're in the same groups, as often.
-pub fn classes_of(corpus: Corpus, groups: [Group]) -> Counts {
+pub fn classes_of(corpus: Corpus, groups: [Group]) -> Classes {
   claim every solution: Solution {
     if glosses(corpus, solution) and all_hold(groups, solution.glossary) {
-      result.agree(:symbols, solution)
+      result.are_kept_by(solution.glossary)
     }
   }
 
-  claim result.left.size == corpus.phrases.names.size,
-    result.right.size == corpus.translations.names.size
+  claim result.parts.size == corpus.phrases.names.size,
+    result.meanings.size == corpus.translations.names.size
 
   lists = regrouped(corpus, groups)
   parts = lists.phrases.occurrences()
@@ -58,9 +66,9 @@ pub fn classes_of(corpus: Corpus, groups: [Group]) -> Counts {
   }
 
   // Meanings that no part could have get a number that no part has.
-  Counts {
-    left: parts.map(places => numbers.get(places) else parts.size),
-    right: meanings.map(places => numbers.get(places) else parts.size),
+  Classes {
+    parts: parts.map(places => numbers.get(places) else parts.size),
+    meanings: meanings.map(places => numbers.get(places) else parts.size),
   }
 }
 
@@ -85,53 +93,49 @@ fn sorted_classes(symbols: [Size], classes: [Size]) -> List<Size> {
 }
 
 // Whether each class has as many meanings as parts.
-pub fn are_balanced(classes: Counts) -> Bool {
+pub fn are_balanced(classes: Classes) -> Bool {
   claim every glossary: List<Size> {
-    if one_to_one(glossary, classes.left.size)
-        and classes.right.size == glossary.size
-        and counts_agree(glossary, classes.left, classes.right) {
+    if one_to_one(glossary, classes.parts.size)
+        and classes.meanings.size == glossary.size
+        and classes.are_kept_by(glossary) {
       result
     }
   } by {
-    reordering_permutes(glossary, classes.left, classes.right)
+    reordering_permutes(glossary, classes.parts, classes.meanings)
   }
 
-  classes.left.sorted() == classes.right.sorted()
+  classes.parts.sorted() == classes.meanings.sorted()
 }
 
-fn may_mean(classes: Counts, parts: [Size], meanings: [Size]) -> Bool {
+fn may_mean(classes: Classes, parts: [Size], meanings: [Size]) -> Bool {
   claim every glossary: List<Size> {
-    if counts_agree(glossary, classes.left, classes.right)
-        and maps_onto(glossary, parts, meanings) {
-      result
-    }
+    if classes.are_kept_by(glossary) and maps_onto(glossary, parts, meanings) { result }
   } by {
     glossed = parts.map(part => image(glossary, part))
-    permutation_map(glossed, meanings, meaning => image(classes.right, meaning))
+    permutation_map(glossed, meanings, meaning => image(classes.meanings, meaning))
     prove identical(
-      glossed.map(meaning => image(classes.right, meaning)),
-      parts.map(part => image(classes.left, part)),
+      glossed.map(meaning => image(classes.meanings, meaning)),
+      parts.map(part => image(classes.parts, part)),
     )
   }
 
   match (parts, meanings) {
     ([], []) => true
-    ([part], [meaning]) => classes.left[part] == classes.right[meaning]
-    else => sorted_classes(parts, classes.left) == sorted_classes(meanings, classes.right)
+    ([part], [meaning]) => classes.parts[part] == classes.meanings[meaning]
+    else => sorted_classes(parts, classes.parts) == sorted_classes(meanings, classes.meanings)
   }
 }
 
 // Whether each run has parts of the same classes as the meanings that fill its role.
 pub fn may_pair(
   corpus: Corpus,
-  classes: Counts,
+  classes: Classes,
   order: Order,
   phrase: Size,
   translation: Size,
 ) -> Bool {
   claim every glossary: List<Size> {
-    if counts_agree(glossary, classes.left, classes.right)
-        and pair_fits(corpus, glossary, order, phrase, translation) {
+    if classes.are_kept_by(glossary) and pair_fits(corpus, glossary, order, phrase, translation) {
       result
     }
   }

@@ -10,7 +10,7 @@ pub type Kind = symbols | entries
 // translations, or else parts and meanings.
 pub data Group { kind: Kind, left: List<Size>, right: List<Size> }
 
-// A number for each entry, or each symbol, on each side.
+// A count for each entry, or each symbol, on each side.
 pub data Counts { left: List<Size>, right: List<Size> }
 
 // The members of a group that had the same count.

@@ -1,9 +1,9 @@
 // Narrows the orders by the pairs that are settled, and then the pairings by the orders that are
 // left.
 import ./budget { Budget }
-import ./classes { are_balanced, classes_of, is_uneven, may_pair }
+import ./classes { Classes, are_balanced, classes_of, is_uneven, may_pair }
 import ./deduce { Deduction, Index }
-import ./groups { Counts, Group }
+import ./groups { Group }
 import ./role_order { Order }
 import ./runs { all_hold, demands_of, run_of }
 import ./solution { Solution, maps_onto, solves }
@@ -13,11 +13,11 @@ spec fn is_possible(
   solution: Solution,
   deduction: Deduction,
   index: Index,
-  classes: Counts,
+  classes: Classes,
 ) -> Bool {
   solves(index.corpus, solution)
     and deduction.allows(solution)
-    and classes.agree(:symbols, solution)
+    and classes.are_kept_by(solution.glossary)
 }
 
 spec fn is_pair_of(solution: Solution, phrase: Size, translation: Size) -> Bool {
@@ -25,7 +25,7 @@ spec fn is_pair_of(solution: Solution, phrase: Size, translation: Size) -> Bool 
 }
 
 // Keeps the orders in which each settled pair fits.
-fn read_pairs(edit deduction: Deduction, index: Index, classes: Counts, edit budget: Budget) {
+fn read_pairs(edit deduction: Deduction, index: Index, classes: Classes, edit budget: Budget) {
   claim every solution: Solution {
     if is_possible(solution, old deduction, index, classes) { deduction.allows(solution) }
   }
@@ -88,7 +88,7 @@ fn fixed_run(
 fn count_runs(
   edit deduction: Deduction,
   index: Index,
-  classes: Counts,
+  classes: Classes,
   edit budget: Budget,
 ) -> Bool {
   claim every solution: Solution {
@@ -98,10 +98,10 @@ fn count_runs(
   claim deduction.narrows(old deduction)
 
   var class_sizes = Map<Size, Int>(), has_news = false
-  for class in classes.left { class_sizes.increment(class) }
+  for class in classes.parts { class_sizes.increment(class) }
   for pair in deduction.settled_pairs() {
     if index.corpus.phrases.entries[pair.left[0]].all(
-      part => class_sizes[classes.left[part]] == 1
+      part => class_sizes[classes.parts[part]] == 1
     ) {
       continue
     }
@@ -110,8 +110,8 @@ fn count_runs(
       if deduction.is_contradiction or budget.is_spent() { return has_news }
       if filler.is_empty() { continue }
       run = fixed_run(index, deduction.orders, pair, role, edit budget) else continue
-      if is_uneven(run.left, classes.left, class_sizes)
-          or is_uneven(run.right, classes.right, class_sizes) {
+      if is_uneven(run.left, classes.parts, class_sizes)
+          or is_uneven(run.right, classes.meanings, class_sizes) {
         if deduction.separate(index, run, :run(pair, role)) { has_news = true }
       }
     }
@@ -123,7 +123,7 @@ fn count_runs(
 fn fits_some_order(
   deduction: Deduction,
   index: Index,
-  classes: Counts,
+  classes: Classes,
   phrase: Size,
   translation: Size,
   edit budget: Budget,
@@ -150,7 +150,7 @@ fn forced_in(
   by_translation: Bool,
   deduction: Deduction,
   index: Index,
-  classes: Counts,
+  classes: Classes,
   edit budget: Budget,
 ) -> Group? {
   proved require group.kind == :entries
@@ -206,7 +206,7 @@ fn pair_off(
   edit deduction: Deduction,
   by_translation: Bool,
   index: Index,
-  classes: Counts,
+  classes: Classes,
   edit budget: Budget,
 ) -> Bool {
   claim every solution: Solution {
@@ -232,7 +232,7 @@ fn pair_off(
 
 fn has_partner(
   index: Index,
-  classes: Counts,
+  classes: Classes,
   order: Order,
   phrase: Size,
   translations: [Size],
@@ -240,7 +240,7 @@ fn has_partner(
 ) -> Bool {
   claim every solution: Solution {
     if solves(index.corpus, solution)
-        and classes.agree(:symbols, solution)
+        and classes.are_kept_by(solution.glossary)
         and solution.order == order
         and solution.pairing.get(phrase) is some(partner)
         and translations.has(partner) {

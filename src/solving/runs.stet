@@ -1,8 +1,8 @@
 // Divides phrases into runs for their translations' roles, and finds the orders that fit a pairing.
 import ../puzzle/corpus { Corpus, positions }
 import ./budget { Budget }
-import ./classes { classes_of, may_pair }
-import ./groups { Counts, Group }
+import ./classes { Classes, classes_of, may_pair }
+import ./groups { Group }
 import ./role_order { Order, divides_into, run_start }
 import ./solution {
   Solution, follows_order, glosses, image, is_one_to_one, maps_onto, solves, with_glossary,
@@ -171,9 +171,9 @@ pub fn with_order(corpus: Corpus, pairing: [Size], order: Order) -> Solution? {
 }
 
 // Sorts the symbols by the pairs that they're in, which is the same in every order.
-fn pair_classes(corpus: Corpus, pairing: [Size]) -> Counts {
+fn pair_classes(corpus: Corpus, pairing: [Size]) -> Classes {
   claim every other: Solution {
-    if solves(corpus, other) and other.pairing == pairing { result.agree(:symbols, other) }
+    if solves(corpus, other) and other.pairing == pairing { result.are_kept_by(other.glossary) }
   }
 
   pairs = positions(corpus.size()).map(phrase => whole_pair(corpus, phrase, pairing[phrase]))
@@ -185,12 +185,12 @@ fn pair_classes(corpus: Corpus, pairing: [Size]) -> Counts {
 fn try_order(
   corpus: Corpus,
   pairing: [Size],
-  classes: Counts,
+  classes: Classes,
   order: Order,
   edit budget: Budget,
 ) -> Solution? {
   proved require every other: Solution {
-    if solves(corpus, other) and other.pairing == pairing { classes.agree(:symbols, other) }
+    if solves(corpus, other) and other.pairing == pairing { classes.are_kept_by(other.glossary) }
   }
 
   claim if result is some(found) { solves_with(corpus, found, pairing, order) }

@@ -123,8 +123,8 @@ pub fn Loosened.patterns(self, edit budget: Budget) -> List<Pattern> {
     classes = classes_of(corpus, demands)
     if not are_balanced(classes) { continue }
     patterns.add(Pattern {
-      parts: parts.map(part => classes.left[part]),
-      runs: @by_role(meanings.map(meaning => classes.right[meaning]), @translation.roles, order),
+      parts: parts.map(part => classes.parts[part]),
+      runs: @by_role(meanings.map(meaning => classes.meanings[meaning]), @translation.roles, order),
     })
   }
 
