@@ -137,25 +137,27 @@ fn Writer.together_text(self, left: [Order]) -> Text {
     )
 }
 
+fn Writer.fitting_instruction(self, orders: [Order]) -> Text {
+  how = if orders is [only] {
+    "the order {order_text(@puzzle, only)}"
+  } else {
+    "each order that's left"
+  }
+
+  "Try the open phrases on their possible translations, in {how}."
+}
+
 // `orders` are those that the earlier steps have left.
 fn Writer.step_text(self, step: Step, orders: [Order]) -> Text {
-  match step.method {
-    :counting =>
-      "{@instruction(step.clue)}\n" + step.splits.map(pieces => @split_lines(pieces)).join("")
-    :run(pair, role) => "{@run_instruction(pair, role, orders[0])}\n"
-      + step.splits.map(pieces => @split_lines(pieces)).join("")
-    :ordering(left) if step.clue.is_settled() => @dividing_text(step.clue, left)
-    :ordering(left) => @together_text(left)
-    :fitting(by_translation) => {
-      how = if orders is [only] {
-        "the order {order_text(@puzzle, only)}"
-      } else {
-        "each order that's left"
-      }
-
-      "Try the open phrases on their possible translations, in {how}.\n"
-        + step.splits.map(pieces => @fitting_lines(pieces, by_translation)).join("")
-    }
+  match step {
+    :splitting(clue, :counting, splits) =>
+      "{@instruction(clue)}\n" + splits.map(pieces => @split_lines(pieces)).join("")
+    :splitting(_, :run(pair, role), splits) => "{@run_instruction(pair, role, orders[0])}\n"
+      + splits.map(pieces => @split_lines(pieces)).join("")
+    :splitting(_, :fitting(by_translation), splits) => "{@fitting_instruction(orders)}\n"
+      + splits.map(pieces => @fitting_lines(pieces, by_translation)).join("")
+    :dropping_orders(:dividing(pair), kept) => @dividing_text(pair, kept)
+    :dropping_orders(:together, kept) => @together_text(kept)
   }
 }
 
@@ -165,8 +167,8 @@ fn Writer.conclusion(self, deduction: Deduction, has_solution: Bool) -> Text {
     return "  Those can't be matched one to one, so nothing fits.\n"
   }
 
-  counted =
-    deduction.steps.find_where(step => step.method is not :counting) else deduction.steps.size
+  counted = deduction.steps.find_where(step => step is not :splitting(_, :counting, _))
+    else deduction.steps.size
   open = deduction.open_groups().map(group => "       {@equation(group)}\n")
   if not open.is_empty() {
     start = if counted == deduction.steps.size {
@@ -179,7 +181,8 @@ fn Writer.conclusion(self, deduction: Deduction, has_solution: Bool) -> Text {
   }
 
   needs_order = deduction.steps[counted..].any(
-    step => step.splits.any(pieces => pieces[0].group.kind == :entries)
+    step => step is :splitting(_, _, splits)
+      and splits.any(pieces => pieces[0].group.kind == :entries)
   )
   start = if needs_order { "Counting and the order pair" } else { "Counting alone pairs" }
   "  {start} every phrase{if has_solution { "" } else { ", but no order fits those pairs" }}.\n"
@@ -190,7 +193,7 @@ pub fn section(puzzle: Puzzle, corpus: Corpus, deduction: Deduction, has_solutio
   var text = "Deductions\n", orders = all_orders(corpus.role_count)
   for at, step in deduction.steps {
     text.add("{"{at + 1}".pad_start(3)}. {writer.step_text(step, orders)}")
-    if step.method is :ordering(left) { orders = left }
+    if step is :dropping_orders(_, kept) { orders = kept }
   }
 
   text + writer.conclusion(deduction, has_solution)

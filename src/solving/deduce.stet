@@ -9,16 +9,21 @@ import ./groups { Counts, Group, Kind, Piece, all_true_of, have_no_repeats, map_
 import ./role_order { Order, all_orders }
 import ./solution { Solution, one_to_one, solves }
 
-// How a step used its clue.
+// How a step used its clue to split groups.
 pub type Method =
-  | counting  // It counted the clue in each member of the other kind.
-  // It tried the orders on the clue, or on all entries if that's empty, and these are left.
-  | ordering(List<Order>)
+  | counting                       // It counted the clue in each member of the other kind.
   | run(pair: Group, role: Size)   // The clue is the run that this role has in every order left.
   | fitting(by_translation: Bool)  // The clue's phrases, or its translations, fit no others.
 
-// A group that was used as a clue, and the pieces of each group that it divided.
-pub data Step { clue: Group, splits: List<List<Piece>>, method: Method = :counting }
+// What a step tried the orders on.
+pub type OrderTest =
+  | dividing(pair: Group)  // It divided one settled phrase among its translation's roles.
+  | together               // It tried all the entries at once.
+
+pub type Step =
+  // A group was used as a clue, and these are the pieces of each group that it divided.
+  | splitting(clue: Group, method: Method, splits: List<List<Piece>>)
+  | dropping_orders(tried: OrderTest, kept: List<Order>)
 
 // A group, and whether it has been used as a clue.
 pub data Fact { group: Group, is_used: Bool = false }
@@ -33,10 +38,16 @@ pub data Deduction {
   work: Int = 0,  // This is in the units of a search's budget.
 }
 
+spec fn OrderTest.is_true_of(self, solution: Solution) -> Bool {
+  if self is :dividing(pair) { pair.is_true_of(solution) }
+}
+
 spec fn Step.is_true_of(self, solution: Solution) -> Bool {
-  @clue.is_true_of(solution)
-    and (every pieces in @splits { all_true_of(pieces, solution) })
-    and if @method is :ordering(orders) { orders.has(solution.order) }
+  match self {
+    :splitting(clue, _, splits) => clue.is_true_of(solution)
+      and every pieces in splits { all_true_of(pieces, solution) }
+    :dropping_orders(tried, kept) => tried.is_true_of(solution) and kept.has(solution.order)
+  }
 }
 
 // Nothing that has been deduced, or will be printed, rules this solution out.
@@ -251,13 +262,12 @@ fn Deduction.apply(edit self, index: Index, clue: Group) {
   @work += index.corpus.size()
   kind: Kind = if clue.kind == :symbols { :entries } else { :symbols }
   splits = @divide(kind, index.counts(clue))
-  if not splits.is_empty() { @steps.push(Step { clue, splits }) }
+  if not splits.is_empty() { @steps.push(:splitting(clue, :counting, splits)) }
 }
 
 // Splits each group of the same kind by how often `clue` holds its members. Returns whether that
 // divided any.
 pub fn Deduction.separate(edit self, index: Index, clue: Group, method: Method) -> Bool {
-  proved require method is not :ordering(_)
   claim every solution: Solution {
     if solves(index.corpus, solution)
         and (old self).allows(solution)
@@ -271,14 +281,14 @@ pub fn Deduction.separate(edit self, index: Index, clue: Group, method: Method) 
   @work += index.corpus.size()
   splits = @divide(clue.kind, index.members(clue))
   if splits.is_empty() { return false }
-  @steps.push(Step { clue, splits, method })
+  @steps.push(:splitting(clue, method, splits))
   true
 }
 
-// Rules out all but these orders, because of the entries in `clue`.
-pub fn Deduction.keep_orders(edit self, clue: Group, kept: List<Order>) {
+// Rules out all but these orders, which are those that passed the test.
+pub fn Deduction.keep_orders(edit self, tried: OrderTest, kept: List<Order>) {
   claim every solution: Solution {
-    if (old self).allows(solution) and clue.is_true_of(solution) and kept.has(solution.order) {
+    if (old self).allows(solution) and tried.is_true_of(solution) and kept.has(solution.order) {
       @allows(solution)
     }
   }
@@ -286,7 +296,7 @@ pub fn Deduction.keep_orders(edit self, clue: Group, kept: List<Order>) {
   claim @narrows(old self)
 
   if kept.size == @orders.size { return }
-  @steps.push(Step { clue, splits: [], method: :ordering(kept) })
+  @steps.push(:dropping_orders(tried, kept))
   @orders = kept
   if kept.is_empty() { @is_contradiction = true }
 }

@@ -25,7 +25,7 @@ test "counts that differ are a contradiction, and the last split shows it" {
   }
 
   expect deduction.is_contradiction
-  expect deduction.steps.last() is some(step)
-    and step.splits.last() is some(pieces)
+  expect deduction.steps.last() is some(:splitting(_, _, splits))
+    and splits.last() is some(pieces)
     and pieces.any(piece => not piece.group.is_balanced())
 }

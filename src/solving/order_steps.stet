@@ -38,7 +38,7 @@ fn read_pairs(edit deduction: Deduction, index: Index, classes: Classes, edit bu
     kept = deduction.orders.filter(
       order => may_pair(index.corpus, classes, order, pair.left[0], pair.right[0])
     )
-    deduction.keep_orders(pair, kept)
+    deduction.keep_orders(:dividing(pair), kept)
   }
 }
 
@@ -314,7 +314,7 @@ fn try_together(edit deduction: Deduction, index: Index, edit budget: Budget) ->
   }
 
   has_news = kept.size < deduction.orders.size
-  deduction.keep_orders(Group { kind: :entries, left: [], right: [] }, kept)
+  deduction.keep_orders(:together, kept)
   has_news
 }
 
