@@ -2,7 +2,7 @@
 import ../puzzle/corpus { Corpus }
 import ../puzzle/puzzle { Puzzle }
 import ../solving/deduce { Deduction, Step }
-import ../solving/groups { Group, Piece }
+import ../solving/groups { Direction, Group, Piece }
 import ../solving/role_order { Order, all_orders }
 import ./wording { columns, labels, named, order_text, part_name }
 
@@ -75,10 +75,15 @@ fn Writer.split_lines(self, pieces: [Piece]) -> Text {
 }
 
 // The first piece is an entry with the only partner that fits it, if any.
-fn Writer.fitting_lines(self, pieces: [Piece], by_translation: Bool) -> Text {
+fn Writer.fitting_lines(self, pieces: [Piece], direction: Direction) -> Text {
   forced = pieces[0].group
   (phrase, translation) = @sides(forced)
-  (entry, partner) = if by_translation { (translation, phrase) } else { (phrase, translation) }
+  (entry, partner) = if direction == :from_translations {
+    (translation, phrase)
+  } else {
+    (phrase, translation)
+  }
+
   if not forced.is_balanced() {
     return @within(whole_of(pieces), [["{entry} fits none:", @equation(forced)]])
   }
@@ -154,8 +159,8 @@ fn Writer.step_text(self, step: Step, orders: [Order]) -> Text {
       "{@instruction(clue)}\n" + splits.map(pieces => @split_lines(pieces)).join("")
     :splitting(_, :run(pair, role), splits) => "{@run_instruction(pair, role, orders[0])}\n"
       + splits.map(pieces => @split_lines(pieces)).join("")
-    :splitting(_, :fitting(by_translation), splits) => "{@fitting_instruction(orders)}\n"
-      + splits.map(pieces => @fitting_lines(pieces, by_translation)).join("")
+    :splitting(_, :fitting(direction), splits) => "{@fitting_instruction(orders)}\n"
+      + splits.map(pieces => @fitting_lines(pieces, direction)).join("")
     :dropping_orders(:dividing(pair), kept) => @dividing_text(pair, kept)
     :dropping_orders(:together, kept) => @together_text(kept)
   }

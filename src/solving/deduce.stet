@@ -5,15 +5,15 @@ import ../proving/equal_counts {
   entries_agree, everything_matches, mapping_keeps_count, totals_agree, totals_match,
 }
 import ../puzzle/corpus { Corpus, positions, tally }
-import ./groups { Counts, Group, Kind, Piece, all_true_of, have_no_repeats, map_for }
+import ./groups { Counts, Direction, Group, Kind, Piece, all_true_of, have_no_repeats, map_for }
 import ./role_order { Order, all_orders }
 import ./solution { Solution, one_to_one, solves }
 
 // How a step used its clue to split groups.
 pub type Method =
-  | counting                       // It counted the clue in each member of the other kind.
-  | run(pair: Group, role: Size)   // The clue is the run that this role has in every order left.
-  | fitting(by_translation: Bool)  // The clue's phrases, or its translations, fit no others.
+  | counting                      // It counted the clue in each member of the other kind.
+  | run(pair: Group, role: Size)  // The clue is the run that this role has in every order left.
+  | fitting(Direction)            // The clue's phrases, or its translations, fit no others.
 
 // What a step tried the orders on.
 pub type OrderTest =

@@ -104,6 +104,31 @@ pub fn Group.pairs_of(self, entry: Target) -> List<(Size, Size)> {
   }
 }
 
+// Whether a step looks for each phrase's translation, or for each translation's phrase.
+pub type Direction = from_phrases | from_translations
+
+// The members of a group that the step starts from.
+pub fn Direction.entries_in(self, group: Group) -> [Size] {
+  if self == :from_phrases { group.left } else { group.right }
+}
+
+// The members that could be their partners.
+pub fn Direction.partners_in(self, group: Group) -> [Size] {
+  if self == :from_phrases { group.right } else { group.left }
+}
+
+// Returns the phrase and then the translation.
+pub fn Direction.pair(self, entry: Size, partner: Size) -> (Size, Size) {
+  if self == :from_phrases { (entry, partner) } else { (partner, entry) }
+}
+
+pub fn Direction.group(self, entry: Size, partners: [Size]) -> Group {
+  match self {
+    :from_phrases => Group { kind: :entries, left: [entry], right: partners }
+    :from_translations => Group { kind: :entries, left: partners, right: [entry] }
+  }
+}
+
 // Returns false if the group is balanced and all its members have the same count, which tells us
 // nothing.
 pub fn Group.is_divided_by(self, counts: Counts) -> Bool {

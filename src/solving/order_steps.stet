@@ -3,7 +3,7 @@
 import ./budget { Budget }
 import ./classes { Classes, are_balanced, classes_of, is_uneven, may_pair }
 import ./deduce { Deduction, Index }
-import ./groups { Group }
+import ./groups { Direction, Group }
 import ./role_order { Order }
 import ./runs { all_hold, demands_of, run_of }
 import ./solution { Solution, maps_onto, solves }
@@ -143,11 +143,10 @@ fn fits_some_order(
   false
 }
 
-// Returns a phrase of this group with the one translation that it fits, or with none if it fits
-// none. With `by_translation`, the two trade places.
+// Returns an entry of this group with the one partner that it fits, or with none if it fits none.
 fn forced_in(
   group: Group,
-  by_translation: Bool,
+  direction: Direction,
   deduction: Deduction,
   index: Index,
   classes: Classes,
@@ -162,26 +161,23 @@ fn forced_in(
     }
   }
 
-  for entry in if by_translation { group.right } else { group.left } {
+  others = direction.partners_in(group)
+  for entry in direction.entries_in(group) {
     if budget.is_spent() { return none }
     var partners = List<Size>()
-    others = if by_translation { group.left } else { group.right }
     for done, other in others {
       invariant partners.size <= 1
       invariant every solution: Solution {
         every each in others[..done] {
+          (phrase, translation) = direction.pair(entry, each)
           if is_possible(solution, deduction, index, classes)
-              and if by_translation {
-                is_pair_of(solution, each, entry)
-              } else {
-                is_pair_of(solution, entry, each)
-              } {
+              and is_pair_of(solution, phrase, translation) {
             partners == [each]
           }
         }
       }
 
-      (phrase, translation) = if by_translation { (other, entry) } else { (entry, other) }
+      (phrase, translation) = direction.pair(entry, other)
       if fits_some_order(deduction, index, classes, phrase, translation, edit budget) {
         partners.push(other)
       }
@@ -189,12 +185,7 @@ fn forced_in(
       if partners.size > 1 { break }
     }
 
-    if partners.size > 1 { continue }
-    if by_translation {
-      return Group { kind: :entries, left: partners, right: [entry] }
-    }
-
-    return Group { kind: :entries, left: [entry], right: partners }
+    if partners.size <= 1 { return direction.group(entry, partners) }
   }
 
   none
@@ -204,7 +195,7 @@ fn forced_in(
 // one.
 fn pair_off(
   edit deduction: Deduction,
-  by_translation: Bool,
+  direction: Direction,
   index: Index,
   classes: Classes,
   edit budget: Budget,
@@ -222,12 +213,12 @@ fn pair_off(
       if is_possible(solution, deduction, index, classes) { forced.is_true_of(solution) }
     }
 
-    pair = forced_in(group, by_translation, deduction, index, classes, edit budget) else continue
+    pair = forced_in(group, direction, deduction, index, classes, edit budget) else continue
     forced.left.extend(pair.left)
     forced.right.extend(pair.right)
   }
 
-  deduction.separate(index, forced, :fitting(by_translation))
+  deduction.separate(index, forced, :fitting(direction))
 }
 
 fn has_partner(
@@ -336,8 +327,8 @@ pub fn follow_order(edit deduction: Deduction, index: Index, edit budget: Budget
     read_pairs(edit deduction, index, classes, edit budget)
     if deduction.is_contradiction { return }
     has_news = count_runs(edit deduction, index, classes, edit budget)
-      or pair_off(edit deduction, false, index, classes, edit budget)
-      or pair_off(edit deduction, true, index, classes, edit budget)
+      or pair_off(edit deduction, :from_phrases, index, classes, edit budget)
+      or pair_off(edit deduction, :from_translations, index, classes, edit budget)
       or try_together(edit deduction, index, edit budget)
     if not has_news { return }
     deduction.settle(index)
