@@ -34,7 +34,18 @@ spec fn is_forced(corpus: Corpus, pairing: [Size], phrase: Int) -> Bool {
   }
 }
 
-// The same, of the numbered lists.
+// No solution gives the phrase one of these translations, unless it's the one in `pairing`.
+spec fn are_ruled_out(translations: [Size], corpus: Corpus, pairing: [Size], phrase: Size) -> Bool {
+  every other: Solution {
+    if solves(corpus, other)
+        and other.pairing.get(phrase) is some(partner)
+        and translations.has(partner) {
+      pairing.get(phrase) == partner
+    }
+  }
+}
+
+// Each standing is true of the numbered lists.
 pub spec fn are_right(standings: [Standing], corpus: Corpus, pairing: [Size]) -> Bool {
   standings.size == pairing.size and every phrase, standing in standings {
     if standing != :unknown { (standing == :safe) == is_forced(corpus, pairing, phrase) }
@@ -96,63 +107,117 @@ fn nearby_solution(
   with_first_order(index.corpus, nearby, deduction.orders, edit budget)
 }
 
-// Looks for a rival that gives the phrase another translation, and marks what that shows. If
-// it's only a quick look, it ends at the first guess that doesn't lead straight to a contradiction.
-fn try_moving(
+// What came of looking for a rival that gives a phrase another translation.
+type Outcome = rival(Solution) | no_rival | gave_up
+
+spec fn Outcome.is_true_of(self, corpus: Corpus, pairing: [Size], phrase: Size) -> Bool {
+  match self {
+    :rival(rival) => solves(corpus, rival)
+    :no_rival => is_forced(corpus, pairing, phrase)
+    :gave_up => true
+  }
+}
+
+// Ends at the first guess that doesn't lead straight to a contradiction, with the rival nearby if
+// there is one.
+fn quick_look(
+  index: Index,
+  deduction: Deduction,
+  pairing: [Size],
+  phrase: Size,
+  edit budget: Budget,
+) -> Outcome {
+  proved require is_sound(deduction, index.corpus)
+  proved require phrase < pairing.size, pairing.size == index.corpus.size()
+  claim result.is_true_of(index.corpus, pairing, phrase)
+  claim if old budget.steps <= 0 { budget.steps <= 0 }
+
+  open = deduction.group_of(phrase)
+  translations = deduction.facts[open].group.right
+  for tried, translation in translations {
+    invariant are_ruled_out(translations[..tried], index.corpus, pairing, phrase)
+
+    if translation == pairing[phrase] { continue }
+    if budget.is_spent() { return :gave_up }
+    next = guessing(index, deduction, open, phrase, translation, edit budget)
+    if next.is_contradiction { continue }
+    return :rival(nearby_solution(index, next, pairing, edit budget) else return :gave_up)
+  }
+
+  :no_rival
+}
+
+// Searches all that follows from each other translation of the phrase.
+fn full_search(
+  index: Index,
+  deduction: Deduction,
+  pairing: [Size],
+  phrase: Size,
+  edit budget: Budget,
+) -> Outcome {
+  proved require is_sound(deduction, index.corpus)
+  proved require phrase < pairing.size, pairing.size == index.corpus.size()
+  claim result.is_true_of(index.corpus, pairing, phrase)
+
+  // It settles the phrase unless the budget is spent.
+  claim if result is :rival(rival) { rival.pairing.get(phrase) != pairing[phrase] }
+  claim if old budget.steps <= 0 or result is :gave_up { budget.steps <= 0 }
+
+  open = deduction.group_of(phrase)
+  translations = deduction.facts[open].group.right
+  for tried, translation in translations {
+    invariant are_ruled_out(translations[..tried], index.corpus, pairing, phrase)
+
+    if translation == pairing[phrase] { continue }
+    if budget.is_spent() { return :gave_up }
+    next = guessing(index, deduction, open, phrase, translation, edit budget)
+    if next.is_contradiction { continue }
+    searched = search(index, next, 0, edit budget, expects_none: true)
+    if searched.found.first() is some(rival) { return :rival(rival) }
+    if searched.ending != :finished { return :gave_up }
+  }
+
+  :no_rival
+}
+
+// Marks what the outcome for a phrase shows.
+fn record(
   edit standings: List<Standing>,
   edit deduction: Deduction,
   index: Index,
   pairing: [Size],
   phrase: Size,
-  is_quick: Bool,
+  outcome: Outcome,
   edit budget: Budget,
 ) {
   proved require are_right(standings, index.corpus, pairing), is_sound(deduction, index.corpus)
   proved require phrase < pairing.size, pairing.size == index.corpus.size()
+  proved require outcome.is_true_of(index.corpus, pairing, phrase)
   claim are_right(standings, index.corpus, pairing), is_sound(deduction, index.corpus)
+  claim if old budget.steps <= 0 { budget.steps <= 0 }
 
-  // Nothing is forgotten, and a full look only leaves the phrase unknown if the budget is spent.
+  // Nothing is forgotten, and the phrase is settled if the outcome settles it.
   claim every at, standing in standings {
     if standing == :unknown { (old standings)[at] == :unknown }
   }
 
-  claim if old budget.steps <= 0 or (not is_quick and standings[phrase] == :unknown) {
-    budget.steps <= 0
+  claim if standings[phrase] == :unknown {
+    outcome is :gave_up
+      or (outcome is :rival(rival) and rival.pairing.get(phrase) == pairing[phrase])
   }
 
-  open = deduction.group_of(phrase)
-  translations = deduction.facts[open].group.right
-  for tried, translation in translations {
-    invariant every other: Solution {
-      if solves(index.corpus, other) and translations[..tried].has(other.pairing[phrase]) {
-        other.pairing[phrase] == pairing[phrase]
+  match outcome {
+    :gave_up => {}
+    :rival(rival) => mark_moved(edit standings, pairing, rival.pairing)
+    :no_rival => {
+      standings[phrase] = :safe
+
+      // What follows from this pair often settles many others.
+      open = deduction.group_of(phrase)
+      if deduction.facts[open].group.is_open() and not budget.is_spent() {
+        deduction = guessing(index, deduction, open, phrase, pairing[phrase], edit budget)
       }
     }
-
-    if translation == pairing[phrase] { continue }
-    if budget.is_spent() { return }
-    next = guessing(index, deduction, open, phrase, translation, edit budget)
-    if next.is_contradiction { continue }
-    if is_quick {
-      rival = nearby_solution(index, next, pairing, edit budget) else return
-      mark_moved(edit standings, pairing, rival.pairing)
-      return
-    }
-
-    searched = search(index, next, 0, edit budget, expects_none: true)
-    if searched.found.first() is some(rival) {
-      mark_moved(edit standings, pairing, rival.pairing)
-      return
-    }
-
-    if searched.ending != :finished { return }
-  }
-
-  standings[phrase] = :safe
-
-  // What follows from this pair often settles many others.
-  if deduction.facts[open].group.is_open() and not budget.is_spent() {
-    deduction = guessing(index, deduction, open, phrase, pairing[phrase], edit budget)
   }
 }
 
@@ -196,12 +261,16 @@ pub fn standings_of(
   var deduction = Deduction { facts: findings.deduction.facts, orders: findings.deduction.orders }
 
   // A quick look settles most phrases, so it comes before any search that could use up the budget.
-  for is_quick in [true, false] {
-    for phrase in 0..pairing.size {
-      if standings[phrase] == :unknown {
-        try_moving(edit standings, edit deduction, index, pairing, phrase, is_quick, edit budget)
-      }
-    }
+  for phrase in 0..pairing.size {
+    if standings[phrase] != :unknown { continue }
+    outcome = quick_look(index, deduction, pairing, phrase, edit budget)
+    record(edit standings, edit deduction, index, pairing, phrase, outcome, edit budget)
+  }
+
+  for phrase in 0..pairing.size {
+    if standings[phrase] != :unknown { continue }
+    outcome = full_search(index, deduction, pairing, phrase, edit budget)
+    record(edit standings, edit deduction, index, pairing, phrase, outcome, edit budget)
   }
 
   standings
