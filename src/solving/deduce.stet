@@ -58,7 +58,7 @@ pub spec fn Deduction.allows(self, solution: Solution) -> Bool {
     and every step in @steps { step.is_true_of(solution) }
 }
 
-spec fn groups_of(facts: [Fact]) -> [Group] { facts.map(fact => fact.group) }
+pub spec fn groups_of(facts: [Fact]) -> [Group] { facts.map(fact => fact.group) }
 
 spec fn are_within(facts: [Fact], earlier: [Fact]) -> Bool {
   every fact in facts {
@@ -86,14 +86,6 @@ pub spec fn Deduction.narrows(self, earlier: Deduction) -> Bool {
       if @offers(phrase, translation) { earlier.offers(phrase, translation) }
     }
   }
-}
-
-// The pieces of a group that's apart from the other facts repeat nothing in them.
-proof fn pieces_add_no_repeat(facts: [Fact], whole: Group, pieces: [Piece]) {
-  require have_no_repeats(groups_of(facts)), have_no_repeats(pieces.map(piece => piece.group))
-  require every fact in facts { whole.is_apart_from(fact.group) }
-  require every piece in pieces { piece.group.is_within(whole) }
-  claim have_no_repeats(groups_of(facts + pieces.map(piece => Fact { group: piece.group })))
 }
 
 // A corpus, with where each of its symbols occurs, and each order of its roles.
@@ -342,61 +334,6 @@ pub fn deduce(index: Index) -> Deduction {
   deduction.apply(index, symbols)
   deduction.settle(index)
   deduction
-}
-
-// Finds what follows if a phrase of the fact at `open` is paired with one of its translations.
-pub fn Deduction.assuming(
-  self,
-  index: Index,
-  open: Size,
-  phrase: Size,
-  translation: Size,
-) -> Deduction {
-  require phrase < index.corpus.size()
-  proved require open < @facts.size, @facts[open].group.kind == :entries
-  claim every solution: Solution {
-    if solves(index.corpus, solution)
-        and @allows(solution)
-        and solution.pairing.get(phrase) == translation {
-      result.allows(solution)
-    }
-  }
-
-  // The guess is kept to, so different guesses lead to different pairings.
-  claim result.narrows(self)
-  claim if @has_no_repeats() and @facts[open].group.left.has(phrase) {
-    every other: Size {
-      if result.offers(phrase, other) { other == translation }
-    }
-  }
-
-  size = index.corpus.size()
-  guess = Counts { left: marking(phrase, size), right: marking(translation, size) }
-  var next = Deduction { facts: copy @facts, orders: copy @orders }
-  group = next.facts.remove(open).group
-  prove if @has_no_repeats() {
-    next.has_no_repeats() and every each in next.facts { group.is_apart_from(each.group) }
-  }
-
-  pieces = group.split(guess)
-  proof {
-    if @has_no_repeats() { pieces_add_no_repeat(next.facts, group, pieces) }
-  }
-
-  next.facts.append(pieces.map(piece => Fact { group: piece.group }))
-  prove if @has_no_repeats() and group.left.has(phrase) {
-    every other: Size {
-      if next.offers(phrase, other) { other == translation }
-    }
-  }
-
-  next.settle(index)
-  next
-}
-
-// Counts 1 for the chosen entry and 0 for the others.
-fn marking(chosen: Size, size: Size) -> List<Size> {
-  List.filled_by(size, at => if at == chosen { 1 } else { 0 })
 }
 
 // The groups of entries that aren't yet a single pair.

@@ -5,9 +5,10 @@ import ../puzzle/puzzle { Puzzle }
 import ./budget { Budget }
 import ./deduce { Deduction, Index }
 import ./groups { Group }
+import ./guessing { guessing }
 import ./judge { Findings }
 import ./runs { with_first_order }
-import ./search { all_solve, guessing, has_pairing, search }
+import ./search { all_solve, has_pairing, search }
 import ./solution { Solution, solves }
 
 // What's known of a phrase's pair: all solutions have it, some solution doesn't, or neither yet.

@@ -3,7 +3,7 @@ import ../puzzle/corpus { Corpus }
 import ../puzzle/puzzle { Target }
 import ./budget { Budget }
 import ./deduce { Deduction, Index }
-import ./order_steps { follow_order }
+import ./guessing { guessing }
 import ./runs { with_first_order }
 import ./solution { Solution, solves }
 
@@ -54,37 +54,6 @@ fn only_solution(index: Index, deduction: Deduction, edit budget: Budget) -> Sol
   found = with_first_order(index.corpus, pairing, deduction.orders, edit budget)
   if found is none and index.corpus.role_count == 0 { panic("a settled pairing has no glossary") }
   found
-}
-
-// Finds all that follows from a guess.
-pub fn guessing(
-  index: Index,
-  deduction: Deduction,
-  open: Size,
-  phrase: Size,
-  translation: Size,
-  edit budget: Budget,
-) -> Deduction {
-  proved require open < deduction.facts.size, deduction.facts[open].group.kind == :entries
-  claim every solution: Solution {
-    if solves(index.corpus, solution)
-        and deduction.allows(solution)
-        and solution.pairing.get(phrase) == translation {
-      result.allows(solution)
-    }
-  }
-
-  claim result.narrows(deduction), phrase < index.corpus.size()
-  claim if deduction.has_no_repeats() and deduction.facts[open].group.left.has(phrase) {
-    every other: Size {
-      if result.offers(phrase, other) { other == translation }
-    }
-  }
-
-  var next = deduction.assuming(index, open, phrase, translation)
-  follow_order(edit next, index, edit budget)
-  budget.spend(next.work)
-  next
 }
 
 // Whether each guess at this entry's partner leads straight to a contradiction. If one doesn't, the

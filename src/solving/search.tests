@@ -3,6 +3,7 @@ import ../puzzle/corpus { positions }
 import ../puzzle/parse { parse }
 import ../testing/helpers { corpus_of, even_entries, spelled }
 import ./deduce { deduce }
+import ./order_steps { follow_order }
 
 fn searched(
   phrases: Str,
