@@ -8,7 +8,7 @@ import ./puzzle/parse
 import ./puzzle/puzzle { Puzzle }
 import ./report/report
 import ./solving/budget { Budget }
-import ./solving/deduce
+import ./solving/index { Index }
 import ./solving/judge
 import ./solving/safety
 import ./typos/diagnosis { diagnose }
@@ -80,7 +80,7 @@ pub fn check(
     }
   }
 
-  index = deduce.Index.of(puzzle.corpus())
+  index = Index.of(puzzle.corpus())
   proof numbering.keeps_the_solutions(puzzle, index.corpus)
   looks = Size(limit.ceil_div(puzzle.steps_per_look()))
   var budget = Budget { steps: looks }

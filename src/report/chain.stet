@@ -1,7 +1,7 @@
 // Words the chain of deductions, so that a reader can check each step against the puzzle.
 import ../puzzle/corpus { Corpus }
 import ../puzzle/puzzle { Puzzle }
-import ../solving/deduce { Deduction, Step }
+import ../solving/deduction { Deduction, Step }
 import ../solving/groups { Direction, Group, Piece }
 import ../solving/role_order { Order, all_orders }
 import ./wording { columns, labels, named, order_text, part_name }

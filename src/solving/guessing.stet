@@ -1,7 +1,9 @@
 // Finds what follows from guessing that a phrase goes with a translation.
 import ./budget { Budget }
-import ./deduce { Deduction, Fact, Index, groups_of }
+import ./counting { count_all_clues }
+import ./deduction { Deduction, Fact, groups_of }
 import ./groups { Counts, Group, Piece, have_no_repeats }
+import ./index { Index }
 import ./order_steps { follow_order }
 import ./solution { Solution, solves }
 
@@ -59,7 +61,7 @@ fn assuming(
     }
   }
 
-  next.settle(index)
+  count_all_clues(edit next, index)
   next
 }
 

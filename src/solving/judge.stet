@@ -2,7 +2,9 @@
 import ../proving/written { fits }
 import ../puzzle/puzzle { Puzzle }
 import ./budget { Budget }
-import ./deduce { Deduction, Index, deduce }
+import ./counting { deduce }
+import ./deduction { Deduction }
+import ./index { Index }
 import ./order_steps { follow_order }
 import ./role_order { Order }
 import ./runs { fitting_orders, order_fits, with_first_order, with_order }

@@ -2,8 +2,10 @@
 // left.
 import ./budget { Budget }
 import ./classes { Classes, are_balanced, classes_of, is_uneven, may_pair }
-import ./deduce { Deduction, Index }
+import ./counting { count_all_clues }
+import ./deduction { Deduction }
 import ./groups { Direction, Group }
+import ./index { Index }
 import ./role_order { Order }
 import ./runs { all_hold, demands_of, run_of }
 import ./solution { Solution, maps_onto, solves }
@@ -331,6 +333,6 @@ pub fn follow_order(edit deduction: Deduction, index: Index, edit budget: Budget
       or pair_off(edit deduction, :from_translations, index, classes, edit budget)
       or try_together(edit deduction, index, edit budget)
     if not has_news { return }
-    deduction.settle(index)
+    count_all_clues(edit deduction, index)
   }
 }

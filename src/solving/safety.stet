@@ -3,9 +3,10 @@ import ../proving/written { fits }
 import ../puzzle/corpus { Corpus }
 import ../puzzle/puzzle { Puzzle }
 import ./budget { Budget }
-import ./deduce { Deduction, Index }
+import ./deduction { Deduction }
 import ./groups { Group }
 import ./guessing { guessing }
+import ./index { Index }
 import ./judge { Findings }
 import ./runs { with_first_order }
 import ./search { all_solve, has_pairing, search }

@@ -2,8 +2,9 @@
 import ../puzzle/corpus { Corpus }
 import ../puzzle/puzzle { Target }
 import ./budget { Budget }
-import ./deduce { Deduction, Index }
+import ./deduction { Deduction }
 import ./guessing { guessing }
+import ./index { Index }
 import ./runs { with_first_order }
 import ./solution { Solution, solves }
 

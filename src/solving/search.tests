@@ -2,7 +2,7 @@ import random
 import ../puzzle/corpus { positions }
 import ../puzzle/parse { parse }
 import ../testing/helpers { corpus_of, even_entries, spelled }
-import ./deduce { deduce }
+import ./counting { deduce }
 import ./order_steps { follow_order }
 
 fn searched(

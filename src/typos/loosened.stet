@@ -4,8 +4,9 @@ import ../puzzle/corpus { Corpus, positions }
 import ../puzzle/puzzle { Entry, Puzzle, in_role }
 import ../solving/budget { Budget }
 import ../solving/classes { are_balanced, classes_of }
-import ../solving/deduce { Index, deduce }
+import ../solving/counting { deduce }
 import ../solving/groups { Group }
+import ../solving/index { Index }
 import ../solving/order_steps { follow_order }
 import ../solving/role_order { Order }
 import ../solving/runs { demands_of, fitting_orders }

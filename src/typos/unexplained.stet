@@ -4,7 +4,8 @@ import ../proving/written { is_workable }
 import ../puzzle/corpus { Side, positions }
 import ../puzzle/puzzle { Entry, Puzzle }
 import ../solving/budget { Budget }
-import ../solving/deduce { Index, deduce }
+import ../solving/counting { deduce }
+import ../solving/index { Index }
 import ../solving/order_steps { follow_order }
 import ../solving/role_order { all_orders }
 import ../solving/runs { with_first_order }

@@ -1,13 +1,9 @@
-// Narrows the pairings by one rule. If some parts are known to go with some meanings, a phrase has
-// as many of those parts as its translation has of those meanings. In the same way, if some phrases
-// are known to go with some translations, a part occurs in them as often as its meaning does.
-import ../proving/equal_counts {
-  entries_agree, everything_matches, mapping_keeps_count, totals_agree, totals_match,
-}
-import ../puzzle/corpus { Corpus, positions, tally }
-import ./groups { Counts, Direction, Group, Kind, Piece, all_true_of, have_no_repeats, map_for }
-import ./role_order { Order, all_orders }
-import ./solution { Solution, one_to_one, solves }
+// What has been deduced so far, and the steps that led there. counting.stet and order_steps.stet
+// find the steps.
+import ./groups { Counts, Direction, Group, Kind, Piece, all_true_of, have_no_repeats }
+import ./index { Index }
+import ./role_order { Order }
+import ./solution { Solution, solves }
 
 // How a step used its clue to split groups.
 pub type Method =
@@ -88,115 +84,8 @@ pub spec fn Deduction.narrows(self, earlier: Deduction) -> Bool {
   }
 }
 
-// A corpus, with where each of its symbols occurs, and each order of its roles.
-pub type Index {
-  pub readonly corpus: Corpus,
-  pub readonly orders: List<Order>,
-  parts: List<List<Size>>,
-  meanings: List<List<Size>>,
-}
-  claim @corpus.phrases.has_occurrences(@parts), @corpus.translations.has_occurrences(@meanings)
-  claim every order: Order { @orders.has(order) == one_to_one(order, @corpus.role_count) }
-  claim @orders.all_distinct(order => order)
-
-pub fn Index.of(take corpus: Corpus) -> Index {
-  claim identical(result.corpus, old corpus)
-
-  parts = corpus.phrases.occurrences()
-  meanings = corpus.translations.occurrences()
-  orders = all_orders(corpus.role_count)
-  Index { corpus, orders, parts, meanings }
-}
-
-// Counting a true clue gives the same for anything as for its partner.
-proof fn Index.clue_totals_agree(self, clue: Group, solution: Solution) {
-  require solves(@corpus, solution), clue.is_true_of(solution)
-  claim match clue.kind {
-    :symbols => totals_match(solution.pairing, @parts, @meanings, clue.left, clue.right)
-    :entries => totals_match(
-      solution.glossary, @corpus.phrases.entries, @corpus.translations.entries, clue.left,
-      clue.right,
-    )
-  }
-
-  entries_agree(@corpus, solution)
-  match clue.kind {
-    :symbols =>
-      totals_agree(solution.glossary, solution.pairing, @parts, @meanings, clue.left, clue.right)
-    :entries => totals_agree(
-      solution.pairing, solution.glossary, @corpus.phrases.entries, @corpus.translations.entries,
-      clue.left, clue.right,
-    )
-  }
-}
-
-// Counts a clue's symbols in each entry, or each symbol in a clue's entries.
-fn Index.counts(self, clue: Group) -> Counts {
-  claim every solution: Solution {
-    if solves(@corpus, solution) and clue.is_true_of(solution) {
-      result.agree(clue.kind.other(), solution)
-    }
-  } by {
-    @clue_totals_agree(clue, solution)
-  }
-
-  match clue.kind {
-    :symbols => Counts {
-      left: tally(@parts, clue.left, @corpus.size()),
-      right: tally(@meanings, clue.right, @corpus.size()),
-    }
-    :entries => Counts {
-      left: tally(@corpus.phrases.entries, clue.left, @parts.size),
-      right: tally(@corpus.translations.entries, clue.right, @meanings.size),
-    }
-  }
-}
-
-fn member_counts(members: [Size], size: Size) -> List<Size> {
-  claim result.size == size, every at in 0..size { result[at] == members.count_of(at) }
-
-  var counts = List.filled(size, Size(0))
-  for member in members { counts[member] += 1 }
-  counts
-}
-
-// Counts how often a group holds each entry, or each symbol.
-fn Index.members(self, group: Group) -> Counts {
-  claim every solution: Solution {
-    if solves(@corpus, solution) and group.is_true_of(solution) {
-      result.agree(group.kind, solution)
-    }
-  } by {
-    map = map_for(group.kind, solution)
-    prove every at in 0..map.size { group.left.count_of(at) == group.right.count_of(map[at]) } by {
-      mapping_keeps_count(map, group.left, group.right, at)
-    }
-  }
-
-  (left, right) = if group.kind == :entries {
-    (@corpus.size(), @corpus.size())
-  } else {
-    (@parts.size, @meanings.size)
-  }
-
-  Counts { left: member_counts(group.left, left), right: member_counts(group.right, right) }
-}
-
-fn Index.everything(self, kind: Kind) -> Group {
-  claim every solution: Solution {
-    if solves(@corpus, solution) { result.is_true_of(solution) }
-  } by {
-    everything_matches(map_for(kind, solution), result.left)
-  }
-
-  match kind {
-    :symbols => Group { kind, left: positions(@parts.size), right: positions(@meanings.size) }
-    :entries => Group { kind, left: positions(@corpus.size()), right: positions(@corpus.size()) }
-  }
-}
-
 // Splits each group of this kind by its members' counts, and returns the pieces.
-fn Deduction.divide(edit self, kind: Kind, counts: Counts) -> List<List<Piece>> {
+pub fn Deduction.divide(edit self, kind: Kind, counts: Counts) -> List<List<Piece>> {
   claim every solution: Solution {
     if (old self).allows(solution) and counts.agree(kind, solution) {
       @allows(solution) and every pieces in result { all_true_of(pieces, solution) }
@@ -239,24 +128,6 @@ fn Deduction.divide(edit self, kind: Kind, counts: Counts) -> List<List<Piece>> 
   splits
 }
 
-// Splits each group of the other kind by its counts of `clue`.
-fn Deduction.apply(edit self, index: Index, clue: Group) {
-  claim every solution: Solution {
-    if solves(index.corpus, solution)
-        and (old self).allows(solution)
-        and clue.is_true_of(solution) {
-      @allows(solution)
-    }
-  }
-
-  claim @narrows(old self)
-
-  @work += index.corpus.size()
-  kind: Kind = if clue.kind == :symbols { :entries } else { :symbols }
-  splits = @divide(kind, index.counts(clue))
-  if not splits.is_empty() { @steps.push(:splitting(clue, :counting, splits)) }
-}
-
 // Splits each group of the same kind by how often `clue` holds its members. Returns whether that
 // divided any.
 pub fn Deduction.separate(edit self, index: Index, clue: Group, method: Method) -> Bool {
@@ -291,49 +162,6 @@ pub fn Deduction.keep_orders(edit self, tried: OrderTest, kept: List<Order>) {
   @steps.push(:dropping_orders(tried, kept))
   @orders = kept
   if kept.is_empty() { @is_contradiction = true }
-}
-
-// Small clues go first, since a reader can follow them most easily.
-fn next_clue(facts: [Fact]) -> Size? {
-  at = try facts.find_min_by(fact => (fact.is_used, fact.group.left.size, Int(fact.group.kind)))
-  if facts[at].is_used { none } else { at }
-}
-
-// Uses each group as a clue, including the new ones, until none is left or one doesn't balance.
-pub fn Deduction.settle(edit self, index: Index) {
-  claim every solution: Solution {
-    if solves(index.corpus, solution) and (old self).allows(solution) { @allows(solution) }
-  }
-
-  claim @narrows(old self)
-
-  while not @is_contradiction {
-    at = next_clue(@facts) else return
-    @facts[at].is_used = true
-    @apply(index, @facts[at].group)
-  }
-}
-
-// Finds all that follows from counting alone.
-pub fn deduce(index: Index) -> Deduction {
-  // No deduction rules out a real solution.
-  claim every solution: Solution {
-    if solves(index.corpus, solution) { result.allows(solution) }
-  }
-
-  claim result.has_no_repeats()
-
-  entries = index.everything(:entries)
-  symbols = index.everything(:symbols)
-  var deduction = Deduction {
-    facts: [Fact { group: entries, is_used: true }, Fact { group: symbols, is_used: true }],
-    orders: index.orders,
-  }
-
-  deduction.apply(index, entries)
-  deduction.apply(index, symbols)
-  deduction.settle(index)
-  deduction
 }
 
 // The groups of entries that aren't yet a single pair.
