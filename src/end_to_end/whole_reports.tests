@@ -1,6 +1,23 @@
 // Small puzzles, each with its whole report and its exit code.
 import server/scenarios { CommandResult, run_command }
 import ../testing/command { trouble, with_tool }
+import ../testing/samples { readme_puzzle }
+
+const readme: [u8] = embed "../../README.md"
+
+// Whether README.md has just this text as an indented block.
+fn is_in_readme(text: Str) -> Bool {
+  block = text.lines().map(line => if line.is_empty() { "" } else { "    {line}" }).join("\n")
+  readme.contains(".\n\n{block}\n\n") or readme.contains(":\n\n{block}\n\n")
+}
+
+test "the first puzzle in README.md runs as it's shown" with scenarios {
+  with_tool(() => {
+    result = run_command("", input: readme_puzzle)
+    expect result.exit_code == 0
+    expect is_in_readme(readme_puzzle.utf8_lossy()) and is_in_readme(result.stdout)
+  })
+}
 
 const two_sleepers = """
   [phrases]

@@ -5,23 +5,7 @@ pub const rival: [u8] = embed "../../examples/rival.txt"
 pub const needs_search: [u8] = embed "../../examples/needs-search.txt"
 pub const ordered: [u8] = embed "../../examples/order.txt"
 pub const typo: [u8] = embed "../../examples/typo.txt"
-
-pub const readme_puzzle = """
-  [phrases]
-  1. kalu-mi noru
-  2. kalu sabe
-  3. pese-me noru
-  4. kalu-mi
-  [translations]
-  A. The dog eats.   | dog eat
-  B. The cats sleep. | cat plural sleep
-  C. The dogs        | dog plural
-  D. The dogs sleep. | dog plural sleep
-  [variants]
-  mi / me
-  [answer]
-  1 = D, 2 = A, 3 = B, 4 = C
-  """
+pub const readme_puzzle: [u8] = embed "../../examples/small.txt"
 
 // Phrases 1 and 2 could trade translations, if the object came first.
 pub const two_orders = """
