@@ -37,7 +37,7 @@
 
 ### Advice
 - The hunt suggests one change to an entry at a time, and never suggests moving a tag to another role.
-- A correction that names no place works wherever it can be made. If only some places work, it's offered once for each of those.
+- If a correction only works in some places, it's offered once for each of those.
 - A correction writes a hyphen between a phrase's parts, even where the phrase has a space.
 - An invisible character that README.md doesn't list, such as a variation selector, isn't written by number. So it can still make two spellings look alike.
 - A written word is whatever stands between spaces, so `kalu - mi` is two.
