@@ -68,11 +68,9 @@ fn chosen_to_show(
   claim result.is_empty() == (old suspects).is_empty()
   claim result.size <= max_suspects, have_own_advice(result, puzzle)
 
-  spec choices = suspects.map(suspect => suspect.aside)
   parts = known.without_variants(puzzle.variants)
   var shown = List<Suspect>(), given = Set<List<Text>>()
   for done, edit suspect in suspects {
-    invariant are_among(suspects, choices, puzzle), are_among(shown, choices, puzzle)
     invariant if shown.is_empty() { done == 0 and given.is_empty() }
     invariant have_own_advice(shown, puzzle),
       every each in shown { given.has(advice_of(puzzle, each)) }
